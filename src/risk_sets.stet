@@ -1,0 +1,201 @@
+// The risk set at each event time, in a form that can be summed without subtracting.
+//
+// The usual way keeps a running sum, adding each span as it enters and subtracting it as it leaves.
+// Once a span of very high risk has left, that sum holds nothing but its rounding error. Here the
+// event times are the leaves of a balanced tree, and each span is listed at the few nodes that
+// together cover the times that it survives. A risk set is the sum along one path from the root.
+
+import ./spans { Span }
+
+// Spans are named by their positions in the list that the tree was built from. `survivors` come
+// through every time below this node, and aren't listed above it.
+pub type RiskSets { survivors: List<Size>, below: Below }
+
+type Below = leaf(Events) | halves(RiskSets, RiskSets)
+
+// The spans whose events are tied at one time.
+pub data Events { time: F64, ended: List<Size> }
+
+// Returns none if there are no events.
+pub fn RiskSets.of(spans: [Span]) -> RiskSets? {
+  require every span in spans { span.stop.is_finite() }
+
+  claim (result is none) == spans.all(span => span.outcome == :censored)
+  claim if result is some(tree) {
+    every id in 0..spans.size { is_listed_correctly(tree, id, spans[id], 0) }
+  }
+
+  claim if result is some(tree) { identical(times_of(tree), event_times(spans)) }
+
+  times = event_times(spans)
+  if times.is_empty() { return none }
+  build(spans, List<Size>.filled_by(spans.size, id => id), times)
+}
+
+// The times at which an event happens, in order and each once.
+pub fn event_times(spans: [Span]) -> List<F64> {
+  require every span in spans { span.stop.is_finite() }
+
+  claim is_rising(result)
+  claim every span in spans { span.outcome == :censored or result.has(span.stop) }
+  claim every time in result { spans.any(span => span.has_event_at(time)) }
+
+  var times = spans.filter_map(span => if span.outcome == :event { some(span.stop) } else { none })
+  times.sort()
+  times.dedup()
+  times
+}
+
+// `candidates` are the spans that may be at risk at one of these times, and aren't listed yet.
+fn build(spans: [Span], candidates: [Size], times: [F64]) -> RiskSets {
+  proved require times.size > 0, is_rising(times)
+  proved require every id in candidates { id < spans.size }
+
+  decreases times.size
+  claim terminates
+  claim identical(times_of(result), times)
+  claim every id in 0..spans.size {
+    every above: Int {
+      if is_accounted_for(spans[id], times, copies(candidates, id), above) {
+        is_listed_correctly(result, id, spans[id], above)
+      }
+    }
+  }
+
+  first = times[0]
+  last = times[times.size - 1]
+  (survivors, others) = sift(spans, candidates, first, last)
+  if times.size == 1 {
+    return RiskSets { survivors, below: :leaf(Events { time: first, ended: others }) }
+  }
+
+  middle = times.size / 2
+  prove every id in 0..spans.size {
+    every above: Int {
+      if is_accounted_for(spans[id], times, copies(candidates, id), above) {
+        waiting = copies(others, id)
+        listed = above + copies(survivors, id)
+        is_accounted_for(spans[id], times[..middle], waiting, listed)
+          and is_accounted_for(spans[id], times[middle..], waiting, listed)
+      }
+    }
+  }
+
+  // allow(deep-input): each level halves the times.
+  early = build(spans, others, times[..middle])
+  late = build(spans, others, times[middle..])
+  RiskSets { survivors, below: :halves(early, late) }
+}
+
+// Returns the candidates that survive from `first` to `last`, and the others that are at risk for
+// some of that time.
+fn sift(spans: [Span], candidates: [Size], first: F64, last: F64) -> (List<Size>, List<Size>) {
+  proved require every id in candidates { id < spans.size }
+
+  claim every id in result.1 { id < spans.size }
+  claim every id in 0..spans.size {
+    is_sifted(
+      spans[id],
+      first,
+      last,
+      copies(candidates, id),
+      copies(result.0, id),
+      copies(result.1, id),
+    )
+  }
+
+  var survivors = List<Size>(), others = List<Size>()
+  for at, candidate in candidates {
+    invariant every id in 0..spans.size {
+      is_sifted(
+        spans[id],
+        first,
+        last,
+        copies(candidates[..at], id),
+        copies(survivors, id),
+        copies(others, id),
+      )
+    }
+
+    span = spans[candidate]
+    if span.survives(first) and span.survives(last) {
+      survivors.push(candidate)
+    } else if span.start < last and first <= span.stop {
+      others.push(candidate)
+    }
+  }
+
+  (survivors, others)
+}
+
+// Calls `visit` for each event time in order, with a summary of the spans that survive it. That's
+// `summary`, after `add` has been given each of those spans.
+pub fn RiskSets.each<Summary: Owned + Copy>(
+  self,
+  take summary: Summary,
+  add: fn(edit Summary, Size),
+  visit: fn(Events, Summary),
+) {
+  for id in @survivors { add(edit summary, id) }
+  match @below {
+    :leaf(events) => visit(events, summary)
+    :halves(early, late) => {
+      early.each(summary, add, visit)
+      late.each(summary, add, visit)
+    }
+  }
+}
+
+pub spec fn is_rising(times: [F64]) -> Bool {
+  every i in 0..times.size {
+    every j in i + 1..times.size { times[i] < times[j] }
+  }
+}
+
+pub spec fn times_of(tree: RiskSets) -> [F64] {
+  match tree.below {
+    :leaf(events) => [events.time]
+    :halves(early, late) => times_of(early) + times_of(late)
+  }
+}
+
+// Whether at every time in the tree, the span is listed once as a survivor if it survives, once as
+// ended if that's its event, and otherwise not at all. It's listed `above` times above this node.
+pub spec fn is_listed_correctly(tree: RiskSets, id: Size, span: Span, above: Int) -> Bool {
+  listed = above + copies(tree.survivors, id)
+  match tree.below {
+    :leaf(events) => {
+      is_at_risk = span.start < events.time <= span.stop
+      has_event = span.outcome == :event and span.stop == events.time
+      listed == Int(is_at_risk and not has_event)
+        and copies(events.ended, id) == Int(is_at_risk and has_event)
+    }
+    :halves(early, late) =>
+      is_listed_correctly(early, id, span, listed) and is_listed_correctly(late, id, span, listed)
+  }
+}
+
+// Whether a span is where it should be on the way down to these times: waiting to be listed, listed
+// because it survives them all, or dropped because it's at risk at none.
+spec fn is_accounted_for(span: Span, times: [F64], waiting: Int, listed: Int) -> Bool {
+  (waiting == 1 and listed == 0)
+    or (waiting == 0 and listed == 1 and every time in times { span.survives(time) })
+    or (waiting == 0 and listed == 0 and every time in times { not span.is_at_risk(time) })
+}
+
+spec fn is_sifted(
+  span: Span,
+  first: F64,
+  last: F64,
+  given: Int,
+  surviving: Int,
+  other: Int,
+) -> Bool {
+  if span.survives(first) and span.survives(last) {
+    surviving == given and other == 0
+  } else {
+    surviving == 0 and other == if span.start < last and first <= span.stop { given } else { 0 }
+  }
+}
+
+pub spec fn copies(ids: [Size], id: Int) -> Int { ids.count(each => each == id) }

@@ -1,0 +1,93 @@
+// Symmetric matrices, and solving equations with them.
+
+import math
+import ./vectors
+
+// Only the lower triangle is stored, row by row.
+pub type Symmetric { pub readonly size: Size, cells: List<F64> }
+
+fn row_start(row: Size) -> Int { row * (row + 1) / 2 }
+
+pub fn Symmetric.zero(size: Size) -> Symmetric {
+  Symmetric { size, cells: vectors.zeros(row_start(size)) }
+}
+
+pub fn Symmetric.filled_by(size: Size, cell: fn(Size, Size) -> F64) -> Symmetric {
+  var cells = List<F64>()
+  for row in 0..size {
+    for column in 0..=row { cells.push(cell(row, column)) }
+  }
+
+  Symmetric { size, cells }
+}
+
+pub fn Symmetric.at(self, row: Size, column: Size) -> F64 {
+  @cells[row_start(max(row, column)) + min(row, column)]
+}
+
+pub fn Symmetric.scale(edit self, by: F64) {
+  for edit cell in @cells { cell *= by }
+}
+
+pub fn Symmetric.add_scaled(edit self, other: Symmetric, scale: F64) {
+  vectors.add_scaled(edit @cells, other.cells, scale)
+}
+
+// Adds `weight` times the outer product of a - b with itself.
+pub fn Symmetric.add_squared_gap(edit self, a: [F64], b: [F64], weight: F64) {
+  require a.size == @size, b.size == @size
+
+  for row in 0..@size {
+    weighted = weight * (a[row] - b[row])
+    edit cells = @cells[row_start(row)..][..row + 1]
+    for column in 0..row + 1 { cells[column] += weighted * (a[column] - b[column]) }
+  }
+}
+
+// The Cholesky factor of some columns of a symmetric matrix, and the same rows. It takes and
+// returns vectors of the whole matrix's size.
+pub type Cholesky { pub readonly columns: List<Size>, rows: List<List<F64>> }
+
+// A pivot that's a smaller share of its column than this has only a few good digits left.
+const least_pivot_share = 1e-12
+
+// Factors the wanted columns in order, leaving out each that rounding can't tell from a combination
+// of those before it.
+pub fn Cholesky.of(matrix: Symmetric, wanted: [Size]) -> Cholesky {
+  var factor = Cholesky { columns: [], rows: [] }
+  for column in wanted {
+    var row = factor.whiten(List.filled_by(matrix.size, other => matrix.at(column, other)))
+    diagonal = matrix.at(column, column)
+    pivot = diagonal - math.dot(row, row)
+    if pivot > least_pivot_share * diagonal {
+      row.push(pivot.sqrt())
+      factor.columns.push(column)
+      factor.rows.push(row)
+    }
+  }
+
+  factor
+}
+
+// Solves L y = vector, with an item for each kept column. The dot product of two vectors that have
+// been whitened is their product through the matrix's inverse.
+pub fn Cholesky.whiten(self, vector: [F64]) -> List<F64> {
+  var solved = vectors.zeros(@rows.size)
+  for i, row in @rows {
+    solved[i] = (vector[@columns[i]] - math.dot(row[..i], solved[..i])) / row[i]
+  }
+
+  solved
+}
+
+// Solves matrix × x = vector in the kept columns. The other items of x are 0.
+pub fn Cholesky.solve(self, vector: [F64]) -> List<F64> {
+  var rest = @whiten(vector), solved = vectors.zeros(vector.size)
+  for i, row in reverse @rows {
+    value = rest[i] / row[i]
+    solved[@columns[i]] = value
+    vectors.add_scaled(edit rest[..i], row[..i], -value)
+  }
+
+  solved
+}

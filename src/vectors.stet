@@ -1,0 +1,21 @@
+// Arithmetic on lists of floats.
+
+import math
+
+pub fn zeros(size: Size) -> List<F64> { List.filled(size, 0.0) }
+
+pub fn length(vector: [F64]) -> F64 { math.dot(vector, vector).sqrt() }
+
+pub fn scaled(vector: [F64], scale: F64) -> List<F64> { vector.map(value => value * scale) }
+
+pub fn difference(a: [F64], b: [F64]) -> List<F64> {
+  require a.size == b.size
+
+  List.filled_by(a.size, i => a[i] - b[i])
+}
+
+pub fn add_scaled(edit total: [F64], vector: [F64], scale: F64) {
+  require total.size == vector.size
+
+  for i in 0..total.size { total[i] += scale * vector[i] }
+}

@@ -2,8 +2,10 @@
 
 pub module
 
+import ./src/likelihood
 import ./src/spans
 
 pub type Span = spans.Span
 pub type Outcome = spans.Outcome
 pub type Flaw = spans.Flaw
+pub type Ties = likelihood.Ties

@@ -1,0 +1,99 @@
+// Cox's partial likelihood, which compares the cases that ended at each time with all those at
+// risk.
+
+import math
+import ./cohorts { Cohort }
+import ./matrices { Symmetric }
+import ./moments { Moments }
+import ./risk_sets { Events }
+import ./vectors
+
+// How events at the same time are handled. Efron's way takes the tied cases out of the risk set a
+// share at a time. Breslow's keeps them all in, which understates effects when ties are common.
+pub type Ties = efron | breslow
+
+// A log likelihood, with its gradient and its negated second derivatives.
+pub data Likelihood { log_value: F64, score: List<F64>, information: Symmetric }
+
+pub fn Likelihood.zero(factor_count: Size) -> Likelihood {
+  Likelihood {
+    log_value: 0.0,
+    score: vectors.zeros(factor_count),
+    information: Symmetric.zero(factor_count),
+  }
+}
+
+pub fn Likelihood.add_scaled(edit self, other: Likelihood, scale: F64) {
+  @log_value += scale * other.log_value
+  vectors.add_scaled(edit @score, other.score, scale)
+  @information.add_scaled(other.information, scale)
+}
+
+// What one event time of one cohort contributes.
+pub data Comparison { time: F64, likelihood: Likelihood }
+
+pub fn evaluate(cohorts: [Cohort], coefficients: [F64], ties: Ties) -> Likelihood {
+  var total = Likelihood.zero(coefficients.size)
+  for cohort in cohorts {
+    each_comparison(cohort, coefficients, ties, each => total.add_scaled(each.likelihood, 1.0))
+  }
+
+  total
+}
+
+// Visits the cohort's event times in order.
+pub fn each_comparison(cohort: Cohort, coefficients: [F64], ties: Ties, visit: fn(Comparison)) {
+  log_risks = cohort.spans.map(span => math.dot(span.factors, coefficients))
+  cohort.risk_sets.each(
+    Moments.empty(coefficients.size),
+    (edit survivors, id) => survivors.add(cohort.spans[id].factors, log_risks[id]),
+    (events, survivors) => visit(compare(cohort, log_risks, events, survivors, ties)),
+  )
+}
+
+// Each tied event is compared with a mixture of the survivors and the tied cases. Only the shares
+// in that mixture differ between events, so the loop over them needs no vectors.
+fn compare(
+  cohort: Cohort,
+  log_risks: [F64],
+  events: Events,
+  survivors: Moments,
+  ties: Ties,
+) -> Comparison {
+  factor_count = survivors.mean.size
+  var ended = Moments.empty(factor_count)
+  for id in events.ended { ended.add(cohort.spans[id].factors, log_risks[id]) }
+
+  log_unit = max(survivors.log_unit, ended.log_unit)
+  survivor_unit = (survivors.log_unit - log_unit).exp()
+  ended_unit = (ended.log_unit - log_unit).exp()
+
+  var likelihood = Likelihood.zero(factor_count)
+  var per_survivor = 0.0, per_ended = 0.0, between = 0.0
+  for earlier, id in events.ended {
+    remaining_unit = ended_unit * share_remaining(ties, earlier, events.ended.size)
+    total = survivor_unit * survivors.weight + remaining_unit * ended.weight
+    likelihood.log_value += log_risks[id] - log_unit - total.ln()
+    per_survivor += survivor_unit / total
+    per_ended += remaining_unit / total
+    between += survivor_unit * survivors.weight * remaining_unit * ended.weight / (total * total)
+  }
+
+  for i, mean in ended.mean {
+    likelihood.score[i] = math.sum_of(events.ended, id => cohort.spans[id].factors[i] - mean)
+      + per_survivor * survivors.weight * (mean - survivors.mean[i])
+  }
+
+  likelihood.information.add_scaled(survivors.scatter, per_survivor)
+  likelihood.information.add_scaled(ended.scatter, per_ended)
+  likelihood.information.add_squared_gap(ended.mean, survivors.mean, between)
+  Comparison { time: events.time, likelihood }
+}
+
+// The share of the tied cases' risk that still counts, after `earlier` of their events.
+fn share_remaining(ties: Ties, earlier: Size, tied: Size) -> F64 {
+  match ties {
+    :efron => F64(tied - earlier) / F64(tied)
+    :breslow => 1.0
+  }
+}

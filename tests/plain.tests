@@ -1,0 +1,68 @@
+// The textbook formulas, worked out the slow way. They call none of the package's code.
+
+import ../cox { Span, Ties }
+
+// One event, and the risk that each span has in the set that it's compared with.
+pub data Draw { id: Size, own_risk: F64, risks: List<F64> }
+
+pub fn total(count: Size, term: fn(Size) -> F64) -> F64 {
+  var sum = 0.0
+  for i in 0..count { sum += term(i) }
+  sum
+}
+
+pub fn risk(factors: [F64], coefficients: [F64]) -> F64 {
+  total(factors.size, i => factors[i] * coefficients[i]).exp()
+}
+
+pub fn draws(spans: [Span], coefficients: [F64], ties: Ties) -> List<Draw> {
+  var found = List<Draw>()
+  for id, event in spans {
+    if event.outcome == :censored { continue }
+    earlier = spans[..id].count(span => is_tied(span, event))
+    tied = spans.count(span => is_tied(span, event))
+    risks = spans.map(span => {
+      if span.stratum != event.stratum or span.start >= event.stop or span.stop < event.stop {
+        return 0.0
+      }
+
+      gone = if ties == :efron and is_tied(span, event) { F64(earlier) / F64(tied) } else { 0.0 }
+      (1.0 - gone) * risk(span.factors, coefficients)
+    })
+
+    found.push(Draw { id, own_risk: risk(event.factors, coefficients), risks })
+  }
+
+  found
+}
+
+fn is_tied(span: Span, event: Span) -> Bool {
+  span.outcome == :event and span.stop == event.stop and span.stratum == event.stratum
+}
+
+pub fn Draw.total_risk(self) -> F64 { total(@risks.size, id => @risks[id]) }
+
+pub fn Draw.mean(self, spans: [Span], a: Size) -> F64 {
+  total(spans.size, id => @risks[id] * spans[id].factors[a]) / @total_risk()
+}
+
+pub fn Draw.residual(self, spans: [Span], a: Size) -> F64 {
+  spans[@id].factors[a] - @mean(spans, a)
+}
+
+pub fn Draw.covariance(self, spans: [Span], a: Size, b: Size) -> F64 {
+  products = total(spans.size, id => @risks[id] * spans[id].factors[a] * spans[id].factors[b])
+  products / @total_risk() - @mean(spans, a) * @mean(spans, b)
+}
+
+pub fn log_likelihood(all: [Draw]) -> F64 {
+  total(all.size, i => (all[i].own_risk / all[i].total_risk()).ln())
+}
+
+pub fn score(spans: [Span], all: [Draw], a: Size) -> F64 {
+  total(all.size, i => all[i].residual(spans, a))
+}
+
+pub fn information(spans: [Span], all: [Draw], a: Size, b: Size) -> F64 {
+  total(all.size, i => all[i].covariance(spans, a, b))
+}

@@ -25,3 +25,11 @@ pub fn mixed(seed: Int, count: Size) -> List<Span> {
     }
   })
 }
+
+// Weeks of remission in Freireich's 1963 leukemia trial. The factor is 1 for the placebo.
+pub fn leukemia() -> List<Span> {
+  placebo = [1, 1, 2, 2, 3, 4, 4, 5, 5, 8, 8, 8, 8, 11, 11, 12, 12, 15, 17, 22, 23]
+  placebo.map(weeks => event(F64(weeks), [1.0]))
+    + [6, 6, 6, 7, 10, 13, 16, 22, 23].map(weeks => event(F64(weeks), [0.0]))
+    + [6, 9, 10, 11, 17, 19, 20, 25, 32, 32, 34, 35].map(weeks => censored(F64(weeks), [0.0]))
+}

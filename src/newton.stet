@@ -1,0 +1,91 @@
+// Finds the coefficients at which the likelihood peaks, by Newton's method.
+
+import math
+import ./cohorts { Cohort }
+import ./likelihood { Likelihood, Ties }
+import ./matrices { Cholesky }
+import ./problems { FitProblem }
+import ./vectors
+
+// Some coefficients, the likelihood there, and the factored information of the free ones.
+pub data Point { coefficients: List<F64>, likelihood: Likelihood, information: Cholesky }
+
+pub data Climb { start: Point, peak: Point }
+
+// The last step is shorter than this many standard errors, and leaves about its square to go.
+const last_step_length = 1e-5
+
+// The most that the information may change over the last step, as a share of itself.
+const settled_share = 1e-3
+
+// A fall in the log likelihood of less than this share is put down to rounding.
+const rounding_share = 1e-13
+
+// A step that has been halved once for each bit of a float no longer moves anything.
+const max_halvings = 53
+
+// Only the coefficients in `free` move from 0.
+pub fn climb(
+  cohorts: [Cohort],
+  factor_count: Size,
+  free: [Size],
+  ties: Ties,
+  max_steps: Size,
+) -> Climb {
+  start = point_at(cohorts, vectors.zeros(factor_count), free, ties)
+  if free.first_where(column => not start.information.columns.has(column)) is some(column) {
+    fail FitProblem.nearly_redundant(column)
+  }
+
+  var point = start
+  for _ in 0..max_steps {
+    next = step_from(point, cohorts, ties) else fail FitProblem.ill_conditioned
+    if has_settled(point, next) { return Climb { start, peak: next } }
+    point = next
+  }
+
+  fail FitProblem.out_of_steps(max_steps)
+}
+
+fn point_at(cohorts: [Cohort], take coefficients: List<F64>, free: [Size], ties: Ties) -> Point {
+  found = likelihood.evaluate(cohorts, coefficients, ties)
+  information = Cholesky.of(found.information, free)
+  Point { coefficients, likelihood: found, information }
+}
+
+fn step_from(point: Point, cohorts: [Cohort], ties: Ties) -> Point? {
+  free = point.information.columns
+  step = point.information.solve(point.likelihood.score)
+
+  // A rare, strong factor can ask for a huge step, which lands where the likelihood is too flat to
+  // show the way back. So the coefficients may only about double.
+  var share = min(1.0, (2.0 + vectors.length(point.coefficients)) / vectors.length(step))
+  for _ in 0..max_halvings {
+    var coefficients = point.coefficients
+    vectors.add_scaled(edit coefficients, step, share)
+    next = point_at(cohorts, coefficients, free, ties)
+    if next.information.columns == free and is_uphill(point.likelihood, next.likelihood, step) {
+      return next
+    }
+
+    share /= 2.0
+  }
+
+  none
+}
+
+// The log likelihood is concave, so if it's still rising at the end of a step, it rose all the way.
+fn is_uphill(from: Likelihood, to: Likelihood, step: [F64]) -> Bool {
+  to.log_value >= from.log_value - rounding_share * from.log_value.abs()
+    or math.dot(to.score, step) >= 0.0
+}
+
+// A short step isn't enough. While an outlier dominates the information, steps are short although
+// the peak is far off, and each one changes the information severalfold.
+fn has_settled(point: Point, next: Point) -> Bool {
+  vectors.length(point.information.whiten(point.likelihood.score)) <= last_step_length
+    and point.information.columns.all(column => {
+      before = point.likelihood.information.at(column, column)
+      next.likelihood.information.at(column, column).is_near(before, settled_share * before)
+    })
+}

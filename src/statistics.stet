@@ -1,0 +1,38 @@
+// Intervals and p-values.
+
+pub data Interval { low: F64, high: F64 }
+
+pub data ChiSquareTest { statistic: F64, degrees_of_freedom: Size, p_value: F64 }
+
+pub fn ChiSquareTest.of(statistic: F64, degrees_of_freedom: Size) -> ChiSquareTest {
+  p_value = chi_square_tail(statistic, degrees_of_freedom)
+  ChiSquareTest { statistic, degrees_of_freedom, p_value }
+}
+
+// Each two degrees of freedom add one term to the tail, so there's no series to cut short.
+fn chi_square_tail(statistic: F64, degrees: Size) -> F64 {
+  if degrees == 0 or statistic <= 0.0 { return 1.0 }
+
+  half = statistic / 2.0
+  var tail = if degrees % 2 == 1 { half.sqrt().erfc() } else { 0.0 }
+  for done in degrees % 2..degrees by 2 {
+    power = F64(done) / 2.0
+    tail += (power * half.ln() - half - (power + 1.0).ln_gamma()).exp()
+  }
+
+  min(tail, 1.0)  // The rounded terms can add up to a little more.
+}
+
+// How many standard errors an interval reaches to each side, to have this confidence.
+pub fn normal_reach(confidence: F64) -> F64 {
+  require 0.0 < confidence < 1.0
+
+  // The tail beyond 9 is smaller than the gap between 1 and the float before it.
+  var low = 0.0, high = 9.0
+  for _ in 0..64 {
+    middle = (low + high) / 2.0
+    if (middle / 2.0.sqrt()).erfc() > 1.0 - confidence { low = middle } else { high = middle }
+  }
+
+  high
+}

@@ -10,8 +10,6 @@ import ./vectors
 // Some coefficients, the likelihood there, and the factored information of the free ones.
 pub data Point { coefficients: List<F64>, likelihood: Likelihood, information: Cholesky }
 
-pub data Climb { start: Point, peak: Point }
-
 // The last step is shorter than this many standard errors, and leaves about its square to go.
 const last_step_length = 1e-5
 
@@ -31,16 +29,15 @@ pub fn climb(
   free: [Size],
   ties: Ties,
   max_steps: Size,
-) -> Climb {
-  start = point_at(cohorts, vectors.zeros(factor_count), free, ties)
-  if free.first_where(column => not start.information.columns.has(column)) is some(column) {
+) -> Point {
+  var point = point_at(cohorts, vectors.zeros(factor_count), free, ties)
+  if free.first_where(column => not point.information.columns.has(column)) is some(column) {
     fail FitProblem.nearly_redundant(column)
   }
 
-  var point = start
   for _ in 0..max_steps {
     next = step_from(point, cohorts, ties) else fail FitProblem.ill_conditioned
-    if has_settled(point, next) { return Climb { start, peak: next } }
+    if has_settled(point, next) { return next }
     point = next
   }
 

@@ -2,7 +2,7 @@ import ./spans { Span }
 import ../tests/samples { censored, event }
 
 fn best_coefficient(take sample: List<Span>, ties: Ties = :efron) -> F64 {
-  climb(cohorts.by_stratum(sample), 1, [0], ties, 100).peak.coefficients[0]
+  climb(cohorts.by_stratum(sample), 1, [0], ties, 100).coefficients[0]
 }
 
 test "the leukemia trial has its published coefficients" {

@@ -1,11 +1,24 @@
 // The ways in which a call can fail.
 
+import ./spans { Flaw }
+
 // Spans and factors are given by their positions, counting from 0.
-pub type FitProblem = nearly_redundant(Size) | ill_conditioned | out_of_steps(Size)
+pub type FitProblem =
+  | bad_confidence
+  | repeated_name(Size)
+  | bad_span(Size, Flaw)
+  | no_events
+  | nearly_redundant(Size)
+  | ill_conditioned
+  | out_of_steps(Size)
 
 pub FitProblem is Shown {
   fn text(self) -> Text {
     match self {
+      :bad_confidence => "the confidence has to be between 0 and 1"
+      :repeated_name(factor) => "factor {factor} has the same name as an earlier one"
+      :bad_span(span, flaw) => "span {span} {flaw.description}"
+      :no_events => "no span ends in an event, so there's nothing to compare"
       :nearly_redundant(factor) =>
         "factor {factor} is too close to a combination of the earlier ones to be told from them"
       :ill_conditioned => "rounding hides the best fit: look for a factor with extreme values"

@@ -4,6 +4,10 @@ import math
 
 pub fn zeros(size: Size) -> List<F64> { List.filled(size, 0.0) }
 
+pub fn axis(size: Size, index: Size) -> List<F64> {
+  List.filled_by(size, i => if i == index { 1.0 } else { 0.0 })
+}
+
 pub fn length(vector: [F64]) -> F64 { math.dot(vector, vector).sqrt() }
 
 pub fn scaled(vector: [F64], scale: F64) -> List<F64> { vector.map(value => value * scale) }

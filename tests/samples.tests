@@ -1,7 +1,7 @@
 // Data that several tests use.
 
 import random
-import ../cox { Span }
+import ../cox { Model, Multiplier, Span }
 
 pub fn event(stop: F64, take factors: List<F64>) -> Span { Span { stop, outcome: :event, factors } }
 
@@ -32,4 +32,57 @@ pub fn leukemia() -> List<Span> {
   placebo.map(weeks => event(F64(weeks), [1.0]))
     + [6, 6, 6, 7, 10, 13, 16, 22, 23].map(weeks => event(F64(weeks), [0.0]))
     + [6, 9, 10, 11, 17, 19, 20, 25, 32, 32, 34, 35].map(weeks => censored(F64(weeks), [0.0]))
+}
+
+// Days of survival in Edmonson's 1979 ovarian cancer trial. The factors are age and ECOG status.
+pub fn ovarian() -> List<Span> {
+  [
+    event(59.0, [72.3315, 1.0]),
+    event(115.0, [74.4932, 1.0]),
+    event(156.0, [66.4658, 2.0]),
+    event(268.0, [74.5041, 2.0]),
+    event(329.0, [43.137, 1.0]),
+    event(353.0, [63.2192, 2.0]),
+    event(365.0, [64.4247, 1.0]),
+    event(431.0, [50.3397, 1.0]),
+    event(464.0, [56.937, 2.0]),
+    event(475.0, [59.8548, 2.0]),
+    event(563.0, [55.1781, 2.0]),
+    event(638.0, [56.7562, 2.0]),
+    censored(377.0, [58.3096, 1.0]),
+    censored(421.0, [53.3644, 1.0]),
+    censored(448.0, [56.4301, 2.0]),
+    censored(477.0, [64.1753, 1.0]),
+    censored(744.0, [50.1096, 1.0]),
+    censored(769.0, [59.6301, 2.0]),
+    censored(770.0, [57.0521, 1.0]),
+    censored(803.0, [39.2712, 1.0]),
+    censored(855.0, [43.1233, 2.0]),
+    censored(1040.0, [38.8932, 2.0]),
+    censored(1106.0, [44.6, 1.0]),
+    censored(1129.0, [53.9068, 1.0]),
+    censored(1206.0, [44.2055, 1.0]),
+    censored(1227.0, [59.589, 2.0]),
+  ]
+}
+
+pub fn multiplier(model: Model, factor: Size) -> Multiplier {
+  model.effects[factor].multiplier() else panic("the effect isn't finite")
+}
+
+// Cuts the spans at random times, half of which may be event times, and shuffles the pieces.
+pub fn in_pieces(spans: [Span], seed: Int) -> List<Span> {
+  var rng = random.stream(seed, 1), pieces = List<Span>()
+  for span in spans {
+    var rest = span
+    while rest.split_at(rest.start + F64(rng.between(1, 8)) / 2.0) is some((early, late)) {
+      pieces.push(early)
+      rest = late
+    }
+
+    pieces.push(rest)
+  }
+
+  rng.shuffle(edit pieces)
+  pieces
 }

@@ -1,0 +1,33 @@
+// What a fit says about each factor.
+
+import ./statistics { ChiSquareTest, Interval }
+
+pub data Effect { name: Text, estimate: Estimate }
+
+pub type Estimate = finite(Multiplier)
+
+// What one more unit of a factor multiplies the risk by, which is also called the hazard ratio.
+pub data Multiplier {
+  value: F64,
+  interval: Interval,
+  coefficient: F64,     // The logarithm of the value.
+  standard_error: F64,  // Of the coefficient.
+  p_value: F64,         // Against a multiplier of 1, by Wald's test.
+}
+
+pub fn multiplier_of(coefficient: F64, standard_error: F64, confidence: F64) -> Multiplier {
+  margin = statistics.normal_reach(confidence) * standard_error
+  Multiplier {
+    value: coefficient.exp(),
+    interval: Interval { low: (coefficient - margin).exp(), high: (coefficient + margin).exp() },
+    coefficient,
+    standard_error,
+    p_value: ChiSquareTest.of((coefficient / standard_error).powi(2), 1).p_value,
+  }
+}
+
+pub fn Effect.multiplier(self) -> Multiplier? {
+  match @estimate {
+    :finite(multiplier) => multiplier
+  }
+}

@@ -1,0 +1,32 @@
+// A fit's options, and the checks on all that it's given.
+
+import ./likelihood { Ties }
+import ./problems { FitProblem }
+import ./spans { Span, find_flaw, is_sound }
+
+pub data Options {
+  ties: Ties = :efron,
+  confidence: F64 = 0.95,  // Of every interval.
+  max_steps: Size = 100,   // Of Newton's method, which usually takes fewer than 10.
+}
+
+pub fn check_options(options: Options) {
+  if not (0.0 < options.confidence < 1.0) { fail FitProblem.bad_confidence }
+}
+
+pub fn check_names(names: [Text]) {
+  for i, name in names {
+    if names[..i].has(name) { fail FitProblem.repeated_name(i) }
+  }
+}
+
+pub fn check_spans(spans: [Span], factor_count: Size) {
+  spec are_sound = every span in spans { is_sound(span, factor_count) }
+  claim succeeds == (are_sound and spans.any(span => span.outcome == :event))
+
+  for id, span in spans {
+    if find_flaw(span, factor_count) is some(flaw) { fail FitProblem.bad_span(id, flaw) }
+  }
+
+  if spans.all(span => span.outcome == :censored) { fail FitProblem.no_events }
+}

@@ -8,6 +8,7 @@ import ./src/inputs
 import ./src/likelihood
 import ./src/newton
 import ./src/problems
+import ./src/redundancy { Variation }
 import ./src/spans
 import ./src/statistics
 import ./src/units { Units }
@@ -47,13 +48,15 @@ pub fn fit(names: [Text], spans: [Span], options: Options = Options {}) -> Model
     factors: units.convert(span.factors, span.stratum),
   }))
 
-  free = List<Size>.filled_by(names.size, factor => factor)
+  free = Variation.of(strata, names.size).free
   peak = newton.climb(strata, names.size, free, options.ties, options.max_steps)
   without_factors = likelihood.evaluate(strata, vectors.zeros(names.size), options.ties)
   gain = peak.likelihood.log_value - without_factors.log_value
 
   Model {
     effects: List.filled_by(names.size, factor => {
+      if not free.has(factor) { return Effect { name: names[factor], estimate: :redundant } }
+
       scale = units.scales[factor]
       error = vectors.length(peak.information.whiten(vectors.axis(names.size, factor)))
       multiplier =

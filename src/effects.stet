@@ -4,7 +4,11 @@ import ./statistics { ChiSquareTest, Interval }
 
 pub data Effect { name: Text, estimate: Estimate }
 
-pub type Estimate = finite(Multiplier)
+pub type Estimate =
+  | finite(Multiplier)
+  // Among the cases at risk at each event, the factor is constant or follows from earlier ones. The
+  // model is fitted without it.
+  | redundant
 
 // What one more unit of a factor multiplies the risk by, which is also called the hazard ratio.
 pub data Multiplier {
@@ -29,5 +33,6 @@ pub fn multiplier_of(coefficient: F64, standard_error: F64, confidence: F64) -> 
 pub fn Effect.multiplier(self) -> Multiplier? {
   match @estimate {
     :finite(multiplier) => multiplier
+    :redundant => none
   }
 }

@@ -12,6 +12,8 @@ pub fn length(vector: [F64]) -> F64 { math.dot(vector, vector).sqrt() }
 
 pub fn scaled(vector: [F64], scale: F64) -> List<F64> { vector.map(value => value * scale) }
 
+pub fn normalized(vector: [F64]) -> List<F64> { scaled(vector, 1.0 / length(vector)) }
+
 pub fn difference(a: [F64], b: [F64]) -> List<F64> {
   require a.size == b.size
 

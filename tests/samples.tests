@@ -86,3 +86,7 @@ pub fn in_pieces(spans: [Span], seed: Int) -> List<Span> {
   rng.shuffle(edit pieces)
   pieces
 }
+
+pub fn with_factor(spans: [Span], value: fn(Span) -> F64) -> List<Span> {
+  spans.map(span => Span { ..span, factors: span.factors + [value(span)] })
+}

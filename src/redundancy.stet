@@ -1,0 +1,45 @@
+// Finds the factors that add nothing to the earlier ones in any risk set.
+
+import math
+import ./cohorts { Cohort }
+import ./ranking { find_upset }
+import ./vectors
+
+pub data Variation {
+  // The factors whose coefficients can be told apart.
+  free: List<Size>,
+  // As many upsets, of which every difference within a risk set is a combination.
+  upsets: List<List<F64>>,
+  // One for each of the other factors.
+  blind_spots: List<BlindSpot>,
+}
+
+// A direction of length 1, in which the likelihood never changes. It moves one factor's
+// coefficient, and makes up for that with those of earlier free factors.
+pub data BlindSpot { factor: Size, direction: List<F64> }
+
+// This is Gaussian elimination on the differences within risk sets. There are too many of those to
+// list, so each pivot is found by asking for an upset.
+pub fn Variation.of(cohorts: [Cohort], factor_count: Size) -> Variation {
+  var found = Variation { free: [], upsets: [], blind_spots: [] }
+  var directions = List.filled_by(factor_count, factor => vectors.axis(factor_count, factor))
+  for factor in 0..factor_count {
+    direction = vectors.normalized(directions[factor])
+    either_way =
+      find_upset(cohorts, direction) else find_upset(cohorts, vectors.scaled(direction, -1.0))
+    upset = either_way else {
+      found.blind_spots.push(BlindSpot { factor, direction })
+      continue
+    }
+
+    pivot = math.dot(upset, direction)
+    for edit later in directions[factor + 1..] {
+      vectors.add_scaled(edit later, direction, -math.dot(upset, later) / pivot)
+    }
+
+    found.free.push(factor)
+    found.upsets.push(upset)
+  }
+
+  found
+}

@@ -8,7 +8,7 @@ import ./src/inputs
 import ./src/likelihood
 import ./src/newton
 import ./src/problems
-import ./src/redundancy { Variation }
+import ./src/runaways { Limit }
 import ./src/spans
 import ./src/statistics
 import ./src/units { Units }
@@ -22,6 +22,7 @@ pub type Ties = likelihood.Ties
 pub type Effect = effects.Effect
 pub type Estimate = effects.Estimate
 pub type Multiplier = effects.Multiplier
+pub type Runaway = runaways.Runaway
 pub type Interval = statistics.Interval
 pub type ChiSquareTest = statistics.ChiSquareTest
 
@@ -48,22 +49,21 @@ pub fn fit(names: [Text], spans: [Span], options: Options = Options {}) -> Model
     factors: units.convert(span.factors, span.stratum),
   }))
 
-  free = Variation.of(strata, names.size).free
-  peak = newton.climb(strata, names.size, free, options.ties, options.max_steps)
   without_factors = likelihood.evaluate(strata, vectors.zeros(names.size), options.ties)
+  limit = Limit.of(strata, names.size)
+  peak =
+    newton.climb(limit.cohorts, names.size, limit.variation.free, options.ties, options.max_steps)
   gain = peak.likelihood.log_value - without_factors.log_value
 
   Model {
     effects: List.filled_by(names.size, factor => {
-      if not free.has(factor) { return Effect { name: names[factor], estimate: :redundant } }
-
-      scale = units.scales[factor]
-      error = vectors.length(peak.information.whiten(vectors.axis(names.size, factor)))
-      multiplier =
-        effects.multiplier_of(peak.coefficients[factor] / scale, error / scale, options.confidence)
-      Effect { name: names[factor], estimate: :finite(multiplier) }
+      coefficient = peak.coefficients[factor] / units.scales[factor]
+      standard_error = peak.standard_error(factor) / units.scales[factor]
+      estimate =
+        effects.estimate_of(limit.fates[factor], coefficient, standard_error, options.confidence)
+      Effect { name: names[factor], estimate }
     }),
     log_likelihood: peak.likelihood.log_value,
-    overall: ChiSquareTest.of(2.0 * gain, free.size),
+    overall: ChiSquareTest.of(2.0 * gain, limit.fates.count(fate => fate != :redundant)),
   }
 }

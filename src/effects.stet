@@ -1,11 +1,14 @@
 // What a fit says about each factor.
 
+import ./runaways { Fate, Runaway }
 import ./statistics { ChiSquareTest, Interval }
 
 pub data Effect { name: Text, estimate: Estimate }
 
 pub type Estimate =
   | finite(Multiplier)
+  // The fit keeps improving as the effect grows, so there's no best value and no interval.
+  | infinite(Runaway)
   // Among the cases at risk at each event, the factor is constant or follows from earlier ones. The
   // model is fitted without it.
   | redundant
@@ -19,7 +22,18 @@ pub data Multiplier {
   p_value: F64,         // Against a multiplier of 1, by Wald's test.
 }
 
-pub fn multiplier_of(coefficient: F64, standard_error: F64, confidence: F64) -> Multiplier {
+pub fn estimate_of(fate: Fate, coefficient: F64, standard_error: F64, confidence: F64) -> Estimate {
+  claim if fate is :infinite(way) { result is :infinite(flagged) and flagged == way }
+  claim (result is :finite(_)) == (fate == :finite)
+
+  match fate {
+    :finite => :finite(multiplier_of(coefficient, standard_error, confidence))
+    :infinite(way) => :infinite(way)
+    :redundant => :redundant
+  }
+}
+
+fn multiplier_of(coefficient: F64, standard_error: F64, confidence: F64) -> Multiplier {
   margin = statistics.normal_reach(confidence) * standard_error
   Multiplier {
     value: coefficient.exp(),
@@ -31,8 +45,10 @@ pub fn multiplier_of(coefficient: F64, standard_error: F64, confidence: F64) -> 
 }
 
 pub fn Effect.multiplier(self) -> Multiplier? {
+  claim (result is not none) == (@estimate is :finite(_))
+
   match @estimate {
     :finite(multiplier) => multiplier
-    :redundant => none
+    :infinite(_) | :redundant => none
   }
 }

@@ -10,6 +10,10 @@ import ./vectors
 // Some coefficients, the likelihood there, and the factored information of the free ones.
 pub data Point { coefficients: List<F64>, likelihood: Likelihood, information: Cholesky }
 
+pub fn Point.standard_error(self, factor: Size) -> F64 {
+  vectors.length(@information.whiten(vectors.axis(@coefficients.size, factor)))
+}
+
 // The last step is shorter than this many standard errors, and leaves about its square to go.
 const last_step_length = 1e-5
 

@@ -18,6 +18,8 @@ pub data Variation {
 // coefficient, and makes up for that with those of earlier free factors.
 pub data BlindSpot { factor: Size, direction: List<F64> }
 
+pub fn Variation.factor_count(self) -> Size { @free.size + @blind_spots.size }
+
 // This is Gaussian elimination on the differences within risk sets. There are too many of those to
 // list, so each pivot is found by asking for an upset.
 pub fn Variation.of(cohorts: [Cohort], factor_count: Size) -> Variation {

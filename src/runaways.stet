@@ -1,0 +1,122 @@
+// Finds the effects that run toward infinity, and what's left to fit once they have.
+//
+// This goes by the order of the spans, and not by how large a coefficient gets. Along a direction
+// with no upset, the likelihood rises forever. In the limit, a span only competes with those that
+// rank level with it, which is an ordinary model with more strata.
+
+import ./cohorts { Cohort }
+import ./cones
+import ./problems { FitProblem }
+import ./ranking { Rank, find_upset }
+import ./redundancy { Variation }
+import ./spans { Span }
+import ./vectors
+
+// Which way more of a factor moves the event, when its effect has no bound.
+pub type Runaway =
+  // The multiplier runs toward infinity.
+  | sooner
+  // The multiplier runs toward 0, as for a group that had no events.
+  | later
+  // Other factors already decide the order of the events, so this one could run either way.
+  | either_way
+
+pub type Limit {
+  pub readonly cohorts: List<Cohort>,
+  // What varies within those cohorts' risk sets.
+  pub readonly variation: Variation,
+  // One for each factor.
+  pub readonly fates: List<Fate>,
+}
+
+pub type Fate = finite | infinite(Runaway) | redundant
+
+// A direction of length 1 that moves a coefficient by less than this only does so by rounding.
+const least_movement = 1e-10
+
+pub fn Limit.of(take strata: List<Cohort>, factor_count: Size) -> Limit {
+  whole = Variation.of(strata, factor_count)
+  first = endless_direction(strata, whole) else {
+    fates = List<Fate>.filled_by(factor_count, factor => if whole.free.has(factor) {
+      :finite
+    } else {
+      :redundant
+    })
+
+    return Limit { cohorts: strata, variation: whole, fates }
+  }
+
+  (tiers, variation) = follow(first, strata, whole)
+  fates = List.filled_by(factor_count, factor => fate_of(factor, strata, whole, variation))
+  Limit { cohorts: tiers, variation, fates }
+}
+
+// A direction in which the likelihood rises forever. None of the upsets points against such a
+// direction, and they can't all be square to it, so it leans toward their sum.
+fn endless_direction(groups: [Cohort], variation: Variation) -> List<F64>? {
+  var target = vectors.zeros(variation.factor_count())
+  for upset in variation.upsets { vectors.add_scaled(edit target, upset, 1.0) }
+  cones.nearest_open(target, direction => find_upset(groups, direction))
+}
+
+// Goes to the limit along this direction, and then along any that's still endless there.
+fn follow(direction: [F64], groups: [Cohort], before: Variation) -> (List<Cohort>, Variation) {
+  decreases before.free.size
+  claim terminates
+
+  tiers = groups.flat_map(cohort => tiers_of(cohort, direction))
+  after = Variation.of(tiers, direction.size)
+  if after.free.size >= before.free.size { fail FitProblem.ill_conditioned }
+
+  next = endless_direction(tiers, after) else return (tiers, after)
+
+  // allow(deep-input): each level uses up at least one factor.
+  follow(next, tiers, after)
+}
+
+// Splits a cohort into the groups that rank level along a direction.
+fn tiers_of(cohort: Cohort, direction: [F64]) -> List<Cohort> {
+  var ranked =
+    List.filled_by(cohort.spans.size, id => (Rank.of(cohort.spans[id].factors, direction), id))
+  ranked.sort_by(((rank, _)) => rank.low)
+
+  var tiers = List<List<Span>>(), reach = -F64.infinity()
+  for (rank, id) in ranked {
+    if rank.low > reach { tiers.push([]) }
+    tiers[tiers.size - 1].push(cohort.spans[id])
+    reach = max(reach, rank.high)
+  }
+
+  tiers.filter_map(tier => Cohort.of(tier))
+}
+
+// An effect is infinite if the whole data can see it and the limit can't.
+fn fate_of(factor: Size, strata: [Cohort], whole: Variation, in_limit: Variation) -> Fate {
+  if not whole.free.has(factor) { return :redundant }
+
+  is_lost = in_limit.blind_spots.any(
+    spot => whole.free.has(spot.factor)
+      and (spot.factor == factor or spot.direction[factor].abs() > least_movement)
+  )
+  if not is_lost { return :finite }
+
+  match (can_run(factor, 1.0, strata, whole), can_run(factor, -1.0, strata, whole)) {
+    (true, false) => :infinite(:sooner)
+    (false, true) => :infinite(:later)
+    (true, true) => :infinite(:either_way)
+    (false, false) => fail FitProblem.ill_conditioned  // The two searches were rounded differently.
+  }
+}
+
+// Whether some direction with no upset moves this coefficient this way, and no redundant one at
+// all.
+fn can_run(factor: Size, sign: F64, strata: [Cohort], whole: Variation) -> Bool {
+  target = vectors.scaled(vectors.axis(whole.factor_count(), factor), sign)
+  open = cones.nearest_open(target, direction => {
+    var upset = try find_upset(strata, direction)
+    for spot in whole.blind_spots { upset[spot.factor] = 0.0 }
+    vectors.normalized(upset)
+  })
+
+  open is not none
+}

@@ -1,0 +1,108 @@
+import random
+import ../cox { Estimate, Span, fit }
+import ./samples { censored, event, multiplier, with_factor }
+
+fn verdict(estimate: Estimate) -> Text {
+  match estimate {
+    :finite(_) => "finite"
+    :infinite(way) => way.name
+    :redundant => "redundant"
+  }
+}
+
+fn verdicts(spans: [Span]) -> List<Text> {
+  names = List.filled_by(spans[0].factors.size, factor => "x{factor}")
+  fit(names, spans).effects.map(effect => verdict(effect.estimate))
+}
+
+test "a group with no events is flagged, and the rest are fitted as if it weren't there" {
+  spans = with_factor(samples.leukemia(), _ => 0.0) + [censored(30.0, [1.0, 1.0])]
+  model = fit(["placebo", "rare"], spans)
+  expect model.effects[1].estimate == :infinite(:later) and model.effects[1].multiplier() is none
+  expect multiplier(model, 0).coefficient.is_near(1.5721, 5e-5)
+  expect multiplier(model, 0).standard_error.is_near(0.4124, 5e-5)
+}
+
+test "a perfect order is flagged, and the slightest exception makes it finite" {
+  var spans = List.filled_by(200, i => event(F64(i + 1), [-F64(i)]))
+  expect verdicts(spans) == ["sooner"]
+  expect verdicts(with_factor(spans, span => span.stop.sin())) == ["sooner", "either_way"]
+
+  spans[151].factors[0] = -149.999
+  expect multiplier(fit(["x"], spans), 0).coefficient > 10.0
+}
+
+test "an effect is flagged when only a sum of factors orders the events" {
+  spans = [event(1.0, [3.0, -2.0]), event(1.0, [-2.0, 3.0]), censored(2.0, [0.0, 0.0])]
+  expect verdicts(spans) == ["sooner", "sooner"]
+}
+
+// A few spans with small whole factors, so that infinite and redundant effects are common.
+fn tiny_sample(edit rng: random.Rng) -> List<Span> {
+  List.filled_by(2 + rng.below(11), id => {
+    start = F64(rng.below(2) * rng.below(4))
+    Span {
+      start,
+      stop: start + F64(1 + rng.below(5)),
+      outcome: if id == 0 or rng.chance(0.5) { :event } else { :censored },
+      factors: [F64(rng.below(2)), F64(rng.below(3)), F64(rng.below(2))],
+      stratum: if rng.chance(0.8) { "north" } else { "south" },
+    }
+  })
+}
+
+// Tries every direction on a grid. The edges of the cone of directions that never lower the
+// likelihood are cross products of the gaps, so for a tiny sample, -4 to 4 holds them all.
+fn verdicts_by_search(spans: [Span]) -> List<Text> {
+  var gaps = List<List<F64>>()
+  for ended in spans.filter(span => span.outcome == :event) {
+    for rival in spans {
+      if rival.stratum == ended.stratum and rival.start < ended.stop <= rival.stop {
+        gaps.push_unique([0, 1, 2].map(i => ended.factors[i] - rival.factors[i]))
+      }
+    }
+  }
+
+  var open = List<[F64; 3]>(), is_redundant = [false; 3]
+  for cell in 0..9 * 9 * 9 {
+    way = [F64(cell / 81 - 4), F64(cell / 9 % 9 - 4), F64(cell % 9 - 4)]
+    if gaps.any(gap => along(gap, way) < 0.0) { continue }
+    open.push(way)
+    if gaps.all(gap => along(gap, way) == 0.0)
+        and way.find_last_where(step => step != 0.0) is some(last) {
+      is_redundant[last] = true
+    }
+  }
+
+  open.retain(way => [0, 1, 2].all(i => way[i] == 0.0 or not is_redundant[i]))
+  List<Text>.filled_by(
+    3,
+    i => match (open.any(way => way[i] > 0.0), open.any(way => way[i] < 0.0)) {
+      (true, true) => "either_way"
+      (true, false) => "sooner"
+      (false, true) => "later"
+      (false, false) => if is_redundant[i] { "redundant" } else { "finite" }
+    },
+  )
+}
+
+fn along(gap: [F64], way: [F64]) -> F64 { gap[0] * way[0] + gap[1] * way[1] + gap[2] * way[2] }
+
+test "the flags match a search of every direction, in any units and however it's split" (
+  seed: Int,
+) {
+  var rng = random.new(seed)
+  for _ in 0..10 {
+    spans = tiny_sample(edit rng)
+    expected = verdicts_by_search(spans)
+    expect verdicts(spans) == expected
+    expect verdicts(samples.in_pieces(spans, seed)) == expected
+
+    rescaled = spans.map(span => Span {
+      ..span,
+      factors: [span.factors[0] * 1e-7, span.factors[1] * 0.1 + 0.7, span.factors[2] * 3e9],
+    })
+
+    expect verdicts(rescaled) == expected
+  }
+}

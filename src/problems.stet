@@ -8,6 +8,7 @@ pub type FitProblem =
   | repeated_name(Size)
   | bad_span(Size, Flaw)
   | no_events
+  | no_log_time(Size)
   | nearly_redundant(Size)
   | ill_conditioned
   | out_of_steps(Size)
@@ -19,6 +20,7 @@ pub FitProblem is Shown {
       :repeated_name(factor) => "factor {factor} has the same name as an earlier one"
       :bad_span(span, flaw) => "span {span} {flaw.description}"
       :no_events => "no span ends in an event, so there's nothing to compare"
+      :no_log_time(span) => "span {span} has its event at a time that has no logarithm"
       :nearly_redundant(factor) =>
         "factor {factor} is too close to a combination of the earlier ones to be told from them"
       :ill_conditioned => "rounding hides the best fit: look for a factor with extreme values"

@@ -40,7 +40,7 @@ pub fn event_times(spans: [Span]) -> List<F64> {
   claim every span in spans { span.outcome == :censored or result.has(span.stop) }
   claim every time in result { spans.any(span => span.has_event_at(time)) }
 
-  var times = spans.filter_map(span => if span.outcome == :event { some(span.stop) } else { none })
+  var times = spans.filter_map(span => span.event_time())
   times.sort()
   times.dedup()
   times

@@ -15,6 +15,10 @@ pub data Span {
 
 pub fn Span.is_at_risk(self, time: F64) -> Bool { @start < time <= @stop }
 
+pub fn Span.event_time(self) -> F64? {
+  if @outcome == :event { @stop } else { none }
+}
+
 pub fn Span.has_event_at(self, time: F64) -> Bool { @outcome == :event and @stop == time }
 
 // Whether the case was at risk at this time, and came through it.

@@ -1,0 +1,75 @@
+// The scales on which an effect's change over time can be measured.
+
+import ./problems { FitProblem }
+import ./risk_sets
+import ./spans { Span }
+
+// Each scale pools the strata.
+pub type TimeScale =
+  // An event's place in the order of all events, which a few very late ones can't distort.
+  | rank
+  // The Kaplan-Meier share of cases that ended before it. It stands still once a whole risk set has
+  // ended, which can be early if cases enter late.
+  | kaplan_meier
+  | time
+  | log_time
+
+// Each event time's position on a scale, from 0 at the first to 1 at the last.
+pub type Timeline { times: List<F64>, positions: List<F64> }
+
+pub fn Timeline.of(spans: [Span], scale: TimeScale) -> Timeline {
+  times = risk_sets.event_times(spans)
+  values = match scale {
+    :rank => ranks(spans, times)
+    :kaplan_meier => shares_ended(spans, times)
+    :time => times
+    :log_time => {
+      if spans.find_where(span => span.outcome == :event and span.stop <= 0.0) is some(id) {
+        fail FitProblem.no_log_time(id)
+      }
+
+      times.map(time => time.ln())
+    }
+  }
+
+  width = values[values.size - 1] - values[0]
+  if not width.is_finite() { fail FitProblem.ill_conditioned }
+
+  positions = values.map(value => if width > 0.0 { (value - values[0]) / width } else { 0.0 })
+  Timeline { times, positions }
+}
+
+pub fn Timeline.position(self, event_time: F64) -> F64 {
+  @positions[count_before(@times, event_time)]
+}
+
+// Tied events share the mean of their ranks.
+fn ranks(spans: [Span], times: [F64]) -> List<F64> {
+  events = sorted_events(spans)
+  times.map(time => F64(count_before(events, time)) + F64(count_at(events, time) + 1) / 2.0)
+}
+
+fn shares_ended(spans: [Span], times: [F64]) -> List<F64> {
+  events = sorted_events(spans)
+  starts = spans.map(span => span.start).sorted()
+  stops = spans.map(span => span.stop).sorted()
+
+  var shares = List<F64>(), surviving = 1.0
+  for time in times {
+    shares.push(1.0 - surviving)
+    at_risk = count_before(starts, time) - count_before(stops, time)
+    surviving *= 1.0 - F64(count_at(events, time)) / F64(at_risk)
+  }
+
+  shares
+}
+
+fn sorted_events(spans: [Span]) -> List<F64> {
+  spans.filter_map(span => span.event_time()).sorted()
+}
+
+fn count_before(sorted: [F64], time: F64) -> Int { sorted.partition_point(each => each < time) }
+
+fn count_at(sorted: [F64], time: F64) -> Int {
+  sorted.partition_point(each => each <= time) - count_before(sorted, time)
+}

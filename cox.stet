@@ -11,6 +11,8 @@ import ./src/problems
 import ./src/runaways { Limit }
 import ./src/spans
 import ./src/statistics
+import ./src/timelines { Timeline }
+import ./src/trends { Slopes }
 import ./src/units { Units }
 import ./src/vectors
 
@@ -18,11 +20,14 @@ pub type Span = spans.Span
 pub type Outcome = spans.Outcome
 pub type Options = inputs.Options
 pub type Ties = likelihood.Ties
+pub type TimeScale = timelines.TimeScale
 
 pub type Effect = effects.Effect
 pub type Estimate = effects.Estimate
 pub type Multiplier = effects.Multiplier
 pub type Runaway = runaways.Runaway
+pub type Trend = trends.Trend
+pub type Drift = trends.Drift
 pub type Interval = statistics.Interval
 pub type ChiSquareTest = statistics.ChiSquareTest
 
@@ -35,6 +40,8 @@ pub type Model {
   pub readonly log_likelihood: F64,
   // Whether the factors together explain anything, by the likelihood ratio.
   pub readonly overall: ChiSquareTest,
+  // Whether any effect changes over time. It's none if no effect has a trend.
+  pub readonly overall_trend: ChiSquareTest?,
 }
 
 // Fits a model. Each span has one factor for each name, and the spans may come in any order.
@@ -43,6 +50,7 @@ pub fn fit(names: [Text], spans: [Span], options: Options = Options {}) -> Model
   inputs.check_names(names)
   inputs.check_spans(spans, names.size)
 
+  timeline = Timeline.of(spans, options.time_scale)
   units = Units.of(spans, names.size)
   strata = cohorts.by_stratum(spans.map(span => Span {
     ..span,
@@ -54,16 +62,26 @@ pub fn fit(names: [Text], spans: [Span], options: Options = Options {}) -> Model
   peak =
     newton.climb(limit.cohorts, names.size, limit.variation.free, options.ties, options.max_steps)
   gain = peak.likelihood.log_value - without_factors.log_value
+  slopes = Slopes.at(peak, limit.cohorts, timeline, options.ties)
+  finite = limit.variation.free.filter(factor => limit.fates[factor] == :finite)
 
   Model {
     effects: List.filled_by(names.size, factor => {
-      coefficient = peak.coefficients[factor] / units.scales[factor]
-      standard_error = peak.standard_error(factor) / units.scales[factor]
+      scale = units.scales[factor]
+      coefficient = peak.coefficients[factor] / scale
+      standard_error = peak.standard_error(factor) / scale
       estimate =
         effects.estimate_of(limit.fates[factor], coefficient, standard_error, options.confidence)
-      Effect { name: names[factor], estimate }
+      trend = if finite.has(factor) {
+        slopes.trend(factor, scale, options.significance)
+      } else {
+        none
+      }
+
+      Effect { name: names[factor], estimate, trend }
     }),
     log_likelihood: peak.likelihood.log_value,
     overall: ChiSquareTest.of(2.0 * gain, limit.fates.count(fate => fate != :redundant)),
+    overall_trend: slopes.joint_test(finite),
   }
 }

@@ -1,9 +1,11 @@
 // What a fit says about each factor.
 
 import ./runaways { Fate, Runaway }
-import ./statistics { ChiSquareTest, Interval }
+import ./statistics { Interval }
+import ./trends { Trend }
 
-pub data Effect { name: Text, estimate: Estimate }
+// There's no trend unless the estimate is finite, and the data could show a change in it.
+pub data Effect { name: Text, estimate: Estimate, trend: Trend? }
 
 pub type Estimate =
   | finite(Multiplier)
@@ -40,7 +42,7 @@ fn multiplier_of(coefficient: F64, standard_error: F64, confidence: F64) -> Mult
     interval: Interval { low: (coefficient - margin).exp(), high: (coefficient + margin).exp() },
     coefficient,
     standard_error,
-    p_value: ChiSquareTest.of((coefficient / standard_error).powi(2), 1).p_value,
+    p_value: statistics.wald_p_value(coefficient, standard_error),
   }
 }
 

@@ -3,15 +3,19 @@
 import ./likelihood { Ties }
 import ./problems { FitProblem }
 import ./spans { Span, find_flaw, is_sound }
+import ./timelines { TimeScale }
 
 pub data Options {
   ties: Ties = :efron,
-  confidence: F64 = 0.95,  // Of every interval.
-  max_steps: Size = 100,   // Of Newton's method, which usually takes fewer than 10.
+  confidence: F64 = 0.95,         // Of every interval.
+  significance: F64 = 0.05,       // An effect isn't steady if its trend's p-value is below this.
+  time_scale: TimeScale = :rank,  // On which trends are measured.
+  max_steps: Size = 100,          // Of Newton's method, which usually takes fewer than 10.
 }
 
 pub fn check_options(options: Options) {
   if not (0.0 < options.confidence < 1.0) { fail FitProblem.bad_confidence }
+  if not (0.0 < options.significance < 1.0) { fail FitProblem.bad_significance }
 }
 
 pub fn check_names(names: [Text]) {

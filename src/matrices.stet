@@ -54,19 +54,23 @@ const least_pivot_share = 1e-12
 // Factors the wanted columns in order, leaving out each that rounding can't tell from a combination
 // of those before it.
 pub fn Cholesky.of(matrix: Symmetric, wanted: [Size]) -> Cholesky {
-  var factor = Cholesky { columns: [], rows: [] }
+  Cholesky { columns: [], rows: [] }.extended(matrix, wanted)
+}
+
+// Goes on to more columns, of a matrix that's the same in those that are done.
+pub fn Cholesky.extended(take self, matrix: Symmetric, wanted: [Size]) -> Cholesky {
   for column in wanted {
-    var row = factor.whiten(List.filled_by(matrix.size, other => matrix.at(column, other)))
+    var row = @whiten(List.filled_by(matrix.size, other => matrix.at(column, other)))
     diagonal = matrix.at(column, column)
     pivot = diagonal - math.dot(row, row)
     if pivot > least_pivot_share * diagonal {
       row.push(pivot.sqrt())
-      factor.columns.push(column)
-      factor.rows.push(row)
+      @columns.push(column)
+      @rows.push(row)
     }
   }
 
-  factor
+  self
 }
 
 // Solves L y = vector, with an item for each kept column. The dot product of two vectors that have

@@ -5,6 +5,7 @@ import ./spans { Flaw }
 // Spans and factors are given by their positions, counting from 0.
 pub type FitProblem =
   | bad_confidence
+  | bad_significance
   | repeated_name(Size)
   | bad_span(Size, Flaw)
   | no_events
@@ -17,6 +18,7 @@ pub FitProblem is Shown {
   fn text(self) -> Text {
     match self {
       :bad_confidence => "the confidence has to be between 0 and 1"
+      :bad_significance => "the significance has to be between 0 and 1"
       :repeated_name(factor) => "factor {factor} has the same name as an earlier one"
       :bad_span(span, flaw) => "span {span} {flaw.description}"
       :no_events => "no span ends in an event, so there's nothing to compare"

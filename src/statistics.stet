@@ -9,6 +9,11 @@ pub fn ChiSquareTest.of(statistic: F64, degrees_of_freedom: Size) -> ChiSquareTe
   ChiSquareTest { statistic, degrees_of_freedom, p_value }
 }
 
+// How likely an estimate this far from 0 is, on either side, if the truth is 0.
+pub fn wald_p_value(estimate: F64, standard_error: F64) -> F64 {
+  chi_square_tail((estimate / standard_error).powi(2), 1)
+}
+
 // Each two degrees of freedom add one term to the tail, so there's no series to cut short.
 fn chi_square_tail(statistic: F64, degrees: Size) -> F64 {
   if degrees == 0 or statistic <= 0.0 { return 1.0 }

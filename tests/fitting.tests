@@ -79,8 +79,9 @@ test "bad input is refused, with its position" {
   expect fit(["a", "a"], [good]) fails :repeated_name(1)
   expect fit(["a"], []) fails :no_events
   expect fit(["a"], [censored(1.0, [1.0])]) fails :no_events
-  confidence = each(0.0, 1.0, 95.0, F64.nan())
-  expect fit(["a"], [good], Options { confidence }) fails :bad_confidence
+  share = each(0.0, 1.0, 95.0, F64.nan())
+  expect fit(["a"], [good], Options { confidence: share }) fails :bad_confidence
+  expect fit(["a"], [good], Options { significance: share }) fails :bad_significance
 }
 
 test "running out of steps is a failure" {

@@ -90,3 +90,17 @@ pub fn in_pieces(spans: [Span], seed: Int) -> List<Span> {
 pub fn with_factor(spans: [Span], value: fn(Span) -> F64) -> List<Span> {
   spans.map(span => Span { ..span, factors: span.factors + [value(span)] })
 }
+
+// Two groups, watched until time 2. The first has a hazard of 0.5, and the second's coefficient is
+// `early` until time 0.5 and `late` after it.
+pub fn two_groups(seed: Int, count: Size, early: F64, late: F64) -> List<Span> {
+  var rng = random.new(seed)
+  List.filled_by(count, id => {
+    group = F64(id % 2)
+    endurance = -2.0 * (1.0 - rng.float()).ln()
+    early_rate = (early * group).exp()
+    left = endurance - 0.5 * early_rate
+    time = if left < 0.0 { endurance / early_rate } else { 0.5 + left / (late * group).exp() }
+    if time < 2.0 { event(time, [group]) } else { censored(2.0, [group]) }
+  })
+}

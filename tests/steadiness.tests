@@ -1,0 +1,74 @@
+import ../cox { Drift, Model, Options, TimeScale, Trend, fit }
+import ./plain
+import ./samples { censored, event, multiplier, two_groups, with_factor }
+
+fn trend(model: Model, factor: Size) -> Trend { model.effects[factor].trend else panic("no trend") }
+
+test "the ovarian trial has its published tests of steadiness" {
+  model = fit(["age", "status"], samples.ovarian(), Options { time_scale: :kaplan_meier })
+  overall = model.overall_trend else panic("no trend")
+  expect trend(model, 0).chi_square.is_near(0.698, 5e-4)
+  expect trend(model, 1).chi_square.is_near(2.371, 5e-4)
+  expect overall.statistic.is_near(3.633, 5e-4) and overall.degrees_of_freedom == 2
+}
+
+test "with strata, ties and late entry, the test matches the textbook score test" (seed: Int) {
+  var spans = samples.mixed(seed, 60)
+  for edit span in spans { span.factors.truncate(1) }
+  model = fit(["a"], samples.in_pieces(spans, seed), Options { time_scale: :time })
+
+  var score = 0.0, moments = [0.0; 3]
+  for draw in plain.draws(spans, [multiplier(model, 0).coefficient], :efron) {
+    time = spans[draw.id].stop
+    score += time * draw.residual(spans, 0)
+    for power in 0..3 {
+      moments[power] += time.powi(power) * draw.covariance(spans, 0, 0)
+    }
+  }
+
+  variance = moments[2] - moments[1] * moments[1] / moments[0]
+  times = spans.filter_map(span => span.event_time()).sorted()
+  expect trend(model, 0).chi_square.is_near(score * score / variance, 1e-7)
+  expect trend(model, 0).change.is_near(score / variance * (times[times.size - 1] - times[0]), 1e-6)
+}
+
+test "a drift is named the same for harmful and helpful factors, on every scale" {
+  (early, late, expected) =
+    each((1.5, 0.0, Drift.fades), (0.0, 1.5, Drift.grows), (1.5, -1.5, Drift.reverses))
+  sign = each(1.0, -1.0)
+  spans = two_groups(1, 1500, sign * early, sign * late)
+  model = fit(["group"], spans, Options { time_scale: each(TimeScale.all) })
+  expect trend(model, 0).drift == expected
+}
+
+test "about one steady effect in twenty is doubted, or missed by its interval" {
+  var doubted = 0, missed = 0
+  for seed in 0..400 {
+    model = fit(["group"], two_groups(seed, 120, 0.7, 0.7))
+    interval = multiplier(model, 0).interval
+    doubted += Int(trend(model, 0).drift != :steady)
+    missed += Int(not (interval.low < 0.7.exp() < interval.high))
+  }
+
+  // That's 20, give or take two and a half standard deviations.
+  expect 9 <= doubted <= 31
+  expect 9 <= missed <= 31
+}
+
+test "the significance decides how much evidence a drift needs" {
+  model = fit(["age", "status"], samples.ovarian(), Options { significance: 0.2 })
+  expect trend(model, 0).drift == :steady and trend(model, 1).drift != :steady
+}
+
+test "one event time can't show a trend" {
+  model = fit(["a"], [event(1.0, [0.0]), event(1.0, [1.0]), censored(2.0, [0.3])])
+  expect model.effects[0].trend is none and model.overall_trend is none
+}
+
+test "an infinite effect has no trend, and doesn't disturb the others'" {
+  spans = with_factor(samples.leukemia(), _ => 0.0) + [censored(30.0, [1.0, 1.0])]
+  model = fit(["placebo", "rare"], spans)
+  alone = fit(["placebo"], samples.leukemia())
+  expect model.effects[1].trend is none and model.overall_trend?.degrees_of_freedom == 1
+  expect trend(model, 0).chi_square.is_near(trend(alone, 0).chi_square, 1e-9)
+}

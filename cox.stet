@@ -2,7 +2,9 @@
 
 pub module
 
+import ./src/baselines { Baselines }
 import ./src/cohorts
+import ./src/curves
 import ./src/effects
 import ./src/inputs
 import ./src/likelihood
@@ -31,7 +33,13 @@ pub type Drift = trends.Drift
 pub type Interval = statistics.Interval
 pub type ChiSquareTest = statistics.ChiSquareTest
 
+pub type Period = baselines.Period
+pub type Curve = curves.Curve
+pub type Step = curves.Step
+pub type Survival = curves.Survival
+
 pub type FitProblem = problems.FitProblem
+pub type PredictionProblem = problems.PredictionProblem
 pub type Flaw = spans.Flaw
 
 pub type Model {
@@ -42,6 +50,7 @@ pub type Model {
   pub readonly overall: ChiSquareTest,
   // Whether any effect changes over time. It's none if no effect has a trend.
   pub readonly overall_trend: ChiSquareTest?,
+  baselines: Baselines,
 }
 
 // Fits a model. Each span has one factor for each name, and the spans may come in any order.
@@ -83,5 +92,17 @@ pub fn fit(names: [Text], spans: [Span], options: Options = Options {}) -> Model
     log_likelihood: peak.likelihood.log_value,
     overall: ChiSquareTest.of(2.0 * gain, limit.fates.count(fate => fate != :redundant)),
     overall_trend: slopes.joint_test(finite),
+    baselines: Baselines.of(spans, units, limit, peak, options),
   }
+}
+
+// Predicts survival for a new case whose factors never change, from its stratum's first entry to
+// its last exit.
+pub fn Model.survival(self, factors: [F64], stratum: Str = "") -> Curve fails PredictionProblem {
+  @baselines.curve([@baselines.whole_period(factors, stratum)])
+}
+
+// Predicts survival through adjoining periods, for a case that's still going when the first starts.
+pub fn Model.survival_along(self, periods: [Period]) -> Curve fails PredictionProblem {
+  @baselines.curve(periods)
 }

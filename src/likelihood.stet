@@ -30,7 +30,15 @@ pub fn Likelihood.add_scaled(edit self, other: Likelihood, scale: F64) {
 }
 
 // What one event time of one cohort contributes.
-pub data Comparison { time: F64, likelihood: Likelihood }
+pub data Comparison { time: F64, likelihood: Likelihood, hazard: Hazard }
+
+// The hazard at one time, for a case whose factors are all 0.
+pub data Hazard {
+  log_size: F64,
+  variance: F64,  // Of `log_size`, if the coefficients were known.
+  // Of the factors at risk, which is how fast `log_size` falls as coefficients rise.
+  mean: List<F64>,
+}
 
 pub fn evaluate(cohorts: [Cohort], coefficients: [F64], ties: Ties) -> Likelihood {
   var total = Likelihood.zero(coefficients.size)
@@ -69,16 +77,19 @@ fn compare(
   ended_unit = (ended.log_unit - log_unit).exp()
 
   var likelihood = Likelihood.zero(factor_count)
-  var per_survivor = 0.0, per_ended = 0.0, between = 0.0
+  var per_ended = 0.0, between = 0.0
+  var hazard = 0.0, hazard_squares = 0.0
   for earlier, id in events.ended {
     remaining_unit = ended_unit * share_remaining(ties, earlier, events.ended.size)
     total = survivor_unit * survivors.weight + remaining_unit * ended.weight
     likelihood.log_value += log_risks[id] - log_unit - total.ln()
-    per_survivor += survivor_unit / total
+    hazard += 1.0 / total
+    hazard_squares += 1.0 / (total * total)
     per_ended += remaining_unit / total
     between += survivor_unit * survivors.weight * remaining_unit * ended.weight / (total * total)
   }
 
+  per_survivor = survivor_unit * hazard
   for i, mean in ended.mean {
     likelihood.score[i] = math.sum_of(events.ended, id => cohort.spans[id].factors[i] - mean)
       + per_survivor * survivors.weight * (mean - survivors.mean[i])
@@ -87,7 +98,17 @@ fn compare(
   likelihood.information.add_scaled(survivors.scatter, per_survivor)
   likelihood.information.add_scaled(ended.scatter, per_ended)
   likelihood.information.add_squared_gap(ended.mean, survivors.mean, between)
-  Comparison { time: events.time, likelihood }
+
+  survivors_share = survivor_unit * survivors.weight * hazard_squares / hazard
+  Comparison {
+    time: events.time,
+    likelihood,
+    hazard: Hazard {
+      log_size: hazard.ln() - log_unit,
+      variance: hazard_squares / (hazard * hazard),
+      mean: vectors.blend(ended.mean, survivors.mean, survivors_share),
+    },
+  }
 }
 
 // The share of the tied cases' risk that still counts, after `earlier` of their events.

@@ -1,6 +1,7 @@
 // The ways in which a call can fail.
 
 import ./spans { Flaw }
+import ./statistics { Interval }
 
 // Spans and factors are given by their positions, counting from 0.
 pub type FitProblem =
@@ -27,6 +28,32 @@ pub FitProblem is Shown {
         "factor {factor} is too close to a combination of the earlier ones to be told from them"
       :ill_conditioned => "rounding hides the best fit: look for a factor with extreme values"
       :out_of_steps(steps) => "the best fit wasn't reached within max_steps, which is {steps}"
+    }
+  }
+}
+
+// Periods are given by their positions, counting from 0.
+pub type PredictionProblem =
+  | no_periods
+  | bad_period(Size, Flaw)
+  | not_adjoining(Size)
+  | unknown_stratum(Text)
+  | outside_follow_up(Interval)
+  | too_extreme
+  | not_estimable(F64)
+
+pub PredictionProblem is Shown {
+  fn text(self) -> Text {
+    match self {
+      :no_periods => "there's no period to predict"
+      :bad_period(period, flaw) => "period {period} {flaw.description}"
+      :not_adjoining(period) => "period {period} doesn't start where the one before it stops"
+      :unknown_stratum(stratum) => "no case was watched in the stratum \"{stratum}\""
+      :outside_follow_up(watched) =>
+        "the stratum was only watched from {watched.low} to {watched.high}"
+      :too_extreme => "a factor is so far from the data that it overflows"
+      :not_estimable(time) =>
+        "at time {time}, the case's risk depends on an infinite or redundant effect"
     }
   }
 }

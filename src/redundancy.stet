@@ -18,6 +18,15 @@ pub data Variation {
 // coefficient, and makes up for that with those of earlier free factors.
 pub data BlindSpot { factor: Size, direction: List<F64> }
 
+// A gap along a blind spot that's less than this share of the factors' size is only rounding.
+const rounding_share = 1e-9
+
+// Whether the data leaves open how the risks of these two sets of factors compare.
+pub fn BlindSpot.separates(self, a: [F64], b: [F64]) -> Bool {
+  margin = rounding_share * (1.0 + vectors.length(a) + vectors.length(b))
+  not math.dot(a, @direction).is_near(math.dot(b, @direction), margin)
+}
+
 pub fn Variation.factor_count(self) -> Size { @free.size + @blind_spots.size }
 
 // This is Gaussian elimination on the differences within risk sets. There are too many of those to

@@ -20,6 +20,13 @@ pub fn difference(a: [F64], b: [F64]) -> List<F64> {
   List.filled_by(a.size, i => a[i] - b[i])
 }
 
+// The point that's this share of the way from a to b.
+pub fn blend(a: [F64], b: [F64], share: F64) -> List<F64> {
+  require a.size == b.size
+
+  List.filled_by(a.size, i => a[i] + share * (b[i] - a[i]))
+}
+
 pub fn add_scaled(edit total: [F64], vector: [F64], scale: F64) {
   require total.size == vector.size
 

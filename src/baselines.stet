@@ -1,0 +1,146 @@
+// Each stratum's baseline hazard, and the survival that follows from it for a new case.
+
+import math
+import ./curves { Curve, Step, Survival }
+import ./inputs { Options }
+import ./likelihood { Hazard }
+import ./newton { Point }
+import ./problems { PredictionProblem }
+import ./redundancy { BlindSpot }
+import ./runaways { Limit }
+import ./spans { Span, find_flaw }
+import ./statistics { Interval }
+import ./units { Units }
+import ./vectors
+
+// A stretch of a new case's future, over which its factors stay the same.
+pub data Period { start: F64 = 0.0, stop: F64, factors: List<F64>, stratum: Text = "" }
+
+// One stratum, from its first entry to its last exit, with the hazard at each event time in order.
+data Baseline { start: F64, stop: F64, hazards: List<(F64, Hazard)> = [] }
+
+pub type Baselines {
+  by_stratum: Map<Text, Baseline>,
+  units: Units,
+  peak: Point,
+  blind_spots: List<BlindSpot>,
+  reach: F64,  // Of an interval, in standard errors.
+}
+
+pub fn Baselines.of(
+  spans: [Span],
+  take units: Units,
+  limit: Limit,
+  take peak: Point,
+  options: Options,
+) -> Baselines {
+  var by_stratum = Map<Text, Baseline>()
+  for span in spans {
+    if span.start == span.stop { continue }  // It was never at risk.
+    edit baseline =
+      by_stratum.get_or_insert(span.stratum, Baseline { start: span.start, stop: span.stop })
+    baseline.start = min(baseline.start, span.start)
+    baseline.stop = max(baseline.stop, span.stop)
+  }
+
+  for cohort in limit.cohorts {
+    edit baseline = by_stratum.get(cohort.spans[0].stratum) else panic("a cohort has an event")
+    likelihood.each_comparison(cohort, peak.coefficients, options.ties, comparison => {
+      baseline.hazards.push((comparison.time, comparison.hazard))
+    })
+  }
+
+  // An infinite effect splits a stratum into several cohorts, whose times interleave.
+  for _, edit baseline in by_stratum { baseline.hazards.sort_by(((time, _)) => time) }
+
+  reach = statistics.normal_reach(options.confidence)
+  Baselines { by_stratum, units, peak, blind_spots: limit.variation.blind_spots, reach }
+}
+
+// The whole time for which a stratum was watched.
+pub fn Baselines.whole_period(self, factors: [F64], stratum: Str) -> Period {
+  baseline = @by_stratum.get(stratum) else fail PredictionProblem.unknown_stratum(stratum)
+  Period { start: baseline.start, stop: baseline.stop, factors, stratum }
+}
+
+pub fn Baselines.curve(self, periods: [Period]) -> Curve {
+  first = periods.first() else fail PredictionProblem.no_periods
+  var curve = Curve { start: first.start, stop: first.start, steps: [] }
+  var total = CumulativeHazard { gradient: vectors.zeros(@peak.coefficients.size) }
+  for position, period in periods {
+    @check(period, position)
+    if period.start != curve.stop { fail PredictionProblem.not_adjoining(position) }
+
+    curve.steps.append(@steps(period, edit total))
+    curve.stop = period.stop
+  }
+
+  curve
+}
+
+fn Baselines.check(self, period: Period, position: Size) {
+  span = Span {
+    start: period.start,
+    stop: period.stop,
+    outcome: :censored,
+    factors: period.factors,
+  }
+
+  if find_flaw(span, @peak.coefficients.size) is some(flaw) {
+    fail PredictionProblem.bad_period(position, flaw)
+  }
+}
+
+fn Baselines.steps(self, period: Period, edit total: CumulativeHazard) -> List<Step> {
+  baseline =
+    @by_stratum.get(period.stratum) else fail PredictionProblem.unknown_stratum(period.stratum)
+  if period.start < baseline.start or period.stop > baseline.stop {
+    fail PredictionProblem.outside_follow_up(Interval { low: baseline.start, high: baseline.stop })
+  }
+
+  factors = @units.convert(period.factors, period.stratum)
+  if not vectors.length(factors).is_finite() { fail PredictionProblem.too_extreme }
+
+  first = baseline.hazards.partition_point(((time, _)) => time <= period.start)
+  end = baseline.hazards.partition_point(((time, _)) => time <= period.stop)
+  baseline.hazards[first..end].map(((time, hazard)) => {
+    if @blind_spots.any(spot => spot.separates(factors, hazard.mean)) {
+      fail PredictionProblem.not_estimable(time)
+    }
+
+    total.add(hazard, factors, @peak.coefficients)
+    Step { time, survival: @survival(total) }
+  })
+}
+
+// The interval is symmetric in the log of the cumulative hazard, which keeps it between 0 and 1.
+fn Baselines.survival(self, total: CumulativeHazard) -> Survival {
+  from_coefficients = @peak.information.whiten(total.gradient)
+  margin = @reach * (total.variance + math.dot(from_coefficients, from_coefficients)).sqrt()
+  Survival {
+    probability: chance_of_surviving(total.log_size),
+    interval: Interval {
+      low: chance_of_surviving(total.log_size + margin),
+      high: chance_of_surviving(total.log_size - margin),
+    },
+  }
+}
+
+fn chance_of_surviving(log_hazard: F64) -> F64 { (-log_hazard.exp()).exp() }
+
+// It's kept as a logarithm, so that no case's risk can overflow it. `variance` is that logarithm's
+// if the coefficients were known, and `gradient` is how it moves with them.
+data CumulativeHazard { log_size: F64 = -F64.infinity(), variance: F64 = 0.0, gradient: List<F64> }
+
+fn CumulativeHazard.add(edit self, hazard: Hazard, factors: [F64], coefficients: [F64]) {
+  log_added = hazard.log_size + math.dot(factors, coefficients)
+  log_total = max(@log_size, log_added) + (-(@log_size - log_added).abs()).exp().log1p()
+  old_share = (@log_size - log_total).exp()
+  new_share = (log_added - log_total).exp()
+
+  @log_size = log_total
+  @variance = old_share * old_share * @variance + new_share * new_share * hazard.variance
+  for i, value in factors {
+    @gradient[i] = old_share * @gradient[i] + new_share * (value - hazard.mean[i])
+  }
+}

@@ -10,6 +10,7 @@ import ./src/inputs
 import ./src/likelihood
 import ./src/newton
 import ./src/problems
+import ./src/reports
 import ./src/runaways { Limit }
 import ./src/spans
 import ./src/statistics
@@ -50,6 +51,7 @@ pub type Model {
   pub readonly overall: ChiSquareTest,
   // Whether any effect changes over time. It's none if no effect has a trend.
   pub readonly overall_trend: ChiSquareTest?,
+  pub readonly options: Options,
   baselines: Baselines,
 }
 
@@ -92,6 +94,7 @@ pub fn fit(names: [Text], spans: [Span], options: Options = Options {}) -> Model
     log_likelihood: peak.likelihood.log_value,
     overall: ChiSquareTest.of(2.0 * gain, limit.fates.count(fate => fate != :redundant)),
     overall_trend: slopes.joint_test(finite),
+    options,
     baselines: Baselines.of(spans, units, limit, peak, options),
   }
 }
@@ -106,3 +109,9 @@ pub fn Model.survival(self, factors: [F64], stratum: Str = "") -> Curve fails Pr
 pub fn Model.survival_along(self, periods: [Period]) -> Curve fails PredictionProblem {
   @baselines.curve(periods)
 }
+
+// A sentence for each effect that's infinite, redundant, or not known to hold steady.
+pub fn Model.warnings(self) -> List<Text> { @effects.filter_map(reports.warning) }
+
+// A table of the effects, followed by the warnings.
+pub fn Model.summary(self) -> Text { reports.summary(@effects, @options.confidence) }

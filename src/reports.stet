@@ -1,0 +1,70 @@
+// Puts a fit into words.
+
+import unicode
+import ./effects { Effect }
+import ./runaways { Runaway }
+import ./trends { Drift }
+
+// Returns why an effect can't be taken as one steady multiplier, or none if it can.
+pub fn warning(effect: Effect) -> Text? {
+  claim (result is none) == (effect.estimate is :finite(_) and effect.trend?.drift == :steady)
+
+  reason = match effect.estimate {
+    :finite(_) => try drift_reason(effect.trend?.drift)
+    :infinite(way) => runaway_reason(way)
+    :redundant =>
+      "it was left out, since within each risk set it's constant or follows from earlier factors"
+  }
+
+  "{effect.name}: {reason}"
+}
+
+table drift_reason(drift: Drift?) -> Str? {
+  some(:steady)   => none
+  some(:fades)    => "its effect fades over time, so the multiplier is only an average"
+  some(:grows)    => "its effect grows over time, so the multiplier is only an average"
+  some(:reverses) => "its effect reverses over time, so the multiplier is only an average"
+  none            => "the data can't show whether its effect holds steady"
+}
+
+table runaway_reason(way: Runaway) -> Str {
+  :sooner     => "its multiplier runs toward infinity, so it has no interval"
+  :later      => "its multiplier runs toward 0, so it has no interval"
+  :either_way => "its multiplier could run toward 0 or infinity, so it has no interval"
+}
+
+// A table of the effects, followed by their warnings.
+pub fn summary(effects: [Effect], confidence: F64) -> Text {
+  var rows: List<List<Text>> = [
+    ["factor", "multiplier", "{(100.0 * confidence).round_to(10)}% interval", "p", "over time"],
+  ]
+  rows.append(effects.map(row))
+
+  var text = unicode.format_table(rows, [:left, :right, :right, :right])
+  for line in effects.filter_map(warning) { text.add("\n{line}") }
+  text.trim_end()
+}
+
+fn row(effect: Effect) -> List<Text> {
+  match effect.estimate {
+    :finite(multiplier) => [
+      effect.name,
+      number_text(multiplier.value),
+      "{number_text(multiplier.interval.low)} to {number_text(multiplier.interval.high)}",
+      if multiplier.p_value < 0.001 { "<0.001" } else { multiplier.p_value.to_fixed(3) },
+      effect.trend?.drift.name else "untested",
+    ]
+    :infinite(_) => [effect.name, "unbounded"]
+    :redundant => [effect.name, "redundant"]
+  }
+}
+
+// Three places would hide a tiny multiplier, or one near 1, as for a factor in small units.
+fn number_text(value: F64) -> Text {
+  if value < 0.001 { return "<0.001" }
+  if value > 1e6 { return ">1000000" }
+
+  var places = 3
+  while places < 15 and value != 1.0 and value.round_to(places - 1) == 1.0 { places += 1 }
+  value.to_fixed(places)
+}

@@ -1,0 +1,31 @@
+import ../cox { fit }
+import ../tests/samples { censored, event, two_groups, with_factor }
+
+test "a multiplier isn't rounded to 0 or to 1" {
+  expect [2.5, 1.0, 1.000023, 1e-9, F64.infinity()].map(number_text)
+    == ["2.500", "1.000", "1.000023", "<0.001", ">1000000"]
+}
+
+test "a summary gives no number for an infinite or redundant effect, and says why" {
+  spans = with_factor(samples.leukemia(), _ => 0.0) + [censored(30.0, [1.0, 1.0])]
+  model = fit(["placebo", "rare", "drug"], with_factor(spans, span => 1.0 - span.factors[0]))
+  expect model.summary() == """
+    factor   multiplier     95% interval       p  over time
+    placebo       4.817  2.147 to 10.809  <0.001  steady
+    rare      unbounded
+    drug      redundant
+
+    rare: its multiplier runs toward 0, so it has no interval
+    drug: it was left out, since within each risk set it's constant or follows from earlier factors
+    """
+}
+
+test "only an effect that isn't known to hold steady gets a warning" {
+  expect fit(["placebo"], samples.leukemia()).warnings().is_empty()
+  expect fit(["offer"], two_groups(1, 1500, -1.5, 0.0)).warnings()
+    == ["offer: its effect fades over time, so the multiplier is only an average"]
+  expect fit(["wear"], two_groups(1, 1500, 0.0, 1.5)).warnings()
+    == ["wear: its effect grows over time, so the multiplier is only an average"]
+  expect fit(["a"], [event(1.0, [0.0]), event(1.0, [1.0])]).warnings()
+    == ["a: the data can't show whether its effect holds steady"]
+}

@@ -40,12 +40,19 @@ pub fn climb(
   }
 
   for _ in 0..max_steps {
-    next = step_from(point, cohorts, ties) else fail FitProblem.ill_conditioned
+    next =
+      step_from(point, cohorts, ties) else fail FitProblem.nearly_infinite(point.flattest_factor())
     if has_settled(point, next) { return next }
     point = next
   }
 
+  if max_steps > 0 and point.is_level() { fail FitProblem.nearly_infinite(point.flattest_factor()) }
   fail FitProblem.out_of_steps(max_steps)
+}
+
+fn Point.flattest_factor(self) -> Size {
+  flattest = @information.columns.max_by(factor => @standard_error(factor))
+  flattest else panic("a climb with nothing free can't be stuck")
 }
 
 fn point_at(cohorts: [Cohort], take coefficients: List<F64>, free: [Size], ties: Ties) -> Point {
@@ -81,12 +88,15 @@ fn is_uphill(from: Likelihood, to: Likelihood, step: [F64]) -> Bool {
     or math.dot(to.score, step) >= 0.0
 }
 
+fn Point.is_level(self) -> Bool {
+  vectors.length(@information.whiten(@likelihood.score)) <= last_step_length
+}
+
 // A short step isn't enough. While an outlier dominates the information, steps are short although
 // the peak is far off, and each one changes the information severalfold.
 fn has_settled(point: Point, next: Point) -> Bool {
-  vectors.length(point.information.whiten(point.likelihood.score)) <= last_step_length
-    and point.information.columns.all(column => {
-      before = point.likelihood.information.at(column, column)
-      next.likelihood.information.at(column, column).is_near(before, settled_share * before)
-    })
+  point.is_level() and point.information.columns.all(column => {
+    before = point.likelihood.information.at(column, column)
+    next.likelihood.information.at(column, column).is_near(before, settled_share * before)
+  })
 }

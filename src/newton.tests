@@ -22,5 +22,5 @@ test "a rare, strong factor is fitted" {
 
 test "a climb that doesn't reach a peak fails" {
   endless = cohorts.by_stratum([event(1.0, [1.0]), censored(2.0, [0.0])])
-  expect climb(endless, 1, [0], :efron, 60) fails :out_of_steps(60)
+  expect climb(endless, 1, [0], :efron, 60) fails :nearly_infinite(0)
 }

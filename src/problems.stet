@@ -12,6 +12,7 @@ pub type FitProblem =
   | no_events
   | no_log_time(Size)
   | nearly_redundant(Size)
+  | nearly_infinite(Size)
   | ill_conditioned
   | out_of_steps(Size)
 
@@ -26,6 +27,8 @@ pub FitProblem is Shown {
       :no_log_time(span) => "span {span} has its event at a time that has no logarithm"
       :nearly_redundant(factor) =>
         "factor {factor} is too close to a combination of the earlier ones to be told from them"
+      :nearly_infinite(factor) =>
+        "factor {factor} has an effect so near to infinite that rounding hides its best value"
       :ill_conditioned => "rounding hides the best fit: look for a factor with extreme values"
       :out_of_steps(steps) => "the best fit wasn't reached within max_steps, which is {steps}"
     }

@@ -1,0 +1,59 @@
+// Small samples of awkward shapes, in which effects are often huge, infinite or tangled together.
+
+import random
+import ../cox { Span, fit }
+import ./samples { censored, event }
+
+type Shape = bell | common | rare | count | skewed | decaying | with_outliers
+
+fn draw(edit rng: random.Rng, shape: Shape) -> F64 {
+  match shape {
+    :bell => 2000.0 + rng.normal()
+    :common => F64(rng.below(2))
+    :rare => F64(Int(rng.chance(0.08)))
+    :count => 0.1 * F64(rng.below(5))
+    :skewed => (2.0 * rng.normal()).exp()
+    :decaying => (-40.0 * rng.float()).exp()
+    :with_outliers => if rng.chance(0.05) { 999_999.0 } else { rng.normal() }
+  }
+}
+
+fn awkward_sample(seed: Int) -> List<Span> {
+  var rng = random.new(seed)
+  shapes = List.filled_by(1 + rng.below(8), _ => Shape.all[rng.below(Shape.all.size)])
+  List.filled_by(3 + rng.below(60), id => {
+    start = F64(rng.below(2) * rng.below(20))
+    Span {
+      start,
+      stop: start + F64(1 + rng.below(30)),
+      outcome: if id == 0 or rng.chance(0.4) { :event } else { :censored },
+      factors: shapes.map(shape => draw(edit rng, shape)),
+    }
+  })
+}
+
+test "awkward samples are fitted, and the same way when they're split" {
+  seed = each(0..400)
+  spans = awkward_sample(seed)
+  names = List.filled_by(spans[0].factors.size, factor => "x{factor}")
+  model = fit(names, spans)
+  split = fit(names, samples.in_pieces(spans, seed))
+
+  expect split.log_likelihood.is_near(model.log_likelihood, 1e-8)
+  for factor, effect in model.effects {
+    if effect.multiplier() is some(expected) {
+      found = samples.multiplier(split, factor)
+      expect found.coefficient.is_near(expected.coefficient, 1e-6 * expected.standard_error)
+    } else {
+      expect split.effects[factor].estimate == effect.estimate
+    }
+  }
+}
+
+test "an effect that only a case of no weight keeps finite is named, and gets no interval" {
+  spans = samples.with_factor(samples.leukemia(), _ => 0.0)
+    + [event(0.5, [1.0, 1.0]), censored(40.0, [-999_999.0, 1.0])]
+
+  expect fit(["placebo", "rare"], spans) fails :nearly_infinite(1)
+  expect fit(["a", "b", "c", "d", "e"], awkward_sample(3712)) fails :nearly_infinite(1)
+}

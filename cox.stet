@@ -63,11 +63,7 @@ pub fn fit(names: [Text], spans: [Span], options: Options = Options {}) -> Model
 
   timeline = Timeline.of(spans, options.time_scale)
   units = Units.of(spans, names.size)
-  strata = cohorts.by_stratum(spans.map(span => Span {
-    ..span,
-    factors: units.convert(span.factors, span.stratum),
-  }))
-
+  strata = cohorts.by_stratum(units.convert_spans(spans))
   without_factors = likelihood.evaluate(strata, vectors.zeros(names.size), options.ties)
   limit = Limit.of(strata, names.size)
   peak =

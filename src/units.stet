@@ -41,6 +41,16 @@ pub fn Units.convert(self, factors: [F64], stratum: Str) -> List<F64> {
   List.filled_by(factors.size, i => offset(factors[i], origins[i]) / @scales[i])
 }
 
+// The spans come back in order of time, and so do their factors in memory, which makes each pass
+// over the risk sets of a large fit much faster.
+pub fn Units.convert_spans(self, spans: [Span]) -> List<Span> {
+  order = List.filled_by(spans.size, id => (spans[id].stop, id)).sorted()
+  order.map(((_, id)) => {
+    span = spans[id]
+    Span { ..span, factors: @convert(span.factors, span.stratum) }
+  })
+}
+
 fn scale_of(take distances: List<F64>) -> F64 {
   largest = distances.max() else return 1.0  // The factor is constant, so any scale will do.
   if not largest.is_finite() { fail FitProblem.ill_conditioned }

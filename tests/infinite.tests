@@ -37,6 +37,25 @@ test "an effect is flagged when only a sum of factors orders the events" {
   expect verdicts(spans) == ["sooner", "sooner"]
 }
 
+test "a group that all ends before any other case counts as a stratum of its own" {
+  usual = samples.leukemia()
+  quick = usual.map(span => Span { ..span, stop: span.stop / 100.0 })
+  model = fit(["placebo", "quick"], with_factor(usual, _ => 0.0) + with_factor(quick, _ => 1.0))
+  expect model.effects[1].estimate == :infinite(:sooner)
+  expect multiplier(model, 0).coefficient.is_near(1.5721, 5e-5)
+  expect multiplier(model, 0).standard_error.is_near(0.4124 / 2.0.sqrt(), 5e-5)
+}
+
+test "two groups that are infinitely worse than a third are still compared with each other" {
+  spans = with_factor(samples.leukemia(), span => 1.0 - span.factors[0])
+  model = fit(["placebo", "drug"], spans + [censored(30.0, [0.0, 0.0])])
+  expect model.effects.all(effect => effect.estimate == :infinite(:sooner))
+
+  found = model.survival([1.0, 0.0]).steps[5].survival
+  expected = fit(["placebo"], samples.leukemia()).survival([1.0]).steps[5].survival
+  expect found.probability.is_near(expected.probability, 1e-9)
+}
+
 // A few spans with small whole factors, so that infinite and redundant effects are common.
 fn tiny_sample(edit rng: random.Rng) -> List<Span> {
   List.filled_by(2 + rng.below(11), id => {

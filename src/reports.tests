@@ -29,3 +29,16 @@ test "only an effect that isn't known to hold steady gets a warning" {
   expect fit(["a"], [event(1.0, [0.0]), event(1.0, [1.0])]).warnings()
     == ["a: the data can't show whether its effect holds steady"]
 }
+
+test "a warning says which way an effect runs or turns" {
+  expect fit(
+    ["a", "b"],
+    [event(1.0, [1.0, 0.0]), censored(2.0, [0.0, 1.0]), censored(2.0, [0.0, -1.0])],
+  ).warnings()
+    == [
+      "a: its multiplier runs toward infinity, so it has no interval",
+      "b: its multiplier could run toward 0 or infinity, so it has no interval",
+    ]
+  expect fit(["surgery"], two_groups(1, 1500, 1.5, -1.5)).warnings()
+    == ["surgery: its effect reverses over time, so the multiplier is only an average"]
+}

@@ -10,6 +10,17 @@
 2. Splitting a span into adjoining pieces with the same factors changes no risk set, and so changes no result by more than rounding.
 3. An effect that runs toward infinity is flagged and gets no ordinary interval. One that's merely large isn't flagged.
 4. The multipliers that I'm given are the ones that fit my data best. If they can't be found, I'm told so.
-5. Predicted survival stays between 0 and 1, never rises, and isn't given for a time or a case that the data says nothing about.
+5. Predicted survival stays between 0 and 1, never rises, and isn't given before its stratum's first entry or after its last exit.
 6. An effect that clearly fades or grows gets a warning that says which, and a steady one is warned about only as often as the significance level allows.
 7. Bad data is refused, with its position. It's never skipped.
+
+## Other rules
+- Times tie only if they're exactly equal, so round any that were computed. They may be negative, except for events on the `:log_time` scale.
+- A censored span of no length is accepted, and is never at risk.
+- Factors must have different names, and a fit needs at least one event.
+- In deciding what's infinite or redundant, two spans rank level if they differ by less than 1e-11 of their distance from their stratum's median, with every factor scaled to its typical spread.
+- A fit fails, and names the factor, if one is nearly but not exactly redundant (to about one part in a million), or if an effect is finite but so flat that rounding hides its peak.
+- A prediction is refused for a case that breaks the relation which made a factor redundant.
+- Survival only falls at its stratum's event times. So it stays level through a gap in which no case was watched, and is 1 with no interval before the first event, or in a stratum that has none.
+- Each effect's trend is tested at the significance level by itself, with no correction for how many there are.
+- An effect reverses only if it's significant on both sides of its crossing. Otherwise it fades or grows, by whether its average moves toward or away from a multiplier of 1.

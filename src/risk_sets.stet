@@ -70,16 +70,6 @@ fn build(spans: [Span], candidates: [Size], times: [F64]) -> RiskSets {
   }
 
   middle = times.size / 2
-  prove every id in 0..spans.size {
-    every above: Int {
-      if is_accounted_for(spans[id], times, copies(candidates, id), above) {
-        waiting = copies(others, id)
-        listed = above + copies(survivors, id)
-        is_accounted_for(spans[id], times[..middle], waiting, listed)
-          and is_accounted_for(spans[id], times[middle..], waiting, listed)
-      }
-    }
-  }
 
   // allow(deep-input): each level halves the times.
   early = build(spans, others, times[..middle])

@@ -33,7 +33,7 @@ chance of lasting to 6: 0.80
 demo/main.stet is a larger example, with strata, an effect that fades and one that's infinite. Build it with `stet build demo/main.stet -o tmp/demo`.
 
 ## The data
-A span is a stretch of time over which one case's factors stayed the same. It's at risk after its `start`, up to and including its `stop`. When a factor changes, end the span as `:censored` and begin another, which `span.split_at(time)` does for you. A span may name a `stratum`, such as a site, and is then only compared with spans of that stratum. Factors are numbers, so give a category a factor of 0 or 1 for each of its values but one.
+A span is a stretch of time over which one case's factors stayed the same. It's at risk after its `start`, up to and including its `stop`. When a factor changes, end the span as `:censored` and begin another. `span.split_at(time)` makes the two pieces. A span may name a `stratum`, such as a site, and is then only compared with spans of that stratum. Factors are numbers, so give a category a factor of 0 or 1 for each of its values but one.
 
 ## The model
 | Name | What it gives |

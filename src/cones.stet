@@ -63,6 +63,8 @@ fn resolve(vector: [F64], walls: [Wall]) -> (List<F64>, List<F64>) {
 
 // Moves the pushes toward those that leave least of the target, dropping each wall that would pull.
 fn balance(edit walls: List<Wall>, target: [F64]) {
+  claim terminates
+
   loop {
     decreases walls.size
 

@@ -128,9 +128,8 @@ fn Slopes.is_reversed_at(self, factor: Size, crossing: F64, significance: F64) -
     if not information.columns.has(factor) { return none }
 
     effect = information.solve(side.score)[factor]
-    error = Point { coefficients: copy coefficients, likelihood: side, information }.standard_error(
-      factor
-    )
+    without_effect = Point { coefficients: copy coefficients, likelihood: side, information }
+    error = without_effect.standard_error(factor)
     if statistics.wald_p_value(effect, error) < significance { some(effect) } else { none }
   })
 

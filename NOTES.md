@@ -18,7 +18,7 @@
 - Times tie only if they're exactly equal, so round any that were computed. They may be negative, except for events on the `:log_time` scale.
 - A censored span of no length is accepted, and is never at risk.
 - Factors must have different names, and a fit needs at least one event.
-- In deciding what's infinite or redundant, two spans rank level if they differ by less than 1e-11 of their distance from their stratum's median, with every factor scaled to its typical spread.
+- In deciding what's infinite or redundant, two spans rank level if they differ by less than about 1e-11 of the factors' typical spread (or of their own distance from the median, if that's more), or 1e-15 of a factor's whole range.
 - A fit fails, and names the factor, if one is nearly but not exactly redundant (to about one part in a million), or if an effect is finite but so flat that rounding hides its peak.
 - A prediction is refused for a case that breaks the relation which made a factor redundant.
 - Survival only falls at its stratum's event times. So it stays level through a gap in which no case was watched, and is 1 with no interval before the first event, or in a stratum that has none.

@@ -17,7 +17,9 @@ pub data Rank { low: F64, high: F64 }
 // The direction has to have a length of 1.
 pub fn Rank.of(factors: [F64], direction: [F64], margin_share: F64 = tie_share) -> Rank {
   position = math.dot(factors, direction)
-  margin = margin_share * vectors.length(factors)
+
+  // A span near the origin still has the rounding of its factors from before they were centered.
+  margin = margin_share * (1.0 + vectors.length(factors))
   Rank { low: position - margin, high: position + margin }
 }
 

@@ -37,6 +37,8 @@ pub fn Units.of(spans: [Span], factor_count: Size) -> Units {
 }
 
 pub fn Units.convert(self, factors: [F64], stratum: Str) -> List<F64> {
+  require @origins.has(stratum)
+
   origins = @origins.get(stratum) else panic("the stratum was among the spans")
   List.filled_by(factors.size, i => offset(factors[i], origins[i]) / @scales[i])
 }

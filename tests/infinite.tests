@@ -32,6 +32,11 @@ test "a perfect order is flagged, and the slightest exception makes it finite" {
   expect multiplier(fit(["x"], spans), 0).coefficient > 10.0
 }
 
+test "an outlier doesn't make an effect look infinite" {
+  spans = samples.leukemia() + [censored(40.0, [each(-1e4, -1e9, -1e14)])]
+  expect multiplier(fit(["placebo"], spans), 0).coefficient.is_near(1.5721, 5e-5)
+}
+
 test "an effect is flagged when only a sum of factors orders the events" {
   spans = [event(1.0, [3.0, -2.0]), event(1.0, [-2.0, 3.0]), censored(2.0, [0.0, 0.0])]
   expect verdicts(spans) == ["sooner", "sooner"]

@@ -18,6 +18,12 @@ test "a factor that adds nothing is flagged, and the others are fitted without i
   expect multiplier(model, 0).standard_error.is_near(expected.standard_error, 1e-9)
 }
 
+test "rounding in spans near the median doesn't hide a redundant factor" {
+  spans = samples.mixed(16136, 80)
+  extended = with_factor(spans, span => 32.0 + 1.8 * span.factors[0] - 0.1 * span.factors[1])
+  expect fit(["a", "b", "extra"], extended).effects[2].estimate == :redundant
+}
+
 test "a factor that changes for every case at once is redundant" {
   summer: List<Span> = [event(1.0, [30.0]), censored(2.0, [30.0])]
   winter = summer.map(span => Span { ..span, start: 2.0, stop: span.stop + 2.0, factors: [-5.0] })

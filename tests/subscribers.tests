@@ -1,0 +1,86 @@
+// Subscribers who may have come by a promotion, and may pay monthly. Most do both or neither.
+
+import random
+import ../cox { Drift, Model, Options, Span, Ties, TimeScale, fit }
+import ./samples { censored, event, multiplier }
+
+const names: List<Text> = ["promo", "monthly"]
+
+// What a factor multiplies the rate of canceling by, in each quarter of the year.
+type Course = [Int; 4]
+
+const early: Course = [4, 1, 1, 1]
+const late: Course = [1, 1, 4, 4]
+const constant: Course = [2, 2, 2, 2]
+
+// Each month, 1% of those who are left cancel, times the multipliers and rounded down.
+fn group(size: Size, factors: List<F64>, promo: Course, monthly: Course) -> List<Span> {
+  var spans = List<Span>()
+  for month in 0..12 {
+    percent = (if factors[0] == 1.0 { promo[month / 3] } else { 1 })
+      * (if factors[1] == 1.0 { monthly[month / 3] } else { 1 })
+    spans.grow_by((size - spans.size) * percent / 100, event(F64(month + 1), factors))
+  }
+
+  spans.grow_to(size, censored(12.0, factors))
+  spans
+}
+
+fn subscribers(promo: Course, monthly: Course) -> List<Span> {
+  group(1600, [0.0, 0.0], promo, monthly)
+    + group(1600, [1.0, 1.0], promo, monthly)
+    + group(400, [1.0, 0.0], promo, monthly)
+    + group(400, [0.0, 1.0], promo, monthly)
+}
+
+fn drifts(model: Model) -> List<Drift> {
+  model.effects.map(effect => effect.trend?.drift else panic("no trend"))
+}
+
+test "only the factors that drift are warned about, on every scale and with either kind of ties" {
+  (promo, monthly, events, expected) = each(
+    (early, constant, 885, [Drift.fades, :steady]),
+    (late, constant, 1094, [Drift.grows, :steady]),
+    (early, late, 868, [Drift.fades, :grows]),
+    (constant, constant, 954, [Drift.steady, :steady]),
+  )
+
+  spans = subscribers(promo, monthly)
+  expect spans.count(span => span.outcome == :event) == events
+
+  model = fit(names, spans, Options { time_scale: each(TimeScale.all), ties: each(Ties.all) })
+  expect drifts(model) == expected
+  expect model.warnings().size == expected.count(drift => drift != :steady)
+}
+
+test "a fading promotion has the average multipliers, and shows in the test of all effects" {
+  model = fit(names, subscribers(early, constant))
+  expect multiplier(model, 0).value.is_near(1.876, 5e-4)
+  expect multiplier(model, 1).value.is_near(2.049, 5e-4)
+  expect model.overall_trend is some(overall) and overall.statistic.is_near(61.42, 5e-3)
+}
+
+fn drawn_subscriber(edit rng: random.Rng) -> Span {
+  promo = F64(rng.below(2))
+  monthly = if rng.chance(0.8) { promo } else { 1.0 - promo }
+  late_hazard = 0.02 * 2.0.pow(monthly)
+  early_hazard = late_hazard * 4.0.pow(promo)
+  endurance = -(1.0 - rng.float()).ln()
+  left = endurance - 3.0 * early_hazard
+  time = if left < 0.0 { endurance / early_hazard } else { 3.0 + left / late_hazard }
+  if time < 12.0 { event(time, [promo, monthly]) } else { censored(12.0, [promo, monthly]) }
+}
+
+test "in drawn samples, a fading promotion is found and paying monthly is seldom blamed" {
+  set_time_limit(120s)
+
+  var warned = [0; 2]
+  for seed in 0..400 {
+    var rng = random.new(seed)
+    model = fit(names, List.filled_by(2000, _ => drawn_subscriber(edit rng)))
+    for factor, drift in drifts(model) { warned[factor] += Int(drift != :steady) }
+  }
+
+  expect warned[0] >= 380
+  expect warned[1] <= 40
+}

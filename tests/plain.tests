@@ -66,3 +66,37 @@ pub fn score(spans: [Span], all: [Draw], a: Size) -> F64 {
 pub fn information(spans: [Span], all: [Draw], a: Size, b: Size) -> F64 {
   total(all.size, i => all[i].covariance(spans, a, b))
 }
+
+// Solves matrix × x = vector by Gauss-Jordan elimination. The matrix must be positive definite.
+pub fn solve(matrix: [List<F64>], vector: [F64]) -> List<F64> {
+  size = vector.size
+  var rows = List.filled_by(size, i => matrix[i] + [vector[i]])
+  for i in 0..size {
+    pivot = rows[i].map(cell => cell / rows[i][i])
+    rows = rows.map(row => List.filled_by(size + 1, j => row[j] - row[i] * pivot[j]))
+    rows[i] = pivot
+  }
+
+  rows.map(row => row[size])
+}
+
+pub data Slope { estimate: F64, variance: F64 }
+
+// Each coefficient's change per unit of time, by one step of Newton's method in the model that
+// gives every coefficient a slope.
+pub fn slopes(spans: [Span], all: [Draw]) -> List<Slope> {
+  count = spans[0].factors.size
+  times = all.map(draw => spans[draw.id].stop)
+  scores = List.filled_by(2 * count, a => {
+    total(all.size, i => times[i].powi(a / count) * all[i].residual(spans, a % count))
+  })
+
+  matrix = List.filled_by(2 * count, a => List.filled_by(2 * count, b => total(all.size, i => {
+    times[i].powi(a / count + b / count) * all[i].covariance(spans, a % count, b % count)
+  })))
+
+  List.filled_by(count, a => Slope {
+    estimate: solve(matrix, scores)[count + a],
+    variance: solve(matrix, List.filled_by(2 * count, b => F64(Int(b == count + a))))[count + a],
+  })
+}

@@ -1,4 +1,5 @@
-import ../cox { Drift, Model, Options, TimeScale, Trend, fit }
+import random
+import ../cox { Drift, Model, Options, Ties, TimeScale, Trend, fit }
 import ./plain
 import ./samples { censored, event, multiplier, two_groups, with_factor }
 
@@ -30,6 +31,24 @@ test "with strata, ties and late entry, the test matches the textbook score test
   times = spans.filter_map(span => span.event_time()).sorted()
   expect trend(model, 0).chi_square.is_near(score * score / variance, 1e-7)
   expect trend(model, 0).change.is_near(score / variance * (times[times.size - 1] - times[0]), 1e-6)
+}
+
+test "with several factors, each trend is its slope in the model where all have one" (seed: Int) {
+  ties = each(Ties.all)
+  var rng = random.stream(seed, 2), spans = samples.mixed(seed, 60)
+  for edit span in spans {
+    span.factors.push(span.factors[0] + span.factors[1] + rng.normal())
+  }
+
+  model = fit(["a", "b", "c"], spans, Options { ties, time_scale: :time })
+
+  draws = plain.draws(spans, [0, 1, 2].map(factor => multiplier(model, factor).coefficient), ties)
+  times = spans.filter_map(span => span.event_time()).sorted()
+  for factor, slope in plain.slopes(spans, draws) {
+    found = trend(model, factor)
+    expect found.chi_square.is_near(slope.estimate.powi(2) / slope.variance, 1e-6)
+    expect found.change.is_near(slope.estimate * (times[times.size - 1] - times[0]), 1e-6)
+  }
 }
 
 test "a drift is named the same for harmful and helpful factors, on every scale" {

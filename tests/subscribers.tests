@@ -60,6 +60,28 @@ test "a fading promotion has the average multipliers, and shows in the test of a
   expect model.overall_trend is some(overall) and overall.statistic.is_near(61.42, 5e-3)
 }
 
+test "a drift between two infinite effects isn't blamed on a finite one" {
+  // Those in neither group never cancel, so only the gap between the two groups is finite.
+  spans = samples.with_factor(subscribers(early, constant), span => 1.0 - span.factors[0])
+    + [censored(12.0, [0.0, 0.0, 0.0])]
+
+  model = fit(["promo", "monthly", "referral"], spans)
+  expect model.effects[0].estimate == :infinite(:sooner)
+  expect model.effects[1].trend?.drift == :steady
+}
+
+test "two effects whose changes can't be told apart have no trends" {
+  // The factors differ only at the first event time.
+  spans = subscribers(early, constant).map(span => if span.factors[0] == span.factors[1] {
+    span
+  } else {
+    Span { ..span, stop: 1.0, outcome: if span.stop == 1.0 { :event } else { :censored } }
+  })
+
+  model = fit(names, spans, Options { time_scale: each(TimeScale.all) })
+  expect model.effects.all(effect => effect.estimate is :finite(_) and effect.trend is none)
+}
+
 fn drawn_subscriber(edit rng: random.Rng) -> Span {
   promo = F64(rng.below(2))
   monthly = if rng.chance(0.8) { promo } else { 1.0 - promo }

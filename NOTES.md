@@ -11,7 +11,7 @@
 3. An effect that runs toward infinity is flagged and gets no ordinary interval. One that's merely large isn't flagged.
 4. The multipliers that I'm given are the ones that fit my data best. If they can't be found, I'm told so.
 5. Predicted survival stays between 0 and 1, never rises, and isn't given before its stratum's first entry or after its last exit.
-6. An effect that clearly fades or grows gets a warning that says which, and a steady one is warned about only as often as the significance level allows.
+6. An effect that clearly fades or grows gets a warning that says which, and a steady one is warned about only about as often as the significance level allows, even beside a related factor that drifts.
 7. Bad data is refused, with its position. It's never skipped.
 
 ## Other rules
@@ -23,4 +23,5 @@
 - A prediction is refused for a case that breaks the relation which made a factor redundant.
 - Survival only falls at its stratum's event times. So it stays level through a gap in which no case was watched, and is 1 with no interval before the first event, or in a stratum that has none.
 - Each effect's trend is tested at the significance level by itself, with no correction for how many there are.
+- An effect has no trend if a change in it would look exactly like a change in the others. Its warning says that the data can't show whether it holds steady.
 - An effect reverses only if it's significant on both sides of its crossing. Otherwise it fades or grows, by whether its average moves toward or away from a multiplier of 1.

@@ -63,7 +63,9 @@ A `trend` has a `p_value`, and a `drift` of `:steady`, `:fades`, `:grows` or `:r
 | `time_scale` | `:rank` | The scale for trends. The others are `:kaplan_meier` (R's default), `:time` and `:log_time`. |
 | `max_steps` | 100 | The most steps of Newton's method. |
 
-A multiplier has Wald's interval, and survival a log-log interval that counts the uncertainty in both the baseline and the coefficients. The test of steadiness is Grambsch and Therneau's score test.
+A multiplier has Wald's interval, and survival a log-log interval that counts the uncertainty in both the baseline and the coefficients.
+
+The test of steadiness is Grambsch and Therneau's score test, and `overall_trend` and a one-factor fit match its published figures. With several factors, each effect's figures differ from those, as from R's `cox.zph`. That tests one effect while holding the others steady, so it blames a factor for the drift of a related one. Here the others may change too, and only what they can't explain counts. In the ovarian cancer trial, on the `:kaplan_meier` scale, age and status get chi-squares of 1.26 and 2.94, where the published ones are 0.70 and 2.37.
 
 A million spans with 10 factors take about 10 seconds and 700 MB, as measured by bench/main.stet.
 

@@ -25,6 +25,10 @@ pub fn Symmetric.at(self, row: Size, column: Size) -> F64 {
   @cells[row_start(max(row, column)) + min(row, column)]
 }
 
+pub fn Symmetric.row(self, row: Size) -> List<F64> {
+  List.filled_by(@size, column => @at(row, column))
+}
+
 pub fn Symmetric.scale(edit self, by: F64) {
   for edit cell in @cells { cell *= by }
 }
@@ -60,7 +64,7 @@ pub fn Cholesky.of(matrix: Symmetric, wanted: [Size]) -> Cholesky {
 // Goes on to more columns, of a matrix that's the same in those that are done.
 pub fn Cholesky.extended(take self, matrix: Symmetric, wanted: [Size]) -> Cholesky {
   for column in wanted {
-    var row = @whiten(List.filled_by(matrix.size, other => matrix.at(column, other)))
+    var row = @whiten(matrix.row(column))
     diagonal = matrix.at(column, column)
     pivot = diagonal - math.dot(row, row)
     if pivot > least_pivot_share * diagonal {

@@ -1,11 +1,13 @@
 // Tests whether each effect holds steady over time.
 //
 // This is Grambsch and Therneau's test, in its exact form: a score test for letting a coefficient
-// follow a straight line over time. It needs no second fit.
+// follow a straight line over time. But where theirs holds the other effects steady, here they may
+// change too. Otherwise a factor would be blamed for the drift of any that it's related to.
 
 import ./cohorts { Cohort }
 import ./likelihood { Likelihood, Ties }
-import ./matrices { Cholesky, Symmetric }
+import ./lines { Evidence, Tally }
+import ./matrices { Cholesky }
 import ./newton { Point }
 import ./statistics { ChiSquareTest }
 import ./timelines { Timeline }
@@ -28,49 +30,44 @@ pub type Drift =
   // The multiplier crosses 1, so the factor helps at some times and harms at others.
   | reverses
 
-// The fitted model, with a slope of 0 added for each factor. The slopes' columns follow the
-// factors'.
+// The fitted model, with a slope of 0 added for each factor.
 pub type Slopes {
   peak: read Point,
   cohorts: [Cohort],
   timeline: read Timeline,
   ties: Ties,
-  score: List<F64>,
-  information: Symmetric,
+  whole: Likelihood,
+  // For each free factor, in order. Infinite ones count, since the gap between two can drift.
+  evidence: List<Evidence>,
 }
 
 pub fn Slopes.at(peak: Point, cohorts: [Cohort], timeline: Timeline, ties: Ties) -> Slopes {
-  count = peak.coefficients.size
-  var by_time = Likelihood.zero(count), by_time_squared = Symmetric.zero(count)
+  var tally = Tally.empty(peak.coefficients.size)
   for cohort in cohorts {
     likelihood.each_comparison(cohort, peak.coefficients, ties, comparison => {
-      position = timeline.position(comparison.time)
-      by_time.add_scaled(comparison.likelihood, position)
-      by_time_squared.add_scaled(comparison.likelihood.information, position * position)
+      tally.add(comparison.likelihood, timeline.position(comparison.time))
     })
   }
 
-  score = peak.likelihood.score + by_time.score
-  information = Symmetric.filled_by(2 * count, (row, column) => {
-    if row < count { return peak.likelihood.information.at(row, column) }
-    if column < count { return by_time.information.at(row - count, column) }
-    by_time_squared.at(row - count, column - count)
-  })
-
-  Slopes { peak, cohorts, timeline, ties, score, information }
+  whole = tally.with_slopes()
+  evidence = Evidence.of_each(whole, peak.information.columns)
+  Slopes { peak, cohorts, timeline, ties, whole, evidence }
 }
 
-// Returns none if the data can't show a change, as when the factor varies at only one event time.
-// `scale` is what the factor was divided by for the fit.
+// Returns none if the data can't show a change, as when the factor varies at only one event time,
+// or another's change would look the same. `scale` is what the factor was divided by for the fit.
 pub fn Slopes.trend(self, factor: Size, scale: F64, significance: F64) -> Trend? {
   claim if result is some(trend) { (trend.drift != :steady) == (trend.p_value < significance) }
 
-  freed = @freeing([factor])
-  found = try @score_test(freed)
-  step = freed.solve(@score)
+  own = @evidence[try @peak.information.columns.find(factor)]
+  freed = Cholesky.of(own.information, [0, 1])
+  [_, of_slope] = freed.whiten(own.score) else return none
+  found = ChiSquareTest.of(of_slope * of_slope, 1)
+  step = freed.solve(own.score)
   line = Line {
-    first: @peak.coefficients[factor] + step[factor],
-    change: step[@slope_column(factor)],
+    first: @peak.coefficients[factor] + step[0],
+    change: step[1],
+    average: @peak.coefficients[factor] + own.score[0] / own.information.at(0, 0),
   }
 
   drift = if found.p_value < significance {
@@ -83,30 +80,23 @@ pub fn Slopes.trend(self, factor: Size, scale: F64, significance: F64) -> Trend?
 }
 
 // Tests whether any of these factors' effects changes.
-pub fn Slopes.joint_test(self, factors: [Size]) -> ChiSquareTest? { @score_test(@freeing(factors)) }
-
-fn Slopes.slope_column(self, factor: Size) -> Size { @peak.coefficients.size + factor }
-
-fn Slopes.freeing(self, factors: [Size]) -> Cholesky {
-  @peak.information.extended(@information, factors.map(factor => @slope_column(factor)))
-}
-
-fn Slopes.score_test(self, freed: Cholesky) -> ChiSquareTest? {
-  whitened = freed.whiten(@score)
+pub fn Slopes.joint_test(self, factors: [Size]) -> ChiSquareTest? {
+  columns = factors.map(factor => lines.slope_column(@whole, factor))
+  whitened = @peak.information.extended(@whole.information, columns).whiten(@whole.score)
   of_slopes = whitened[@peak.information.columns.size..]
   if of_slopes.is_empty() { return none }
   ChiSquareTest.of(of_slopes.sum(part => part * part), of_slopes.size)
 }
 
 // A coefficient's course along the timeline.
-data Line { first: F64, change: F64 }
+data Line { first: F64, change: F64, average: F64 }
 
 fn Slopes.direction(self, factor: Size, line: Line, significance: F64) -> Drift {
   claim result != :steady
 
   crossing = -line.first / line.change
   if 0.0 < crossing < 1.0 and @is_reversed_at(factor, crossing, significance) { return :reverses }
-  if line.change * @peak.coefficients[factor] < 0.0 { :fades } else { :grows }
+  if line.change * line.average < 0.0 { :fades } else { :grows }
 }
 
 // A fitted line also crosses 0 for an effect that just dies out. So each side of the crossing has
@@ -115,22 +105,18 @@ fn Slopes.is_reversed_at(self, factor: Size, crossing: F64, significance: F64) -
   var coefficients = copy @peak.coefficients
   coefficients[factor] = 0.0
 
-  var sides = List.filled(2, Likelihood.zero(coefficients.size))
+  var sides = List.filled(2, Tally.empty(coefficients.size))
   for cohort in @cohorts {
     likelihood.each_comparison(cohort, coefficients, @ties, comparison => {
-      is_late = @timeline.position(comparison.time) > crossing
-      sides[Int(is_late)].add_scaled(comparison.likelihood, 1.0)
+      position = @timeline.position(comparison.time)
+      sides[Int(position > crossing)].add(comparison.likelihood, position)
     })
   }
 
   clear_effects = sides.filter_map(side => {
-    information = Cholesky.of(side.information, @peak.information.columns)
-    if not information.columns.has(factor) { return none }
-
-    effect = information.solve(side.score)[factor]
-    without_effect = Point { coefficients: copy coefficients, likelihood: side, information }
-    error = without_effect.standard_error(factor)
-    if statistics.wald_p_value(effect, error) < significance { some(effect) } else { none }
+    own = Evidence.of(side.with_slopes(), factor, @peak.information.columns)
+    [effect] = Cholesky.of(own.information, [0]).whiten(own.score) else return none
+    if statistics.wald_p_value(effect, 1.0) < significance { some(effect) } else { none }
   })
 
   clear_effects is [early, late] and early * late < 0.0

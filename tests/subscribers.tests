@@ -60,6 +60,21 @@ test "a fading promotion has the average multipliers, and shows in the test of a
   expect model.overall_trend is some(overall) and overall.statistic.is_near(61.42, 5e-3)
 }
 
+test "when the data can't say which effect changes, the one warning says so" {
+  few = [[1.0, 0.0], [0.0, 1.0]].flat_map(factors => {
+    List.filled(8, censored(12.0, factors)) + [event(2.0, factors), event(8.0, factors)]
+  })
+
+  spans = group(2000, [0.0, 0.0], early, constant) + group(2000, [1.0, 1.0], early, constant) + few
+  expect spans.count(span => span.outcome == :event) == 923
+  expect fit(names, spans).overall_trend is some(overall) and overall.statistic.is_near(56.14, 5e-3)
+
+  model = fit(names, spans, Options { time_scale: each(TimeScale.all), ties: each(Ties.all) })
+  expect drifts(model) == [:steady, :steady]
+  expect model.warnings() == ["some effect changes over time, but the data can't say which"]
+  expect model.summary().ends_with("steady\n\n{model.warnings()[0]}")
+}
+
 test "a drift between two infinite effects isn't blamed on a finite one" {
   // Those in neither group never cancel, so only the gap between the two groups is finite.
   spans = samples.with_factor(subscribers(early, constant), span => 1.0 - span.factors[0])

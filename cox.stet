@@ -107,7 +107,13 @@ pub fn Model.survival_along(self, periods: [Period]) -> Curve fails PredictionPr
 }
 
 // A sentence for each effect that's infinite, redundant, or not known to hold steady.
-pub fn Model.warnings(self) -> List<Text> { @effects.filter_map(reports.warning) }
+pub fn Model.warnings(self) -> List<Text> {
+  claim if @overall_trend is some(overall) and overall.p_value < @options.significance {
+    result.any(line => line.contains("over time"))
+  }
+
+  @effects.filter_map(reports.warning)
+}
 
 // A table of the effects, followed by the warnings.
 pub fn Model.summary(self) -> Text { reports.summary(@effects, @options.confidence) }

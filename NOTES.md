@@ -13,6 +13,7 @@
 5. Predicted survival stays between 0 and 1, never rises, and isn't given before its stratum's first entry or after its last exit.
 6. An effect that clearly fades or grows gets a warning that says which, and a steady one is warned about only about as often as the significance level allows, even beside a related factor that drifts.
 7. Bad data is refused, with its position. It's never skipped.
+8. When the test of all effects together is significant, I always get a warning about change over time.
 
 ## Other rules
 - Times tie only if they're exactly equal, so round any that were computed. They may be negative, except for events on the `:log_time` scale.

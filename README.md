@@ -39,7 +39,7 @@ A span is a stretch of time over which one case's factors stayed the same. It's 
 | Name | What it gives |
 |-|-|
 | `effects` | Each factor's `name`, `estimate` and `trend`. |
-| `warnings()` | A sentence for each effect that's infinite, redundant or not known to hold steady. |
+| `warnings()` | A sentence for each effect that's infinite, redundant or not known to hold steady, and one for a change that can't be put down to any single effect. |
 | `summary()` | A table of the effects, followed by the warnings. |
 | `survival(factors, stratum)` | A new case's curve, with `at(time)`, `median()` and `steps`. |
 | `survival_along(periods)` | The same for a case whose factors will change, or that has already lasted a while. |
@@ -52,6 +52,8 @@ An `estimate` is one of these:
 - `:redundant` means that the factor adds nothing to those listed before it, and was left out.
 
 A `trend` has a `p_value`, and a `drift` of `:steady`, `:fades`, `:grows` or `:reverses`. Steady only means that no change was significant. To model a drift, split the spans at some time, and give the factor one column for before it and one for after.
+
+When factors nearly always go together, the data may not say which of them is changing. If `overall_trend` is significant and no single effect is found to drift, each stays `:steady`, and the warnings and the summary end with "some effect changes over time, but the data can't say which". That sentence is left out once any effect is found to drift, so a second change among such factors can go unmentioned.
 
 `fit` fails with a `FitProblem` and a prediction with a `PredictionProblem`, and each prints as a sentence. `fit`'s third argument is an `Options`:
 
@@ -74,6 +76,7 @@ A million spans with 10 factors take about 10 seconds and 700 MB, as measured by
 - Cutting a span in two with `split_at` doesn't change how many cases of any stratum and factors survive a time, or end at it.
 - The check on a fit's spans passes exactly when each is well formed and at least one has an event.
 - The step that builds an estimate gives no multiplier or interval to an effect that was found to be infinite, and such an effect always has a warning. Finding those effects is only tested.
+- Whenever `overall_trend` is significant, `warnings()` has a sentence about change over time. That the summary repeats it is only tested.
 
 ## What's only tested
 - Grouping by stratum, summing over the risk sets, and all of the arithmetic. These are compared with slow textbook formulas, and with published results for two clinical trials.

@@ -106,14 +106,16 @@ pub fn Model.survival_along(self, periods: [Period]) -> Curve fails PredictionPr
   @baselines.curve(periods)
 }
 
-// A sentence for each effect that's infinite, redundant, or not known to hold steady.
+// A sentence for each effect that's infinite, redundant, or not known to hold steady, and one
+// more if some effect changes but the data can't say which.
 pub fn Model.warnings(self) -> List<Text> {
   claim if @overall_trend is some(overall) and overall.p_value < @options.significance {
     result.any(line => line.contains("over time"))
   }
 
-  @effects.filter_map(reports.warning)
+  is_changing = @overall_trend is some(overall) and overall.p_value < @options.significance
+  reports.warnings(@effects, is_changing)
 }
 
 // A table of the effects, followed by the warnings.
-pub fn Model.summary(self) -> Text { reports.summary(@effects, @options.confidence) }
+pub fn Model.summary(self) -> Text { reports.summary(@effects, @warnings(), @options.confidence) }

@@ -5,9 +5,25 @@ import ./effects { Effect }
 import ./runaways { Runaway }
 import ./trends { Drift }
 
+const unplaced_change = "some effect changes over time, but the data can't say which"
+
+// `is_changing` says that the test of all effects together is significant.
+pub fn warnings(effects: [Effect], is_changing: Bool) -> List<Text> {
+  claim if is_changing { result.any(line => line.contains("over time")) }
+
+  var lines = effects.filter_map(warning)
+  if is_changing and not effects.any(is_drifting) { lines.push(unplaced_change) }
+  lines
+}
+
+fn is_drifting(effect: Effect) -> Bool {
+  effect.estimate is :finite(_) and effect.trend is some(trend) and trend.drift != :steady
+}
+
 // Returns why an effect can't be taken as one steady multiplier, or none if it can.
-pub fn warning(effect: Effect) -> Text? {
+fn warning(effect: Effect) -> Text? {
   claim (result is none) == (effect.estimate is :finite(_) and effect.trend?.drift == :steady)
+  claim if is_drifting(effect) { result is some(line) and line.contains("over time") }
 
   reason = match effect.estimate {
     :finite(_) => try drift_reason(effect.trend?.drift)
@@ -16,6 +32,11 @@ pub fn warning(effect: Effect) -> Text? {
       "it was left out, since within each risk set it's constant or follows from earlier factors"
   }
 
+  prove if effect.estimate is :finite(_) and effect.trend is some(trend) {
+    appears_at(reason, "over time", "its effect {trend.drift.name} ".size)
+  }
+
+  proof contains_in_tail("{effect.name}: ", reason, "over time")
   "{effect.name}: {reason}"
 }
 
@@ -33,15 +54,15 @@ table runaway_reason(way: Runaway) -> Str {
   :either_way => "its multiplier could run toward 0 or infinity, so it has no interval"
 }
 
-// A table of the effects, followed by their warnings.
-pub fn summary(effects: [Effect], confidence: F64) -> Text {
+// A table of the effects, followed by the warnings.
+pub fn summary(effects: [Effect], warning_lines: [Text], confidence: F64) -> Text {
   var rows: List<List<Text>> = [
     ["factor", "multiplier", "{(100.0 * confidence).round_to(10)}% interval", "p", "over time"],
   ]
   rows.append(effects.map(row))
 
   var text = unicode.format_table(rows, [:left, :right, :right, :right])
-  for line in effects.filter_map(warning) { text.add("\n{line}") }
+  for line in warning_lines { text.add("\n{line}") }
   text.trim_end()
 }
 
@@ -67,4 +88,8 @@ fn number_text(value: F64) -> Text {
   var places = 3
   while places < 15 and value != 1.0 and value.round_to(places - 1) == 1.0 { places += 1 }
   value.to_fixed(places)
+}
+
+proof fn contains_in_tail(head: Str, tail: Str, part: Str) {
+  claim if tail.contains(part) { "{head}{tail}".contains(part) }
 }

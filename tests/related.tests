@@ -1,5 +1,6 @@
 // One factor's effect is steady, and that of a related factor takes some other course.
 
+import arrays
 import random
 import ../cox { Options, Span, Ties, TimeScale, Trend, fit }
 
@@ -45,4 +46,41 @@ test "a steady effect isn't blamed for one that rises and falls, as their overla
   var rng = random.new(1)
   spans = two_intakes(edit rng, 10_000, [0.9, 0.3], [[0.0, 1.5, 1.5, 0.0], [0.7; 4]])
   expect second_trend(spans, Options { time_scale: each(TimeScale.all) }).drift == :steady
+}
+
+fn drawn_course(edit rng: random.Rng) -> Course { arrays.map([0; 4], _ => 3.0 * rng.float() - 1.5) }
+
+fn drawn_options(edit rng: random.Rng) -> Options {
+  Options { time_scale: TimeScale.all[rng.below(4)], ties: Ties.all[rng.below(2)] }
+}
+
+test "about one steady effect in twenty is doubted, whatever a related one does" {
+  set_time_limit(120s)
+
+  var doubted = 0
+  for seed in 0..200 {
+    var rng = random.new(seed)
+    courses = [drawn_course(edit rng), [rng.float() - 0.5; 4]]
+    agree = [0.1 + 0.8 * rng.float(), 0.1 + 0.8 * rng.float()]
+    spans = two_intakes(edit rng, 3000, agree, courses)
+    doubted += Int(second_trend(spans, drawn_options(edit rng)).drift != :steady)
+  }
+
+  // That's 10, give or take two and a half standard deviations.
+  expect 3 <= doubted <= 17
+}
+
+test "an effect that dies out is seldom said to reverse, whatever a related one does" {
+  set_time_limit(120s)
+
+  var faded = 0
+  for seed in 0..100 {
+    var rng = random.new(seed)
+    courses = [drawn_course(edit rng), [1.5, 1.5, 0.0, 0.0]]
+    agree = [0.1 + 0.8 * rng.float(), 0.1 + 0.8 * rng.float()]
+    spans = two_intakes(edit rng, 3000, agree, courses)
+    faded += Int(second_trend(spans, drawn_options(edit rng)).drift == :fades)
+  }
+
+  expect faded >= 90
 }

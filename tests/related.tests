@@ -38,6 +38,14 @@ fn two_intakes(
   })
 }
 
+// The first factor is a measurement, and the second says whether a noisy copy is above a threshold.
+fn graded(edit rng: random.Rng, count: Size, noise: F64, courses: [Course]) -> List<Span> {
+  List.filled_by(count, _ => {
+    first = rng.normal()
+    watched(edit rng, 0, [first, F64(Int(first + noise * rng.normal() > 0.5))], courses)
+  })
+}
+
 fn second_trend(spans: [Span], options: Options = Options {}) -> Trend {
   fit(["first", "second"], spans, options).effects[1].trend else panic("no trend")
 }
@@ -83,4 +91,18 @@ test "an effect that dies out is seldom said to reverse, whatever a related one 
   }
 
   expect faded >= 90
+}
+
+test "about one steady effect in twenty is doubted, beside a measurement that drifts" {
+  set_time_limit(120s)
+
+  var doubted = 0
+  for seed in 0..200 {
+    var rng = random.new(seed)
+    courses = [drawn_course(edit rng), [rng.float() - 0.5; 4]]
+    spans = graded(edit rng, 3000, rng.float(), courses)
+    doubted += Int(second_trend(spans, drawn_options(edit rng)).drift != :steady)
+  }
+
+  expect 3 <= doubted <= 17
 }

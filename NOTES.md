@@ -25,4 +25,5 @@
 - Survival only falls at its stratum's event times. So it stays level through a gap in which no case was watched, and is 1 with no interval before the first event, or in a stratum that has none.
 - Each effect's trend is tested at the significance level by itself, with no correction for how many there are.
 - An effect has no trend if a change in it would look exactly like a change in the others. Its warning says that the data can't show whether it holds steady.
+- The other effects may take a new course in each stage. There are up to 16, with about 30 events or more for each factor, so in a small sample they may only follow straight lines.
 - An effect reverses only if it's significant on both sides of its crossing. Otherwise it fades or grows, by whether its average moves toward or away from a multiplier of 1.

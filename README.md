@@ -69,7 +69,9 @@ A multiplier has Wald's interval, and survival a log-log interval that counts th
 
 The test of steadiness is Grambsch and Therneau's score test, and `overall_trend` and a one-factor fit match its published figures. With several factors, each effect's figures differ from those, as from R's `cox.zph`. That tests one effect while holding the others steady, so it blames a factor for the drift of a related one. Here the others may change too, and only what they can't explain counts. In the ovarian cancer trial, on the `:kaplan_meier` scale, age and status get chi-squares of 1.26 and 2.94, where the published ones are 0.70 and 2.37.
 
-A million spans with 10 factors take about 10 seconds and 700 MB, as measured by bench/main.stet.
+The other effects needn't change in a straight line, since the events are divided into as many as 16 stages, and they may take a new course in each. The p-values are still approximate. In simulations at a significance of 0.05, a steady effect was usually warned about in 5 or 6% of samples. That rose to about 9% with only a few events for each factor, for a factor with a very long tail, and in large samples beside a related measurement whose effect jumps severalfold.
+
+A million spans with 10 factors take about 10 seconds and 700 MB, as measured by bench/main.stet. They take about twice as long if most of the effects drift.
 
 ## What's proved
 - In the table of risk sets that a fit uses, a span is listed exactly once at each event time after its start and up to its stop, and at no other. It's listed as ending only at its own event. The table has every event time, once and in order.
@@ -82,6 +84,6 @@ A million spans with 10 factors take about 10 seconds and 700 MB, as measured by
 - Grouping by stratum, summing over the risk sets, and all of the arithmetic. These are compared with slow textbook formulas, and with published results for two clinical trials.
 - Which effects are infinite or redundant, against a search of every direction on small samples.
 - That splitting spans changes no estimate, trend or prediction beyond rounding.
-- That survival never rises or leaves 0 to 1, that drifts get the right name, and that a multiplier's interval and a drift warning are wrong about as often as they should be.
+- That survival never rises or leaves 0 to 1, that drifts get the right name, and that a multiplier's interval and a drift warning are wrong about as often as they should be, even beside a related factor that drifts.
 
 Indexes and sizes are checked at run time.

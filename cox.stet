@@ -13,6 +13,7 @@ import ./src/problems
 import ./src/reports
 import ./src/runaways { Limit }
 import ./src/spans
+import ./src/stages { History }
 import ./src/statistics
 import ./src/timelines { Timeline }
 import ./src/trends { Slopes }
@@ -69,7 +70,7 @@ pub fn fit(names: [Text], spans: [Span], options: Options = Options {}) -> Model
   peak =
     newton.climb(limit.cohorts, names.size, limit.variation.free, options.ties, options.max_steps)
   gain = peak.likelihood.log_value - without_factors.log_value
-  slopes = Slopes.at(peak, limit.cohorts, timeline, options.ties)
+  slopes = Slopes.at(peak, History { cohorts: limit.cohorts, timeline, ties: options.ties })
   finite = limit.variation.free.filter(factor => limit.fates[factor] == :finite)
 
   Model {

@@ -5,7 +5,7 @@ import math
 import ./cohorts { Cohort }
 import ./matrices { Symmetric }
 import ./moments { Moments }
-import ./risk_sets { Events }
+import ./risk_sets { Events, Window }
 import ./vectors
 
 // How events at the same time are handled. Efron's way takes the tied cases out of the risk set a
@@ -51,8 +51,19 @@ pub fn evaluate(cohorts: [Cohort], coefficients: [F64], ties: Ties) -> Likelihoo
 
 // Visits the cohort's event times in order.
 pub fn each_comparison(cohort: Cohort, coefficients: [F64], ties: Ties, visit: fn(Comparison)) {
+  each_comparison_within(risk_sets.all_times, cohort, coefficients, ties, visit)
+}
+
+pub fn each_comparison_within(
+  window: Window,
+  cohort: Cohort,
+  coefficients: [F64],
+  ties: Ties,
+  visit: fn(Comparison),
+) {
   log_risks = cohort.spans.map(span => math.dot(span.factors, coefficients))
-  cohort.risk_sets.each(
+  cohort.risk_sets.each_within(
+    window,
     Moments.empty(coefficients.size),
     (edit survivors, id) => survivors.add(cohort.spans[id].factors, log_risks[id]),
     (events, survivors) => visit(compare(cohort, log_risks, events, survivors, ties)),

@@ -3,6 +3,7 @@
 import math
 import ./likelihood { Likelihood }
 import ./matrices { Cholesky, Symmetric }
+import ./vectors
 
 // The likelihood of some event times, summed with each power of their positions.
 pub type Tally { plain: Likelihood, by_time: Likelihood, by_time_squared: Symmetric }
@@ -47,6 +48,11 @@ pub data Evidence { score: List<F64>, information: Symmetric }
 
 pub fn Evidence.empty() -> Evidence {
   Evidence { score: [0.0, 0.0], information: Symmetric.zero(2) }
+}
+
+pub fn Evidence.add(edit self, other: Evidence) {
+  vectors.add_scaled(edit @score, other.score, 1.0)
+  @information.add_scaled(other.information, 1.0)
 }
 
 pub fn Evidence.of(sloped: Likelihood, factor: Size, free: [Size]) -> Evidence {

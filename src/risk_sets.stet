@@ -16,6 +16,11 @@ type Below = leaf(Events) | halves(RiskSets, RiskSets)
 // The spans whose events are tied at one time.
 pub data Events { time: F64, ended: List<Size> }
 
+// The times from one to another, including both.
+pub data Window { first: F64, last: F64 }
+
+pub const all_times = Window { first: -F64.infinity(), last: F64.infinity() }
+
 // Returns none if there are no events.
 pub fn RiskSets.of(spans: [Span]) -> RiskSets? {
   require every span in spans { span.stop.is_finite() }
@@ -133,6 +138,41 @@ pub fn RiskSets.each<Summary: Owned + Copy>(
       early.each(summary, add, visit)
       late.each(summary, add, visit)
     }
+  }
+}
+
+// The same for the event times in a window. It skips the spans that aren't at risk then.
+pub fn RiskSets.each_within<Summary: Owned + Copy>(
+  self,
+  window: Window,
+  take summary: Summary,
+  add: fn(edit Summary, Size),
+  visit: fn(Events, Summary),
+) {
+  first = @first_time()
+  last = @last_time()
+  if last < window.first or window.last < first { return }
+
+  if @below is :halves(early, late) and (first < window.first or window.last < last) {
+    for id in @survivors { add(edit summary, id) }
+    early.each_within(window, summary, add, visit)
+    late.each_within(window, summary, add, visit)
+  } else {
+    @each(summary, add, visit)
+  }
+}
+
+fn RiskSets.first_time(self) -> F64 {
+  match @below {
+    :leaf(events) => events.time
+    :halves(early, _) => early.first_time()
+  }
+}
+
+fn RiskSets.last_time(self) -> F64 {
+  match @below {
+    :leaf(events) => events.time
+    :halves(_, late) => late.last_time()
   }
 }
 

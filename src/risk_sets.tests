@@ -12,10 +12,11 @@ fn Stay.span(self) -> Span {
 }
 
 // Each event time, with the spans that survive it and those that end at it.
-fn listing(spans: [Span]) -> List<(Events, List<Size>)> {
+fn listing(spans: [Span], window: Window = all_times) -> List<(Events, List<Size>)> {
   var sets = List<(Events, List<Size>)>()
   tree = RiskSets.of(spans) else return sets
-  tree.each(
+  tree.each_within(
+    window,
     List<Size>(),
     (edit ids, id) => ids.push(id),
     (events, survivors) => { sets.push((events, survivors.sorted())) },
@@ -42,6 +43,13 @@ test "the walk meets the risk sets that a search of every span finds" (stays: Li
   }
 
   expect listing(spans) == expected
+}
+
+test "a window has just its own times' risk sets" (stays: List<Stay>, first: Tick, width: Tick) {
+  spans = stays.map(stay => stay.span())
+  window = Window { first: F64(first), last: F64(first + width) }
+  expect listing(spans, window)
+    == listing(spans).filter(((events, _)) => window.first <= events.time <= window.last)
 }
 
 test "a case that leaves at an event's time is at risk, and one that enters then isn't" {

@@ -1,7 +1,7 @@
 // The scales on which an effect's change over time can be measured.
 
 import ./problems { FitProblem }
-import ./risk_sets
+import ./risk_sets { Window }
 import ./spans { Span }
 
 // Each scale pools the strata.
@@ -15,13 +15,15 @@ pub type TimeScale =
   | log_time
 
 // Each event time's position on a scale, from 0 at the first to 1 at the last.
-pub type Timeline { times: List<F64>, positions: List<F64> }
+// `events` repeats each time for all the events that are tied at it.
+pub type Timeline { times: List<F64>, positions: List<F64>, events: List<F64> }
 
 pub fn Timeline.of(spans: [Span], scale: TimeScale) -> Timeline {
   times = risk_sets.event_times(spans)
+  events = sorted_events(spans)
   values = match scale {
-    :rank => ranks(spans, times)
-    :kaplan_meier => shares_ended(spans, times)
+    :rank => ranks(events, times)
+    :kaplan_meier => shares_ended(spans, events, times)
     :time => times
     :log_time => {
       if spans.find_where(span => span.outcome == :event and span.stop <= 0.0) is some(id) {
@@ -36,21 +38,29 @@ pub fn Timeline.of(spans: [Span], scale: TimeScale) -> Timeline {
   if not width.is_finite() { fail FitProblem.ill_conditioned }
 
   positions = values.map(value => if width > 0.0 { (value - values[0]) / width } else { 0.0 })
-  Timeline { times, positions }
+  Timeline { times, positions, events }
 }
 
 pub fn Timeline.position(self, event_time: F64) -> F64 {
   @positions[count_before(@times, event_time)]
 }
 
+pub fn Timeline.event_count(self) -> Size { @events.size }
+
+// Divides the event times into windows with about as many events each. Tied events stay together,
+// so there may be fewer windows than were asked for.
+pub fn Timeline.divide(self, count: Size) -> List<Window> {
+  @times
+    .chunks_by(time => count_before(@events, time) * count / @events.size)
+    .map(run => Window { first: run[0], last: run[run.size - 1] })
+}
+
 // Tied events share the mean of their ranks.
-fn ranks(spans: [Span], times: [F64]) -> List<F64> {
-  events = sorted_events(spans)
+fn ranks(events: [F64], times: [F64]) -> List<F64> {
   times.map(time => F64(count_before(events, time)) + F64(count_at(events, time) + 1) / 2.0)
 }
 
-fn shares_ended(spans: [Span], times: [F64]) -> List<F64> {
-  events = sorted_events(spans)
+fn shares_ended(spans: [Span], events: [F64], times: [F64]) -> List<F64> {
   starts = spans.map(span => span.start).sorted()
   stops = spans.map(span => span.stop).sorted()
 

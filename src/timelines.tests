@@ -20,6 +20,14 @@ test "splitting the spans moves no event on any scale" (seed: Int) {
   expect Timeline.of(samples.in_pieces(sample, seed), scale) == Timeline.of(sample, scale)
 }
 
+test "windows share out the events, and keep ties together" {
+  timeline =
+    Timeline.of([1.0, 2.0, 3.0, 3.0, 3.0, 3.0, 4.0, 5.0].map(time => event(time, [])), :time)
+  expect timeline.divide(1) == [Window { first: 1.0, last: 5.0 }]
+  expect timeline.divide(4).map(window => (window.first, window.last))
+    == [(1.0, 2.0), (3.0, 3.0), (4.0, 5.0)]
+}
+
 test "the log scale needs events at positive times" {
   sample = [event(1.0, []), Span { ..event(0.0, []), start: -1.0 }]
   expect Timeline.of(sample, :log_time) fails :no_log_time(1)

@@ -4,13 +4,12 @@
 // follow a straight line over time. But where theirs holds the other effects steady, here they may
 // change too. Otherwise a factor would be blamed for the drift of any that it's related to.
 
-import ./cohorts { Cohort }
-import ./likelihood { Likelihood, Ties }
-import ./lines { Evidence, Tally }
+import ./likelihood { Likelihood }
+import ./lines { Evidence }
 import ./matrices { Cholesky }
 import ./newton { Point }
+import ./stages { History, Stage }
 import ./statistics { ChiSquareTest }
-import ./timelines { Timeline }
 
 pub data Trend {
   drift: Drift,
@@ -33,25 +32,25 @@ pub type Drift =
 // The fitted model, with a slope of 0 added for each factor.
 pub type Slopes {
   peak: read Point,
-  cohorts: [Cohort],
-  timeline: read Timeline,
-  ties: Ties,
-  whole: Likelihood,
+  history: History,
+  stages: List<Stage>,
+  whole: Likelihood,  // Of all the stages, before they were refitted.
   // For each free factor, in order. Infinite ones count, since the gap between two can drift.
   evidence: List<Evidence>,
 }
 
-pub fn Slopes.at(peak: Point, cohorts: [Cohort], timeline: Timeline, ties: Ties) -> Slopes {
-  var tally = Tally.empty(peak.coefficients.size)
-  for cohort in cohorts {
-    likelihood.each_comparison(cohort, peak.coefficients, ties, comparison => {
-      tally.add(comparison.likelihood, timeline.position(comparison.time))
-    })
+pub fn Slopes.at(peak: Point, history: History) -> Slopes {
+  free = peak.information.columns
+  var whole = Likelihood.zero(2 * peak.coefficients.size)
+  var refitted = List<Stage>(), evidence = List.filled(free.size, Evidence.empty())
+  for at_peak in history.stages(peak) {
+    whole.add_scaled(at_peak.sloped, 1.0)
+    stage = history.refit(at_peak, free)
+    for i, own in Evidence.of_each(stage.extended_to(peak), free) { evidence[i].add(own) }
+    refitted.push(stage)
   }
 
-  whole = tally.with_slopes()
-  evidence = Evidence.of_each(whole, peak.information.columns)
-  Slopes { peak, cohorts, timeline, ties, whole, evidence }
+  Slopes { peak, history, stages: refitted, whole, evidence }
 }
 
 // Returns none if the data can't show a change, as when the factor varies at only one event time,
@@ -102,19 +101,20 @@ fn Slopes.direction(self, factor: Size, line: Line, significance: F64) -> Drift 
 // A fitted line also crosses 0 for an effect that just dies out. So each side of the crossing has
 // to show an effect of its own, by a score test against none.
 fn Slopes.is_reversed_at(self, factor: Size, crossing: F64, significance: F64) -> Bool {
-  var coefficients = copy @peak.coefficients
-  coefficients[factor] = 0.0
-
-  var sides = List.filled(2, Tally.empty(coefficients.size))
-  for cohort in @cohorts {
-    likelihood.each_comparison(cohort, coefficients, @ties, comparison => {
-      position = @timeline.position(comparison.time)
-      sides[Int(position > crossing)].add(comparison.likelihood, position)
+  var sides = List.filled(2, Evidence.empty())
+  for stage in @stages {
+    var coefficients = copy stage.coefficients
+    coefficients[factor] = 0.0
+    parts = @history.tally(stage.window, coefficients, 2, time => {
+      Int(@history.timeline.position(time) > crossing)
     })
+
+    for i, part in parts {
+      sides[i].add(Evidence.of(part, factor, @peak.information.columns))
+    }
   }
 
-  clear_effects = sides.filter_map(side => {
-    own = Evidence.of(side.with_slopes(), factor, @peak.information.columns)
+  clear_effects = sides.filter_map(own => {
     [effect] = Cholesky.of(own.information, [0]).whiten(own.score) else return none
     if statistics.wald_p_value(effect, 1.0) < significance { some(effect) } else { none }
   })

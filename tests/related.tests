@@ -3,6 +3,7 @@
 import arrays
 import random
 import ../cox { Options, Span, Ties, TimeScale, Trend, fit }
+import ./samples
 
 // A coefficient in each quarter of a year.
 type Course = [F64; 4]
@@ -56,6 +57,22 @@ test "a steady effect isn't blamed for one that rises and falls, as their overla
   expect second_trend(spans, Options { time_scale: each(TimeScale.all) }).drift == :steady
 }
 
+test "a trend doesn't depend on the factors' order or units, or on how spans are split" (
+  seed: Int,
+) {
+  var rng = random.new(seed)
+  spans = two_intakes(edit rng, 1000, [0.8, 0.3], [drawn_course(edit rng), drawn_course(edit rng)])
+  swapped = samples.in_pieces(spans, seed)
+    .map(span => Span { ..span, factors: [100.0 * span.factors[1], 7.0 - span.factors[0]] })
+
+  options = drawn_options(edit rng)
+  expected = second_trend(spans, options)
+  found = fit(["second", "first"], swapped, options).effects[0].trend else panic("no trend")
+  expect found.drift == expected.drift
+  expect found.chi_square.is_near(expected.chi_square, 1e-6)
+  expect (100.0 * found.change).is_near(expected.change, 1e-6)
+}
+
 fn drawn_course(edit rng: random.Rng) -> Course { arrays.map([0; 4], _ => 3.0 * rng.float() - 1.5) }
 
 fn drawn_options(edit rng: random.Rng) -> Options {
@@ -66,7 +83,7 @@ test "about one steady effect in twenty is doubted, whatever a related one does"
   set_time_limit(120s)
 
   var doubted = 0
-  for seed in 0..200 {
+  for seed in 0..400 {
     var rng = random.new(seed)
     courses = [drawn_course(edit rng), [rng.float() - 0.5; 4]]
     agree = [0.1 + 0.8 * rng.float(), 0.1 + 0.8 * rng.float()]
@@ -74,8 +91,8 @@ test "about one steady effect in twenty is doubted, whatever a related one does"
     doubted += Int(second_trend(spans, drawn_options(edit rng)).drift != :steady)
   }
 
-  // That's 10, give or take two and a half standard deviations.
-  expect 3 <= doubted <= 17
+  // That's 20, give or take two and a half standard deviations.
+  expect 9 <= doubted <= 31
 }
 
 test "an effect that dies out is seldom said to reverse, whatever a related one does" {
@@ -97,12 +114,25 @@ test "about one steady effect in twenty is doubted, beside a measurement that dr
   set_time_limit(120s)
 
   var doubted = 0
-  for seed in 0..200 {
+  for seed in 0..400 {
     var rng = random.new(seed)
     courses = [drawn_course(edit rng), [rng.float() - 0.5; 4]]
     spans = graded(edit rng, 3000, rng.float(), courses)
     doubted += Int(second_trend(spans, drawn_options(edit rng)).drift != :steady)
   }
 
-  expect 3 <= doubted <= 17
+  expect 9 <= doubted <= 31
+}
+
+test "a rare factor's large and brief effect fades, even with an outlier at risk" {
+  var rng = random.new(each(0..4))
+  spans = List.filled_by(8000, id => {
+    factors: List<F64> = [F64(rng.below(2)), F64(Int(id % 20 == 0))]
+    watched(edit rng, 0, factors, [[0.7; 4], [2.0, 0.0, 0.0, 0.0]])
+  })
+
+  // It has no weight at the peak, and would have it all if a refit made the coefficient negative.
+  outlier = Span { stop: 4.0, outcome: :censored, factors: [0.0, each(0.0, -1e3, -1e9)] }
+  found = second_trend(spans + [outlier])
+  expect found.drift == :fades and -4.0 < found.change < -1.5
 }

@@ -35,7 +35,7 @@ test "with strata, ties and late entry, the test matches the textbook score test
   expect trend(model, 0).change.is_near(score / variance * (times[times.size - 1] - times[0]), 1e-6)
 }
 
-test "with several factors, each trend is its slope in the model where all have one" (seed: Int) {
+test "in a small sample, each trend is its slope in the model where all have one" (seed: Int) {
   ties = each(Ties.all)
   var rng = random.stream(seed, 2), spans = samples.mixed(seed, 60)
   for edit span in spans {

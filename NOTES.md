@@ -1,9 +1,7 @@
 # Notes
 
 ## Open questions
-- **Is a case at risk at the very time that it enters or leaves?** SPEC.md says "after it enters and until it leaves". That's read as `start < time <= stop`, so an event at the time of entry is refused.
-- **Can a case have several events?** Spans carry no case id, so nothing stops it, but the intervals then assume that its events are independent.
-- **What should be predicted for a case whose risk depends on an infinite effect?** The prediction is refused, since it would promise certain survival or certain failure.
+There are none.
 
 ## Rules that must always hold
 1. A case counts as at risk only after it enters and until it leaves, only in its own stratum, and only once at each event.

@@ -35,6 +35,8 @@ demo/main.stet is a larger example, with strata, an effect that fades and one th
 ## The data
 A span is a stretch of time over which one case's factors stayed the same. It's at risk after its `start`, up to and including its `stop`. When a factor changes, end the span as `:censored` and begin another. `span.split_at(time)` makes the two pieces. A span may name a `stratum`, such as a site, and is then only compared with spans of that stratum. Factors are numbers, so give a category a factor of 0 or 1 for each of its values but one.
 
+An event at the very time that its span starts is refused. A case may have several events, each ending a span, but they count as independent. If some cases are prone to repeats, the intervals and p-values will look surer than they should.
+
 ## The model
 | Name | What it gives |
 |-|-|
@@ -55,7 +57,9 @@ A `trend` has a `p_value`, and a `drift` of `:steady`, `:fades`, `:grows` or `:r
 
 When factors nearly always go together, the data may not say which of them is changing. If `overall_trend` is significant and no single effect is found to drift, each stays `:steady`, and the warnings and the summary end with "some effect changes over time, but the data can't say which". That sentence is left out once any effect is found to drift, so a second change among such factors can go unmentioned.
 
-`fit` fails with a `FitProblem` and a prediction with a `PredictionProblem`, and each prints as a sentence. `fit`'s third argument is an `Options`:
+`fit` fails with a `FitProblem` and a prediction with a `PredictionProblem`, and each prints as a sentence. A prediction that depends on an infinite effect is refused, since it would promise certain survival or certain failure.
+
+`fit`'s third argument is an `Options`:
 
 | Option | Default | What it sets |
 |-|-|-|

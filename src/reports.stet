@@ -32,11 +32,11 @@ fn warning(effect: Effect) -> Text? {
       "it was left out, since within each risk set it's constant or follows from earlier factors"
   }
 
+  // The prover has to be shown where the words are.
   prove if effect.estimate is :finite(_) and effect.trend is some(trend) {
     appears_at(reason, "over time", "its effect {trend.drift.name} ".size)
   }
 
-  proof contains_in_tail("{effect.name}: ", reason, "over time")
   "{effect.name}: {reason}"
 }
 
@@ -88,8 +88,4 @@ fn number_text(value: F64) -> Text {
   var places = 3
   while places < 15 and value != 1.0 and value.round_to(places - 1) == 1.0 { places += 1 }
   value.to_fixed(places)
-}
-
-proof fn contains_in_tail(head: Str, tail: Str, part: Str) {
-  claim if tail.contains(part) { "{head}{tail}".contains(part) }
 }

@@ -1,6 +1,5 @@
 // One factor's effect is steady, and that of a related factor takes some other course.
 
-import arrays
 import random
 import ../cox { Options, Span, Ties, TimeScale, Trend, fit }
 import ./samples
@@ -73,7 +72,11 @@ test "a trend doesn't depend on the factors' order or units, or on how spans are
   expect (100.0 * found.change).is_near(expected.change, 1e-6)
 }
 
-fn drawn_course(edit rng: random.Rng) -> Course { arrays.map([0; 4], _ => 3.0 * rng.float() - 1.5) }
+fn drawn_course(edit rng: random.Rng) -> Course {
+  var course = [0.0; 4]
+  for edit coefficient in course { coefficient = 3.0 * rng.float() - 1.5 }
+  course
+}
 
 fn drawn_options(edit rng: random.Rng) -> Options {
   Options { time_scale: TimeScale.all[rng.below(4)], ties: Ties.all[rng.below(2)] }

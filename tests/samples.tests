@@ -70,6 +70,19 @@ pub fn multiplier(model: Model, factor: Size) -> Multiplier {
   model.effects[factor].multiplier() else panic("the effect isn't finite")
 }
 
+// The fits have the same verdicts and warnings, and each trend's figures agree to a millionth.
+pub fn expect_same_trends(a: Model, b: Model) {
+  expect a.warnings() == b.warnings()
+  for factor, effect in a.effects {
+    expect effect.trend?.drift == b.effects[factor].trend?.drift
+    if effect.trend is some(expected) and b.effects[factor].trend is some(found) {
+      expect found.chi_square.is_near(expected.chi_square, 1e-6 * max(1.0, expected.chi_square))
+      expect found.p_value.is_near(expected.p_value, 1e-6)
+      expect found.change.is_near(expected.change, 1e-6 * max(1.0, expected.change.abs()))
+    }
+  }
+}
+
 // Cuts the spans at random times, half of which may be event times, and shuffles the pieces.
 pub fn in_pieces(spans: [Span], seed: Int) -> List<Span> {
   var rng = random.stream(seed, 1), pieces = List<Span>()

@@ -1,0 +1,123 @@
+// Machines whose load only matters at first. Most of those with a high load stand outdoors.
+
+import random
+import ../cox { Options, Span, Ties, TimeScale, fit }
+import ./samples { censored, event, expect_same_trends, multiplier }
+
+const names: List<Text> = ["load", "outdoors"]
+
+// Each month, 1.5% of those that are left break down, times the multipliers and rounded down.
+fn group(size: Size, load: Size, outdoors: Size) -> List<Span> {
+  factors: List<F64> = [F64(load), F64(outdoors)]
+  var spans = List<Span>()
+  for month in 1..=12 {
+    rate = 15 * 2.pow(outdoors + if month <= 3 { load } else { 0 })
+    spans.grow_by((size - spans.size) * rate / 1000, event(F64(month), factors))
+  }
+
+  spans.grow_to(size, censored(12.0, factors))
+  spans
+}
+
+fn fleet(per_load: Size = 200) -> List<Span> {
+  [0, 1, 2, 3, 4, 5].flat_map(load => {
+    outdoors = per_load * (if load < 3 { 1 } else { 4 }) / 5
+    group(per_load - outdoors, load, 0) + group(outdoors, load, 1)
+  })
+}
+
+// Splits spans that start at 0 at every whole time.
+fn monthly(spans: [Span]) -> List<Span> {
+  var pieces = List<Span>()
+  for span in spans {
+    var rest = span
+    while rest.split_at(rest.start + 1.0) is some((early, late)) {
+      pieces.push(early)
+      rest = late
+    }
+
+    pieces.push(rest)
+  }
+
+  pieces
+}
+
+test "monthly rows give the same trends as whole spans" {
+  (per_load, events, rows) = each((200, 577, 8726), (100, 273, 4460))
+  whole = fleet(per_load)
+  split = monthly(whole)
+  expect whole.count(span => span.outcome == :event) == events and split.size == rows
+
+  options = Options { time_scale: each(TimeScale.all), ties: each(Ties.all) }
+  expect_same_trends(fit(names, whole, options), fit(names, split, options))
+}
+
+test "the fleet's load fades, and shows in the test of all effects" {
+  model = fit(names, each(fleet(), monthly(fleet())))
+  expect model.effects[0].trend?.drift == :fades
+  expect model.overall_trend is some(overall) and overall.statistic.is_near(75.88, 5e-3)
+}
+
+test "the fleet has the average multipliers" {
+  (per_load, load, outdoors) = each((200, 2.063, 2.095), (100, 2.112, 2.117))
+  model = fit(names, each(fleet(per_load), monthly(fleet(per_load))))
+  expect multiplier(model, 0).value.is_near(load, 5e-4)
+  expect multiplier(model, 1).value.is_near(outdoors, 5e-4)
+}
+
+test "monthly rows for only some machines give the same trends" {
+  split = monthly(fleet().filter(span => span.factors[0] == 0.0))
+    + fleet().filter(span => span.factors[0] != 0.0)
+  expect split.size == 3212
+
+  options = Options { time_scale: each(TimeScale.all), ties: each(Ties.all) }
+  expect_same_trends(fit(names, fleet(), options), fit(names, split, options))
+}
+
+test "a stratum with no breakdown changes no trend, except on the Kaplan-Meier scale" {
+  spares = List.filled_by(2000, id => {
+    Span { ..censored(12.0, [F64(5 * (id % 2)), 0.0]), stratum: "spares" }
+  })
+
+  options = Options { time_scale: each(TimeScale.rank, :time, :log_time), ties: each(Ties.all) }
+  expect_same_trends(fit(names, fleet(), options), fit(names, fleet() + spares, options))
+}
+
+test "machines that leave before the first breakdown change no trend" {
+  returned = List.filled(1000, censored(0.5, [0.0, 0.0]))
+  options = Options { time_scale: each(TimeScale.all), ties: each(Ties.all) }
+  expect_same_trends(fit(names, fleet(), options), fit(names, fleet() + returned, options))
+}
+
+fn drawn_fleet(seed: Int) -> List<Span> {
+  var rng = random.new(seed)
+  List.filled_by(2000, _ => {
+    load = rng.normal()
+    outdoors = F64(Int(load + 0.7 * rng.normal() > 0.5))
+    late_hazard = 0.03 * 2.0.pow(outdoors)
+    early_hazard = late_hazard * 3.0.pow(load)
+    endurance = -(1.0 - rng.float()).ln()
+    left = endurance - 4.0 * early_hazard
+    time = if left < 0.0 { endurance / early_hazard } else { 4.0 + left / late_hazard }
+    if time < 12.0 { event(time, [load, outdoors]) } else { censored(12.0, [load, outdoors]) }
+  })
+}
+
+test "monthly rows give the same trends in drawn fleets" {
+  spans = drawn_fleet(each(0..20))
+  expect_same_trends(fit(names, spans), fit(names, monthly(spans)))
+}
+
+test "in drawn fleets, load is warned about and standing outdoors seldom is" {
+  set_time_limit(120s)
+
+  var warned = [0; 2]
+  for seed in 0..200 {
+    for factor, effect in fit(names, drawn_fleet(seed)).effects {
+      warned[factor] += Int(effect.trend?.drift != :steady)
+    }
+  }
+
+  expect warned[0] >= 190
+  expect warned[1] <= 20
+}

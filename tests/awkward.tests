@@ -40,6 +40,7 @@ test "awkward samples are fitted, and the same way when they're split" {
   split = fit(names, samples.in_pieces(spans, seed))
 
   expect split.log_likelihood.is_near(model.log_likelihood, 1e-8)
+  samples.expect_same_trends(model, split)
   for factor, effect in model.effects {
     if effect.multiplier() is some(expected) {
       found = samples.multiplier(split, factor)

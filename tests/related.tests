@@ -1,8 +1,8 @@
 // One factor's effect is steady, and that of a related factor takes some other course.
 
 import random
-import ../cox { Options, Span, Ties, TimeScale, Trend, fit }
-import ./samples
+import ../cox { Options, Span, TimeScale, Trend, fit }
+import ./samples { drawn_options }
 
 // A coefficient in each quarter of a year.
 type Course = [F64; 4]
@@ -76,10 +76,6 @@ fn drawn_course(edit rng: random.Rng) -> Course {
   var course = [0.0; 4]
   for edit coefficient in course { coefficient = 3.0 * rng.float() - 1.5 }
   course
-}
-
-fn drawn_options(edit rng: random.Rng) -> Options {
-  Options { time_scale: TimeScale.all[rng.below(4)], ties: Ties.all[rng.below(2)] }
 }
 
 test "about one steady effect in twenty is doubted, whatever a related one does" {

@@ -1,7 +1,7 @@
 // Data that several tests use.
 
 import random
-import ../cox { Model, Multiplier, Span }
+import ../cox { Model, Multiplier, Options, Span, Ties, TimeScale }
 
 pub fn event(stop: F64, take factors: List<F64>) -> Span { Span { stop, outcome: :event, factors } }
 
@@ -64,6 +64,10 @@ pub fn ovarian() -> List<Span> {
     censored(1206.0, [44.2055, 1.0]),
     censored(1227.0, [59.589, 2.0]),
   ]
+}
+
+pub fn drawn_options(edit rng: random.Rng) -> Options {
+  Options { time_scale: TimeScale.all[rng.below(4)], ties: Ties.all[rng.below(2)] }
 }
 
 pub fn multiplier(model: Model, factor: Size) -> Multiplier {

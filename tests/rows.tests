@@ -1,0 +1,98 @@
+// A fit depends on its risk sets, and not on the rows that they were given in.
+
+import random
+import ../cox { Options, Span, TimeScale, fit }
+import ./plain
+import ./samples
+
+type Shape = bell | skewed | count | common | rare
+
+// A case's factors are related, since each is a noisy view of its wear.
+fn draw(edit rng: random.Rng, shape: Shape, wear: F64) -> F64 {
+  seen = 0.7 * (wear + rng.normal())
+  match shape {
+    :bell => seen
+    :skewed => (0.6 * seen).exp()
+    :count => seen.round()
+    :common => F64(Int(seen > 0.0))
+    :rare => F64(Int(seen > 1.6))
+  }
+}
+
+// Two strata with late entries, over four quarters in which each effect is drawn anew. Half of the
+// samples have tied times. The last factor marks a few cases that never end, so it's infinite.
+fn drifting_sample(edit rng: random.Rng) -> List<Span> {
+  shapes = List.filled_by(2 + rng.below(3), _ => Shape.all[rng.below(Shape.all.size)])
+  quarters = List.filled_by(4, _ => shapes.map(_ => 3.0 * rng.float() - 1.5))
+  is_tied = rng.chance(0.5)
+  List.filled_by(1000, id => {
+    wear = rng.normal()
+    factors = shapes.map(shape => draw(edit rng, shape, wear))
+    is_immune = id % 100 == 0
+    first = rng.below(2) * rng.below(3)
+    var stop = 4.0
+    for quarter in first..4 {
+      lifetime = -3.0 * (1.0 - rng.float()).ln() / plain.risk(factors, quarters[quarter])
+      if lifetime < 1.0 and not is_immune { stop = min(stop, F64(quarter) + lifetime) }
+    }
+
+    Span {
+      start: F64(first),
+      stop: if is_tied { (4.0 * stop).ceil() / 4.0 } else { stop },
+      outcome: if stop < 4.0 { :event } else { :censored },
+      factors: factors + [F64(Int(is_immune))],
+      stratum: if rng.chance(0.7) { "north" } else { "south" },
+    }
+  })
+}
+
+// Spans that are at risk at no event of their own stratum, with factors of any size.
+fn idle_spans(edit rng: random.Rng, spans: [Span], scale: TimeScale) -> List<Span> {
+  times = [-1.0] + spans.filter_map(span => span.event_time()).sorted() + [9.0]
+  size = [0.0, 1.0, 1e3, 1e15, 1e300][rng.below(5)]
+  List.filled_by([1, 3000][rng.below(2)], _ => {
+    factors = spans[0].factors.map(_ => size * rng.float())
+
+    // The Kaplan-Meier scale pools the strata, so it would count this span.
+    if scale != :kaplan_meier and rng.chance(0.3) {
+      return Span { stop: 4.0, outcome: :censored, factors, stratum: "east" }
+    }
+
+    gap = [0, rng.below(times.size - 1), times.size - 2][rng.below(3)]
+    stop = (times[gap] + times[gap + 1]) / 2.0
+    Span { start: times[gap], stop, outcome: :censored, factors, stratum: "north" }
+  })
+}
+
+fn expect_same_fit(spans: [Span], others: [Span], options: Options) {
+  names = List.filled_by(spans[0].factors.size, factor => "x{factor}")
+  model = fit(names, spans, options)
+  other = fit(names, others, options)
+  samples.expect_same_trends(model, other)
+  for factor, effect in model.effects {
+    expected = effect.multiplier() else continue
+    found = samples.multiplier(other, factor)
+    expect found.coefficient.is_near(expected.coefficient, 1e-8)
+    expect found.standard_error.is_near(expected.standard_error, 1e-8)
+  }
+}
+
+test "splitting any of the spans changes nothing, however the effects drift" (seed: Int) {
+  set_time_limit(120s)
+
+  var rng = random.new(seed)
+  spans = drifting_sample(edit rng)
+  least = rng.normal()
+  split = samples.in_pieces(spans.filter(span => span.factors[0] >= least), seed)
+    + spans.filter(span => span.factors[0] < least)
+  expect_same_fit(spans, split, samples.drawn_options(edit rng))
+}
+
+test "spans that are in no risk set change nothing, however the effects drift" (seed: Int) {
+  set_time_limit(120s)
+
+  var rng = random.new(seed)
+  spans = drifting_sample(edit rng)
+  options = samples.drawn_options(edit rng)
+  expect_same_fit(spans, idle_spans(edit rng, spans, options.time_scale) + spans, options)
+}

@@ -5,7 +5,7 @@ There are none.
 
 ## Rules that must always hold
 1. A case counts as at risk only after it enters and until it leaves, only in its own stratum, and only once at each event.
-2. Splitting a span into adjoining pieces with the same factors changes no risk set, and so changes no result by more than rounding.
+2. Splitting a span into adjoining pieces with the same factors changes no risk set, and so changes no warning, and no figure by more than rounding, even when effects drift strongly. Spans that are in no risk set change no estimate or trend either, except by moving the Kaplan-Meier scale, which pools the strata.
 3. An effect that runs toward infinity is flagged and gets no ordinary interval. One that's merely large isn't flagged.
 4. The multipliers that I'm given are the ones that fit my data best. If they can't be found, I'm told so.
 5. Predicted survival stays between 0 and 1, never rises, and isn't given before its stratum's first entry or after its last exit.

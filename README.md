@@ -35,6 +35,8 @@ demo/main.stet is a larger example, with strata, an effect that fades and one th
 ## The data
 A span is a stretch of time over which one case's factors stayed the same. It's at risk after its `start`, up to and including its `stop`. When a factor changes, end the span as `:censored` and begin another. `span.split_at(time)` makes the two pieces. A span may name a `stratum`, such as a site, and is then only compared with spans of that stratum. Factors are numbers, so give a category a factor of 0 or 1 for each of its values but one.
 
+A fit depends only on the risk sets. So it's the same, with the same warnings, whether a case comes as one span or in adjoining pieces with the same factors, such as a row for each month. Nor does any estimate or trend change if you add spans that are at risk at no event of their own stratum. The one exception is the `:kaplan_meier` time scale, which pools the strata. A stratum with no events, or any span that's only at risk at another stratum's events, may still move that scale, and so the tests of steadiness on it.
+
 An event at the very time that its span starts is refused. A case may have several events, each ending a span, but they count as independent. If some cases are prone to repeats, the intervals and p-values will look surer than they should.
 
 ## The model
@@ -75,10 +77,10 @@ The test of steadiness is Grambsch and Therneau's score test, and `overall_trend
 
 The other effects needn't change in a straight line, since the events are divided into as many as 16 stages, and they may take a new course in each. The p-values are still approximate. In simulations at a significance of 0.05, a steady effect was usually warned about in 5 or 6% of samples. That rose to about 9% with only a few events for each factor, for a factor with a very long tail, and in large samples beside a related measurement whose effect jumps severalfold.
 
-A million spans with 10 factors take about 10 seconds and 700 MB, as measured by bench/main.stet. They take about twice as long if most of the effects drift.
+A million spans with 10 factors take 10 to 15 seconds and about 700 MB, as measured by bench/main.stet. They take about twice as long if most of the effects drift.
 
 ## What's proved
-- In the table of risk sets that a fit uses, a span is listed exactly once at each event time after its start and up to its stop, and at no other. It's listed as ending only at its own event. The table has every event time, once and in order.
+- In the table of risk sets that a fit uses, a span is listed exactly once at each event time after its start and up to its stop, and at no other. It's listed as ending only at its own event. The table has every event time, once and in order. It's built after adjoining spans have been joined, which is only tested.
 - Cutting a span in two with `split_at` doesn't change how many cases of any stratum and factors survive a time, or end at it.
 - The check on a fit's spans passes exactly when each is well formed and at least one has an event.
 - The step that builds an estimate gives no multiplier or interval to an effect that was found to be infinite, and such an effect always has a warning. Finding those effects is only tested.
@@ -87,7 +89,8 @@ A million spans with 10 factors take about 10 seconds and 700 MB, as measured by
 ## What's only tested
 - Grouping by stratum, summing over the risk sets, and all of the arithmetic. These are compared with slow textbook formulas, and with published results for two clinical trials.
 - Which effects are infinite or redundant, against a search of every direction on small samples.
-- That splitting spans changes no estimate, trend or prediction beyond rounding.
+- That joining spans keeps every risk set and every event.
+- That splitting spans changes no estimate, trend, warning or prediction, and that spans in no risk set change no estimate, trend or warning, even when effects drift strongly.
 - That survival never rises or leaves 0 to 1, that drifts get the right name, and that a multiplier's interval and a drift warning are wrong about as often as they should be, even beside a related factor that drifts.
 
 Indexes and sizes are checked at run time.

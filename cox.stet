@@ -7,6 +7,7 @@ import ./src/cohorts
 import ./src/curves
 import ./src/effects
 import ./src/inputs
+import ./src/joining
 import ./src/likelihood
 import ./src/newton
 import ./src/problems
@@ -63,8 +64,9 @@ pub fn fit(names: [Text], spans: [Span], options: Options = Options {}) -> Model
   inputs.check_spans(spans, names.size)
 
   timeline = Timeline.of(spans, options.time_scale)
-  units = Units.of(spans, names.size)
-  strata = cohorts.by_stratum(units.convert_spans(spans))
+  joined = joining.join(spans)
+  units = Units.of(joined, names.size)
+  strata = cohorts.by_stratum(units.convert_spans(joined))
   without_factors = likelihood.evaluate(strata, vectors.zeros(names.size), options.ties)
   limit = Limit.of(strata, names.size)
   peak =

@@ -3,6 +3,7 @@
 import sorted
 import ./problems { FitProblem }
 import ./spans { Span }
+import ./vectors
 
 // Spans are only compared within a stratum, so each stratum can have its own origin.
 pub type Units { origins: Map<Text, List<F64>>, pub readonly scales: List<F64> }
@@ -37,15 +38,14 @@ pub fn Units.of(spans: [Span], factor_count: Size) -> Units {
 }
 
 pub fn Units.convert(self, factors: [F64], stratum: Str) -> List<F64> {
-  require @origins.has(stratum)
-
-  origins = @origins.get(stratum) else panic("the stratum was among the spans")
+  // A stratum with no events has no spans in the fit, so any origin will do.
+  origins = @origins.get(stratum) else vectors.zeros(factors.size)
   List.filled_by(factors.size, i => offset(factors[i], origins[i]) / @scales[i])
 }
 
 // The spans come back in order of time, and so do their factors in memory, which makes each pass
 // over the risk sets of a large fit much faster.
-pub fn Units.convert_spans(self, spans: [Span]) -> List<Span> {
+pub fn Units.convert_spans(self, take spans: List<Span>) -> List<Span> {
   order = List.filled_by(spans.size, id => (spans[id].stop, id)).sorted()
   order.map(((_, id)) => {
     span = spans[id]

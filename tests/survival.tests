@@ -94,3 +94,11 @@ test "a prediction that the data can't support is refused" {
   expect model.survival_along([Period { ..week, stop: 36.0 }]) fails :outside_follow_up(_)
   expect model.survival_along([Period { ..week, start: -1.0 }]) fails :outside_follow_up(_)
 }
+
+test "survival is 1 in a stratum with no events, for as long as it was watched" {
+  spare = Span { ..censored(50.0, [1.0]), stratum: "east" }
+  model = fit(["placebo"], samples.leukemia() + [spare])
+  curve = model.survival([0.0], "east")
+  expect curve.at(50.0) == Survival { probability: 1.0, interval: none } and curve.at(51.0) is none
+  expect model.survival([1e300], "east") fails :too_extreme
+}

@@ -56,9 +56,30 @@ pub type Model {
   pub readonly options: Options,
   baselines: Baselines,
 }
+  // An effect that's infinite or redundant has no trend.
+  claim every effect in @effects { effect.estimate is :finite(_) or effect.trend is none }
+
+  // A trend is called steady exactly when it isn't significant.
+  claim every effect in @effects {
+    if effect.trend is some(trend) {
+      (trend.drift != :steady) == (trend.p_value < @options.significance)
+    }
+  }
 
 // Fits a model. Each span has one factor for each name, and the spans may come in any order.
 pub fn fit(names: [Text], spans: [Span], options: Options = Options {}) -> Model fails FitProblem {
+  claim if succeeds {
+    result.effects.size == names.size and identical(result.options, options)
+  }
+
+  // Each factor is reported under its own name, and as the search for infinite effects found it. So
+  // only one that was found to be finite has a multiplier, an interval or a trend.
+  claim if succeeds {
+    last Limit.of returned found and every factor, effect in result.effects {
+      effect.name == names[factor] and effects.reports_fate(effect, found.fates[factor])
+    }
+  }
+
   inputs.check_options(options)
   inputs.check_names(names)
   inputs.check_spans(spans, names.size)
@@ -112,9 +133,18 @@ pub fn Model.survival_along(self, periods: [Period]) -> Curve fails PredictionPr
 // A sentence for each effect that's infinite, redundant, or not known to hold steady, and one
 // more if some effect changes but the data can't say which.
 pub fn Model.warnings(self) -> List<Text> {
-  claim if @overall_trend is some(overall) and overall.p_value < @options.significance {
-    result.any(line => line.contains("over time"))
+  spec is_significant = @overall_trend is some(overall) and overall.p_value < @options.significance
+  spec is_unplaced = is_significant and every effect in @effects {
+    if effect.trend is some(trend) { not (trend.p_value < @options.significance) }
   }
+
+  claim if is_significant { result.any(line => line.contains("over time")) }
+
+  // Each effect that needs a sentence has its own, a change that none of them explains has one, and
+  // there are no others.
+  claim every effect in @effects { reports.is_warned_of(effect, result) }
+  claim if is_unplaced { result.has(reports.unplaced_change) }
+  claim result.size == @effects.count(reports.needs_warning) + Int(is_unplaced)
 
   is_changing = @overall_trend is some(overall) and overall.p_value < @options.significance
   reports.warnings(@effects, is_changing)

@@ -24,6 +24,16 @@ pub data Multiplier {
   p_value: F64,         // Against a multiplier of 1, by Wald's test.
 }
 
+// Whether an effect says what was found of its factor, and gives no figure unless that's finite.
+pub spec fn reports_fate(effect: Effect, fate: Fate) -> Bool {
+  match fate {
+    :finite => effect.estimate is :finite(_)
+    :infinite(way) =>
+      effect.estimate is :infinite(flagged) and flagged == way and effect.trend is none
+    :redundant => effect.estimate is :redundant and effect.trend is none
+  }
+}
+
 pub fn estimate_of(fate: Fate, coefficient: F64, standard_error: F64, confidence: F64) -> Estimate {
   claim if fate is :infinite(way) { result is :infinite(flagged) and flagged == way }
   claim (result is :finite(_)) == (fate == :finite)

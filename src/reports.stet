@@ -5,11 +5,16 @@ import ./effects { Effect }
 import ./runaways { Runaway }
 import ./trends { Drift }
 
-const unplaced_change = "some effect changes over time, but the data can't say which"
+pub const unplaced_change = "some effect changes over time, but the data can't say which"
 
 // `is_changing` says that the test of all effects together is significant.
 pub fn warnings(effects: [Effect], is_changing: Bool) -> List<Text> {
+  spec is_unplaced = is_changing and not effects.any(is_drifting)
+
   claim if is_changing { result.any(line => line.contains("over time")) }
+  claim every effect in effects { is_warned_of(effect, result) }
+  claim if is_unplaced { result.has(unplaced_change) }
+  claim result.size == effects.count(needs_warning) + Int(is_unplaced)
 
   var lines = effects.filter_map(warning)
   if is_changing and not effects.any(is_drifting) { lines.push(unplaced_change) }
@@ -23,6 +28,7 @@ fn is_drifting(effect: Effect) -> Bool {
 // Returns why an effect can't be taken as one steady multiplier, or none if it can.
 fn warning(effect: Effect) -> Text? {
   claim (result is none) == (effect.estimate is :finite(_) and effect.trend?.drift == :steady)
+  claim if result is some(line) { is_warning_of(effect, line) }
   claim if is_drifting(effect) { result is some(line) and line.contains("over time") }
 
   reason = match effect.estimate {
@@ -88,4 +94,32 @@ fn number_text(value: F64) -> Text {
   var places = 3
   while places < 15 and value != 1.0 and value.round_to(places - 1) == 1.0 { places += 1 }
   value.to_fixed(places)
+}
+
+pub spec fn needs_warning(effect: Effect) -> Bool {
+  not (effect.estimate is :finite(_) and effect.trend?.drift == :steady)
+}
+
+// Whether one of the lines is the effect's warning, if it needs one.
+pub spec fn is_warned_of(effect: Effect, lines: [Text]) -> Bool {
+  not needs_warning(effect) or any line in lines { is_warning_of(effect, line) }
+}
+
+// Whether the line names the effect, and goes on to say what's wrong with it.
+spec fn is_warning_of(effect: Effect, line: Text) -> Bool {
+  finding: Str = match effect.estimate {
+    :infinite(:sooner) => ": its multiplier runs toward infinity"
+    :infinite(:later) => ": its multiplier runs toward 0"
+    :infinite(:either_way) => ": its multiplier could run toward 0 or infinity"
+    :redundant => ": it was left out"
+    :finite(_) => match effect.trend?.drift {
+      some(:fades) => ": its effect fades over time"
+      some(:grows) => ": its effect grows over time"
+      some(:reverses) => ": its effect reverses over time"
+      some(:steady) => return false
+      none => ": the data can't show"
+    }
+  }
+
+  appears_at(line, effect.name, 0) and appears_at(line, finding, effect.name.size)
 }

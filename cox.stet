@@ -13,7 +13,7 @@ import ./src/newton
 import ./src/problems
 import ./src/reports
 import ./src/runaways { Limit }
-import ./src/spans
+import ./src/spans { is_sound }
 import ./src/stages { History }
 import ./src/statistics
 import ./src/timelines { Timeline }
@@ -68,6 +68,15 @@ pub type Model {
 
 // Fits a model. Each span has one factor for each name, and the spans may come in any order.
 pub fn fit(names: [Text], spans: [Span], options: Options = Options {}) -> Model fails FitProblem {
+  spec is_well_asked = inputs.is_well_asked(names, options)
+  spec are_sound = every span in spans { is_sound(span, names.size) }
+
+  // Bad data is never fitted. The first bad span is refused by its position.
+  claim if succeeds { is_well_asked and are_sound }
+  claim if is_well_asked and not are_sound {
+    fails FitProblem.bad_span(id, _) and inputs.is_first_unsound(spans, names.size, id)
+  }
+
   claim if succeeds {
     result.effects.size == names.size and identical(result.options, options)
   }

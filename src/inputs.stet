@@ -27,10 +27,26 @@ pub fn check_names(names: [Text]) {
 pub fn check_spans(spans: [Span], factor_count: Size) {
   spec are_sound = every span in spans { is_sound(span, factor_count) }
   claim succeeds == (are_sound and spans.any(span => span.outcome == :event))
+  claim if not are_sound {
+    fails FitProblem.bad_span(id, _) and is_first_unsound(spans, factor_count, id)
+  }
 
   for id, span in spans {
     if find_flaw(span, factor_count) is some(flaw) { fail FitProblem.bad_span(id, flaw) }
   }
 
   if spans.all(span => span.outcome == :censored) { fail FitProblem.no_events }
+}
+
+pub spec fn is_first_unsound(spans: [Span], factor_count: Int, id: Int) -> Bool {
+  0 <= id < spans.size
+    and not is_sound(spans[id], factor_count)
+    and every earlier in spans[..id] { is_sound(earlier, factor_count) }
+}
+
+// Whether a fit can be asked for with these names and options.
+pub spec fn is_well_asked(names: [Text], options: Options) -> Bool {
+  0.0 < options.confidence < 1.0 and 0.0 < options.significance < 1.0 and every i in 0..names.size {
+    every j in 0..i { names[i] != names[j] }
+  }
 }

@@ -19,6 +19,8 @@ pub data Events { time: F64, ended: List<Size> }
 // The times from one to another, including both.
 pub data Window { first: F64, last: F64 }
 
+pub spec fn Window.holds(self, time: F64) -> Bool { @first <= time <= @last }
+
 pub const all_times = Window { first: -F64.infinity(), last: F64.infinity() }
 
 // Returns none if there are no events.

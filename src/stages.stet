@@ -9,7 +9,7 @@ import ./matrices { Cholesky, Symmetric }
 import ./newton { Point }
 import ./risk_sets { Window }
 import ./statistics { ChiSquareTest }
-import ./timelines { Timeline }
+import ./timelines { Timeline, are_in_order, divides }
 import ./vectors
 
 // `sloped` is the likelihood of the window's events at these coefficients, with slopes added.
@@ -37,16 +37,28 @@ const damping = 10.0
 const max_tries = 20
 
 pub fn History.stages(self, peak: Point) -> List<Stage> {
+  claim divides(result.map(stage => stage.window), @timeline.times)
+
   windows = @timeline.divide(stage_count(@timeline.event_count(), peak.information.columns.size))
-  parts = @tally(risk_sets.all_times, peak.coefficients, windows.size, time => {
-    windows.partition_point(window => window.last < time)
-  })
+  parts =
+    @tally(risk_sets.all_times, peak.coefficients, windows.size, time => find_window(windows, time))
 
   List.filled_by(windows.size, i => Stage {
     window: windows[i],
     coefficients: peak.coefficients,
     sloped: parts[i],
   })
+}
+
+// A refit picks a stage's events by its window, so the first tally has to pick the same ones.
+fn find_window(windows: [Window], time: F64) -> Size {
+  claim if are_in_order(windows) {
+    every i, window in windows {
+      if window.holds(time) { result == i }
+    }
+  }
+
+  windows.partition_point(window => window.last < time)
 }
 
 fn stage_count(event_count: Size, factor_count: Size) -> Size {
@@ -57,6 +69,8 @@ fn stage_count(event_count: Size, factor_count: Size) -> Size {
 // Moves the coefficients toward those that suit this stage. Far from those, the wrong cases get the
 // weight in each risk set, and that looks like a change in every related factor's effect.
 pub fn History.refit(self, take start: Stage, free: [Size]) -> Stage {
+  claim identical(result.window, (old start).window)
+
   var stage = start, share = 1.0
   for _ in 0..max_tries {
     count = stage.coefficients.size

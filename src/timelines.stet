@@ -1,7 +1,7 @@
 // The scales on which an effect's change over time can be measured.
 
 import ./problems { FitProblem }
-import ./risk_sets { Window }
+import ./risk_sets { Window, is_rising }
 import ./spans { Span }
 
 // Each scale pools the strata.
@@ -16,9 +16,15 @@ pub type TimeScale =
 
 // Each event time's position on a scale, from 0 at the first to 1 at the last.
 // `events` repeats each time for all the events that are tied at it.
-pub type Timeline { times: List<F64>, positions: List<F64>, events: List<F64> }
+pub type Timeline { pub readonly times: List<F64>, positions: List<F64>, events: List<F64> }
+  claim is_rising(@times)
+  claim every time in @times { time.is_finite() }
 
 pub fn Timeline.of(spans: [Span], scale: TimeScale) -> Timeline {
+  claim if succeeds {
+    every span in spans { span.outcome == :censored or result.times.has(span.stop) }
+  }
+
   times = risk_sets.event_times(spans)
   events = sorted_events(spans)
   values = match scale {
@@ -50,9 +56,54 @@ pub fn Timeline.event_count(self) -> Size { @events.size }
 // Divides the event times into windows with about as many events each. Tied events stay together,
 // so there may be fewer windows than were asked for.
 pub fn Timeline.divide(self, count: Size) -> List<Window> {
-  @times
-    .chunks_by(time => count_before(@events, time) * count / @events.size)
-    .map(run => Window { first: run[0], last: run[run.size - 1] })
+  claim divides(result, @times)
+
+  runs = @times.chunks_by(time => count_before(@events, time) * count / @events.size)
+  windows = runs.map(run => Window { first: run[0], last: run[run.size - 1] })
+  prove identical(runs.flat_map(run => run), @times)
+  proof runs_divide(runs, windows, @times)
+  windows
+}
+
+// Whether each of the times is in exactly one window, and no window is empty.
+pub spec fn divides(windows: [Window], times: [F64]) -> Bool {
+  are_in_order(windows)
+    and windows.all(window => times.has(window.first) and times.has(window.last))
+    and times.all(time => windows.any(window => window.holds(time)))
+}
+
+// Whether each window ends before any later one begins.
+pub spec fn are_in_order(windows: [Window]) -> Bool {
+  every i, window in windows {
+    window.first <= window.last
+      and every j in i + 1..windows.size { window.last < windows[j].first }
+  }
+}
+
+proof fn runs_divide(runs: [[F64]], windows: [Window], times: [F64]) {
+  require is_rising(times), every time in times { time.is_finite() }
+  require identical(runs.flat_map(run => run), times), windows.size == runs.size
+  require every i, run in runs {
+    run.size > 0 and identical(windows[i], Window { first: run[0], last: run[run.size - 1] })
+  }
+
+  decreases runs.size
+  claim divides(windows, times)
+
+  if runs.size == 0 { return }
+  last = runs.size - 1
+  earlier = runs[..last].flat_map(run => run)
+  prove identical(times, earlier + runs[last])
+  prove identical(earlier, times[..earlier.size])
+  runs_divide(runs[..last], windows[..last], earlier)
+  prove identical(windows[last].first, times[earlier.size])
+  prove identical(windows[last].last, times[times.size - 1])
+  prove every i in earlier.size..times.size { windows[last].holds(times[i]) }
+  prove every time in earlier { time < windows[last].first }
+  prove every i in 0..last { windows[i].last < windows[last].first }
+  prove every time in earlier {
+    any window in windows { window.holds(time) }
+  }
 }
 
 // Tied events share the mean of their ranks.

@@ -10,6 +10,7 @@ import ./matrices { Cholesky }
 import ./newton { Point }
 import ./stages { History, Stage }
 import ./statistics { ChiSquareTest }
+import ./timelines
 
 pub data Trend {
   drift: Drift,
@@ -38,12 +39,20 @@ pub type Slopes {
   // For each free factor, in order. Infinite ones count, since the gap between two can drift.
   evidence: List<Evidence>,
 }
+  // The stages hold each event time exactly once.
+  claim timelines.divides(@stages.map(stage => stage.window), @history.timeline.times)
 
 pub fn Slopes.at(peak: Point, history: History) -> Slopes {
   free = peak.information.columns
   var whole = Likelihood.zero(2 * peak.coefficients.size)
   var refitted = List<Stage>(), evidence = List.filled(free.size, Evidence.empty())
-  for at_peak in history.stages(peak) {
+  at_peaks = history.stages(peak)
+  for done, at_peak in at_peaks {
+    invariant identical(
+      refitted.map(stage => stage.window),
+      at_peaks[..done].map(stage => stage.window),
+    )
+
     whole.add_scaled(at_peak.sloped, 1.0)
     stage = history.refit(at_peak, free)
     for i, own in Evidence.of_each(stage.extended_to(peak), free) { evidence[i].add(own) }

@@ -16,24 +16,29 @@ pub fn risk(factors: [F64], coefficients: [F64]) -> F64 {
 }
 
 pub fn draws(spans: [Span], coefficients: [F64], ties: Ties) -> List<Draw> {
-  var found = List<Draw>()
-  for id, event in spans {
-    if event.outcome == :censored { continue }
-    earlier = spans[..id].count(span => is_tied(span, event))
-    tied = spans.count(span => is_tied(span, event))
-    risks = spans.map(span => {
-      if span.stratum != event.stratum or span.start >= event.stop or span.stop < event.stop {
-        return 0.0
-      }
+  event_ids(spans).map(id => draw_of(spans, id, coefficients, ties))
+}
 
-      gone = if ties == :efron and is_tied(span, event) { F64(earlier) / F64(tied) } else { 0.0 }
-      (1.0 - gone) * risk(span.factors, coefficients)
-    })
+pub fn event_ids(spans: [Span]) -> List<Size> {
+  List<Size>.filled_by(spans.size, id => id).filter(id => spans[id].outcome == :event)
+}
 
-    found.push(Draw { id, own_risk: risk(event.factors, coefficients), risks })
-  }
+pub fn draw_of(spans: [Span], id: Size, coefficients: [F64], ties: Ties) -> Draw {
+  event = spans[id]
+  earlier = spans[..id].count(span => is_tied(span, event))
+  tied = spans.count(span => is_tied(span, event))
+  risks = spans.map(span => {
+    if not is_compared(span, event) { return 0.0 }
 
-  found
+    gone = if ties == :efron and is_tied(span, event) { F64(earlier) / F64(tied) } else { 0.0 }
+    (1.0 - gone) * risk(span.factors, coefficients)
+  })
+
+  Draw { id, own_risk: risk(event.factors, coefficients), risks }
+}
+
+pub fn is_compared(span: Span, event: Span) -> Bool {
+  span.stratum == event.stratum and span.start < event.stop <= span.stop
 }
 
 fn is_tied(span: Span, event: Span) -> Bool {

@@ -1,0 +1,238 @@
+// The staged test of steadiness, worked out the slow way. It calls none of the package's code, and
+// has no tree, no windows and no Cholesky factors. Each event just has the number of its stage.
+//
+// Each span has to be a whole case, with factors that no other case has.
+
+import ../cox { Drift, Options, Span, TimeScale }
+import ./plain { total }
+
+pub data Verdict { drift: Drift, change: F64, chi_square: F64 }
+
+pub data Findings {
+  verdicts: List<Verdict>,
+  overall: F64,
+  // These say how much of the method a sample has tried.
+  stage_count: Size,
+  steps_halved: Size,
+}
+
+data Event { id: Size, position: F64 }
+data Study { spans: [Span], options: read Options }
+data Stage { events: List<Event>, coefficients: List<F64>, halved: Size = 0 }
+
+// `peak` has the fitted coefficients. A p-value below the significance is a chi-square above
+// `critical`.
+pub fn findings(spans: [Span], peak: [F64], options: Options, critical: F64) -> Findings {
+  study = Study { spans, options }
+  events = placed_events(spans, options.time_scale)
+  scales = List.filled_by(peak.size, factor => typical_spread(spans, factor))
+  stages = divided(spans, events, peak.size).map(part => study.refit(part, peak, scales))
+  at_peak = stages.map(
+    stage => study.sums(stage.events, stage.coefficients).moved(stage.coefficients, peak)
+  )
+
+  var whole = study.sums(events, peak), overall = 0.0
+  for column in 0..2 * peak.size {
+    if column >= peak.size { overall += whole.chi_square(column) }
+    whole = whole.without(column)
+  }
+
+  Findings {
+    verdicts: List.filled_by(peak.size, factor => {
+      own = own_part(at_peak, factor)
+      slope = own.without(0)
+      change = slope.score[1] / slope.information[1][1]
+      average = peak[factor] + own.score[0] / own.information[0][0]
+      first = average - change * own.information[0][1] / own.information[0][0]
+      drift: Drift = if slope.chi_square(1) <= critical {
+        :steady
+      } else if study.is_reversed(stages, factor, -first / change, critical) {
+        :reverses
+      } else if change * average < 0.0 {
+        :fades
+      } else {
+        :grows
+      }
+
+      Verdict { drift, change, chi_square: slope.chi_square(1) }
+    }),
+    overall,
+    stage_count: stages.size,
+    steps_halved: stages.sum(stage => stage.halved),
+  }
+}
+
+fn placed_events(spans: [Span], scale: TimeScale) -> List<Event> {
+  ids = plain.event_ids(spans)
+  times = ids.map(id => spans[id].stop)
+  shares_lost = times.map(time => {
+    tied = times.count(other => other == time)
+    at_risk = spans.count(span => span.start < time <= span.stop)
+    1.0 - (1.0 - F64(tied) / F64(at_risk)).pow(1.0 / F64(tied))
+  })
+
+  values = times.map(time => match scale {
+    :rank => F64(times.count(other => other < time) + times.count(other => other <= time))
+    :kaplan_meier => {
+      var surviving = 1.0
+      for i, other in times {
+        if other < time { surviving *= 1.0 - shares_lost[i] }
+      }
+
+      1.0 - surviving
+    }
+    :time => time
+    :log_time => time.ln()
+  })
+
+  [low, .., high] = values.sorted() else panic("a trend takes two events")
+  List.filled_by(ids.size, i => Event { id: ids[i], position: (values[i] - low) / (high - low) })
+}
+
+// There are up to 16 stages, with about 30 events for each factor. Tied events share a stage.
+fn divided(spans: [Span], events: [Event], factor_count: Size) -> List<List<Event>> {
+  count = if factor_count == 1 { 1 } else { (events.size / (30 * factor_count)).clamp(1, 16) }
+  var stages = List.filled(count, List<Event>())
+  for event in events {
+    earlier = events.count(other => spans[other.id].stop < spans[event.id].stop)
+    stages[earlier * count / events.size].push(event)
+  }
+
+  stages.filter(stage => not stage.is_empty())
+}
+
+// The median distance from the stratum's median, among the cases that are ever compared. It's at
+// least a ten-thousandth of the largest distance.
+fn typical_spread(spans: [Span], factor: Size) -> F64 {
+  events = spans.filter(span => span.outcome == :event)
+  compared = spans.filter(span => events.any(event => plain.is_compared(span, event)))
+  var distances = List<F64>()
+  for _, members in compared.group_by(span => copy span.stratum) {
+    values = members.map(span => span.factors[factor])
+    middle = median(values)
+    distances.append(values.filter(value => value != middle).map(value => (value - middle).abs()))
+  }
+
+  max(median(distances), 1e-4 * distances.sorted()[distances.size - 1])
+}
+
+fn median(values: [F64]) -> F64 { values.sorted()[(values.size - 1) / 2] }
+
+// The chi-squares that have a p-value of 0.0001, with one to three degrees of freedom.
+const noise_limits: List<F64> = [15.136705226623397, 18.420680743952367, 21.107513466160444]
+
+// Takes damped steps uphill, until what's left to gain could be noise.
+fn Study.refit(self, events: [Event], peak: [F64], scales: [F64]) -> Stage {
+  var stage = Stage { events, coefficients: peak }, share = 1.0
+  for _ in 0..20 {
+    here = @sums(events, stage.coefficients)
+    damped = List.filled_by(peak.size, a => List.filled_by(peak.size, b => {
+      here.information[a][b] + if a == b { 10.0 * scales[a] * scales[a] } else { 0.0 }
+    }))
+
+    step = plain.solve(damped, here.score[..peak.size])
+    if total(peak.size, a => step[a] * here.score[a]) <= noise_limits[peak.size - 1] { break }
+
+    next = List.filled_by(peak.size, a => stage.coefficients[a] + share * step[a])
+    if @sums(events, next).log_value > here.log_value {
+      stage.coefficients = next
+      share = 1.0
+    } else {
+      stage.halved += 1
+      share /= 2.0
+    }
+  }
+
+  stage
+}
+
+// Whether the factor has a significant effect on each side of the crossing, and they're opposed.
+fn Study.is_reversed(self, stages: [Stage], factor: Size, crossing: F64, critical: F64) -> Bool {
+  if not (0.0 < crossing < 1.0) { return false }
+
+  sides = [false, true].map(
+    is_late => own_part(
+      stages.map(stage => {
+        var coefficients = copy stage.coefficients
+        coefficients[factor] = 0.0
+        @sums(stage.events.filter(event => (event.position > crossing) == is_late), coefficients)
+      }),
+      factor,
+    )
+  )
+
+  sides.all(side => side.chi_square(0) > critical) and sides[0].score[0] * sides[1].score[0] < 0.0
+}
+
+// The log likelihood of some events, and its derivatives by each coefficient and then each slope.
+data Sums { log_value: F64 = 0.0, score: List<F64>, information: List<List<F64>> }
+
+fn Study.sums(self, events: [Event], coefficients: [F64]) -> Sums {
+  count = coefficients.size
+  draws = events.map(event => plain.draw_of(@spans, event.id, coefficients, @options.ties))
+  covariances = List.filled_by(count, a => List.filled_by(a + 1, b => {
+    draws.map(draw => draw.covariance(@spans, a, b))
+  }))
+
+  Sums {
+    log_value: plain.log_likelihood(draws),
+    score: List.filled_by(2 * count, a => total(events.size, i => {
+      events[i].position.powi(a / count) * draws[i].residual(@spans, a % count)
+    })),
+    information: List.filled_by(2 * count, a => List.filled_by(2 * count, b => {
+      each_event = covariances[max(a % count, b % count)][min(a % count, b % count)]
+      total(events.size, i => events[i].position.powi(a / count + b / count) * each_event[i])
+    })),
+  }
+}
+
+// What the score would be at other coefficients, if the likelihood were a parabola.
+fn Sums.moved(self, from: [F64], to: [F64]) -> Sums {
+  score = List.filled_by(@score.size, a => {
+    @score[a] - total(from.size, b => @information[a][b] * (to[b] - from[b]))
+  })
+
+  Sums { score, information: @information }
+}
+
+// A column with less information than this has only rounding, as a slope has at a single time.
+const least_information = 1e-9
+
+// Takes out all that one column can explain.
+fn Sums.without(self, column: Size) -> Sums {
+  pivot = @information[column]
+  if pivot[column] < least_information { return self }
+
+  shares = pivot.map(cell => cell / pivot[column])
+  Sums {
+    score: List.filled_by(pivot.size, a => @score[a] - shares[a] * @score[column]),
+    information: List.filled_by(pivot.size, a => {
+      List.filled_by(pivot.size, b => @information[a][b] - shares[a] * pivot[b])
+    }),
+  }
+}
+
+fn Sums.chi_square(self, column: Size) -> F64 {
+  information = @information[column][column]
+  if information < least_information { 0.0 } else { @score[column].powi(2) / information }
+}
+
+// Adds up what's left for one factor's coefficient and slope, once the others have had their own
+// lines in each stage.
+fn own_part(stages: [Sums], factor: Size) -> Sums {
+  count = stages[0].score.size / 2
+  left = stages.map(stage => {
+    var sums = stage
+    for column in 0..2 * count {
+      if column % count != factor { sums = sums.without(column) }
+    }
+
+    sums
+  })
+
+  own = [factor, count + factor]
+  Sums {
+    score: own.map(a => total(left.size, i => left[i].score[a])),
+    information: own.map(a => own.map(b => total(left.size, i => left[i].information[a][b]))),
+  }
+}

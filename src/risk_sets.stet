@@ -184,6 +184,13 @@ pub spec fn is_rising(times: [F64]) -> Bool {
   }
 }
 
+// Whether these are the times at which the spans have events, in order and each once.
+pub spec fn are_event_times(times: [F64], spans: [Span]) -> Bool {
+  is_rising(times)
+    and spans.all(span => span.outcome == :censored or times.has(span.stop))
+    and times.all(time => spans.any(span => span.outcome == :event and span.stop == time))
+}
+
 pub spec fn times_of(tree: RiskSets) -> [F64] {
   match tree.below {
     :leaf(events) => [events.time]

@@ -3,28 +3,91 @@
 // The rows would otherwise show in the factors' scales, which decide how far a stage is refitted,
 // and in the order of each sum, whose rounding can decide whether an effect has a trend.
 
-import ./spans { Outcome, Span }
+part proofs/joining
+
+import ./head_counts { Question, has_risk_sets_of, has_role }
+import ./spans { Outcome, Span, is_well_formed }
 
 // Returns the fewest spans that have the same risk sets, and always the same list for the same risk
 // sets. So adjoining pieces become one span, and a span that's in no risk set is left out. Each
 // start and stop is one of its stratum's event times, or minus infinity if it's before them all.
 pub fn join(spans: [Span]) -> List<Span> {
-  var strata = Map<Text, List<Size>>()
-  for id, span in spans { strata.get_or_insert(span.stratum, []).push(id) }
+  proved require every span in spans { is_well_formed(span) }
 
-  strata.entry_list()
-    .sorted_by(entry => entry.key[..])
-    .flat_map(entry => join_stratum(spans, entry.value))
+  claim has_risk_sets_of(result, spans)
+
+  var strata = Map<Text, List<Size>>()
+  for id, span in spans {
+    invariant every stratum, ids in strata {
+      every member in ids { member < id and spans[member].stratum == stratum }
+    }
+
+    invariant every earlier in 0..id {
+      strata.get(spans[earlier].stratum) is some(ids) and ids.has(earlier)
+    }
+
+    invariant every question: Question {
+      strata.entry_list().sum(entry => answer_among(question, spans, entry.value))
+        == question.answer(spans[..id])
+    }
+
+    strata.get_or_insert(span.stratum, []).push(id)
+  }
+
+  var joined = List<Span>()
+  in_order = strata.entry_list().sorted_by(entry => entry.key[..])
+  for done, stratum in in_order {
+    invariant every question: Question {
+      if question.matters_to(spans) {
+        question.answer(joined)
+          == in_order[..done].sum(entry => answer_among(question, spans, entry.value))
+      }
+    }
+
+    joined.append(join_stratum(spans, stratum.value))
+  }
+
+  joined
 }
 
 fn join_stratum(spans: [Span], ids: [Size]) -> List<Span> {
+  proved require every id in ids { id < spans.size and is_well_formed(spans[id]) }
+  proved require every id in ids { spans[id].stratum == spans[ids[0]].stratum }
+
+  claim every question: Question {
+    if question.role == :ending
+        or ids.all(id => spans[id].stratum != question.stratum)
+        or ids.any(id => has_role(spans[id], :ending, question.time)) {
+      question.answer(result) == answer_among(question, spans, ids)
+    }
+  }
+
   event_times = ids.filter_map(id => spans[id].event_time()).sorted()
 
   // Any order will do that only depends on the factors. Their sum is just quicker to compare.
-  ids
-    .sorted_by(id => (spans[id].factors.sum(), spans[id].factors[..]))
-    .chunks_by(id => spans[id].factors[..])
-    .flat_map(alike => join_alike(spans, alike, event_times))
+  in_order = ids.sorted_by(id => (spans[id].factors.sum(), spans[id].factors[..]))
+  kinds = in_order.chunks_by(id => spans[id].factors[..])
+
+  var joined = List<Span>()
+  for done, alike in kinds {
+    invariant every question: Question {
+      if question.role == :ending
+          or ids.all(id => spans[id].stratum != question.stratum)
+          or event_times.has(question.time) {
+        question.answer(joined) == kinds[..done].sum(kind => answer_among(question, spans, kind))
+      }
+    }
+
+    joined.append(join_alike(spans, alike, event_times))
+  }
+
+  prove every question: Question {
+    kinds.sum(kind => answer_among(question, spans, kind)) == answer_among(question, spans, ids)
+  } by {
+    answers_add_up(question, spans, kinds, in_order)
+  }
+
+  joined
 }
 
 // The ends of spans, in the order that they're taken at one time. Each stop is paired with the
@@ -33,8 +96,54 @@ type End = event | start | censored
 
 // The spans that `ids` names have the same stratum and factors.
 fn join_alike(spans: [Span], ids: [Size], event_times: [F64]) -> List<Span> {
+  proved require every id in ids { id < spans.size and is_well_formed(spans[id]) }
+  proved require ids.size > 0, are_sorted(event_times)
+  proved require every id in ids {
+    spans[id].stratum == spans[ids[0]].stratum and spans[id].factors == spans[ids[0]].factors
+  }
+
+  claim every question: Question {
+    if question.role == :ending
+        or question.stratum != spans[ids[0]].stratum
+        or event_times.has(question.time) {
+      question.answer(result) == answer_among(question, spans, ids)
+    }
+  }
+
+  like = spans[ids[0]]
+  joined = pair_up(sorted_ends(spans, ids, event_times), like)
+  prove every question: Question {
+    answer_among(question, spans, ids)
+      == if question.is_about(like) { with_role(question, spans, ids) } else { 0 }
+  } by {
+    prove every id in ids { question.is_about(spans[id]) == question.is_about(like) }
+    cases question.is_about(like)
+  }
+
+  joined
+}
+
+fn sorted_ends(spans: [Span], ids: [Size], event_times: [F64]) -> List<(F64, End)> {
+  proved require every id in ids { id < spans.size and is_well_formed(spans[id]) }
+  proved require are_sorted(event_times)
+
+  claim are_in_order(result) and still_open(result) == 0
+  claim every question: Question {
+    if question.role == :ending or event_times.has(question.time) {
+      answer_by_ends(question, result) == with_role(question, spans, ids)
+    }
+  }
+
   var ends = List<(F64, End)>()
-  for id in ids {
+  for done, id in ids {
+    invariant every each in ends { not each.0.is_nan() }
+    invariant still_open(ends) == 0
+    invariant every question: Question {
+      if question.role == :ending or event_times.has(question.time) {
+        answer_by_ends(question, ends) == with_role(question, spans, ids[..done])
+      }
+    }
+
     span = spans[id]
     ends.push((round_down(span.start, event_times), :start))
     ends.push(match span.outcome {
@@ -44,9 +153,35 @@ fn join_alike(spans: [Span], ids: [Size], event_times: [F64]) -> List<Span> {
   }
 
   ends.sort_by(((time, end)) => (time, Int(end)))
+  ends
+}
+
+// Makes spans that are like this one, between these ends.
+fn pair_up(ends: [(F64, End)], like: Span) -> List<Span> {
+  proved require are_in_order(ends), still_open(ends) == 0
+
+  claim every question: Question {
+    question.answer(result)
+      == if question.is_about(like) { answer_by_ends(question, ends) } else { 0 }
+  }
 
   var joined = List<Span>(), starts = List<F64>()
-  for (time, end) in ends {
+  for done, (time, end) in ends {
+    invariant starts.size == still_open(ends[..done])
+    invariant every start in starts {
+      every later in ends[done..] { comes_first((start, :start), later) }
+    }
+
+    invariant every question: Question {
+      question.answer(joined)
+        == if question.is_about(like) {
+          answer_by_ends(question, ends[..done])
+            - starts.count(start => question.role == :at_risk and start < question.time)
+        } else {
+          0
+        }
+    }
+
     if end == :start {
       starts.push(time)
       continue
@@ -54,9 +189,7 @@ fn join_alike(spans: [Span], ids: [Size], event_times: [F64]) -> List<Span> {
 
     start = starts.pop() else panic("a span starts before it stops")
     outcome: Outcome = if end == :event { :event } else { :censored }
-    if start < time {
-      joined.push(Span { ..spans[ids[0]], start, stop: time, outcome })
-    }
+    if start < time { joined.push(Span { ..like, start, stop: time, outcome }) }
   }
 
   joined
@@ -64,5 +197,10 @@ fn join_alike(spans: [Span], ids: [Size], event_times: [F64]) -> List<Span> {
 
 // Moving a start or a stop back to the last event time changes no risk set.
 fn round_down(time: F64, event_times: [F64]) -> F64 {
+  proved require time.is_finite(), are_sorted(event_times)
+
+  claim result <= time
+  claim every each in event_times { (result < each) == (time < each) }
+
   event_times[..event_times.partition_point(each => each <= time)].last() else -F64.infinity()
 }

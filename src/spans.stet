@@ -51,6 +51,14 @@ pub spec fn is_sound(span: Span, factor_count: Int) -> Bool {
     and span.factors.all(value => value.is_finite())
 }
 
+// As much of being sound as joining relies on.
+pub spec fn is_well_formed(span: Span) -> Bool {
+  span.start.is_finite()
+    and span.stop.is_finite()
+    and span.start <= span.stop
+    and span.factors.all(value => value.is_finite())
+}
+
 pub fn find_flaw(span: Span, factor_count: Size) -> Flaw? {
   claim (result is none) == is_sound(span, factor_count)
 

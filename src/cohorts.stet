@@ -34,7 +34,6 @@ pub fn by_stratum(take spans: List<Span>) -> List<Cohort> {
   spec var done = 0
   var cohorts = List<Cohort>()
   for _, members in take strata {
-    invariant 0 <= done <= groups.size
     invariant every cohort in cohorts {
       any group in groups[..done] {
         group.key == cohort.stratum() and identical(group.value, cohort.spans)

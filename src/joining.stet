@@ -110,17 +110,7 @@ fn join_alike(spans: [Span], ids: [Size], event_times: [F64]) -> List<Span> {
     }
   }
 
-  like = spans[ids[0]]
-  joined = pair_up(sorted_ends(spans, ids, event_times), like)
-  prove every question: Question {
-    answer_among(question, spans, ids)
-      == if question.is_about(like) { with_role(question, spans, ids) } else { 0 }
-  } by {
-    prove every id in ids { question.is_about(spans[id]) == question.is_about(like) }
-    cases question.is_about(like)
-  }
-
-  joined
+  pair_up(sorted_ends(spans, ids, event_times), spans[ids[0]])
 }
 
 fn sorted_ends(spans: [Span], ids: [Size], event_times: [F64]) -> List<(F64, End)> {

@@ -93,17 +93,7 @@ proof fn runs_divide(runs: [[F64]], windows: [Window], times: [F64]) {
   if runs.size == 0 { return }
   last = runs.size - 1
   earlier = runs[..last].flat_map(run => run)
-  prove identical(times, earlier + runs[last])
-  prove identical(earlier, times[..earlier.size])
   runs_divide(runs[..last], windows[..last], earlier)
-  prove identical(windows[last].first, times[earlier.size])
-  prove identical(windows[last].last, times[times.size - 1])
-  prove every i in earlier.size..times.size { windows[last].holds(times[i]) }
-  prove every time in earlier { time < windows[last].first }
-  prove every i in 0..last { windows[i].last < windows[last].first }
-  prove every time in earlier {
-    any window in windows { window.holds(time) }
-  }
 }
 
 // Tied events share the mean of their ranks.

@@ -3,13 +3,12 @@
 pub module
 
 import ./src/baselines { Baselines }
-import ./src/cohorts
 import ./src/curves
 import ./src/effects
 import ./src/inputs
-import ./src/joining
 import ./src/likelihood
 import ./src/newton
+import ./src/preparing
 import ./src/problems
 import ./src/reports
 import ./src/runaways { Limit }
@@ -18,7 +17,6 @@ import ./src/stages { History }
 import ./src/statistics
 import ./src/timelines { Timeline }
 import ./src/trends { Slopes }
-import ./src/units { Units }
 import ./src/vectors
 
 pub type Span = spans.Span
@@ -81,6 +79,12 @@ pub fn fit(names: [Text], spans: [Span], options: Options = Options {}) -> Model
     result.effects.size == names.size and identical(result.options, options)
   }
 
+  // The effects are fitted to tables that have the risk sets of these spans.
+  claim before Limit.of(tables, _) {
+    last preparing.prepare returned prepared
+      and preparing.are_tables_of(tables, prepared.0.converted_spans(spans))
+  }
+
   // Each factor is reported under its own name, and as the search for infinite effects found it. So
   // only one that was found to be finite has a multiplier, an interval or a trend.
   claim if succeeds {
@@ -94,9 +98,7 @@ pub fn fit(names: [Text], spans: [Span], options: Options = Options {}) -> Model
   inputs.check_spans(spans, names.size)
 
   timeline = Timeline.of(spans, options.time_scale)
-  joined = joining.join(spans)
-  units = Units.of(joined, names.size)
-  strata = cohorts.by_stratum(units.convert_spans(joined))
+  (units, strata) = preparing.prepare(spans, names.size)
   without_factors = likelihood.evaluate(strata, vectors.zeros(names.size), options.ties)
   limit = Limit.of(strata, names.size)
   peak =

@@ -40,10 +40,7 @@ pub fn by_stratum(take spans: List<Span>) -> List<Cohort> {
       }
     }
 
-    invariant every i in 0..cohorts.size {
-      every j in 0..i { cohorts[i].stratum() != cohorts[j].stratum() }
-    }
-
+    invariant are_apart(cohorts)
     invariant every group in groups[..done] {
       group.value.all(span => span.outcome == :censored)
         or any cohort in cohorts { cohort.stratum() == group.key }
@@ -65,13 +62,17 @@ pub spec fn Cohort.stratum(self) -> Text { @spans[0].stratum }
 
 // Whether each stratum that has an event has one cohort, which holds all its spans and no others.
 pub spec fn are_strata_of(cohorts: [Cohort], spans: [Span]) -> Bool {
-  (every cohort in cohorts { identical(cohort.spans, members_of(spans, cohort.stratum())) })
-    and (every i in 0..cohorts.size {
-      every j in 0..i { cohorts[i].stratum() != cohorts[j].stratum() }
-    })
+  are_apart(cohorts)
+    and (every cohort in cohorts { identical(cohort.spans, members_of(spans, cohort.stratum())) })
     and every span in spans {
       span.outcome == :censored or any cohort in cohorts { cohort.stratum() == span.stratum }
     }
+}
+
+pub spec fn are_apart(cohorts: [Cohort]) -> Bool {
+  every i in 0..cohorts.size {
+    every j in 0..i { cohorts[i].stratum() != cohorts[j].stratum() }
+  }
 }
 
 pub spec fn members_of(spans: [Span], stratum: Text) -> [Span] {

@@ -6,7 +6,7 @@
 part proofs/joining
 
 import ./head_counts { Question, has_risk_sets_of, has_role }
-import ./spans { Outcome, Span, is_well_formed }
+import ./spans { Outcome, Span, has_finite_factors, is_well_formed }
 
 // Returns the fewest spans that have the same risk sets, and always the same list for the same risk
 // sets. So adjoining pieces become one span, and a span that's in no risk set is left out. Each
@@ -15,6 +15,7 @@ pub fn join(spans: [Span]) -> List<Span> {
   proved require every span in spans { is_well_formed(span) }
 
   claim has_risk_sets_of(result, spans)
+  claim every span in result { has_finite_factors(span) }
 
   var strata = Map<Text, List<Size>>()
   for id, span in spans {
@@ -54,6 +55,7 @@ fn join_stratum(spans: [Span], ids: [Size]) -> List<Span> {
   proved require every id in ids { id < spans.size and is_well_formed(spans[id]) }
   proved require every id in ids { spans[id].stratum == spans[ids[0]].stratum }
 
+  claim every span in result { has_finite_factors(span) }
   claim every question: Question {
     if question.role == :ending
         or ids.all(id => spans[id].stratum != question.stratum)
@@ -102,6 +104,7 @@ fn join_alike(spans: [Span], ids: [Size], event_times: [F64]) -> List<Span> {
     spans[id].stratum == spans[ids[0]].stratum and spans[id].factors == spans[ids[0]].factors
   }
 
+  claim every span in result { has_finite_factors(span) }
   claim every question: Question {
     if question.role == :ending
         or question.stratum != spans[ids[0]].stratum
@@ -150,6 +153,7 @@ fn sorted_ends(spans: [Span], ids: [Size], event_times: [F64]) -> List<(F64, End
 fn pair_up(ends: [(F64, End)], like: Span) -> List<Span> {
   proved require are_in_order(ends), still_open(ends) == 0
 
+  claim every span in result { identical(span.factors, like.factors) }
   claim every question: Question {
     question.answer(result)
       == if question.is_about(like) { answer_by_ends(question, ends) } else { 0 }

@@ -56,8 +56,10 @@ pub spec fn is_well_formed(span: Span) -> Bool {
   span.start.is_finite()
     and span.stop.is_finite()
     and span.start <= span.stop
-    and span.factors.all(value => value.is_finite())
+    and has_finite_factors(span)
 }
+
+pub spec fn has_finite_factors(span: Span) -> Bool { span.factors.all(value => value.is_finite()) }
 
 pub fn find_flaw(span: Span, factor_count: Size) -> Flaw? {
   claim (result is none) == is_sound(span, factor_count)

@@ -3,10 +3,13 @@
 import sorted
 import ./problems { FitProblem }
 import ./spans { Span }
-import ./vectors
 
 // Spans are only compared within a stratum, so each stratum can have its own origin.
-pub type Units { origins: Map<Text, List<F64>>, pub readonly scales: List<F64> }
+pub type Units { origins: Map<Text, List<Origin>>, pub readonly scales: List<Scale> }
+
+// With these, converting a finite factor never gives NaN.
+type Origin = F64 where it.is_finite()
+pub type Scale = F64 where it.is_finite() and it > 0.0
 
 // A value this near to its origin, as a share of it, is the same number rounded another way.
 const rounding_share = 1e-15
@@ -38,22 +41,31 @@ pub fn Units.of(spans: [Span], factor_count: Size) -> Units {
 }
 
 pub fn Units.convert(self, factors: [F64], stratum: Str) -> List<F64> {
+  claim identical(result, @converted(factors, stratum))
+
   // A stratum with no events has no spans in the fit, so any origin will do.
-  origins = @origins.get(stratum) else vectors.zeros(factors.size)
+  origins = @origins.get(stratum) else List<Origin>.filled(factors.size, 0.0)
   List.filled_by(factors.size, i => offset(factors[i], origins[i]) / @scales[i])
 }
 
 // The spans come back in order of time, and so do their factors in memory, which makes each pass
 // over the risk sets of a large fit much faster.
 pub fn Units.convert_spans(self, take spans: List<Span>) -> List<Span> {
-  order = List.filled_by(spans.size, id => (spans[id].stop, id)).sorted()
-  order.map(((_, id)) => {
+  claim is_permutation(result, @converted_spans(old spans))
+
+  by_id = List.filled_by(spans.size, id => (spans[id].stop, id))
+  spec unsorted = by_id
+  order = by_id.sorted()
+  converted = order.map(((_, id)) => {
     span = spans[id]
     Span { ..span, factors: @convert(span.factors, span.stratum) }
   })
+
+  proof reordered_by_ids(converted, @converted_spans(spans), order, unsorted)
+  converted
 }
 
-fn scale_of(take distances: List<F64>) -> F64 {
+fn scale_of(take distances: List<F64>) -> Scale {
   largest = distances.max() else return 1.0  // The factor is constant, so any scale will do.
   if not largest.is_finite() { fail FitProblem.ill_conditioned }
   max(median(distances), least_scale_share * largest)
@@ -69,4 +81,36 @@ fn median(take values: List<F64>) -> F64 {
 
 fn offset(value: F64, origin: F64) -> F64 {
   if value.is_near(origin, rounding_share * origin.abs()) { 0.0 } else { value - origin }
+}
+
+pub spec fn Units.converted_spans(self, spans: [Span]) -> [Span] {
+  spans.map(span => @converted_span(span))
+}
+
+pub spec fn Units.converted_span(self, span: Span) -> Span {
+  Span { ..span, factors: @converted(span.factors, span.stratum) }
+}
+
+// Each factor is measured from its stratum's origin, in units of its scale.
+pub spec fn Units.converted(self, factors: [F64], stratum: Str) -> List<F64> {
+  claim result.size == factors.size
+  claim if factors.all(value => value.is_finite()) { result.all(value => not value.is_nan()) }
+
+  range_list(0, factors.size).map(i => {
+    origin = @origins.get(stratum)?.get(i) else 0.0
+    offset(factors[i], origin) / (@scales.get(i) else 1.0)
+  })
+}
+
+proof fn reordered_by_ids(moved: [Span], spans: [Span], order: [(F64, Int)], by_id: [(F64, Int)]) {
+  require is_permutation(order, by_id), by_id.size == spans.size, moved.size == order.size
+  require every id, each in by_id { each.1 == id }
+  require every at, each in order { identical(some(moved[at]), spans.get(each.1)) }
+
+  claim is_permutation(moved, spans)
+
+  other = spans.first() else return
+  prove identical(moved, order.map(each => spans.get(each.1) else other))
+  prove identical(spans, by_id.map(each => spans.get(each.1) else other))
+  permutation_map(order, by_id, each => spans.get(each.1) else other)
 }

@@ -2,7 +2,7 @@
 
 part of preparing
 
-proof fn converting_keeps_risk_sets(units: Units, joined: [Span], spans: [Span]) {
+pub proof fn converting_keeps_risk_sets(units: Units, joined: [Span], spans: [Span]) {
   require has_risk_sets_of(joined, spans)
   require every span in joined + spans { has_finite_factors(span) }
   claim has_risk_sets_of(units.converted_spans(joined), units.converted_spans(spans))
@@ -79,19 +79,5 @@ proof fn grouping_keeps_risk_sets(strata: [Cohort], converted: [Span], spans: [S
   require every span in spans { span.stop.is_finite() and span.factors == span.factors }
   claim are_tables_of(strata, spans)
 
-  prove every span in spans {
-    if span.outcome == :event {
-      any cohort in strata { cohort.stratum() == span.stratum }
-    }
-  } by {
-    question = Question {
-      stratum: span.stratum,
-      factors: span.factors,
-      time: span.stop,
-      role: :ending,
-    }
-
-    prove question.answer(spans) > 0
-    prove question.answer(converted) > 0
-  }
+  head_counts.events_are_kept(converted, spans)
 }

@@ -1,8 +1,10 @@
 // Laws that span several calls. The package's users can't import this file.
 
+import ./src/cohorts { Cohort }
 import ./src/head_counts { Question, has_risk_sets_of, has_role }
 import ./src/joining
 import ./src/preparing { are_tables_of, prepare }
+import ./src/risk_sets { Window, in_window, is_met_correctly, sets_of }
 import ./src/spans { Span, is_well_formed }
 
 // How many cases of one kind come through a time, and how many have their event at it.
@@ -82,5 +84,19 @@ pub proof fn a_fit_sees_through_its_rows(rows: [Span], spans: [Span], factor_cou
     (units, _) = prepared
     preparing.converting_keeps_risk_sets(units, rows, spans)
     head_counts.events_are_kept(units.converted_spans(rows), units.converted_spans(spans))
+  }
+}
+
+// `each` and `each_within` are proved to visit these sets. They have each of the cohort's event
+// times once and in order, with each span that's at risk then once, and no other.
+pub proof fn a_walk_meets_just_the_risk_sets(cohort: Cohort) {
+  spec sets = sets_of(cohort.risk_sets, [])
+
+  claim risk_sets.are_event_times(sets.map(set => set.0.time), cohort.spans)
+  claim identical(in_window(risk_sets.all_times, sets), sets)
+  claim every id, span in cohort.spans {
+    every set in sets { is_met_correctly(set.0, set.1, id, span) }
+  } by {
+    risk_sets.paths_are_risk_sets(cohort.risk_sets, [], id, span)
   }
 }

@@ -62,7 +62,7 @@ pub fn each_comparison_within(
   visit: fn(Comparison),
 ) {
   log_risks = cohort.spans.map(span => math.dot(span.factors, coefficients))
-  cohort.risk_sets.each_within(
+  _ = cohort.risk_sets.each_within(
     window,
     Moments.empty(coefficients.size),
     (edit survivors, id) => survivors.add(cohort.spans[id].factors, log_risks[id]),

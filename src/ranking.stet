@@ -48,7 +48,7 @@ fn Leader.meet(edit self, id: Size, rank: Rank) {
 fn worst_upset(cohort: Cohort, direction: [F64], margin_share: F64) -> List<F64>? {
   ranks = cohort.spans.map(span => Rank.of(span.factors, direction, margin_share))
   var worst: (Size, Size)? = none, widest_lead = 0.0
-  cohort.risk_sets.each(
+  _ = cohort.risk_sets.each(
     Leader {},
     (edit leader, id) => leader.meet(id, ranks[id]),
     (events, survivor) => {

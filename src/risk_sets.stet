@@ -6,6 +6,7 @@
 // together cover the times that it survives. A risk set is the sum along one path from the root.
 
 import ./spans { Span }
+import ./summaries { Summed, Visits }
 
 // Spans are named by their positions in the list that the tree was built from. `survivors` come
 // through every time below this node, and aren't listed above it.
@@ -132,15 +133,10 @@ pub fn RiskSets.each<Summary: Owned + Copy>(
   take summary: Summary,
   add: fn(edit Summary, Size),
   visit: fn(Events, Summary),
-) {
-  for id in @survivors { add(edit summary, id) }
-  match @below {
-    :leaf(events) => visit(events, summary)
-    :halves(early, late) => {
-      early.each(summary, add, visit)
-      late.each(summary, add, visit)
-    }
-  }
+) -> Visits {
+  claim identical(result, sets_of(self, []))
+
+  @walk(Summed.of_none(summary), add, visit)
 }
 
 // The same for the event times in a window. It skips the spans that aren't at risk then.
@@ -150,21 +146,61 @@ pub fn RiskSets.each_within<Summary: Owned + Copy>(
   take summary: Summary,
   add: fn(edit Summary, Size),
   visit: fn(Events, Summary),
-) {
+) -> Visits {
+  claim if is_rising(times_of(self)) and window.first <= window.last {
+    identical(result, in_window(window, sets_of(self, [])))
+  }
+
+  @walk_within(window, Summed.of_none(summary), add, visit)
+}
+
+fn RiskSets.walk<Summary: Owned + Copy>(
+  self,
+  take above: Summed<Summary>,
+  add: fn(edit Summary, Size),
+  visit: fn(Events, Summary),
+) -> Visits {
+  claim identical(result, sets_of(self, (old above).ids))
+
+  above.add_all(@survivors, add)
+  match @below {
+    :leaf(events) => above.show(events, visit)
+    :halves(early, late) => {
+      first_half = early.walk(above, add, visit)
+      second_half = late.walk(above, add, visit)
+      proof_only(first_half + second_half)
+    }
+  }
+}
+
+fn RiskSets.walk_within<Summary: Owned + Copy>(
+  self,
+  window: Window,
+  take above: Summed<Summary>,
+  add: fn(edit Summary, Size),
+  visit: fn(Events, Summary),
+) -> Visits {
+  claim if is_rising(times_of(self)) and window.first <= window.last {
+    identical(result, in_window(window, sets_of(self, (old above).ids)))
+  }
+
   first = @first_time()
   last = @last_time()
-  if last < window.first or window.last < first { return }
+  if last < window.first or window.last < first { return proof_only([]) }
 
   if @below is :halves(early, late) and (first < window.first or window.last < last) {
-    for id in @survivors { add(edit summary, id) }
-    early.each_within(window, summary, add, visit)
-    late.each_within(window, summary, add, visit)
+    above.add_all(@survivors, add)
+    first_half = early.walk_within(window, above, add, visit)
+    second_half = late.walk_within(window, above, add, visit)
+    proof_only(first_half + second_half)
   } else {
-    @each(summary, add, visit)
+    @walk(above, add, visit)
   }
 }
 
 fn RiskSets.first_time(self) -> F64 {
+  claim identical(result, times_of(self)[0])
+
   match @below {
     :leaf(events) => events.time
     :halves(early, _) => early.first_time()
@@ -172,15 +208,32 @@ fn RiskSets.first_time(self) -> F64 {
 }
 
 fn RiskSets.last_time(self) -> F64 {
+  claim identical(result, times_of(self)[times_of(self).size - 1])
+
   match @below {
     :leaf(events) => events.time
     :halves(_, late) => late.last_time()
   }
 }
 
+pub spec fn in_window(window: Window, sets: [(Events, List<Size>)]) -> [(Events, List<Size>)] {
+  sets.filter(set => window.holds(set.0.time))
+}
+
+// Each event time in the tree, in order, with all the survivors on the path to it.
+pub spec fn sets_of(tree: RiskSets, above: [Size]) -> [(Events, List<Size>)] {
+  claim identical(result.map(set => set.0.time), times_of(tree))
+
+  match tree.below {
+    :leaf(events) => [(events, above + tree.survivors)]
+    :halves(early, late) =>
+      sets_of(early, above + tree.survivors) + sets_of(late, above + tree.survivors)
+  }
+}
+
 pub spec fn is_rising(times: [F64]) -> Bool {
   every i in 0..times.size {
-    every j in i + 1..times.size { times[i] < times[j] }
+    not times[i].is_nan() and every j in i + 1..times.size { times[i] < times[j] }
   }
 }
 
@@ -192,6 +245,8 @@ pub spec fn are_event_times(times: [F64], spans: [Span]) -> Bool {
 }
 
 pub spec fn times_of(tree: RiskSets) -> [F64] {
+  claim result.size > 0
+
   match tree.below {
     :leaf(events) => [events.time]
     :halves(early, late) => times_of(early) + times_of(late)
@@ -238,3 +293,23 @@ spec fn is_sifted(
 }
 
 pub spec fn copies(ids: [Size], id: Int) -> Int { ids.count(each => each == id) }
+
+// Whether a risk set has a span once as a survivor if it survives, once as ended if that's its
+// event, and otherwise not at all.
+pub spec fn is_met_correctly(events: Events, survivors: [Size], id: Size, span: Span) -> Bool {
+  is_at_risk = span.start < events.time <= span.stop
+  has_event = span.outcome == :event and span.stop == events.time
+  copies(survivors, id) == Int(is_at_risk and not has_event)
+    and copies(events.ended, id) == Int(is_at_risk and has_event)
+}
+
+pub proof fn paths_are_risk_sets(tree: RiskSets, above: [Size], id: Size, span: Span) {
+  require is_listed_correctly(tree, id, span, copies(above, id))
+
+  claim every set in sets_of(tree, above) { is_met_correctly(set.0, set.1, id, span) }
+
+  if tree.below is :halves(early, late) {
+    paths_are_risk_sets(early, above + tree.survivors, id, span)
+    paths_are_risk_sets(late, above + tree.survivors, id, span)
+  }
+}

@@ -15,7 +15,7 @@ fn Stay.span(self) -> Span {
 fn listing(spans: [Span], window: Window = all_times) -> List<(Events, List<Size>)> {
   var sets = List<(Events, List<Size>)>()
   tree = RiskSets.of(spans) else return sets
-  tree.each_within(
+  _ = tree.each_within(
     window,
     List<Size>(),
     (edit ids, id) => ids.push(id),

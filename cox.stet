@@ -85,6 +85,9 @@ pub fn fit(names: [Text], spans: [Span], options: Options = Options {}) -> Model
       and preparing.are_tables_of(tables, prepared.0.converted_spans(spans))
   }
 
+  // The model knows each stratum's first entry and last exit.
+  claim if succeeds { result.follows(spans) }
+
   // Each factor is reported under its own name, and as the search for infinite effects found it. So
   // only one that was found to be finite has a multiplier, an interval or a trend.
   claim if succeeds {
@@ -133,11 +136,18 @@ pub fn fit(names: [Text], spans: [Span], options: Options = Options {}) -> Model
 // Predicts survival for a new case whose factors never change, from its stratum's first entry to
 // its last exit.
 pub fn Model.survival(self, factors: [F64], stratum: Str = "") -> Curve fails PredictionProblem {
+  claim if succeeds { @has_watched(stratum, result.start, result.stop) }
+
   @baselines.curve([@baselines.whole_period(factors, stratum)])
 }
 
 // Predicts survival through adjoining periods, for a case that's still going when the first starts.
 pub fn Model.survival_along(self, periods: [Period]) -> Curve fails PredictionProblem {
+  claim if succeeds { baselines.is_along(result, periods) }
+  claim if succeeds {
+    every period in periods { @has_watched(period.stratum, period.start, period.stop) }
+  }
+
   @baselines.curve(periods)
 }
 
@@ -163,3 +173,9 @@ pub fn Model.warnings(self) -> List<Text> {
 
 // A table of the effects, followed by the warnings.
 pub fn Model.summary(self) -> Text { reports.summary(@effects, @warnings(), @options.confidence) }
+
+spec fn Model.follows(self, spans: [Span]) -> Bool { @baselines.follows(spans) }
+
+spec fn Model.has_watched(self, stratum: Str, start: F64, stop: F64) -> Bool {
+  @baselines.has_watched(stratum, start, stop)
+}

@@ -34,8 +34,14 @@ pub fn Baselines.of(
   take peak: Point,
   options: Options,
 ) -> Baselines {
+  proved require every span in spans { span.start <= span.stop }
+
+  claim result.follows(spans)
+
   var by_stratum = Map<Text, Baseline>()
-  for span in spans {
+  for done, span in spans {
+    invariant is_follow_up(by_stratum, spans[..done])
+
     if span.start == span.stop { continue }  // It was never at risk.
     edit baseline =
       by_stratum.get_or_insert(span.stratum, Baseline { start: span.start, stop: span.stop })
@@ -44,6 +50,8 @@ pub fn Baselines.of(
   }
 
   for cohort in limit.cohorts {
+    invariant is_follow_up(by_stratum, spans)
+
     edit baseline = by_stratum.get(cohort.spans[0].stratum) else panic("a cohort has an event")
     likelihood.each_comparison(cohort, peak.coefficients, options.ties, comparison => {
       baseline.hazards.push((comparison.time, comparison.hazard))
@@ -59,11 +67,18 @@ pub fn Baselines.of(
 
 // The whole time for which a stratum was watched.
 pub fn Baselines.whole_period(self, factors: [F64], stratum: Str) -> Period {
+  claim if succeeds { result.stratum == stratum }
+
   baseline = @by_stratum.get(stratum) else fail PredictionProblem.unknown_stratum(stratum)
   Period { start: baseline.start, stop: baseline.stop, factors, stratum }
 }
 
 pub fn Baselines.curve(self, periods: [Period]) -> Curve {
+  claim if succeeds {
+    is_along(result, periods)
+      and periods.all(period => @has_watched(period.stratum, period.start, period.stop))
+  }
+
   first = periods.first() else fail PredictionProblem.no_periods
   var curve = Curve { start: first.start, stop: first.start, steps: [] }
   var total = CumulativeHazard { gradient: vectors.zeros(@peak.coefficients.size) }
@@ -92,6 +107,10 @@ fn Baselines.check(self, period: Period, position: Size) {
 }
 
 fn Baselines.steps(self, period: Period, edit total: CumulativeHazard) -> List<Step> {
+  claim if succeeds and period.start <= period.stop {
+    @has_watched(period.stratum, period.start, period.stop)
+  }
+
   baseline =
     @by_stratum.get(period.stratum) else fail PredictionProblem.unknown_stratum(period.stratum)
   if period.start < baseline.start or period.stop > baseline.stop {
@@ -143,4 +162,41 @@ fn CumulativeHazard.add(edit self, hazard: Hazard, factors: [F64], coefficients:
   for i, value in factors {
     @gradient[i] = old_share * @gradient[i] + new_share * (value - hazard.mean[i])
   }
+}
+
+// Whether these times are between the stratum's first entry and its last exit.
+pub spec fn Baselines.has_watched(self, stratum: Str, start: F64, stop: F64) -> Bool {
+  @by_stratum.get(stratum) is some(baseline)
+    and not (start < baseline.start)
+    and not (baseline.stop < stop)
+}
+
+pub spec fn Baselines.follows(self, spans: [Span]) -> Bool { is_follow_up(@by_stratum, spans) }
+
+// Whether each baseline runs from the first entry to the last exit among its stratum's spans,
+// leaving out those of no length.
+spec fn is_follow_up(by_stratum: Map<Text, Baseline>, spans: [Span]) -> Bool {
+  (every span in spans {
+    if span.start < span.stop {
+      by_stratum.get(span.stratum) is some(baseline)
+        and baseline.start <= span.start
+        and span.stop <= baseline.stop
+    }
+  })
+    and every stratum, baseline in by_stratum {
+      (any span in spans {
+        span.stratum == stratum and span.start < span.stop and span.start == baseline.start
+      })
+        and any span in spans {
+          span.stratum == stratum and span.start < span.stop and span.stop == baseline.stop
+        }
+    }
+}
+
+// Whether the periods adjoin, and the curve covers just their times.
+pub spec fn is_along(curve: Curve, periods: [Period]) -> Bool {
+  periods.size > 0
+    and curve.start == periods[0].start
+    and curve.stop == periods[periods.size - 1].stop
+    and every i in 1..periods.size { periods[i - 1].stop == periods[i].start }
 }

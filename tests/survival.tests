@@ -102,3 +102,16 @@ test "survival is 1 in a stratum with no events, for as long as it was watched" 
   expect curve.at(50.0) == Survival { probability: 1.0, interval: none } and curve.at(51.0) is none
   expect model.survival([1e300], "east") fails :too_extreme
 }
+
+test "each stratum's curve runs from its own first entry to its own last exit" {
+  late = samples.leukemia()
+    .map(span => Span { ..span, start: 10.0, stop: span.stop + 10.0, stratum: "late" })
+  never_watched = Span { ..censored(each(2.0, 99.0), [1.0]), stratum: "late" }
+  spans = samples.leukemia() + late + [Span { ..never_watched, start: never_watched.stop }]
+  model = fit(["placebo"], samples.in_pieces(spans, 1))
+  curve = model.survival([1.0], "late")
+  expect curve.start == 10.0 and curve.stop == 45.0 and model.survival([1.0]).stop == 35.0
+  expect model.survival_along([
+    Period { start: 9.0, stop: 20.0, factors: [1.0], stratum: "late" },
+  ]) fails :outside_follow_up(_)
+}

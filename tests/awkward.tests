@@ -1,7 +1,7 @@
 // Small samples of awkward shapes, in which effects are often huge, infinite or tangled together.
 
 import random
-import ../cox { Span, fit }
+import ../cox { Curve, Period, Span, fit }
 import ./samples { censored, event }
 
 type Shape = bell | common | rare | count | skewed | decaying | with_outliers
@@ -57,4 +57,45 @@ test "an effect that only a case of no weight keeps finite is named, and gets no
 
   expect fit(["placebo", "rare"], spans) fails :nearly_infinite(1)
   expect fit(["a", "b", "c", "d", "e"], awkward_sample(3712)) fails :nearly_infinite(1)
+}
+
+// Rounding hides the best fit in about one of these samples in a thousand.
+test "a sample whose best fit can't be found is refused, and gets no figures" {
+  expect fit(["a", "b", "c", "d", "e", "f"], awkward_sample(3_997_705)) fails :ill_conditioned
+  expect fit(["a", "b", "c", "d", "e"], awkward_sample(-1_067_122)) fails :out_of_steps(100)
+}
+
+fn expect_sound(curve: Curve) {
+  var time = curve.start, before = 1.0
+  for step in curve.steps {
+    interval = step.survival.interval else panic("a step has an interval")
+    expect 0.0 <= interval.low <= step.survival.probability <= interval.high <= 1.0
+    expect step.survival.probability <= before and time < step.time <= curve.stop
+    (time, before) = (step.time, step.survival.probability)
+  }
+}
+
+test "survival never rises or leaves 0 to 1, even beside infinite effects" (seed: Int) {
+  set_time_limit(120s)
+
+  var rng = random.new(seed), refused = 0
+  for _ in 0..8 {
+    spans = awkward_sample(rng.below(1_000_000_000))
+    model = fit(List.filled_by(spans[0].factors.size, factor => "x{factor}"), spans) catch _ {
+      refused += 1
+      continue
+    }
+
+    for span in spans {
+      own = Period { start: span.start, stop: span.stop, factors: span.factors }
+      curve = model.survival_along([own]) catch :not_estimable(_) {
+        expect model.effects.any(effect => effect.estimate is :infinite(_))
+        continue
+      }
+
+      expect_sound(curve)
+    }
+  }
+
+  expect refused <= 2
 }

@@ -1,5 +1,6 @@
 import random
-import ../cox { Estimate, Span, fit }
+import ../cox { Estimate, Options, Span, Ties, fit }
+import ./plain
 import ./samples { censored, event, multiplier, with_factor }
 
 fn verdict(estimate: Estimate) -> Text {
@@ -128,5 +129,28 @@ test "the flags match a search of every direction, in any units and however it's
     })
 
     expect verdicts(rescaled) == expected
+  }
+}
+
+test "the effects that stay finite are the best ones, however the others run" (seed: Int) {
+  set_time_limit(120s)
+
+  var rng = random.new(seed)
+  for _ in 0..5 {
+    spans = tiny_sample(edit rng)
+    ties = Ties.all[rng.below(2)]
+    model = fit(["a", "b", "c"], spans, Options { ties })
+    kept = [0, 1, 2].filter(factor => model.effects[factor].estimate != :redundant)
+    slow = plain.pulled_peak(
+      spans.map(span => Span { ..span, factors: kept.map(factor => span.factors[factor]) }),
+      ties,
+    )
+
+    expect model.log_likelihood.is_near(slow.log_likelihood, 1e-6)
+    for i, factor in kept {
+      found = model.effects[factor].multiplier() else continue
+      expect found.coefficient.is_near(slow.coefficients[i], 1e-5)
+      expect found.standard_error.is_near(slow.variances[i].sqrt(), 1e-5)
+    }
   }
 }

@@ -105,3 +105,32 @@ pub fn slopes(spans: [Span], all: [Draw]) -> List<Slope> {
     variance: solve(matrix, List.filled_by(2 * count, b => F64(Int(b == count + a))))[count + a],
   })
 }
+
+pub data Peak { coefficients: List<F64>, variances: List<F64>, log_likelihood: F64 }
+
+// Climbs with a faint pull toward 0, which stops an infinite effect once it has nothing left to
+// gain. The other effects are then about where they'd be in the limit.
+pub fn pulled_peak(spans: [Span], ties: Ties) -> Peak {
+  pull = 1e-10
+  count = spans[0].factors.size
+  var coefficients = List.filled(count, 0.0)
+  for _ in 0..5000 {
+    all = draws(spans, coefficients, ties)
+    slope = List.filled_by(count, a => score(spans, all, a) - pull * coefficients[a])
+    matrix = List.filled_by(count, a => List.filled_by(count, b => {
+      information(spans, all, a, b) + if a == b { pull } else { 0.0 }
+    }))
+
+    step = solve(matrix, slope)
+    if total(count, a => step[a] * slope[a]) < 1e-14 {
+      variances =
+        List.filled_by(count, a => solve(matrix, List.filled_by(count, b => F64(Int(a == b))))[a])
+      return Peak { coefficients, variances, log_likelihood: log_likelihood(all) }
+    }
+
+    share = 1.0 / max(1.0, 2.0 * total(count, a => step[a].abs()))
+    coefficients = List.filled_by(count, a => coefficients[a] + share * step[a])
+  }
+
+  panic("the slow climb didn't settle")
+}

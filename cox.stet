@@ -85,6 +85,15 @@ pub fn fit(names: [Text], spans: [Span], options: Options = Options {}) -> Model
       and preparing.are_tables_of(tables, prepared.0.converted_spans(spans))
   }
 
+  // The climb and the trends use the cohorts that are left once the infinite effects have run.
+  claim before newton.climb(climbed, _, _, _, _) {
+    last Limit.of returned found and identical(climbed, found.cohorts)
+  }
+
+  claim before Slopes.at(_, history) {
+    last Limit.of returned found and identical(history.cohorts, found.cohorts)
+  }
+
   // The model knows each stratum's first entry and last exit.
   claim if succeeds { result.follows(spans) }
 

@@ -6,6 +6,7 @@
 
 import ./cohorts { Cohort }
 import ./cones
+import ./head_counts { Question }
 import ./problems { FitProblem }
 import ./ranking { Rank, find_upset }
 import ./redundancy { Variation }
@@ -35,6 +36,8 @@ pub type Fate = finite | infinite(Runaway) | redundant
 const least_movement = 1e-10
 
 pub fn Limit.of(take strata: List<Cohort>, factor_count: Size) -> Limit {
+  claim if succeeds { is_split_from(result.cohorts, old strata) }
+
   whole = Variation.of(strata, factor_count)
   first = endless_direction(strata, whole) else {
     fates = List<Fate>.filled_by(factor_count, factor => if whole.free.has(factor) {
@@ -63,8 +66,15 @@ fn endless_direction(groups: [Cohort], variation: Variation) -> List<F64>? {
 fn follow(direction: [F64], groups: [Cohort], before: Variation) -> (List<Cohort>, Variation) {
   decreases before.free.size
   claim terminates
+  claim if succeeds { is_split_from(result.0, groups) }
 
-  tiers = groups.flat_map(cohort => tiers_of(cohort, direction))
+  var tiers = List<Cohort>()
+  for done, cohort in groups {
+    invariant is_split_from(tiers, groups[..done])
+
+    tiers.append(tiers_of(cohort, direction))
+  }
+
   after = Variation.of(tiers, direction.size)
   if after.free.size >= before.free.size { fail FitProblem.ill_conditioned }
 
@@ -76,18 +86,43 @@ fn follow(direction: [F64], groups: [Cohort], before: Variation) -> (List<Cohort
 
 // Splits a cohort into the groups that rank level along a direction.
 fn tiers_of(cohort: Cohort, direction: [F64]) -> List<Cohort> {
+  claim is_split_from(result, [cohort])
+
   var ranked =
     List.filled_by(cohort.spans.size, id => (Rank.of(cohort.spans[id].factors, direction), id))
+  prove every question: Question {
+    answer_among(question, cohort, ranked) == question.answer(cohort.spans)
+  } by {
+    count_is_by_ids(question, cohort, ranked)
+  }
+
   ranked.sort_by(((rank, _)) => rank.low)
 
   var tiers = List<List<Span>>(), reach = -F64.infinity()
-  for (rank, id) in ranked {
+  for done, (rank, id) in ranked {
+    invariant every tier in tiers {
+      every span in tier { span.stratum == cohort.stratum() }
+    }
+
+    invariant every question: Question {
+      tiers.sum(tier => question.answer(tier)) == answer_among(question, cohort, ranked[..done])
+    }
+
     if rank.low > reach { tiers.push([]) }
     tiers[tiers.size - 1].push(cohort.spans[id])
     reach = max(reach, rank.high)
   }
 
-  tiers.filter_map(tier => Cohort.of(tier))
+  var kept = List<Cohort>()
+  for done, tier in tiers {
+    invariant every question: Question {
+      is_kept(question, answer_in(question, kept), tiers[..done].sum(tier => question.answer(tier)))
+    }
+
+    if take Cohort.of(tier) is some(found) { kept.push(found) }
+  }
+
+  kept
 }
 
 // An effect is infinite if the whole data can see it and the limit can't.
@@ -119,4 +154,31 @@ fn can_run(factor: Size, sign: F64, strata: [Cohort], whole: Variation) -> Bool 
   })
 
   open is not none
+}
+
+// Whether the tiers have all the cohorts' events, and put no case at risk more often than those do.
+pub spec fn is_split_from(tiers: [Cohort], groups: [Cohort]) -> Bool {
+  every question: Question {
+    is_kept(question, answer_in(question, tiers), answer_in(question, groups))
+  }
+}
+
+spec fn is_kept(question: Question, after: Int, before: Int) -> Bool {
+  if question.role == :ending { after == before } else { after <= before }
+}
+
+spec fn answer_in(question: Question, groups: [Cohort]) -> Int {
+  groups.sum(cohort => question.answer(cohort.spans))
+}
+
+spec fn answer_among(question: Question, cohort: Cohort, ranked: [(Rank, Int)]) -> Int {
+  ranked.count(each => cohort.spans.get(each.1) is some(span) and question.counts(span))
+}
+
+proof fn count_is_by_ids(question: Question, cohort: Cohort, ranked: [(Rank, Int)]) {
+  require ranked.size <= cohort.spans.size, every id, each in ranked { each.1 == id }
+  decreases ranked.size
+  claim answer_among(question, cohort, ranked) == question.answer(cohort.spans[..ranked.size])
+
+  if ranked.size > 0 { count_is_by_ids(question, cohort, ranked[..ranked.size - 1]) }
 }

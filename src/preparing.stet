@@ -20,7 +20,6 @@ pub fn prepare(spans: [Span], factor_count: Size) -> (Units, List<Cohort>) {
   spec in_units = converted
   strata = cohorts.by_stratum(converted)
 
-  prove has_risk_sets_of(in_units, units.converted_spans(spans))
   proof grouping_keeps_risk_sets(strata, in_units, units.converted_spans(spans))
   (units, strata)
 }

@@ -69,11 +69,7 @@ fn follow(direction: [F64], groups: [Cohort], before: Variation) -> (List<Cohort
   claim if succeeds { is_split_from(result.0, groups) }
 
   var tiers = List<Cohort>()
-  for done, cohort in groups {
-    invariant is_split_from(tiers, groups[..done])
-
-    tiers.append(tiers_of(cohort, direction))
-  }
+  for cohort in groups { tiers.append(tiers_of(cohort, direction)) }
 
   after = Variation.of(tiers, direction.size)
   if after.free.size >= before.free.size { fail FitProblem.ill_conditioned }

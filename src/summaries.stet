@@ -13,9 +13,7 @@ pub fn Summed.of_none(take summary: Summary) -> Summed<Summary> {
 pub fn Summed.add_all(edit self, ids: [Size], add: fn(edit Summary, Size)) {
   claim @ids == old @ids + ids
 
-  for done, id in ids {
-    invariant @ids == old @ids + ids[..done]
-
+  for id in ids {
     add(edit @summary, id)
     @ids = proof_only(@ids + [id])
   }

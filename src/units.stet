@@ -111,6 +111,10 @@ proof fn reordered_by_ids(moved: [Span], spans: [Span], order: [(F64, Int)], by_
 
   other = spans.first() else return
   prove identical(moved, order.map(each => spans.get(each.1) else other))
+
+  // The spans are the same lookup, in the order of their ids.
   prove identical(spans, by_id.map(each => spans.get(each.1) else other))
+
+  // And a lookup keeps a permutation.
   permutation_map(order, by_id, each => spans.get(each.1) else other)
 }

@@ -13,7 +13,6 @@ pub proof fn converting_keeps_risk_sets(units: Units, joined: [Span], spans: [Sp
         == question.answer(units.converted_spans(spans))
     }
   } by {
-    prove question.matters_to(spans)
     kinds_add_up(units, question, joined, spans)
   }
 }
@@ -38,9 +37,10 @@ proof fn kinds_add_up(units: Units, question: Question, a: [Span], b: [Span]) {
     Question { ..question, factors: span.factors }.answer(other_a)
       == Question { ..question, factors: span.factors }.answer(other_b)
   } by {
-    prove span.factors != like.factors
-    prove any each in a + b { identical(each, span) }
+    // Taking one kind out of both lists leaves the other kinds' counts as they were.
     others_are_left(Question { ..question, factors: span.factors }, a, like)
+
+    // The same goes for the second list.
     others_are_left(Question { ..question, factors: span.factors }, b, like)
   }
 

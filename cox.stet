@@ -94,6 +94,13 @@ pub fn fit(names: [Text], spans: [Span], options: Options = Options {}) -> Model
     last Limit.of returned found and identical(history.cohorts, found.cohorts)
   }
 
+  // The times that the stages divide include that of every event.
+  claim before Slopes.at(_, history) {
+    every span in spans {
+      span.outcome == :censored or history.timeline.times.has(span.stop)
+    }
+  }
+
   // The model knows each stratum's first entry and last exit.
   claim if succeeds { result.follows(spans) }
 

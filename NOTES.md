@@ -1,7 +1,7 @@
 # Notes
 
 ## Open questions
-There are none.
+- Should rule 6 hold when one extreme case contradicts a related effect that reverses? Today it doesn't: that case keeps the reversing effect from being followed, and the steady one is often warned about. README.md has the figures. Mending it would mean giving such a case less weight, which changes the method, so for now every case counts in full.
 
 ## Rules that must always hold
 1. A case counts as at risk only after it enters and until it leaves, only in its own stratum, and only once at each event.
@@ -19,6 +19,7 @@ There are none.
 - Factors must have different names, and a fit needs at least one event.
 - In deciding what's infinite or redundant, two spans rank level if they differ by less than about 1e-11 of the factors' typical spread (or of their own distance from the median, if that's more), or 1e-15 of a factor's whole range.
 - A fit fails, and names the factor, if one is nearly but not exactly redundant (to about one part in a million), or if an effect is finite but so flat that rounding hides its peak.
+- A small sample with extreme values may also fail as `:ill_conditioned`, or as `:out_of_steps` however many steps it's allowed.
 - A prediction is refused for a case that breaks the relation which made a factor redundant.
 - Survival only falls at its stratum's event times. So it stays level through a gap in which no case was watched, and is 1 with no interval before the first event, or in a stratum that has none.
 - Each effect's trend is tested at the significance level by itself, with no correction for how many there are.

@@ -77,20 +77,36 @@ The test of steadiness is Grambsch and Therneau's score test, and `overall_trend
 
 The other effects needn't change in a straight line, since the events are divided into as many as 16 stages, and they may take a new course in each. The p-values are still approximate. In simulations at a significance of 0.05, a steady effect was usually warned about in 5 or 6% of samples. That rose to about 9% with only a few events for each factor, for a factor with a very long tail, and in large samples beside a related measurement whose effect jumps severalfold.
 
+One case can spoil that. Say that it's far out on a factor whose effect reverses, and lasts through a time when the other cases say that it should have ended at once. No coefficient suits both it and them, so a related factor is blamed. With one such case among 600, at 8 standard deviations, a steady effect was warned about in 15 to 99% of samples, by how sharply the other reversed. So check extreme values before you trust a warning.
+
 A million spans with 10 factors take 10 to 15 seconds and about 700 MB, as measured by bench/main.stet. They take about twice as long if most of the effects drift.
 
 ## What's proved
-- In the table of risk sets that a fit uses, a span is listed exactly once at each event time after its start and up to its stop, and at no other. It's listed as ending only at its own event. The table has every event time, once and in order. It's built after adjoining spans have been joined, which is only tested.
-- Cutting a span in two with `split_at` doesn't change how many cases of any stratum and factors survive a time, or end at it.
-- The check on a fit's spans passes exactly when each is well formed and at least one has an event.
-- The step that builds an estimate gives no multiplier or interval to an effect that was found to be infinite, and such an effect always has a warning. Finding those effects is only tested.
-- Whenever `overall_trend` is significant, `warnings()` has a sentence about change over time. That the summary repeats it is only tested.
+Each proof is about the calls that return. None says that sound data can be fitted, which is only tested.
+
+**Risk sets**
+- The tables that a fit builds have the risk sets of the spans that it was given. Each stratum with an event has one table. At each of its event times, that table has just as many cases with any given factors at risk, and ending, as those spans do. This covers joining the spans, changing their units and grouping them by stratum.
+- In a table, a span is listed exactly once at each event time after its start and up to its stop, and at no other. It's listed as ending only at its own event. The table has every event time, once and in order, and never mixes strata.
+- A walk over a table, or over a stage's part of it, visits each of those event times once and in order. Its sum then has each span that survives that time once, and no other. What's added up for each span is only tested.
+- Splitting spans with `split_at`, reordering them and adding ones that are in no risk set change none of those counts, in the joined spans or in the tables. That the figures then come out the same is only tested.
+- An infinite effect divides the tables further. That loses no event, and puts no case at risk more often than before. Which rivals each event keeps is only tested.
+
+**Effects and warnings**
+- `fit` reports each factor under its own name, and as the search for infinite and redundant effects found it. A flagged effect has no multiplier, interval or trend. The search itself is only tested.
+- `warnings()` has a sentence for each effect that's infinite, redundant, drifting or without a trend. It starts with the effect's name, and says which way it runs or drifts. Whenever `overall_trend` is significant and no single trend is, it has the sentence that some effect changes. It has no others. That the summary repeats them is only tested.
+- A trend is `:steady` exactly when its p-value isn't below the significance.
+- The stages hold each event time exactly once, and a refit keeps its stage's times.
+
+**Bad data and predictions**
+- `fit` never succeeds with a bad span, a repeated name, or a confidence or significance that's out of range. If the names and options are good, the first bad span is refused by its position. The check on the spans passes exactly when each is well formed and at least one has an event.
+- A curve gives no survival before its stratum's first entry or after its last exit. Along several periods, that holds for each one, and the curve covers just their times.
 
 ## What's only tested
-- Grouping by stratum, summing over the risk sets, and all of the arithmetic. These are compared with slow textbook formulas, and with published results for two clinical trials.
-- Which effects are infinite or redundant, against a search of every direction on small samples.
-- That joining spans keeps every risk set and every event.
-- That splitting spans changes no estimate, trend, warning or prediction, and that spans in no risk set change no estimate, trend or warning, even when effects drift strongly.
-- That survival never rises or leaves 0 to 1, that drifts get the right name, and that a multiplier's interval and a drift warning are wrong about as often as they should be, even beside a related factor that drifts.
+- All of the arithmetic. It's compared with slow textbook formulas, and with published results for two clinical trials.
+- How many stages there are, their refits, and each trend's figures and name, against a slow model of the whole method.
+- Which effects are infinite or redundant, against a search of every direction on small samples, and that the other effects are then the best ones, against a slow climb.
+- That the same risk sets are always joined into the same spans. So it's only tested that splitting spans changes no estimate, trend, warning or prediction, and that spans in no risk set change no estimate, trend or warning, even when effects drift strongly.
+- That survival never rises or leaves 0 to 1, even beside infinite effects.
+- That drifts get the right name, and that a multiplier's interval and a drift warning are wrong about as often as they should be, even beside a related factor that drifts.
 
-Indexes and sizes are checked at run time.
+Indexes and sizes are checked at run time, and so is that each factor's origin and scale are finite, and its scale positive.

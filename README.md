@@ -87,13 +87,13 @@ Each proof is about the calls that return. None says that sound data can be fitt
 **Risk sets**
 - The tables that a fit builds have the risk sets of the spans that it was given. Each stratum with an event has one table. At each of its event times, that table has just as many cases with any given factors at risk, and ending, as those spans do. This covers joining the spans, changing their units and grouping them by stratum.
 - In a table, a span is listed exactly once at each event time after its start and up to its stop, and at no other. It's listed as ending only at its own event. The table has every event time, once and in order, and never mixes strata.
-- A walk over a table, or over a stage's part of it, visits each of those event times once and in order. Its sum then has each span that survives that time once, and no other. What's added up for each span is only tested.
+- A walk over a table, or over a stage's part of it, visits each of those event times once and in order. Its sum then has each span that survives that time once, and no other. The proof goes by a record that the two small helpers in src/summaries.stet keep. That the record is true of their calls, and what's added up for each span, are only tested.
 - Splitting spans with `split_at`, reordering them and adding ones that are in no risk set change none of those counts, in the joined spans or in the tables. That the figures then come out the same is only tested.
 - An infinite effect divides the tables further. That loses no event, and puts no case at risk more often than before. Which rivals each event keeps is only tested.
 
 **Effects and warnings**
 - `fit` reports each factor under its own name, and as the search for infinite and redundant effects found it. A flagged effect has no multiplier, interval or trend. The search itself is only tested.
-- `warnings()` has a sentence for each effect that's infinite, redundant, drifting or without a trend. It starts with the effect's name, and says which way it runs or drifts. Whenever `overall_trend` is significant and no single trend is, it has the sentence that some effect changes. It has no others. That the summary repeats them is only tested.
+- `warnings()` has a sentence for each effect that's infinite, redundant, drifting or without a trend. It starts with the effect's name, and says which way it runs or drifts. Whenever `overall_trend` is significant, there's a sentence about change over time, which is that some effect changes if no single trend is significant. There are no others. That the summary repeats them is only tested.
 - A trend is `:steady` exactly when its p-value isn't below the significance.
 - The stages hold each event time exactly once, and a refit keeps its stage's times.
 

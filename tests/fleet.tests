@@ -2,7 +2,7 @@
 
 import random
 import ../cox { Options, Span, Ties, TimeScale, fit }
-import ./samples { censored, event, expect_same_trends, multiplier }
+import ./samples { at_whole_times, censored, event, expect_same_trends, multiplier }
 
 const names: List<Text> = ["load", "outdoors"]
 
@@ -26,26 +26,10 @@ fn fleet(per_load: Size = 200) -> List<Span> {
   })
 }
 
-// Splits spans that start at 0 at every whole time.
-fn monthly(spans: [Span]) -> List<Span> {
-  var pieces = List<Span>()
-  for span in spans {
-    var rest = span
-    while rest.split_at(rest.start + 1.0) is some((early, late)) {
-      pieces.push(early)
-      rest = late
-    }
-
-    pieces.push(rest)
-  }
-
-  pieces
-}
-
 test "monthly rows give the same trends as whole spans" {
   (per_load, events, rows) = each((200, 577, 8726), (100, 273, 4460))
   whole = fleet(per_load)
-  split = monthly(whole)
+  split = at_whole_times(whole)
   expect whole.count(span => span.outcome == :event) == events and split.size == rows
 
   options = Options { time_scale: each(TimeScale.all), ties: each(Ties.all) }
@@ -53,20 +37,20 @@ test "monthly rows give the same trends as whole spans" {
 }
 
 test "the fleet's load fades, and shows in the test of all effects" {
-  model = fit(names, each(fleet(), monthly(fleet())))
+  model = fit(names, each(fleet(), at_whole_times(fleet())))
   expect model.effects[0].trend?.drift == :fades
   expect model.overall_trend is some(overall) and overall.statistic.is_near(75.88, 5e-3)
 }
 
 test "the fleet has the average multipliers" {
   (per_load, load, outdoors) = each((200, 2.063, 2.095), (100, 2.112, 2.117))
-  model = fit(names, each(fleet(per_load), monthly(fleet(per_load))))
+  model = fit(names, each(fleet(per_load), at_whole_times(fleet(per_load))))
   expect multiplier(model, 0).value.is_near(load, 5e-4)
   expect multiplier(model, 1).value.is_near(outdoors, 5e-4)
 }
 
 test "monthly rows for only some machines give the same trends" {
-  split = monthly(fleet().filter(span => span.factors[0] == 0.0))
+  split = at_whole_times(fleet().filter(span => span.factors[0] == 0.0))
     + fleet().filter(span => span.factors[0] != 0.0)
   expect split.size == 3212
 
@@ -105,7 +89,7 @@ fn drawn_fleet(seed: Int) -> List<Span> {
 
 test "monthly rows give the same trends in drawn fleets" {
   spans = drawn_fleet(each(0..20))
-  expect_same_trends(fit(names, spans), fit(names, monthly(spans)))
+  expect_same_trends(fit(names, spans), fit(names, at_whole_times(spans)))
 }
 
 test "in drawn fleets, load is warned about and standing outdoors seldom is" {

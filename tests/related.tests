@@ -135,3 +135,25 @@ test "a rare factor's large and brief effect fades, even with an outlier at risk
   found = second_trend(spans + [outlier])
   expect found.drift == :fades and -4.0 < found.change < -1.5
 }
+
+test "when a large account only stays longer at first, its size fades and its plan is steady" {
+  var rng = random.new(each(0..4))
+  spans = List.filled_by(4000, _ => {
+    log_size = rng.normal()
+    is_premium = log_size + 0.7 * rng.normal() > 0.5
+    factors: List<F64> = [(2.0 * log_size).exp() - 1.0, F64(Int(is_premium))]
+    watched(edit rng, 0, factors, [[-1.0, -1.0, 0.0, 0.0], [0.5; 4]])
+  })
+
+  expect fit(["size", "premium"], spans, Options { significance: 0.001 }).warnings()
+    == ["size: its effect fades over time, so the multiplier is only an average"]
+}
+
+test "a season that warms every machine alike changes no trend" {
+  var rng = random.new(1)
+  spans = graded(edit rng, 2000, 0.7, [[1.5, 1.5, -1.0, -1.0], [0.5; 4]])
+  warmed = samples.at_whole_times(spans)
+    .map(span => Span { ..span, factors: [span.factors[0] + 10.0 * span.start, span.factors[1]] })
+
+  samples.expect_same_trends(fit(["heat", "outdoors"], spans), fit(["heat", "outdoors"], warmed))
+}

@@ -104,6 +104,22 @@ pub fn in_pieces(spans: [Span], seed: Int) -> List<Span> {
   pieces
 }
 
+// Splits spans that start at whole times at every later one.
+pub fn at_whole_times(spans: [Span]) -> List<Span> {
+  var pieces = List<Span>()
+  for span in spans {
+    var rest = span
+    while rest.split_at(rest.start + 1.0) is some((early, late)) {
+      pieces.push(early)
+      rest = late
+    }
+
+    pieces.push(rest)
+  }
+
+  pieces
+}
+
 pub fn with_factor(spans: [Span], value: fn(Span) -> F64) -> List<Span> {
   spans.map(span => Span { ..span, factors: span.factors + [value(span)] })
 }

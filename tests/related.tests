@@ -1,7 +1,7 @@
 // One factor's effect is steady, and that of a related factor takes some other course.
 
 import random
-import ../cox { Options, Span, TimeScale, Trend, fit }
+import ../cox { Drift, Options, Span, TimeScale, Trend, fit }
 import ./samples { drawn_options }
 
 // A coefficient in each quarter of a year.
@@ -156,4 +156,53 @@ test "a season that warms every machine alike changes no trend" {
     .map(span => Span { ..span, factors: [span.factors[0] + 10.0 * span.start, span.factors[1]] })
 
   samples.expect_same_trends(fit(["heat", "outdoors"], spans), fit(["heat", "outdoors"], warmed))
+}
+
+type Shape = bell | common | rare | skewed | long_tail
+
+fn Shape.value(self, normal: F64) -> F64 {
+  match self {
+    :bell => normal
+    :common => F64(Int(normal > 0.5))
+    :rare => F64(Int(normal > 1.6))
+    :skewed => 1.0 - normal.exp()
+    :long_tail => 1.0 - (1.5 * normal).exp()
+  }
+}
+
+// Two related factors. A long tail points down, so with a positive coefficient its cases stay.
+fn shaped(edit rng: random.Rng, count: Size, shapes: [Shape; 2], courses: [Course]) -> List<Span> {
+  List.filled_by(count, _ => {
+    first = rng.normal()
+    second = 0.8 * first + 0.6 * rng.normal()
+    watched(edit rng, 0, [shapes[0].value(first), shapes[1].value(second)], courses)
+  })
+}
+
+fn drawn_shape(edit rng: random.Rng) -> Shape { Shape.all[rng.below(Shape.all.size)] }
+
+test "whatever the factors' shapes, a drift gets its name and a steady effect is seldom doubted" {
+  set_time_limit(120s)
+
+  shape = each(Shape.all)
+  var doubted = 0, named = 0, opposed = 0
+  for seed in 0..200 {
+    var rng = random.new(seed)
+    (course, drift, opposite) = if seed % 2 == 0 {
+      ([1.5, 1.0, 0.0, 0.0], Drift.fades, Drift.grows)
+    } else {
+      ([0.0, 0.0, 1.0, 1.5], Drift.grows, Drift.fades)
+    }
+
+    shapes = [shape, drawn_shape(edit rng)]
+    courses = [course, [0.5 * rng.float(); 4]]
+    model = fit(["first", "second"], shaped(edit rng, 3000, shapes, courses))
+    named += Int(model.effects[0].trend?.drift == drift)
+    opposed += Int(model.effects[0].trend?.drift == opposite)
+    doubted += Int(model.effects[1].trend?.drift != :steady)
+  }
+
+  // That's 10, and two and a half standard deviations.
+  expect doubted <= 17
+  expect named >= 180 and opposed == 0
 }

@@ -96,3 +96,35 @@ test "spans that are in no risk set change nothing, however the effects drift" (
   options = samples.drawn_options(edit rng)
   expect_same_fit(spans, idle_spans(edit rng, spans, options.time_scale) + spans, options)
 }
+
+test "a shift that a whole risk set shares changes nothing, however the effects drift" (seed: Int) {
+  set_time_limit(120s)
+
+  var rng = random.new(seed)
+  spans = drifting_sample(edit rng)
+  size = [3.0, 30.0, 1000.0][rng.below(3)]
+  seasons = List.filled_by(4, _ => spans[0].factors.map(_ => size * rng.normal()))
+  shifted = samples.at_whole_times(spans).map(span => {
+    shifts = seasons[span.start.to_int() else panic("a piece starts at a whole time")]
+    Span { ..span, factors: List.filled_by(shifts.size, i => span.factors[i] + shifts[i]) }
+  })
+
+  expect_same_fit(spans, shifted, samples.drawn_options(edit rng))
+}
+
+test "cases that an infinite effect sets aside change nothing, however the others drift" (
+  seed: Int,
+) {
+  set_time_limit(120s)
+
+  var rng = random.new(seed)
+  spans = drifting_sample(edit rng)
+  size = [1.0, 1e3, 1e6][rng.below(3)]
+  last = spans[0].factors.size - 1
+  changed = spans.map(span => {
+    if span.factors[last] == 0.0 { return span }
+    Span { ..span, factors: List.filled_by(last, _ => size * rng.normal()) + [1.0] }
+  })
+
+  expect_same_fit(spans, changed, samples.drawn_options(edit rng))
+}

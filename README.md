@@ -75,11 +75,11 @@ A multiplier has Wald's interval, and survival a log-log interval that counts th
 
 The test of steadiness is Grambsch and Therneau's score test, and `overall_trend` and a one-factor fit match its published figures. With several factors, each effect's figures differ from those, as from R's `cox.zph`. That tests one effect while holding the others steady, so it blames a factor for the drift of a related one. Here the others may change too, and only what they can't explain counts. In the ovarian cancer trial, on the `:kaplan_meier` scale, age and status get chi-squares of 1.26 and 2.94, where the published ones are 0.70 and 2.37.
 
-The other effects needn't change in a straight line, since the events are divided into as many as 16 stages, and they may take a new course in each. The p-values are still approximate. In simulations at a significance of 0.05, a steady effect was usually warned about in 5 or 6% of samples. That rose to about 9% with only a few events for each factor, for a factor with a very long tail, and in large samples beside a related measurement whose effect jumps severalfold.
+The other effects needn't change in a straight line, since the events are divided into as many as 16 stages, and they may take a new course in each. The effect that's being tested keeps one coefficient throughout. The p-values are still approximate. In simulations at a significance of 0.05, a steady effect was usually warned about in 5 or 6% of samples. That rose to about 10% with only a few events for each factor, for or beside a factor that's very rare or has a very long tail, and in large samples beside a closely related measurement whose effect jumps severalfold.
 
 One case can spoil that. Say that it's far out on a factor whose effect reverses, and lasts through a time when the other cases say that it should have ended at once. No coefficient suits both it and them, so a related factor is blamed. With one such case among 600, at 8 standard deviations, a steady effect was warned about in 15 to 99% of samples, by how sharply the other reversed. So check extreme values before you trust a warning.
 
-A million spans with 10 factors take 10 to 15 seconds and about 700 MB, as measured by bench/main.stet. They take about twice as long if most of the effects drift.
+A million spans with 10 factors take 10 to 15 seconds and about 700 MB, as measured by bench/main.stet. Each effect that drifts adds up to about half as much again, so they take five times as long if all do.
 
 ## What's proved
 Each proof is about the calls that return. None says that sound data can be fitted, which is only tested.
@@ -106,7 +106,8 @@ Each proof is about the calls that return. None says that sound data can be fitt
 - How many stages there are, their refits, and each trend's figures and name, against a slow model of the whole method.
 - Which effects are infinite or redundant, against a search of every direction on small samples, and that the other effects are then the best ones, against a slow climb.
 - That the same risk sets are always joined into the same spans. So it's only tested that splitting spans changes no estimate, trend, warning or prediction, and that spans in no risk set change no estimate, trend or warning, even when effects drift strongly.
+- That no estimate or trend changes with a shift that a whole risk set shares, such as a season's, or with the factors of cases that an infinite effect sets aside.
 - That survival never rises or leaves 0 to 1, even beside infinite effects.
-- That drifts get the right name, and that a multiplier's interval and a drift warning are wrong about as often as they should be, even beside a related factor that drifts.
+- That drifts get the right name, and that a multiplier's interval and a drift warning are wrong about as often as they should be, even beside a related factor that drifts, and for factors that are rare or have long tails.
 
 Indexes and sizes are checked at run time, and so is that each factor's origin and scale are finite, and its scale positive.

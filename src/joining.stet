@@ -1,6 +1,6 @@
 // Rebuilds the spans from their risk sets, so that a fit can't tell what rows those came in.
 //
-// The rows would otherwise show in the factors' scales, which decide how far a stage is refitted,
+// The rows would otherwise show in the factors' scales, which decide what counts as a tie in rank,
 // and in the order of each sum, whose rounding can decide whether an effect has a trend.
 
 part proofs/joining

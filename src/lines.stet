@@ -55,6 +55,12 @@ pub fn Evidence.add(edit self, other: Evidence) {
   @information.add_scaled(other.information, 1.0)
 }
 
+pub fn Evidence.total(parts: [Evidence]) -> Evidence {
+  var sum = Evidence.empty()
+  for part in parts { sum.add(part) }
+  sum
+}
+
 pub fn Evidence.of(sloped: Likelihood, factor: Size, free: [Size]) -> Evidence {
   others = line_columns(sloped, free.filter(other => other != factor))
   evidence_beyond(sloped, factor, Cholesky.of(sloped.information, others))

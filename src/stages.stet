@@ -5,10 +5,9 @@ import math
 import ./cohorts { Cohort }
 import ./likelihood { Likelihood, Ties }
 import ./lines { Tally }
-import ./matrices { Cholesky, Symmetric }
+import ./matrices { Cholesky }
 import ./newton { Point }
 import ./risk_sets { Window }
-import ./statistics { ChiSquareTest }
 import ./timelines { Timeline, are_in_order, divides }
 import ./vectors
 
@@ -25,15 +24,15 @@ const least_events_per_factor = 30
 // spans.
 const max_stages = 16
 
-// A stage is refitted until the gain that's left has at least this p-value. So steady effects cost
-// nothing, and one that's infinite within a stage isn't chased. At 0.01, the noise of a factor with
-// a long tail is often fitted too, which makes it seem to drift.
-const noise_p_value = 1e-4
+// A refit stops within this many standard errors of its best, so that an effect that's infinite
+// within a stage isn't chased. It can't be much looser: while a long tail dominates the
+// information, the best looks near although it's far off.
+const refit_slack = 1.0
 
-// Information that's added to each factor's for a step, so that one with few events hardly moves.
-const damping = 10.0
+// The same for a coefficient that's held steady. At 1, a rare factor is doubted too often.
+const hold_slack = 2.0
 
-// A refit usually takes one try. One that's cut short still fits its stage no worse than the peak.
+// A climb usually takes a try or two. One that's cut short still fits no worse than it began.
 const max_tries = 20
 
 pub fn History.stages(self, peak: Point) -> List<Stage> {
@@ -66,44 +65,75 @@ fn stage_count(event_count: Size, factor_count: Size) -> Size {
   (event_count / (least_events_per_factor * factor_count)).clamp(1, max_stages)
 }
 
-// Moves the coefficients toward those that suit this stage. Far from those, the wrong cases get the
-// weight in each risk set, and that looks like a change in every related factor's effect.
-pub fn History.refit(self, take start: Stage, free: [Size]) -> Stage {
+// Moves these factors' coefficients to those that suit this stage. Far from those, the wrong cases
+// get the weight in each risk set, and that looks like a change in every related factor's effect.
+pub fn History.refit(self, take start: Stage, factors: [Size]) -> Stage {
   claim identical(result.window, (old start).window)
 
-  var stage = start, share = 1.0
+  @climb([start], factors, refit_slack)[0]
+}
+
+// Gives one factor the same coefficient in every stage, which starts from its value at the peak and
+// moves to suit them all. The peak's may be far off, since it makes up for the others' drifts.
+pub fn History.hold(self, stages: [Stage], factor: Size, peak: Point) -> List<Stage> {
+  claim has_windows_of(result, stages)
+
+  at_peak = stages.map(stage => {
+    var coefficients = copy stage.coefficients
+    coefficients[factor] = peak.coefficients[factor]
+    @moved(stage, coefficients)
+  })
+
+  @climb(at_peak, [factor], hold_slack)
+}
+
+// Takes the same steps uphill in all of the stages. Nothing here may go by the size of a
+// coefficient, since a factor's scale says little about how it varies within risk sets.
+fn History.climb(self, take start: List<Stage>, factors: [Size], slack: F64) -> List<Stage> {
+  claim has_windows_of(result, old start)
+
+  var stages = start, share = 1.0
   for _ in 0..max_tries {
-    count = stage.coefficients.size
-    damped = Symmetric.filled_by(count, (row, column) => {
-      stage.sloped.information.at(row, column) + if row == column { damping } else { 0.0 }
+    invariant has_windows_of(stages, old start)
+
+    here = total(stages)
+    step = Cholesky.of(here.information, factors).solve(here.score)
+    if math.dot(step, here.score) < slack * slack { break }
+
+    next = stages.map(stage => {
+      var coefficients = copy stage.coefficients
+      vectors.add_scaled(edit coefficients, step[..stage.coefficients.size], share)
+      @moved(stage, coefficients)
     })
 
-    score = stage.sloped.score[..count]
-    step = Cholesky.of(damped, free).solve(score)
-    if ChiSquareTest.of(math.dot(step, score), free.size).p_value >= noise_p_value { break }
-
-    var coefficients = stage.coefficients
-    vectors.add_scaled(edit coefficients, step, share)
-    sloped = @tally(stage.window, coefficients, 1, _ => 0)[0]
-    if sloped.log_value > stage.sloped.log_value {
-      stage = Stage { window: stage.window, coefficients, sloped }
+    if total(next).log_value > here.log_value {
+      stages = next
       share = 1.0
     } else {
       share /= 2.0
     }
   }
 
-  stage
+  stages
 }
 
-// Follows the likelihood's curvature back to the peak, so that all stages measure from one point.
-pub fn Stage.extended_to(self, peak: Point) -> Likelihood {
-  var sloped = @sloped
-  for factor, moved in vectors.difference(@coefficients, peak.coefficients) {
-    vectors.add_scaled(edit sloped.score, @sloped.information.row(factor), moved)
-  }
+fn History.moved(self, stage: Stage, take coefficients: List<F64>) -> Stage {
+  claim identical(result.window, stage.window)
 
-  sloped
+  if coefficients == stage.coefficients { return stage }
+
+  sloped = @tally(stage.window, coefficients, 1, _ => 0)[0]
+  Stage { window: stage.window, coefficients, sloped }
+}
+
+pub fn total(stages: [Stage]) -> Likelihood {
+  var sum = copy stages[0].sloped
+  for stage in stages[1..] { sum.add_scaled(stage.sloped, 1.0) }
+  sum
+}
+
+pub spec fn has_windows_of(after: [Stage], before: [Stage]) -> Bool {
+  identical(after.map(stage => stage.window), before.map(stage => stage.window))
 }
 
 // Sorts a window's event times into groups, and returns each group's likelihood with slopes.

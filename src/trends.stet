@@ -37,29 +37,50 @@ pub type Slopes {
   stages: List<Stage>,
   whole: Likelihood,  // Of all the stages, before they were refitted.
   // For each free factor, in order. Infinite ones count, since the gap between two can drift.
-  evidence: List<Evidence>,
+  held: List<Held>,
 }
   // The stages hold each event time exactly once.
   claim timelines.divides(@stages.map(stage => stage.window), @history.timeline.times)
 
+// A factor's one steady coefficient, and the evidence there for giving it a slope.
+data Held { coefficient: F64, evidence: Evidence }
+
+// A factor's coefficient is only refitted in each stage if some sign of a change has a p-value
+// below this. Refitting a steady one does no harm, but takes time.
+const suspicious_p_value = 0.01
+
 pub fn Slopes.at(peak: Point, history: History) -> Slopes {
   free = peak.information.columns
-  var whole = Likelihood.zero(2 * peak.coefficients.size)
-  var refitted = List<Stage>(), evidence = List.filled(free.size, Evidence.empty())
-  at_peaks = history.stages(peak)
-  for done, at_peak in at_peaks {
-    invariant identical(
-      refitted.map(stage => stage.window),
-      at_peaks[..done].map(stage => stage.window),
-    )
+  at_peak = history.stages(peak)
+  whole = stages.total(at_peak)
+  suspects = free.filter(factor => may_change(factor, peak, at_peak, whole))
+  refitted = at_peak.map(stage => history.refit(stage, suspects))
+  by_stage = refitted.map(stage => Evidence.of_each(stage.sloped, free))
+  held = List.filled_by(free.size, i => {
+    factor = free[i]
+    if suspects.has(factor) {
+      steady = history.hold(refitted, factor, peak)
+      parts = steady.map(stage => Evidence.of(stage.sloped, factor, free))
+      Held { coefficient: steady[0].coefficients[factor], evidence: Evidence.total(parts) }
+    } else {
+      parts = by_stage.map(each => each[i])
+      Held { coefficient: peak.coefficients[factor], evidence: Evidence.total(parts) }
+    }
+  })
 
-    whole.add_scaled(at_peak.sloped, 1.0)
-    stage = history.refit(at_peak, free)
-    for i, own in Evidence.of_each(stage.extended_to(peak), free) { evidence[i].add(own) }
-    refitted.push(stage)
-  }
+  Slopes { peak, history, stages: refitted, whole, held }
+}
 
-  Slopes { peak, history, stages: refitted, whole, evidence }
+// Whether the factor seems to have a slope, or to differ between stages. The others are taken to be
+// steady, so that related factors can't hide each other's changes.
+fn may_change(factor: Size, peak: Point, at_peak: [Stage], whole: Likelihood) -> Bool {
+  misfits = at_peak.flat_map(stage => {
+    Cholesky.of(stage.sloped.information, [factor]).whiten(stage.sloped.score)
+  })
+
+  between_stages = ChiSquareTest.of(misfits.sum(misfit => misfit * misfit), at_peak.size - 1)
+  between_stages.p_value < suspicious_p_value
+    or (test_slopes(peak, whole, [factor]) is some(slope) and slope.p_value < suspicious_p_value)
 }
 
 // Returns none if the data can't show a change, as when the factor varies at only one event time,
@@ -67,16 +88,13 @@ pub fn Slopes.at(peak: Point, history: History) -> Slopes {
 pub fn Slopes.trend(self, factor: Size, scale: F64, significance: F64) -> Trend? {
   claim if result is some(trend) { (trend.drift != :steady) == (trend.p_value < significance) }
 
-  own = @evidence[try @peak.information.columns.find(factor)]
+  column = @peak.information.columns.find(factor) else panic("a finite factor is free")
+  Held { coefficient, evidence: own } = @held[column]
   freed = Cholesky.of(own.information, [0, 1])
   [_, of_slope] = freed.whiten(own.score) else return none
   found = ChiSquareTest.of(of_slope * of_slope, 1)
   step = freed.solve(own.score)
-  line = Line {
-    first: @peak.coefficients[factor] + step[0],
-    change: step[1],
-    average: @peak.coefficients[factor] + own.score[0] / own.information.at(0, 0),
-  }
+  line = Line { first: coefficient + step[0], change: step[1], average: coefficient }
 
   drift = if found.p_value < significance {
     @direction(factor, line, significance)
@@ -89,9 +107,13 @@ pub fn Slopes.trend(self, factor: Size, scale: F64, significance: F64) -> Trend?
 
 // Tests whether any of these factors' effects changes.
 pub fn Slopes.joint_test(self, factors: [Size]) -> ChiSquareTest? {
-  columns = factors.map(factor => lines.slope_column(@whole, factor))
-  whitened = @peak.information.extended(@whole.information, columns).whiten(@whole.score)
-  of_slopes = whitened[@peak.information.columns.size..]
+  test_slopes(@peak, @whole, factors)
+}
+
+fn test_slopes(peak: Point, whole: Likelihood, factors: [Size]) -> ChiSquareTest? {
+  columns = factors.map(factor => lines.slope_column(whole, factor))
+  whitened = peak.information.extended(whole.information, columns).whiten(whole.score)
+  of_slopes = whitened[peak.information.columns.size..]
   if of_slopes.is_empty() { return none }
   ChiSquareTest.of(of_slopes.sum(part => part * part), of_slopes.size)
 }

@@ -1,7 +1,5 @@
 // The staged test of steadiness, worked out the slow way. It calls none of the package's code, and
 // has no tree, no windows and no Cholesky factors. Each event just has the number of its stage.
-//
-// Each span has to be a whole case, with factors that no other case has.
 
 import ../cox { Drift, Options, Span, TimeScale }
 import ./plain { total }
@@ -25,11 +23,10 @@ data Stage { events: List<Event>, coefficients: List<F64>, halved: Size = 0 }
 pub fn findings(spans: [Span], peak: [F64], options: Options, critical: F64) -> Findings {
   study = Study { spans, options }
   events = placed_events(spans, options.time_scale)
-  scales = List.filled_by(peak.size, factor => typical_spread(spans, factor))
-  stages = divided(spans, events, peak.size).map(part => study.refit(part, peak, scales))
-  at_peak = stages.map(
-    stage => study.sums(stage.events, stage.coefficients).moved(stage.coefficients, peak)
-  )
+  at_peak =
+    divided(spans, events, peak.size).map(part => Stage { events: part, coefficients: peak })
+  suspects = study.suspects(at_peak)
+  stages = at_peak.flat_map(stage => study.climb([stage], suspects, 1.0))
 
   var whole = study.sums(events, peak), overall = 0.0
   for column in 0..2 * peak.size {
@@ -39,11 +36,15 @@ pub fn findings(spans: [Span], peak: [F64], options: Options, critical: F64) -> 
 
   Findings {
     verdicts: List.filled_by(peak.size, factor => {
-      own = own_part(at_peak, factor)
+      var held = copy stages
+      for edit stage in held { stage.coefficients[factor] = peak[factor] }
+      if suspects.has(factor) { held = study.climb(held, [factor], 4.0) }
+
+      own = own_part(study.sums_of_each(held), factor)
       slope = own.without(0)
       change = slope.score[1] / slope.information[1][1]
-      average = peak[factor] + own.score[0] / own.information[0][0]
-      first = average - change * own.information[0][1] / own.information[0][0]
+      average = held[0].coefficients[factor]
+      first = average + (own.score[0] - change * own.information[0][1]) / own.information[0][0]
       drift: Drift = if slope.chi_square(1) <= critical {
         :steady
       } else if study.is_reversed(stages, factor, -first / change, critical) {
@@ -101,49 +102,49 @@ fn divided(spans: [Span], events: [Event], factor_count: Size) -> List<List<Even
   stages.filter(stage => not stage.is_empty())
 }
 
-// The median distance from the stratum's median, among the cases that are ever compared. It's at
-// least a ten-thousandth of the largest distance.
-fn typical_spread(spans: [Span], factor: Size) -> F64 {
-  events = spans.filter(span => span.outcome == :event)
-  compared = spans.filter(span => events.any(event => plain.is_compared(span, event)))
-  var distances = List<F64>()
-  for _, members in compared.group_by(span => copy span.stratum) {
-    values = members.map(span => span.factors[factor])
-    middle = median(values)
-    distances.append(values.filter(value => value != middle).map(value => (value - middle).abs()))
-  }
+// The chi-squares that have a p-value of 0.01, with 1 to 15 degrees of freedom.
+const suspicious: List<F64> = [
+  6.634897, 9.21034, 11.344867, 13.276704, 15.086272, 16.811894, 18.475307, 20.090235, 21.665994,
+  23.209251, 24.72497, 26.216967, 27.68825, 29.141238, 30.577914,
+]
 
-  max(median(distances), 1e-4 * distances.sorted()[distances.size - 1])
+// The factors that seem to have a slope or to differ between stages, if the others are steady.
+fn Study.suspects(self, at_peak: [Stage]) -> List<Size> {
+  count = at_peak[0].coefficients.size
+  parts = @sums_of_each(at_peak)
+  var slopes = added(parts)
+  for factor in 0..count { slopes = slopes.without(factor) }
+
+  List<Size>.filled_by(count, factor => factor).filter(factor => {
+    between = total(parts.size, i => parts[i].chi_square(factor))
+    slopes.chi_square(count + factor) > suspicious[0]
+      or (parts.size > 1 and between > suspicious[parts.size - 2])
+  })
 }
 
-fn median(values: [F64]) -> F64 { values.sorted()[(values.size - 1) / 2] }
-
-// The chi-squares that have a p-value of 0.0001, with one to three degrees of freedom.
-const noise_limits: List<F64> = [15.136705226623397, 18.420680743952367, 21.107513466160444]
-
-// Takes damped steps uphill, until what's left to gain could be noise.
-fn Study.refit(self, events: [Event], peak: [F64], scales: [F64]) -> Stage {
-  var stage = Stage { events, coefficients: peak }, share = 1.0
+// Moves some coefficients uphill, alike in each stage, until the chi-square that's left is small.
+fn Study.climb(self, take stages: List<Stage>, factors: [Size], small: F64) -> List<Stage> {
+  var share = 1.0, here = added(@sums_of_each(stages))
   for _ in 0..20 {
-    here = @sums(events, stage.coefficients)
-    damped = List.filled_by(peak.size, a => List.filled_by(peak.size, b => {
-      here.information[a][b] + if a == b { 10.0 * scales[a] * scales[a] } else { 0.0 }
-    }))
+    score = factors.map(a => here.score[a])
+    step = plain.solve(factors.map(a => factors.map(b => here.information[a][b])), score)
+    if total(factors.size, i => step[i] * score[i]) < small { break }
 
-    step = plain.solve(damped, here.score[..peak.size])
-    if total(peak.size, a => step[a] * here.score[a]) <= noise_limits[peak.size - 1] { break }
+    var next = copy stages
+    for edit stage in next {
+      for i, factor in factors { stage.coefficients[factor] += share * step[i] }
+    }
 
-    next = List.filled_by(peak.size, a => stage.coefficients[a] + share * step[a])
-    if @sums(events, next).log_value > here.log_value {
-      stage.coefficients = next
-      share = 1.0
+    there = added(@sums_of_each(next))
+    if there.log_value > here.log_value {
+      (stages, here, share) = (next, there, 1.0)
     } else {
-      stage.halved += 1
+      stages[0].halved += 1
       share /= 2.0
     }
   }
 
-  stage
+  stages
 }
 
 // Whether the factor has a significant effect on each side of the crossing, and they're opposed.
@@ -186,13 +187,19 @@ fn Study.sums(self, events: [Event], coefficients: [F64]) -> Sums {
   }
 }
 
-// What the score would be at other coefficients, if the likelihood were a parabola.
-fn Sums.moved(self, from: [F64], to: [F64]) -> Sums {
-  score = List.filled_by(@score.size, a => {
-    @score[a] - total(from.size, b => @information[a][b] * (to[b] - from[b]))
-  })
+fn Study.sums_of_each(self, stages: [Stage]) -> List<Sums> {
+  stages.map(stage => @sums(stage.events, stage.coefficients))
+}
 
-  Sums { score, information: @information }
+fn added(parts: [Sums]) -> Sums {
+  size = parts[0].score.size
+  Sums {
+    log_value: parts.sum(part => part.log_value),
+    score: List.filled_by(size, a => parts.sum(part => part.score[a])),
+    information: List.filled_by(size, a => {
+      List.filled_by(size, b => parts.sum(part => part.information[a][b]))
+    }),
+  }
 }
 
 // A column with less information than this has only rounding, as a slope has at a single time.

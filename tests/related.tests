@@ -182,11 +182,11 @@ fn shaped(edit rng: random.Rng, count: Size, shapes: [Shape; 2], courses: [Cours
 fn drawn_shape(edit rng: random.Rng) -> Shape { Shape.all[rng.below(Shape.all.size)] }
 
 test "whatever the factors' shapes, a drift gets its name and a steady effect is seldom doubted" {
-  set_time_limit(120s)
+  set_time_limit(300s)
 
   shape = each(Shape.all)
   var doubted = 0, named = 0, opposed = 0
-  for seed in 0..200 {
+  for seed in 0..600 {
     var rng = random.new(seed)
     (course, drift, opposite) = if seed % 2 == 0 {
       ([1.5, 1.0, 0.0, 0.0], Drift.fades, Drift.grows)
@@ -202,7 +202,7 @@ test "whatever the factors' shapes, a drift gets its name and a steady effect is
     doubted += Int(model.effects[1].trend?.drift != :steady)
   }
 
-  // That's 10, and two and a half standard deviations.
-  expect doubted <= 17
-  expect named >= 180 and opposed == 0
+  // That's 5%, and two and a half standard deviations. Beside a long tail, README.md allows 6%.
+  expect doubted <= if shape == :long_tail { 50 } else { 43 }
+  expect named >= 540 and opposed == 0
 }

@@ -62,7 +62,7 @@ test "an effect that only a case of no weight keeps finite is named, and gets no
 // Rounding hides the best fit in about one of these samples in a thousand.
 test "a sample whose best fit can't be found is refused, and gets no figures" {
   expect fit(["a", "b", "c", "d", "e", "f"], awkward_sample(3_997_705)) fails :ill_conditioned
-  expect fit(["a", "b", "c", "d", "e"], awkward_sample(-1_067_122)) fails :out_of_steps(100)
+  expect fit(["a", "b", "c", "d", "e"], awkward_sample(-1_067_122)) fails :nearly_infinite(_)
 }
 
 fn expect_sound(curve: Curve) {

@@ -1,7 +1,7 @@
 // Small samples of awkward shapes, in which effects are often huge, infinite or tangled together.
 
 import random
-import ../cox { Curve, Period, Span, fit }
+import ../cox { Curve, Options, Period, Span, fit }
 import ./samples { censored, event }
 
 type Shape = bell | common | rare | count | skewed | decaying | with_outliers
@@ -21,7 +21,12 @@ fn draw(edit rng: random.Rng, shape: Shape) -> F64 {
 fn awkward_sample(seed: Int) -> List<Span> {
   var rng = random.new(seed)
   shapes = List.filled_by(1 + rng.below(8), _ => Shape.all[rng.below(Shape.all.size)])
-  List.filled_by(3 + rng.below(60), id => {
+  count = 3 + rng.below(60)
+  sample_of(edit rng, shapes, count)
+}
+
+fn sample_of(edit rng: random.Rng, shapes: [Shape], count: Size) -> List<Span> {
+  List.filled_by(count, id => {
     start = F64(rng.below(2) * rng.below(20))
     Span {
       start,
@@ -63,6 +68,19 @@ test "an effect that only a case of no weight keeps finite is named, and gets no
 test "a sample whose best fit can't be found is refused, and gets no figures" {
   expect fit(["a", "b", "c", "d", "e", "f"], awkward_sample(3_997_705)) fails :ill_conditioned
   expect fit(["a", "b", "c", "d", "e"], awkward_sample(-1_067_122)) fails :nearly_infinite(_)
+}
+
+test "a fit that has plenty of steps is never told to take more" {
+  set_time_limit(120s)
+
+  // These are the samples in which rounding most often stops the climb.
+  for seed in 0..10_000 {
+    var rng = random.new(seed)
+    spans = sample_of(edit rng, [:common, :skewed, :decaying, :decaying, :with_outliers], 14)
+    _ = fit(["a", "b", "c", "d", "e"], spans, Options { max_steps: 200 }) catch problem {
+      expect problem != :out_of_steps(200)
+    }
+  }
 }
 
 fn expect_sound(curve: Curve) {

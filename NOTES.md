@@ -19,7 +19,8 @@
 - Factors must have different names, and a fit needs at least one event.
 - In deciding what's infinite or redundant, two spans rank level if they differ by less than about 1e-11 of the factors' typical spread (or of their own distance from the median, if that's more), or 1e-15 of a factor's whole range.
 - A fit fails, and names the factor, if one is nearly but not exactly redundant (to about one part in a million), or if an effect is finite but so flat that rounding hides its peak.
-- A small sample with extreme values may also fail as `:ill_conditioned`, or as `:out_of_steps` however many steps it's allowed.
+- A small sample with extreme values may also fail as `:ill_conditioned`.
+- A fit that uses all its steps fails as `:out_of_steps` only if its last step still gained. Otherwise it's `:nearly_infinite`, though more steps may yet cross the flat stretch.
 - A prediction is refused for a case that breaks the relation which made a factor redundant.
 - Survival only falls at its stratum's event times. So it stays level through a gap in which no case was watched, and is 1 with no interval before the first event, or in a stratum that has none.
 - Each effect's trend is tested at the significance level by itself, with no correction for how many there are.

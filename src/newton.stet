@@ -17,6 +17,9 @@ pub fn Point.standard_error(self, factor: Size) -> F64 {
 // The last step is shorter than this many standard errors, and leaves about its square to go.
 const last_step_length = 1e-5
 
+// About what a step of that length gains. Rounding can cut every step this short far from the peak.
+const least_gain = last_step_length * last_step_length
+
 // The most that the information may change over the last step, as a share of itself.
 const settled_share = 1e-3
 
@@ -39,14 +42,18 @@ pub fn climb(
     fail FitProblem.nearly_redundant(column)
   }
 
+  var has_stalled = false
   for _ in 0..max_steps {
     next =
       step_from(point, cohorts, ties) else fail FitProblem.nearly_infinite(point.flattest_factor())
     if has_settled(point, next) { return next }
+
+    gain = next.likelihood.log_value - point.likelihood.log_value
+    has_stalled = next.is_level() or gain < least_gain
     point = next
   }
 
-  if max_steps > 0 and point.is_level() { fail FitProblem.nearly_infinite(point.flattest_factor()) }
+  if has_stalled { fail FitProblem.nearly_infinite(point.flattest_factor()) }
   fail FitProblem.out_of_steps(max_steps)
 }
 

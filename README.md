@@ -85,7 +85,7 @@ A million spans with 10 factors take 10 to 15 seconds and about 700 MB, as measu
 Each proof is about the calls that return. None says that sound data can be fitted, which is only tested.
 
 **Risk sets**
-- The tables that a fit builds have the risk sets of the spans that it was given. Each stratum with an event has one table. At each of its event times, that table has just as many cases with any given factors at risk, and ending, as those spans do. This covers joining the spans, changing their units and grouping them by stratum.
+- The tables that a fit builds have the risk sets of the spans that it was given. Each stratum with an event has one table. At each of its event times, that table has just as many cases with any given factors at risk, and ending, as those spans do. This covers joining the spans, changing their units and grouping them by stratum. But it counts by the factors in their new units, so it's only tested that the change of units keeps different values apart.
 - In a table, a span is listed exactly once at each event time after its start and up to its stop, and at no other. It's listed as ending only at its own event. The table has every event time, once and in order, and never mixes strata.
 - A walk over a table, or over a stage's part of it, visits each of those event times once and in order. Its sum then has each span that survives that time once, and no other. The proof goes by a record that the two small helpers in src/summaries.stet keep. That the record is true of their calls, and what's added up for each span, are only tested.
 - Splitting spans with `split_at`, reordering them and adding ones that are in no risk set change none of those counts, in the joined spans or in the tables. That the figures then come out the same is only tested.
@@ -98,7 +98,7 @@ Each proof is about the calls that return. None says that sound data can be fitt
 - The stages hold each event time exactly once, and a refit keeps its stage's times.
 
 **Bad data and predictions**
-- `fit` never succeeds with a bad span, a repeated name, or a confidence or significance that's out of range. If the names and options are good, the first bad span is refused by its position. The check on the spans passes exactly when each is well formed and at least one has an event.
+- `fit` never succeeds with a bad span, a repeated name, or a confidence or significance that's out of range. If the names and options are good, the first bad span is refused by its position. The checks on the names and options refuse nothing else, and a repeated name is refused by its position. The check on the spans passes exactly when each is well formed and at least one has an event.
 - A curve gives no survival before its stratum's first entry or after its last exit. Along several periods, that holds for each one, and the curve covers just their times.
 
 ## What's only tested

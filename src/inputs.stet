@@ -14,11 +14,17 @@ pub data Options {
 }
 
 pub fn check_options(options: Options) {
+  claim succeeds == (0.0 < options.confidence < 1.0 and 0.0 < options.significance < 1.0)
+
   if not (0.0 < options.confidence < 1.0) { fail FitProblem.bad_confidence }
   if not (0.0 < options.significance < 1.0) { fail FitProblem.bad_significance }
 }
 
 pub fn check_names(names: [Text]) {
+  claim if fails {
+    fails FitProblem.repeated_name(id) and id < names.size and names[..id].has(names[id])
+  }
+
   for i, name in names {
     if names[..i].has(name) { fail FitProblem.repeated_name(i) }
   }

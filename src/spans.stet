@@ -46,7 +46,7 @@ pub spec fn is_sound(span: Span, factor_count: Int) -> Bool {
   span.start.is_finite()
     and span.stop.is_finite()
     and span.start <= span.stop
-    and (span.outcome == :censored or span.is_at_risk(span.stop))
+    and (span.outcome == :censored or span.start < span.stop)
     and span.factors.size == factor_count
     and span.factors.all(value => value.is_finite())
 }

@@ -28,8 +28,8 @@ pub fn Units.of(spans: [Span], factor_count: Size) -> Units {
   for factor in 0..factor_count {
     var distances = List<F64>()
     for stratum, ids in members {
-      values = ids.map(id => spans[id].factors[factor])
-      origin = median(values)
+      var values = ids.map(id => spans[id].factors[factor])
+      origin = median(edit values)
       units.origins.get_or_insert(stratum, []).push(origin)
       distances.append(values.map(value => offset(value, origin).abs()))
     }
@@ -68,10 +68,11 @@ pub fn Units.convert_spans(self, take spans: List<Span>) -> List<Span> {
 fn scale_of(take distances: List<F64>) -> Scale {
   largest = distances.max() else return 1.0  // The factor is constant, so any scale will do.
   if not largest.is_finite() { fail FitProblem.ill_conditioned }
-  max(median(distances), least_scale_share * largest)
+  max(median(edit distances), least_scale_share * largest)
 }
 
-fn median(take values: List<F64>) -> F64 {
+// Reorders the values.
+fn median(edit values: [F64]) -> F64 {
   require values.size > 0
 
   middle = (values.size - 1) / 2

@@ -1,7 +1,11 @@
 # Notes
 
 ## Open questions
-- Should rule 6 hold when one extreme case contradicts a related effect that reverses? Today it doesn't: that case keeps the reversing effect from being followed, and the steady one is often warned about. README.md has the figures. Mending it would mean giving such a case less weight, which changes the method, so for now every case counts in full.
+- Should rule 6 hold when one extreme case contradicts the others? Today it doesn't: that case can bring a false warning on its own factor, or on a related one. README.md has the figures. Mending it would mean giving such a case less weight, so for now every case counts in full.
+- Should rule 6 hold on the `:kaplan_meier` scale when cases enter late or have repeated events? That scale can run out early, and a clear fade is then called steady. It's kept as it's usually defined. The alternative is to refuse the scale for such data.
+- Should a factor be refused if one value is 1e15 times the others' spread, as a code for "missing" may be? Today the others then count as level, so the effect can be flagged as infinite, against rule 3. But such data looks just like a factor of 0 or 1 with rounding in its zeros, which a refusal would also turn away.
+- Should ordinary cases get a prediction when a rare group's effect runs `:sooner`? Today one such case that ends first gets every whole curve of its stratum refused. The alternative is to give the others no hazard at that event, which is their curve without that case.
+- Should a brief reversal at the start or the end be named `:reverses`? Today the crossing is taken from a straight line, which may not reach 0, so the warning often says that the effect grows or fades. Searching for the crossing would change one-factor results, which have so far had to stay as they are.
 
 ## Rules that must always hold
 1. A case counts as at risk only after it enters and until it leaves, only in its own stratum, and only once at each event.
@@ -18,7 +22,8 @@
 - A censored span of no length is accepted, and is never at risk.
 - Factors must have different names, and a fit needs at least one event.
 - In deciding what's infinite or redundant, two spans rank level if they differ by less than about 1e-11 of the factors' typical spread (or of their own distance from the median, if that's more), or 1e-15 of a factor's whole range.
-- A fit fails, and names the factor, if one is nearly but not exactly redundant (to about one part in a million), or if an effect is finite but so flat that rounding hides its peak.
+- A fit fails, and names the factor, if one is nearly but not exactly redundant (to about one part in a million), or if an effect is finite but so flat that rounding hides its peak. One span with a huge value in two factors, such as 99999999, can make them nearly redundant.
+- A finite multiplier or its interval may overflow to infinity or 0 if its factor's unit is far too large. Its `coefficient` still has the figure.
 - A small sample with extreme values may also fail as `:ill_conditioned`.
 - A fit that uses all its steps fails as `:out_of_steps` only if its last step still gained. Otherwise it's `:nearly_infinite`, though more steps may yet cross the flat stretch.
 - A prediction is refused for a case that breaks the relation which made a factor redundant.

@@ -59,7 +59,7 @@ A `trend` has a `p_value`, and a `drift` of `:steady`, `:fades`, `:grows` or `:r
 
 When factors nearly always go together, the data may not say which of them is changing. If `overall_trend` is significant and no single effect is found to drift, each stays `:steady`, and the warnings and the summary end with "some effect changes over time, but the data can't say which". That sentence is left out once any effect is found to drift, so a second change among such factors can go unmentioned.
 
-`fit` fails with a `FitProblem` and a prediction with a `PredictionProblem`, and each prints as a sentence. A prediction that depends on an infinite effect is refused, since it would promise certain survival or certain failure.
+`fit` fails with a `FitProblem` and a prediction with a `PredictionProblem`, and each prints as a sentence. A prediction that depends on an infinite effect is refused, since it would promise certain survival or certain failure. If a rare group all ended first, that includes the other cases' survival through its events, so use `survival_along` from the last of those.
 
 `fit`'s third argument is an `Options`:
 
@@ -77,7 +77,11 @@ The test of steadiness is Grambsch and Therneau's score test, and `overall_trend
 
 The other effects needn't change in a straight line, since the events are divided into as many as 16 stages, and they may take a new course in each. The effect that's being tested keeps one coefficient throughout. The p-values are still approximate. In simulations at a significance of 0.05, a steady effect was usually warned about in 5 or 6% of samples. That rose to about 10% with only a few events for each factor, for or beside a factor that's very rare or has a very long tail, and in large samples beside a closely related measurement whose effect jumps severalfold.
 
-One case can spoil that. Say that it's far out on a factor whose effect reverses, and lasts through a time when the other cases say that it should have ended at once. No coefficient suits both it and them, so a related factor is blamed. With one such case among 600, at 8 standard deviations, a steady effect was warned about in 15 to 99% of samples, by how sharply the other reversed. So check extreme values before you trust a warning.
+One case can spoil that. Say that it's far out on a factor whose effect reverses, and lasts through a time when the other cases say that it should have ended at once. No coefficient suits both it and them, so a related factor is blamed. With one such case among 600, at 8 standard deviations, a steady effect was warned about in 18 to 94% of samples, by which side it was on. Such a case can also make its own factor's steady effect seem to fade, as it did in up to 25%. So check extreme values before you trust a warning, and never pass a code for "missing" as a value.
+
+Very coarse times can spoil it too, since effects look weaker when much of a risk set ends at once. With only four distinct times, a steady effect beside one that reversed was warned about in 27% of samples.
+
+Don't use the `:kaplan_meier` scale if cases have repeated events, or if only a few are at risk at the first events. It stands still once nearly all of the early cases have ended, and misses any change after that. For six machines that each broke down 100 times or more, it called a clear fade steady in 96% of samples, and `:rank` in none.
 
 A million spans with 10 factors take 10 to 15 seconds and about 700 MB, as measured by bench/main.stet. Each effect that drifts adds up to about half as much again, so they take five times as long if all do.
 
@@ -95,7 +99,7 @@ Each proof is about the calls that return. None says that sound data can be fitt
 - `fit` reports each factor under its own name, and as the search for infinite and redundant effects found it. A flagged effect has no multiplier, interval or trend. The search itself is only tested.
 - `warnings()` has a sentence for each effect that's infinite, redundant, drifting or without a trend. It starts with the effect's name, and says which way it runs or drifts. Whenever `overall_trend` is significant, there's a sentence about change over time, which is that some effect changes if no single trend is significant. There are no others. That the summary repeats them is only tested.
 - A trend is `:steady` exactly when its p-value isn't below the significance.
-- The stages hold each event time exactly once, and a refit keeps its stage's times.
+- The stages hold each event time exactly once, and neither a refit nor holding an effect steady changes a stage's times.
 
 **Bad data and predictions**
 - `fit` never succeeds with a bad span, a repeated name, or a confidence or significance that's out of range. If the names and options are good, the first bad span is refused by its position. The checks on the names and options refuse nothing else, and a repeated name is refused by its position. The check on the spans passes exactly when each is well formed and at least one has an event.

@@ -49,7 +49,7 @@ pub type Model {
   pub readonly log_likelihood: F64,
   // Whether the factors together explain anything, by the likelihood ratio.
   pub readonly overall: ChiSquareTest,
-  // Whether any effect changes over time. It's none if no effect has a trend.
+  // Whether any effect changes over time. It's none if the data can't show any change.
   pub readonly overall_trend: ChiSquareTest?,
   pub readonly options: Options,
   baselines: Baselines,

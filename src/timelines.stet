@@ -9,7 +9,7 @@ pub type TimeScale =
   // An event's place in the order of all events, which a few very late ones can't distort.
   | rank
   // The Kaplan-Meier share of cases that ended before it. It stands still once a whole risk set has
-  // ended, which can be early if cases enter late.
+  // ended or the share is nearly 1, which can be early if cases enter late or have repeated events.
   | kaplan_meier
   | time
   | log_time

@@ -81,7 +81,7 @@ One case can spoil that. Say that it's far out on a factor whose effect reverses
 
 Very coarse times can spoil it too, since effects look weaker when much of a risk set ends at once. With only four distinct times, a steady effect beside one that reversed was warned about in 27% of samples.
 
-Don't use the `:kaplan_meier` scale if cases have repeated events, or if only a few are at risk at the first events. It stands still once nearly all of the early cases have ended, and misses any change after that. For six machines that each broke down 100 times or more, it called a clear fade steady in 96% of samples, and `:rank` in none.
+Don't use the `:kaplan_meier` scale if cases have repeated events, or if only a few are at risk at the first events. It stands still once nearly all of the early cases have ended, and misses any change after that. For six machines that each broke down about 100 to 250 times, it called a clear fade steady in 96% of samples, and `:rank` in none.
 
 A million spans with 10 factors take 10 to 15 seconds and about 700 MB, as measured by bench/main.stet. Each effect that drifts adds up to about half as much again, so they take five times as long if all do.
 

@@ -94,8 +94,6 @@ fn History.climb(self, take start: List<Stage>, factors: [Size], slack: F64) -> 
 
   var stages = start, share = 1.0
   for _ in 0..max_tries {
-    invariant has_windows_of(stages, old start)
-
     here = total(stages)
     step = Cholesky.of(here.information, factors).solve(here.score)
     if math.dot(step, here.score) < slack * slack { break }

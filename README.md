@@ -102,7 +102,7 @@ Each proof is about the calls that return. None says that sound data can be fitt
 - The stages hold each event time exactly once, and neither a refit nor holding an effect steady changes a stage's times.
 
 **Bad data and predictions**
-- `fit` never succeeds with a bad span, a repeated name, or a confidence or significance that's out of range. If the names and options are good, the first bad span is refused by its position. The checks on the names and options refuse nothing else, and a repeated name is refused by its position. The check on the spans passes exactly when each is well formed and at least one has an event.
+- `fit` never succeeds with a bad span, a repeated name, or a confidence or significance that's out of range. If the names and options are good, the first bad span is refused by its position. The checks on the names and options refuse only bad ones, and give a repeated name's position. The check on the spans passes exactly when each is well formed and at least one has an event.
 - A curve gives no survival before its stratum's first entry or after its last exit. Along several periods, that holds for each one, and the curve covers just their times.
 
 ## What's only tested

@@ -2,6 +2,7 @@ import random
 import ../cox { Estimate, Options, Span, Ties, fit }
 import ./plain
 import ./samples { censored, event, multiplier, with_factor }
+import ./tiny
 
 fn verdict(estimate: Estimate) -> Text {
   match estimate {
@@ -62,38 +63,11 @@ test "two groups that are infinitely worse than a third are still compared with 
   expect found.probability.is_near(expected.probability, 1e-9)
 }
 
-// A few spans with small whole factors, so that infinite and redundant effects are common.
-fn tiny_sample(edit rng: random.Rng) -> List<Span> {
-  List.filled_by(2 + rng.below(11), id => {
-    start = F64(rng.below(2) * rng.below(4))
-    Span {
-      start,
-      stop: start + F64(1 + rng.below(5)),
-      outcome: if id == 0 or rng.chance(0.5) { :event } else { :censored },
-      factors: [F64(rng.below(2)), F64(rng.below(3)), F64(rng.below(2))],
-      stratum: if rng.chance(0.8) { "north" } else { "south" },
-    }
-  })
-}
-
-// Tries every direction on a grid. The edges of the cone of directions that never lower the
-// likelihood are cross products of the gaps, so for a tiny sample, -4 to 4 holds them all.
 fn verdicts_by_search(spans: [Span]) -> List<Text> {
-  var gaps = List<List<F64>>()
-  for ended in spans.filter(span => span.outcome == :event) {
-    for rival in spans {
-      if rival.stratum == ended.stratum and rival.start < ended.stop <= rival.stop {
-        gaps.push_unique([0, 1, 2].map(i => ended.factors[i] - rival.factors[i]))
-      }
-    }
-  }
-
-  var open = List<[F64; 3]>(), is_redundant = [false; 3]
-  for cell in 0..9 * 9 * 9 {
-    way = [F64(cell / 81 - 4), F64(cell / 9 % 9 - 4), F64(cell % 9 - 4)]
-    if gaps.any(gap => along(gap, way) < 0.0) { continue }
-    open.push(way)
-    if gaps.all(gap => along(gap, way) == 0.0)
+  gaps = tiny.gaps(spans)
+  var open = tiny.open_ways(gaps), is_redundant = [false; 3]
+  for way in open {
+    if gaps.all(gap => tiny.along(gap, way) == 0.0)
         and way.find_last_where(step => step != 0.0) is some(last) {
       is_redundant[last] = true
     }
@@ -111,14 +85,12 @@ fn verdicts_by_search(spans: [Span]) -> List<Text> {
   )
 }
 
-fn along(gap: [F64], way: [F64]) -> F64 { gap[0] * way[0] + gap[1] * way[1] + gap[2] * way[2] }
-
 test "the flags match a search of every direction, in any units and however it's split" (
   seed: Int,
 ) {
   var rng = random.new(seed)
   for _ in 0..10 {
-    spans = tiny_sample(edit rng)
+    spans = tiny.sample(edit rng)
     expected = verdicts_by_search(spans)
     expect verdicts(spans) == expected
     expect verdicts(samples.in_pieces(spans, seed)) == expected
@@ -137,7 +109,7 @@ test "the effects that stay finite are the best ones, however the others run" (s
 
   var rng = random.new(seed)
   for _ in 0..5 {
-    spans = tiny_sample(edit rng)
+    spans = tiny.sample(edit rng)
     ties = Ties.all[rng.below(2)]
     model = fit(["a", "b", "c"], spans, Options { ties })
     kept = [0, 1, 2].filter(factor => model.effects[factor].estimate != :redundant)

@@ -106,7 +106,12 @@ pub fn slopes(spans: [Span], all: [Draw]) -> List<Slope> {
   })
 }
 
-pub data Peak { coefficients: List<F64>, variances: List<F64>, log_likelihood: F64 }
+pub data Peak {
+  coefficients: List<F64>,
+  variances: List<F64>,
+  information: List<List<F64>>,
+  log_likelihood: F64,
+}
 
 // Climbs with a faint pull toward 0, which stops an infinite effect once it has nothing left to
 // gain. The other effects are then about where they'd be in the limit.
@@ -125,7 +130,7 @@ pub fn pulled_peak(spans: [Span], ties: Ties) -> Peak {
     if total(count, a => step[a] * slope[a]) < 1e-14 {
       variances =
         List.filled_by(count, a => solve(matrix, List.filled_by(count, b => F64(Int(a == b))))[a])
-      return Peak { coefficients, variances, log_likelihood: log_likelihood(all) }
+      return Peak { coefficients, variances, information: matrix, log_likelihood: log_likelihood(all) }
     }
 
     share = 1.0 / max(1.0, 2.0 * total(count, a => step[a].abs()))

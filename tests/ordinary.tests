@@ -1,0 +1,137 @@
+// Predictions beside infinite and redundant effects, against a slow model of which ones are given
+// and what they say. The model calls none of the package's code.
+
+import random
+import ../cox { Model, Options, Period, Span, Survival, Ties, fit }
+import ./plain { Draw, Peak, total }
+import ./samples
+import ./tiny
+
+data Study { spans: List<Span>, open: List<[F64; 3]>, peak: Peak, draws: List<Draw> }
+
+fn Study.of(spans: [Span], ties: Ties) -> Study {
+  peak = plain.pulled_peak(spans, ties)
+  draws = plain.draws(spans, peak.coefficients, ties)
+  Study { spans, open: tiny.open_ways(tiny.gaps(spans)), peak, draws }
+}
+
+// No way in which the coefficients can run changes the ratio of the two risks.
+fn Study.are_comparable(self, a: [F64], b: [F64]) -> Bool {
+  @open.all(way => tiny.along(a, way) == tiny.along(b, way))
+}
+
+fn is_within(ended: Span, period: Period) -> Bool {
+  ended.stratum == period.stratum and period.start < ended.stop <= period.stop
+}
+
+type Bearing = step | nothing | refusal
+
+// What each event along a path does to its curve, in order of time.
+fn Study.bearings(self, path: [Period]) -> List<(F64, Bearing)> {
+  var found = List<(F64, Bearing)>()
+  for period in path {
+    stratum = @spans.filter(span => span.stratum == period.stratum)
+    events = stratum.filter(span => span.outcome == :event).sorted_by(span => span.stop)
+    alike = stratum.filter(span => @are_comparable(span.factors, period.factors))
+    is_ordinary = 2 * alike.count(span => span.outcome == :event) > events.size
+    for ended in events.filter(span => is_within(span, period)) {
+      bearing: Bearing = if @are_comparable(ended.factors, period.factors) {
+        :step
+      } else if is_ordinary and alike.any(span => plain.is_compared(span, ended)) {
+        :nothing
+      } else {
+        :refusal
+      }
+
+      found.push_unique((ended.stop, bearing))
+    }
+  }
+
+  found
+}
+
+// This counts every event, with the infinite effects far along their way. So it also shows that an
+// event which the rule leaves out had nothing to add.
+fn Study.expect_textbook(self, path: [Period], found: Survival) {
+  var hazard = 0.0, variance = 0.0, slope = [0.0; 3]
+  for period in path {
+    for draw in @draws.filter(draw => is_within(@spans[draw.id], period)) {
+      added = plain.risk(period.factors, @peak.coefficients) / draw.total_risk()
+      hazard += added
+      variance += added * added
+      for a in 0..3 {
+        slope[a] += added * (period.factors[a] - draw.mean(@spans, a))
+      }
+    }
+  }
+
+  expect found.probability.is_near((-hazard).exp(), 1e-5)
+  interval = found.interval else return
+  solved = plain.solve(@peak.information, slope)
+  stretch =
+    (1.959963984540 * (variance + total(3, a => slope[a] * solved[a])).sqrt() / hazard).exp()
+  expect interval.low.is_near((-hazard * stretch).exp(), 1e-5)
+  expect interval.high.is_near((-hazard / stretch).exp(), 1e-5)
+}
+
+// Returns whether a curve was given that leaves out an event.
+fn Study.expect_prediction(self, model: Model, path: [Period]) -> Bool {
+  bearings = @bearings(path)
+  refused_at = bearings.first_where(((_, bearing)) => bearing == :refusal).map(each => each.0)
+  curve = model.survival_along(path) catch :not_estimable(time) {
+    expect refused_at == time
+    return false
+  }
+
+  expect refused_at is none
+  expect curve.steps.map(step => (step.time, Bearing.step))
+    == bearings.filter(((_, bearing)) => bearing != :nothing)
+  @expect_textbook(path, curve.at(curve.stop) else panic("a curve covers its stop"))
+  curve.steps.size < bearings.size
+}
+
+// One or two periods, each with any factors, and within the times of one of the spans.
+fn drawn_path(edit rng: random.Rng, spans: [Span]) -> List<Period> {
+  var path = List<Period>()
+  for _ in 0..2 {
+    span = spans[rng.below(spans.size)]
+    start = path.last()?.stop else span.start
+    factors = if rng.chance(0.7) {
+      copy spans[rng.below(spans.size)].factors
+    } else {
+      List.filled_by(3, _ => F64(rng.below(3)))
+    }
+
+    if span.start <= start < span.stop {
+      path.push(Period { start, stop: span.stop, factors, stratum: span.stratum })
+    }
+  }
+
+  path
+}
+
+// Returns how many of the curves left out an event.
+fn expect_as_modeled(seed: Int) -> Int {
+  var rng = random.new(seed), passed_by = 0
+  spans = tiny.sample(edit rng)
+  ties = Ties.all[rng.below(2)]
+  study = Study.of(spans, ties)
+  for rows in [spans, samples.in_pieces(spans, seed)] {
+    model = fit(["a", "b", "c"], rows, Options { ties })
+    for _ in 0..20 {
+      passed_by += Int(study.expect_prediction(model, drawn_path(edit rng, spans)))
+    }
+  }
+
+  passed_by
+}
+
+test "a path is given or refused as the slow model says, however the spans are split" (seed: Int) {
+  _ = expect_as_modeled(seed)
+}
+
+test "the slow model agrees on many curves that leave out an event" {
+  set_time_limit(120s)
+
+  expect List.filled_by(2000, expect_as_modeled).sum() >= 500
+}

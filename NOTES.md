@@ -4,7 +4,6 @@
 - Should rule 6 hold when one extreme case contradicts the others? Today it doesn't: that case can bring a false warning on its own factor, or on a related one. README.md has the figures. Mending it would mean giving such a case less weight, so for now every case counts in full.
 - Should rule 6 hold on the `:kaplan_meier` scale when cases enter late or have repeated events? That scale can run out early, and a clear fade is then called steady. It's kept as it's usually defined. The alternative is to refuse the scale for such data.
 - Should a factor be refused if one value is 1e15 times the others' spread, as a code for "missing" may be? Today the others then count as level, so the effect can be flagged as infinite, against rule 3. But such data looks just like a factor of 0 or 1 with rounding in its zeros, which a refusal would also turn away.
-- Should ordinary cases get a prediction when a rare group's effect runs `:sooner`? Today one such case that ends first gets every whole curve of its stratum refused. The alternative is to give the others no hazard at that event, which is their curve without that case.
 - Should a brief reversal at the start or the end be named `:reverses`? Today the crossing is taken from a straight line, which may not reach 0, so the warning often says that the effect grows or fades. Searching for the crossing would change one-factor results, which have so far had to stay as they are.
 
 ## Rules that must always hold
@@ -16,6 +15,7 @@
 6. An effect that clearly fades or grows gets a warning that says which, and a steady one is warned about only about as often as the significance level allows, even beside a related factor that drifts.
 7. Bad data is refused, with its position. It's never skipped.
 8. When the test of all effects together is significant, I always get a warning about change over time.
+9. A case that isn't ordinary, as README.md defines it, gets no prediction that depends on an infinite effect.
 
 ## Other rules
 - Times tie only if they're exactly equal, so round any that were computed. They may be negative, except for events on the `:log_time` scale.
@@ -26,6 +26,7 @@
 - A finite multiplier or its interval may overflow to infinity or 0 if its factor's unit is far too large. Its `coefficient` still has the figure.
 - A small sample with extreme values may also fail as `:ill_conditioned`.
 - A fit that uses all its steps fails as `:out_of_steps` only if its last step still gained. Otherwise it's `:nearly_infinite`, though more steps may yet cross the flat stretch.
+- Two groups whose effects are both infinite are still comparable if the data fixes the gap between them.
 - A prediction is refused for a case that breaks the relation which made a factor redundant.
 - Survival only falls at its stratum's event times. So it stays level through a gap in which no case was watched, and is 1 with no interval before the first event, or in a stratum that has none.
 - Each effect's trend is tested at the significance level by itself, with no correction for how many there are.

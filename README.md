@@ -59,7 +59,9 @@ A `trend` has a `p_value`, and a `drift` of `:steady`, `:fades`, `:grows` or `:r
 
 When factors nearly always go together, the data may not say which of them is changing. If `overall_trend` is significant and no single effect is found to drift, each stays `:steady`, and the warnings and the summary end with "some effect changes over time, but the data can't say which". That sentence is left out once any effect is found to drift, so a second change among such factors can go unmentioned.
 
-`fit` fails with a `FitProblem` and a prediction with a `PredictionProblem`, and each prints as a sentence. A prediction that depends on an infinite effect is refused, since it would promise certain survival or certain failure. If a rare group all ended first, that includes the other cases' survival through its events, so use `survival_along` from the last of those.
+`fit` fails with a `FitProblem` and a prediction with a `PredictionProblem`, and each prints as a sentence. A prediction that depends on an infinite effect is refused, since it would promise certain survival or certain failure.
+
+A rare group that all ended first doesn't cost the other cases their curves. Two cases are *comparable* if the ratio of their risks depends on no infinite or redundant effect. A new case is *ordinary* in a stratum if cases comparable with it have more than half of that stratum's events. Any other case's event then adds no hazard, uncertainty or step to its curve, provided that a case comparable with it was at risk at that event. If none was, or if the new case isn't ordinary, the prediction is refused at that time. Each period of a path goes by its own factors and stratum.
 
 `fit`'s third argument is an `Options`:
 
@@ -104,6 +106,7 @@ Each proof is about the calls that return. None says that sound data can be fitt
 **Bad data and predictions**
 - `fit` never succeeds with a bad span, a repeated name, or a confidence or significance that's out of range. If the names and options are good, the first bad span is refused by its position. The checks on the names and options refuse only bad ones, and give a repeated name's position. The check on the spans passes exactly when each is well formed and at least one has an event.
 - A curve gives no survival before its stratum's first entry or after its last exit. Along several periods, that holds for each one, and the curve covers just their times.
+- The cases that are taken as a stratum's ordinary ones have more than half of its events, and one of them is at risk at each event that their curves may leave out. This goes by the tables that the infinite effects leave, and by the code's own test of which cases are comparable. That test is only tested, and so is that such cases and events are always found, and that a curve leaves out just those.
 
 ## What's only tested
 - All of the arithmetic. It's compared with slow textbook formulas, and with published results for two clinical trials.
@@ -111,6 +114,7 @@ Each proof is about the calls that return. None says that sound data can be fitt
 - Which effects are infinite or redundant, against a search of every direction on small samples, and that the other effects are then the best ones, against a slow climb.
 - That the same risk sets are always joined into the same spans. So it's only tested that splitting spans changes no estimate, trend, warning or prediction, and that spans in no risk set change no estimate, trend or warning, even when effects drift strongly.
 - That no estimate or trend changes with a shift that a whole risk set shares, such as a season's, or with the factors of cases that an infinite effect sets aside.
+- Which predictions are given beside infinite and redundant effects, and their steps and figures, against a slow model on small samples.
 - That survival never rises or leaves 0 to 1, even beside infinite effects.
 - That drifts get the right name, and that a multiplier's interval and a drift warning are wrong about as often as they should be, even beside a related factor that drifts, and for factors that are rare or have long tails.
 

@@ -4,9 +4,10 @@ import math
 import ./curves { Curve, Step, Survival }
 import ./inputs { Options }
 import ./likelihood { Hazard }
+import ./majorities { Majority }
 import ./newton { Point }
 import ./problems { PredictionProblem }
-import ./redundancy { BlindSpot }
+import ./redundancy { BlindSpot, are_comparable }
 import ./runaways { Limit }
 import ./spans { Span, find_flaw }
 import ./statistics { Interval }
@@ -17,7 +18,12 @@ import ./vectors
 pub data Period { start: F64 = 0.0, stop: F64, factors: List<F64>, stratum: Text = "" }
 
 // One stratum, from its first entry to its last exit, with the hazard at each event time in order.
-data Baseline { start: F64, stop: F64, hazards: List<(F64, Hazard)> = [] }
+data Baseline {
+  start: F64,
+  stop: F64,
+  hazards: List<(F64, Hazard)> = [],
+  majority: Majority? = none,  // It's only looked for if an infinite effect splits the events.
+}
 
 pub type Baselines {
   by_stratum: Map<Text, Baseline>,
@@ -61,8 +67,17 @@ pub fn Baselines.of(
   // An infinite effect splits a stratum into several cohorts, whose times interleave.
   for _, edit baseline in by_stratum { baseline.hazards.sort_by(((time, _)) => time) }
 
+  blind_spots = limit.variation.blind_spots
+  for tiers in limit.cohorts.chunks_by(cohort => cohort.spans[0].stratum[..]) {
+    invariant is_follow_up(by_stratum, spans)
+
+    if tiers.size == 1 { continue }
+    edit baseline = by_stratum.get(tiers[0].spans[0].stratum) else panic("a cohort has an event")
+    baseline.majority = Majority.of(tiers, blind_spots)
+  }
+
   reach = statistics.normal_reach(options.confidence)
-  Baselines { by_stratum, units, peak, blind_spots: limit.variation.blind_spots, reach }
+  Baselines { by_stratum, units, peak, blind_spots, reach }
 }
 
 // The whole time for which a stratum was watched.
@@ -122,13 +137,17 @@ fn Baselines.steps(self, period: Period, edit total: CumulativeHazard) -> List<S
 
   first = baseline.hazards.partition_point(((time, _)) => time <= period.start)
   end = baseline.hazards.partition_point(((time, _)) => time <= period.stop)
-  baseline.hazards[first..end].map(((time, hazard)) => {
-    if @blind_spots.any(spot => spot.separates(factors, hazard.mean)) {
+  baseline.hazards[first..end].filter_map(((time, hazard)) => {
+    if not are_comparable(factors, hazard.mean, @blind_spots) {
+      if baseline.majority is some(majority) and majority.spares(factors, time, @blind_spots) {
+        return none
+      }
+
       fail PredictionProblem.not_estimable(time)
     }
 
     total.add(hazard, factors, @peak.coefficients)
-    Step { time, survival: @survival(total) }
+    some(Step { time, survival: @survival(total) })
   })
 }
 

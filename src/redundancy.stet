@@ -21,8 +21,13 @@ pub data BlindSpot { factor: Size, direction: List<F64> }
 // A gap along a blind spot that's less than this share of the factors' size is only rounding.
 const rounding_share = 1e-9
 
+// Whether the ratio of two cases' risks depends on no infinite or redundant effect.
+pub fn are_comparable(a: [F64], b: [F64], blind_spots: [BlindSpot]) -> Bool {
+  not blind_spots.any(spot => spot.separates(a, b))
+}
+
 // Whether the data leaves open how the risks of these two sets of factors compare.
-pub fn BlindSpot.separates(self, a: [F64], b: [F64]) -> Bool {
+fn BlindSpot.separates(self, a: [F64], b: [F64]) -> Bool {
   margin = rounding_share * (1.0 + vectors.length(a) + vectors.length(b))
   not math.dot(a, @direction).is_near(math.dot(b, @direction), margin)
 }

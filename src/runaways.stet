@@ -23,6 +23,7 @@ pub type Runaway =
   | either_way
 
 pub type Limit {
+  // Those of one stratum are next to each other.
   pub readonly cohorts: List<Cohort>,
   // What varies within those cohorts' risk sets.
   pub readonly variation: Variation,

@@ -1,7 +1,7 @@
 // Small samples of awkward shapes, in which effects are often huge, infinite or tangled together.
 
 import random
-import ../cox { Curve, Options, Period, Span, fit }
+import ../cox { Curve, Model, Options, Period, Span, fit }
 import ./samples { censored, event }
 
 type Shape = bell | common | rare | count | skewed | decaying | with_outliers
@@ -116,4 +116,21 @@ test "survival never rises or leaves 0 to 1, even beside infinite effects" (seed
   }
 
   expect refused <= 2
+}
+
+fn own_prediction(model: Model, span: Span) -> Text {
+  own = Period { start: span.start, stop: span.stop, factors: span.factors }
+  curve = model.survival_along([own]) catch problem { return "{problem}" }
+  "{curve}"
+}
+
+test "splitting an awkward sample changes no prediction, and no refusal of one" {
+  seed = each(0..400)
+  spans = awkward_sample(seed)
+  names = List.filled_by(spans[0].factors.size, factor => "x{factor}")
+  model = fit(names, spans)
+  split = fit(names, samples.in_pieces(spans, seed))
+  for span in spans {
+    expect own_prediction(split, span) == own_prediction(model, span)
+  }
 }

@@ -130,7 +130,12 @@ pub fn pulled_peak(spans: [Span], ties: Ties) -> Peak {
     if total(count, a => step[a] * slope[a]) < 1e-14 {
       variances =
         List.filled_by(count, a => solve(matrix, List.filled_by(count, b => F64(Int(a == b))))[a])
-      return Peak { coefficients, variances, information: matrix, log_likelihood: log_likelihood(all) }
+      return Peak {
+        coefficients,
+        variances,
+        information: matrix,
+        log_likelihood: log_likelihood(all),
+      }
     }
 
     share = 1.0 / max(1.0, 2.0 * total(count, a => step[a].abs()))

@@ -84,3 +84,23 @@ test "a machine that's only at risk at the prototype's breakdown is enough" {
     expect model.survival(usual) fails :not_estimable(time) and time == 12.0
   }
 }
+
+test "each period of a path is ordinary or not by its own factors and stratum" {
+  // In the lab, it's the prototypes that have most of the events.
+  lab = [
+    event(10.5, [1.0, 2.0]),
+    event(11.0, prototype),
+    event(12.0, prototype),
+    censored(12.0, usual),
+  ]
+  model = fit_with([event(1.0, prototype)] + lab.map(span => Span { ..span, stratum: "lab" }))
+  in_service = Period { stop: 10.0, factors: usual }
+  rebuilt = Period { start: 10.0, stop: 12.0, factors: prototype, stratum: "lab" }
+
+  expect model.survival_along([in_service, rebuilt]).steps.map(step => step.time)
+    == [2.0, 3.0, 4.0, 6.0, 7.0, 8.0, 11.0, 12.0]
+  expect model.survival_along([
+    in_service,
+    Period { ..rebuilt, factors: usual },
+  ]) fails :not_estimable(time) and time == 10.5
+}

@@ -68,9 +68,9 @@ pub fn ovarian() -> List<Span> {
 
 // Eight machines, whose factor is their load.
 pub fn machines() -> List<Span> {
-  [(2.0, 3.0), (3.0, 1.0), (4.0, 2.0), (6.0, 2.0), (7.0, 0.0), (8.0, 1.0)]
-    .map(((time, load)) => event(time, [load]))
-    + [censored(5.0, [1.0]), censored(10.0, [0.0])]
+  [(2.0, 3.0), (3.0, 1.0), (4.0, 2.0), (6.0, 2.0), (7.0, 0.0), (8.0, 1.0)].map(
+    ((time, load)) => event(time, [load])
+  ) + [censored(5.0, [1.0]), censored(10.0, [0.0])]
 }
 
 pub fn drawn_options(edit rng: random.Rng) -> Options {

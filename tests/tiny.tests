@@ -34,7 +34,8 @@ pub fn gaps(spans: [Span]) -> List<List<F64>> {
 // The directions on a grid that never lower the likelihood. The edges of their cone are cross
 // products of the gaps, so for a tiny sample, -4 to 4 holds them all.
 pub fn open_ways(all_gaps: [List<F64>]) -> List<[F64; 3]> {
-  List.filled_by(9 * 9 * 9, cell => [F64(cell / 81 - 4), F64(cell / 9 % 9 - 4), F64(cell % 9 - 4)])
+  List
+    .filled_by(9 * 9 * 9, cell => [F64(cell / 81 - 4), F64(cell / 9 % 9 - 4), F64(cell % 9 - 4)])
     .filter(way => all_gaps.all(gap => along(gap, way) >= 0.0))
 }
 

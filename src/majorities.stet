@@ -1,0 +1,89 @@
+// Finds a stratum's ordinary cases, and the events at which an infinite effect leaves them no risk.
+
+import ./cohorts { Cohort }
+import ./redundancy { BlindSpot, are_comparable }
+import ./spans { Span }
+import ./risk_sets
+
+// Cases that are comparable with each other, and have more than half of their stratum's events.
+pub type Majority {
+  factors: List<F64>,  // Of one of them.
+  // The times, in order, at which one of them was at risk and a case of infinitely more risk ended.
+  spared_at: List<F64>,
+}
+
+// `tiers` are the cohorts that the infinite effects have split one stratum into.
+pub fn Majority.of(tiers: [Cohort], blind_spots: [BlindSpot]) -> Majority? {
+  claim if result is some(majority) { majority.is_true_of(tiers, blind_spots) }
+
+  // Comparable cases share a tier. But a redundant effect can divide those in one tier further.
+  largest = try tiers.find_max_by(tier => event_count(tier.spans))
+  factors = front_runner(tiers[largest].spans, blind_spots)
+  members = tiers[largest].spans.filter(span => are_comparable(span.factors, factors, blind_spots))
+  if 2 * event_count(members) <= tiers.sum(tier => event_count(tier.spans)) { return none }
+
+  prove event_count(members) == events_like(tiers[largest].spans, factors, blind_spots)
+  prove event_count(members) <= tiers.sum(tier => events_like(tier.spans, factors, blind_spots))
+
+  var others = List<F64>()
+  for i, tier in tiers {
+    if i != largest { others.append(risk_sets.event_times(tier.spans)) }
+  }
+
+  Majority { factors, spared_at: times_at_risk(members, others.sorted()) }
+}
+
+// Whether a case with these factors is ordinary, and has no hazard at this event time.
+pub fn Majority.spares(self, factors: [F64], time: F64, blind_spots: [BlindSpot]) -> Bool {
+  claim if result {
+    are_comparable(factors, @factors, blind_spots) and @spared_at.has(time)
+  }
+
+  are_comparable(factors, @factors, blind_spots)
+    and @spared_at.get(@spared_at.partition_point(each => each < time)) == time
+}
+
+fn event_count(spans: [Span]) -> Int { spans.count(span => span.outcome == :event) }
+
+// Boyer and Moore's vote. If comparable cases have most of the events, it returns one's factors.
+fn front_runner(spans: [Span], blind_spots: [BlindSpot]) -> List<F64> {
+  var leader = 0, lead = 0
+  for id, span in spans {
+    if span.outcome == :censored { continue }
+    if lead == 0 { leader = id }
+    lead += if are_comparable(span.factors, spans[leader].factors, blind_spots) { 1 } else { -1 }
+  }
+
+  spans[leader].factors
+}
+
+// Keeps the times, which are in order, at which any of the spans is at risk.
+fn times_at_risk(take spans: List<Span>, times: [F64]) -> List<F64> {
+  claim every time in result { (old spans).any(span => span.is_at_risk(time)) }
+
+  spans.sort_by(span => span.start)
+  var kept = List<F64>(), next = 0
+  for span in spans {
+    while times.get(next) is some(time) and time <= span.stop {
+      if span.is_at_risk(time) { kept.push(time) }
+      next += 1
+    }
+  }
+
+  kept
+}
+
+// Whether comparable cases have most of the events, and one was at risk at each time that's spared.
+pub spec fn Majority.is_true_of(self, tiers: [Cohort], blind_spots: [BlindSpot]) -> Bool {
+  own_events = tiers.sum(tier => events_like(tier.spans, @factors, blind_spots))
+  2 * own_events > tiers.sum(tier => tier.spans.count(span => span.outcome == :event))
+    and every time in @spared_at {
+      tiers.any(tier => tier.spans.any(span => {
+        span.is_at_risk(time) and are_comparable(span.factors, @factors, blind_spots)
+      }))
+    }
+}
+
+spec fn events_like(spans: [Span], factors: [F64], blind_spots: [BlindSpot]) -> Int {
+  spans.count(span => span.outcome == :event and are_comparable(span.factors, factors, blind_spots))
+}

@@ -11,6 +11,7 @@ pub type FitProblem =
   | bad_span(Size, Flaw)
   | no_events
   | no_log_time(Size)
+  | scale_runs_out
   | nearly_redundant(Size)
   | nearly_infinite(Size)
   | ill_conditioned
@@ -25,6 +26,8 @@ pub FitProblem is Shown {
       :bad_span(span, flaw) => "span {span} {flaw.description}"
       :no_events => "no span ends in an event, so there's nothing to compare"
       :no_log_time(span) => "span {span} has its event at a time that has no logarithm"
+      :scale_runs_out =>
+        "the Kaplan-Meier scale runs out too early for this data: try the rank scale"
       :nearly_redundant(factor) =>
         "factor {factor} is too close to a combination of the earlier ones to be told from them"
       :nearly_infinite(factor) =>

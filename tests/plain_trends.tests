@@ -1,6 +1,7 @@
 // The staged test of steadiness, worked out the slow way. It calls none of the package's code, and
 // has no tree, no windows and no Cholesky factors. Each event just has the number of its stage.
 
+import big { Integer }
 import ../cox { Drift, Options, Span, TimeScale }
 import ./plain { total }
 
@@ -88,6 +89,26 @@ fn placed_events(spans: [Span], scale: TimeScale) -> List<Event> {
 
   [low, .., high] = values.sorted() else panic("a trend takes two events")
   List.filled_by(ids.size, i => Event { id: ids[i], position: (values[i] - low) / (high - low) })
+}
+
+// Whether it's the Kaplan-Meier scale, and more than a tenth of the events come when the survival is
+// already below 1%. The survival is an exact fraction.
+pub fn runs_out(spans: [Span], scale: TimeScale) -> Bool {
+  if scale != :kaplan_meier { return false }
+
+  events = plain.event_ids(spans).map(id => spans[id].stop).sorted()
+  var above = Integer.from_int(1), below = Integer.from_int(1)
+  for tied in events.chunks_by(time => time) {
+    if above.mul_int(100).compare(below) < 0 {
+      return 10 * events.count(time => time >= tied[0]) > events.size
+    }
+
+    at_risk = spans.count(span => span.start < tied[0] <= span.stop)
+    above = above.mul_int(at_risk - tied.size)
+    below = below.mul_int(at_risk)
+  }
+
+  false
 }
 
 // There are up to 16 stages, with about 30 events for each factor. Tied events share a stage.

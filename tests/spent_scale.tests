@@ -1,6 +1,8 @@
 // The Kaplan-Meier scale is refused if too many events come after it has run out.
 
+import random
 import ../cox { FitProblem, Options, Span, TimeScale, fit }
+import ./plain_trends
 import ./samples { censored, event, multiplier }
 
 const kaplan_meier = Options { time_scale: :kaplan_meier }
@@ -81,4 +83,49 @@ test "a survival of exactly 1% hasn't run out, however it's rounded" {
 
   one_later = tied.map(span => Span { ..span, start: last + 1.0, stop: last + 2.0 })
   expect fit(["odd"], one_by_one(100 * left) + one_later, kaplan_meier) fails :scale_runs_out
+}
+
+// Machines at two sites, which may enter late and break down several times, often at tied times.
+fn drawn_machines(edit rng: random.Rng) -> List<Span> {
+  (entries, lives, longest) = (1 + rng.below(20), 1 + rng.below(8), 2 + rng.below(30))
+  var spans = List<Span>()
+  for machine in 0..2 + rng.below(30) {
+    stratum = if rng.chance(0.7) { "north" } else { "south" }
+    var start = F64(rng.below(entries))
+    for _ in 0..1 + rng.below(lives) {
+      stop = start + F64(1 + rng.below(longest))
+      spans.push(Span {
+        start,
+        stop,
+        outcome: if spans.is_empty() or rng.chance(0.9) { :event } else { :censored },
+        factors: [F64(machine % 2)],
+        stratum,
+      })
+
+      start = stop
+    }
+  }
+
+  spans
+}
+
+test "a fit is refused just when exact fractions say that its scale runs out" {
+  set_time_limit(120s)
+
+  var refused = 0
+  for seed in 0..1000 {
+    var rng = random.new(seed)
+    spans = drawn_machines(edit rng)
+    rows = if rng.chance(0.5) { samples.in_pieces(spans, seed) } else { copy spans }
+    for time_scale in TimeScale.all {
+      if plain_trends.runs_out(spans, time_scale) {
+        expect fit(["worn"], rows, Options { time_scale }) fails :scale_runs_out
+        refused += 1
+      } else {
+        _ = fit(["worn"], rows, Options { time_scale })
+      }
+    }
+  }
+
+  expect 100 <= refused <= 900
 }

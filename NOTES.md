@@ -2,17 +2,16 @@
 
 ## Open questions
 - Should rule 6 hold when one extreme case contradicts the others? Today it doesn't: that case can bring a false warning on its own factor, or on a related one. README.md has the figures. Mending it would mean giving such a case less weight, so for now every case counts in full.
-- Should rule 6 hold on the `:kaplan_meier` scale when cases enter late or have repeated events? That scale can run out early, and a clear fade is then called steady. It's kept as it's usually defined. The alternative is to refuse the scale for such data.
 - Should a factor be refused if one value is 1e15 times the others' spread, as a code for "missing" may be? Today the others then count as level, so the effect can be flagged as infinite, against rule 3. But such data looks just like a factor of 0 or 1 with rounding in its zeros, which a refusal would also turn away.
 - Should a brief reversal at the start or the end be named `:reverses`? Today the crossing is taken from a straight line, which may not reach 0, so the warning often says that the effect grows or fades. Searching for the crossing would change one-factor results, which have so far had to stay as they are.
 
 ## Rules that must always hold
 1. A case counts as at risk only after it enters and until it leaves, only in its own stratum, and only once at each event.
-2. Splitting a span into adjoining pieces with the same factors changes no risk set, and so changes no warning, and no figure by more than rounding, even when effects drift strongly. Spans that are in no risk set change no estimate or trend either, except by moving the Kaplan-Meier scale, which pools the strata.
+2. Splitting a span into adjoining pieces with the same factors changes no risk set, and so changes no warning or refusal, and no figure or prediction by more than rounding, even when effects drift strongly. Spans that are in no risk set change no estimate or trend either, except by moving the Kaplan-Meier scale, which pools the strata. That may also bring or lift the scale's refusal.
 3. An effect that runs toward infinity is flagged and gets no ordinary interval. One that's merely large isn't flagged.
 4. The multipliers that I'm given are the ones that fit my data best. If they can't be found, I'm told so.
 5. Predicted survival stays between 0 and 1, never rises, and isn't given before its stratum's first entry or after its last exit.
-6. An effect that clearly fades or grows gets a warning that says which, and a steady one is warned about only about as often as the significance level allows, even beside a related factor that drifts.
+6. An effect that clearly fades or grows gets a warning that says which, and a steady one is warned about only about as often as the significance level allows, even beside a related factor that drifts. The Kaplan-Meier scale can miss a change when it's just short of being refused.
 7. Bad data is refused, with its position. It's never skipped.
 8. When the test of all effects together is significant, I always get a warning about change over time.
 9. A case that isn't ordinary, as README.md defines it, gets no prediction that depends on an infinite effect.
@@ -29,6 +28,7 @@
 - Two groups whose effects are both infinite are still comparable if the data fixes the gap between them.
 - A prediction is refused for a case that breaks the relation which made a factor redundant.
 - Survival only falls at its stratum's event times. So it stays level through a gap in which no case was watched, and is 1 with no interval before the first event, or in a stratum that has none.
+- A pooled survival of exactly 1% hasn't run out, and nor has one within rounding of that, which is about 2e-16 of it for each event time.
 - Each effect's trend is tested at the significance level by itself, with no correction for how many there are.
 - An effect has no trend if a change in it would look exactly like a change in the others. Its warning says that the data can't show whether it holds steady.
 - The other effects may take a new course in each stage. There are up to 16, with about 30 events or more for each factor, so in a small sample they may only follow straight lines.

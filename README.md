@@ -35,7 +35,7 @@ demo/main.stet is a larger example, with strata, an effect that fades and one th
 ## The data
 A span is a stretch of time over which one case's factors stayed the same. It's at risk after its `start`, up to and including its `stop`. When a factor changes, end the span as `:censored` and begin another. `span.split_at(time)` makes the two pieces. A span may name a `stratum`, such as a site, and is then only compared with spans of that stratum. Factors are numbers, so give a category a factor of 0 or 1 for each of its values but one.
 
-A fit depends only on the risk sets. So it's the same, with the same warnings, whether a case comes as one span or in adjoining pieces with the same factors, such as a row for each month. Nor does any estimate or trend change if you add spans that are at risk at no event of their own stratum. The one exception is the `:kaplan_meier` time scale, which pools the strata. A stratum with no events, or any span that's only at risk at another stratum's events, may still move that scale, and so the tests of steadiness on it.
+A fit depends only on the risk sets. So it's the same, with the same warnings, whether a case comes as one span or in adjoining pieces with the same factors, such as a row for each month. Nor does any estimate or trend change if you add spans that are at risk at no event of their own stratum. The one exception is the `:kaplan_meier` time scale, which pools the strata. A stratum with no events, or any span that's only at risk at another stratum's events, may still move that scale, and so the tests of steadiness on it. Those same spans may bring or lift its refusal, which is described below.
 
 An event at the very time that its span starts is refused. A case may have several events, each ending a span, but they count as independent. If some cases are prone to repeats, the intervals and p-values will look surer than they should.
 
@@ -83,7 +83,7 @@ One case can spoil that. Say that it's far out on a factor whose effect reverses
 
 Very coarse times can spoil it too, since effects look weaker when much of a risk set ends at once. With only four distinct times, a steady effect beside one that reversed was warned about in 27% of samples.
 
-Don't use the `:kaplan_meier` scale if cases have repeated events, or if only a few are at risk at the first events. It stands still once nearly all of the early cases have ended, and misses any change after that. For six machines that each broke down about 100 to 250 times, it called a clear fade steady in 96% of samples, and `:rank` in none.
+The `:kaplan_meier` scale stands still once nearly all of the early cases have ended, and misses any change after that. That can be soon if cases have repeated events, or if only a few are at risk at the first events. So a fit on it fails as `:scale_runs_out` if more than a tenth of all events come at times just before which the pooled survival is already below 1%. Use `:rank` for such data. The scale can still be weak just short of that limit.
 
 A million spans with 10 factors take 10 to 15 seconds and about 700 MB, as measured by bench/main.stet. Each effect that drifts adds up to about half as much again, so they take five times as long if all do.
 
@@ -111,6 +111,7 @@ Each proof is about the calls that return. None says that sound data can be fitt
 ## What's only tested
 - All of the arithmetic. It's compared with slow textbook formulas, and with published results for two clinical trials.
 - How many stages there are, their refits, and each trend's figures and name, against a slow model of the whole method.
+- When the `:kaplan_meier` scale is refused, against exact fractions.
 - Which effects are infinite or redundant, against a search of every direction on small samples, and that the other effects are then the best ones, against a slow climb.
 - That the same risk sets are always joined into the same spans. So it's only tested that splitting spans changes no estimate, trend, warning or prediction, and that spans in no risk set change no estimate, trend or warning, even when effects drift strongly.
 - That no estimate or trend changes with a shift that a whole risk set shares, such as a season's, or with the factors of cases that an infinite effect sets aside.

@@ -10,6 +10,7 @@ pub type TimeScale =
   | rank
   // The Kaplan-Meier share of cases that ended before it. It stands still once a whole risk set has
   // ended or the share is nearly 1, which can be early if cases enter late or have repeated events.
+  // So it's refused if more than a tenth of the events come when the survival is already below 1%.
   | kaplan_meier
   | time
   | log_time
@@ -29,7 +30,11 @@ pub fn Timeline.of(spans: [Span], scale: TimeScale) -> Timeline {
   events = sorted_events(spans)
   values = match scale {
     :rank => ranks(events, times)
-    :kaplan_meier => shares_ended(spans, events, times)
+    :kaplan_meier => {
+      survivals = survivals_before(spans, events, times)
+      if runs_out(survivals, events, times) { fail FitProblem.scale_runs_out }
+      survivals.map(survival => 1.0 - survival)
+    }
     :time => times
     :log_time => {
       if spans.find_where(span => span.outcome == :event and span.stop <= 0.0) is some(id) {
@@ -101,18 +106,29 @@ fn ranks(events: [F64], times: [F64]) -> List<F64> {
   times.map(time => F64(count_before(events, time)) + F64(count_at(events, time) + 1) / 2.0)
 }
 
-fn shares_ended(spans: [Span], events: [F64], times: [F64]) -> List<F64> {
+// The Kaplan-Meier survival just before each time.
+fn survivals_before(spans: [Span], events: [F64], times: [F64]) -> List<F64> {
   starts = spans.map(span => span.start).sorted()
   stops = spans.map(span => span.stop).sorted()
 
-  var shares = List<F64>(), surviving = 1.0
+  var survivals = List<F64>(), surviving = 1.0
   for time in times {
-    shares.push(1.0 - surviving)
+    survivals.push(surviving)
     at_risk = count_before(starts, time) - count_before(stops, time)
     surviving *= 1.0 - F64(count_at(events, time)) / F64(at_risk)
   }
 
-  shares
+  survivals
+}
+
+// Whether more than a tenth of the events come when the survival is already below 1%.
+fn runs_out(survivals: [F64], events: [F64], times: [F64]) -> Bool {
+  // Rounding can take this share off a survival of exactly 1%. That's an epsilon for each term of
+  // the product, and up to 50 more for the digits that small terms lose in their subtraction.
+  rounding_share = F64(times.size + 50) * F64.epsilon()
+  spent =
+    survivals.find_where(survival => survival < 0.01 * (1.0 - rounding_share)) else return false
+  10 * (events.size - count_before(events, times[spent])) > events.size
 }
 
 fn sorted_events(spans: [Span]) -> List<F64> {

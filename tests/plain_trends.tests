@@ -91,8 +91,8 @@ fn placed_events(spans: [Span], scale: TimeScale) -> List<Event> {
   List.filled_by(ids.size, i => Event { id: ids[i], position: (values[i] - low) / (high - low) })
 }
 
-// Whether it's the Kaplan-Meier scale, and more than a tenth of the events come when the survival is
-// already below 1%. The survival is an exact fraction.
+// Whether it's the Kaplan-Meier scale, and more than a tenth of the events come when the survival
+// is already below 1%. The survival is an exact fraction.
 pub fn runs_out(spans: [Span], scale: TimeScale) -> Bool {
   if scale != :kaplan_meier { return false }
 

@@ -57,6 +57,9 @@ pub type Model {
   // An effect that's infinite or redundant has no trend.
   claim every effect in @effects { effect.estimate is :finite(_) or effect.trend is none }
 
+  // A finite effect's coefficient and standard error are finite numbers.
+  claim every effect in @effects { effects.has_finite_figures(effect.estimate) }
+
   // A trend is called steady exactly when it isn't significant.
   claim every effect in @effects {
     if effect.trend is some(trend) {

@@ -34,9 +34,14 @@ pub spec fn reports_fate(effect: Effect, fate: Fate) -> Bool {
   }
 }
 
+pub spec fn has_finite_figures(estimate: Estimate) -> Bool {
+  if estimate is :finite(found) { found.coefficient.is_finite() and found.standard_error.is_finite() }
+}
+
 pub fn estimate_of(fate: Fate, coefficient: F64, standard_error: F64, confidence: F64) -> Estimate {
   claim if fate is :infinite(way) { result is :infinite(flagged) and flagged == way }
   claim (result is :finite(_)) == (fate == :finite)
+  claim has_finite_figures(result)
 
   match fate {
     :finite => :finite(multiplier_of(coefficient, standard_error, confidence))

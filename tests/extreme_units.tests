@@ -1,6 +1,7 @@
 // Factors in units so small or large that their figures may not fit in a float.
 
-import ../cox { Span, fit }
+import random
+import ../cox { Model, Options, Span, fit }
 import ./samples { censored, multiplier, with_factor }
 
 fn in_units(spans: [Span], units: [F64]) -> List<Span> {
@@ -23,4 +24,57 @@ test "an infinite or redundant effect has no figure to overflow" {
   tiny = in_units(with_factor(spans, span => span.factors[1]), [1.0, 1e-310, 1e-310])
   model = fit(["load", "prototype", "copy"], tiny)
   expect model.effects[1].estimate == :infinite(:later) and model.effects[2].estimate == :redundant
+}
+
+// Each of these comparisons is false for a NaN.
+fn expect_no_nan(model: Model, like: Span) {
+  expect 0.0 <= model.overall.p_value <= 1.0
+  if model.overall_trend is some(overall) { expect 0.0 <= overall.p_value <= 1.0 }
+  for effect in model.effects {
+    if effect.trend is some(trend) { expect 0.0 <= trend.p_value <= 1.0 }
+    found = effect.multiplier() else continue
+    expect found.interval.low <= found.value <= found.interval.high and 0.0 <= found.p_value <= 1.0
+  }
+
+  for step in model.survival(like.factors, like.stratum).steps {
+    expect step.survival.interval is some(interval)
+      and interval.low <= step.survival.probability <= interval.high
+  }
+
+  expect not model.summary().contains("NaN")
+}
+
+test "in any units, a fit has the same p-values and no NaN, unless a figure is too large to hold" (
+  seed: Int,
+) {
+  var rng = random.new(seed)
+
+  // Whole numbers times a power of two are exact, even among the smallest floats.
+  spans = samples.mixed(seed, 80)
+    .map(span => Span { ..span, factors: span.factors.map(value => value.round()) })
+  options = Options { confidence: [1e-300, 0.95, 1.0 - 1e-15][rng.below(3)] }
+  usual = fit(["a", "b"], spans, options)
+  for _ in 0..10 {
+    units = [0, 1].map(_ => {
+      power = [rng.between(-1074, 1020), rng.between(-1030, -1020), 1020][rng.below(3)]
+      2.0.pow(F64(power))
+    })
+
+    rows = samples.in_pieces(in_units(spans, units), seed)
+    overflows = [0, 1].any(i => {
+      largest = max(multiplier(usual, i).coefficient.abs(), multiplier(usual, i).standard_error)
+      largest / units[i] == F64.infinity()
+    })
+
+    if overflows {
+      expect fit(["a", "b"], rows, options) fails :ill_conditioned
+      continue
+    }
+
+    model = fit(["a", "b"], rows, options)
+    expect_no_nan(model, rows[0])
+    for i in 0..2 {
+      expect multiplier(model, i).p_value.is_near(multiplier(usual, i).p_value, 1e-9)
+    }
+  }
 }

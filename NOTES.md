@@ -15,6 +15,7 @@
 7. Bad data is refused, with its position. It's never skipped.
 8. When the test of all effects together is significant, I always get a warning about change over time.
 9. A case that isn't ordinary, as README.md defines it, gets no prediction that depends on an infinite effect.
+10. No multiplier, interval or p-value that I'm given is NaN.
 
 ## Other rules
 - Times tie only if they're exactly equal, so round any that were computed. They may be negative, except for events on the `:log_time` scale.
@@ -22,7 +23,7 @@
 - Factors must have different names, and a fit needs at least one event.
 - In deciding what's infinite or redundant, two spans rank level if they differ by less than about 1e-11 of the factors' typical spread (or of their own distance from the median, if that's more), or 1e-15 of a factor's whole range.
 - A fit fails, and names the factor, if one is nearly but not exactly redundant (to about one part in a million), or if an effect is finite but so flat that rounding hides its peak. One span with a huge value in two factors, such as 99999999, can make them nearly redundant.
-- A finite multiplier or its interval may overflow to infinity or 0 if its factor's unit is far too large. Its `coefficient` still has the figure.
+- A finite multiplier or its interval may overflow to infinity or 0 if its factor's unit is far too large. Its `coefficient` still has the figure. If that or its standard error is too large to hold in the factor's own units, the fit fails as `:ill_conditioned`. Just short of that, a trend's `change` may overflow to infinity.
 - A small sample with extreme values may also fail as `:ill_conditioned`.
 - A fit that uses all its steps fails as `:out_of_steps` only if its last step still gained. Otherwise it's `:nearly_infinite`, though more steps may yet cross the flat stretch.
 - Two groups whose effects are both infinite are still comparable if the data fixes the gap between them.

@@ -99,6 +99,7 @@ Each proof is about the calls that return. None says that sound data can be fitt
 
 **Effects and warnings**
 - `fit` reports each factor under its own name, and as the search for infinite and redundant effects found it. A flagged effect has no multiplier, interval or trend. The search itself is only tested.
+- A finite effect's coefficient and standard error are finite numbers. That's checked on every fit, which fails otherwise.
 - `warnings()` has a sentence for each effect that's infinite, redundant, drifting or without a trend. It starts with the effect's name, and says which way it runs or drifts. Whenever `overall_trend` is significant, there's a sentence about change over time, which is that some effect changes if no single trend is significant. There are no others. That the summary repeats them is only tested.
 - A trend is `:steady` exactly when its p-value isn't below the significance.
 - The stages hold each event time exactly once, and neither a refit nor holding an effect steady changes a stage's times.
@@ -116,6 +117,7 @@ Each proof is about the calls that return. None says that sound data can be fitt
 - That the same risk sets are always joined into the same spans. So it's only tested that splitting spans changes no estimate, trend, warning or prediction, and that spans in no risk set change no estimate, trend or warning, even when effects drift strongly.
 - That no estimate or trend changes with a shift that a whole risk set shares, such as a season's, or with the factors of cases that an infinite effect sets aside.
 - Which predictions are given beside infinite and redundant effects, and their steps and figures, against a slow model on small samples.
+- That no multiplier, interval or p-value is NaN, in any units.
 - That survival never rises or leaves 0 to 1, even beside infinite effects.
 - That drifts get the right name, and that a multiplier's interval and a drift warning are wrong about as often as they should be, even beside a related factor that drifts, and for factors that are rare or have long tails.
 

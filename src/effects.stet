@@ -1,5 +1,6 @@
 // What a fit says about each factor.
 
+import ./problems { FitProblem }
 import ./runaways { Fate, Runaway }
 import ./statistics { Interval }
 import ./trends { Trend }
@@ -39,9 +40,9 @@ pub spec fn has_finite_figures(estimate: Estimate) -> Bool {
 }
 
 pub fn estimate_of(fate: Fate, coefficient: F64, standard_error: F64, confidence: F64) -> Estimate {
-  claim if fate is :infinite(way) { result is :infinite(flagged) and flagged == way }
-  claim (result is :finite(_)) == (fate == :finite)
-  claim has_finite_figures(result)
+  claim fails == (fate == :finite and not (coefficient.is_finite() and standard_error.is_finite()))
+  claim if succeeds and fate is :infinite(way) { result is :infinite(flagged) and flagged == way }
+  claim if succeeds { (result is :finite(_)) == (fate == :finite) and has_finite_figures(result) }
 
   match fate {
     :finite => :finite(multiplier_of(coefficient, standard_error, confidence))
@@ -51,6 +52,9 @@ pub fn estimate_of(fate: Fate, coefficient: F64, standard_error: F64, confidence
 }
 
 fn multiplier_of(coefficient: F64, standard_error: F64, confidence: F64) -> Multiplier {
+  // These overflow if the factor's unit is tiny.
+  if not coefficient.is_finite() or not standard_error.is_finite() { fail FitProblem.ill_conditioned }
+
   margin = statistics.normal_reach(confidence) * standard_error
   Multiplier {
     value: coefficient.exp(),

@@ -1,20 +1,18 @@
 # Notes
 
 ## Open questions
-- Should rule 6 hold when one extreme case contradicts the others? Today it doesn't: that case can bring a false warning on its own factor, or on a related one. README.md has the figures. Mending it would mean giving such a case less weight, so for now every case counts in full.
-- Should a factor be refused if one value is 1e15 times the others' spread, as a code for "missing" may be? Today the others then count as level, so the effect can be flagged as infinite, against rule 3. But such data looks just like a factor of 0 or 1 with rounding in its zeros, which a refusal would also turn away.
-- Should a brief reversal at the start or the end be named `:reverses`? Today the crossing is taken from a straight line, which may not reach 0, so the warning often says that the effect grows or fades. Searching for the crossing would change one-factor results, which have so far had to stay as they are.
+- Should rule 9 hold for a new case that's about a billion spreads out on a finite factor? Its gap in an infinite factor then passes for rounding, so it counts as comparable with every case. With a load of 1e9, a prototype gets a curve, and an ordinary machine gets a step at the prototype's breakdown. Both are kept, since predictions that were given had to stay the same.
 
 ## Rules that must always hold
 1. A case counts as at risk only after it enters and until it leaves, only in its own stratum, and only once at each event.
 2. Splitting a span into adjoining pieces with the same factors changes no risk set, and so changes no warning or refusal, and no figure or prediction by more than rounding, even when effects drift strongly. Spans that are in no risk set change no estimate or trend either, except by moving the Kaplan-Meier scale, which pools the strata. That may also bring or lift the scale's refusal.
-3. An effect that runs toward infinity is flagged and gets no ordinary interval. One that's merely large isn't flagged.
+3. An effect that runs toward infinity is flagged and gets no ordinary interval. One that's merely large isn't flagged. This holds within the limits below on what ranks level: a value about 1e15 times the others' spread isn't refused, and may get a finite effect flagged.
 4. The multipliers that I'm given are the ones that fit my data best. If they can't be found, I'm told so.
 5. Predicted survival stays between 0 and 1, never rises, and isn't given before its stratum's first entry or after its last exit.
-6. An effect that clearly fades or grows gets a warning that says which, and a steady one is warned about only about as often as the significance level allows, even beside a related factor that drifts. The Kaplan-Meier scale can miss a change when it's just short of being refused.
+6. An effect that clearly fades or grows gets a warning that says which, and a steady one is warned about only about as often as the significance level allows, even beside a related factor that drifts. The exceptions are an extreme case that contradicts the rest, since every case counts in full, and very coarse times. A brief reversal at either end may be named a fade or growth, and the Kaplan-Meier scale can miss a change when it's just short of being refused.
 7. Bad data is refused, with its position. It's never skipped.
 8. When the test of all effects together is significant, I always get a warning about change over time.
-9. A case that isn't ordinary, as README.md defines it, gets no prediction that depends on an infinite effect.
+9. A case that isn't ordinary, as README.md defines it, gets no prediction that depends on an infinite effect, within the limit below on what's comparable.
 10. No multiplier, interval or p-value that I'm given is NaN.
 
 ## Other rules
@@ -26,7 +24,7 @@
 - A finite multiplier or its interval may overflow to infinity or 0 if its factor's unit is far too large. Its `coefficient` still has the figure. If that or its standard error is too large to hold in the factor's own units, the fit fails as `:ill_conditioned`. Just short of that, a trend's `change` may overflow to infinity.
 - A small sample with extreme values may also fail as `:ill_conditioned`.
 - A fit that uses all its steps fails as `:out_of_steps` only if its last step still gained. Otherwise it's `:nearly_infinite`, though more steps may yet cross the flat stretch.
-- Two groups whose effects are both infinite are still comparable if the data fixes the gap between them.
+- Two cases are comparable if their gap along each infinite or redundant effect is less than about 1e-9 of the factors' typical spread (or of their own distance from the median, if that's more). Two groups whose effects are both infinite are still comparable if the data fixes the gap between them.
 - A prediction is refused for a case that breaks the relation which made a factor redundant.
 - Survival only falls at its stratum's event times. So it stays level through a gap in which no case was watched, and is 1 with no interval before the first event, or in a stratum that has none.
 - A pooled survival of exactly 1% hasn't run out, and nor has one within rounding of that, which is about 2e-16 of it for each event time.

@@ -55,13 +55,13 @@ An `estimate` is one of these:
 - `:infinite(way)` means that the fit keeps improving as the effect grows, as for a group with no events. The way is `:sooner`, `:later` or `:either_way`. The other effects are still estimated.
 - `:redundant` means that the factor adds nothing to those listed before it, and was left out.
 
-A `trend` has a `p_value`, and a `drift` of `:steady`, `:fades`, `:grows` or `:reverses`. Steady only means that no change was significant. To model a drift, split the spans at some time, and give the factor one column for before it and one for after.
+A `trend` has a `p_value`, and a `drift` of `:steady`, `:fades`, `:grows` or `:reverses`. Steady only means that no change was significant, and a brief reversal at either end may be named a fade or growth. To model a drift, split the spans at some time, and give the factor one column for before it and one for after.
 
 When factors nearly always go together, the data may not say which of them is changing. If `overall_trend` is significant and no single effect is found to drift, each stays `:steady`, and the warnings and the summary end with "some effect changes over time, but the data can't say which". That sentence is left out once any effect is found to drift, so a second change among such factors can go unmentioned.
 
 `fit` fails with a `FitProblem` and a prediction with a `PredictionProblem`, and each prints as a sentence. A prediction that depends on an infinite effect is refused, since it would promise certain survival or certain failure.
 
-A rare group that all ended first doesn't cost the other cases their curves. Two cases are *comparable* if the ratio of their risks depends on no infinite or redundant effect. A new case is *ordinary* in a stratum if cases comparable with it have more than half of that stratum's events. Any other case's event then adds no hazard, uncertainty or step to its curve, provided that a case comparable with it was at risk at that event. If none was, or if the new case isn't ordinary, the prediction is refused at that time. Each period of a path goes by its own factors and stratum.
+A rare group that all ended first doesn't cost the other cases their curves. Two cases are *comparable* if the ratio of their risks depends on no infinite or redundant effect. A new case is *ordinary* in a stratum if cases comparable with it have more than half of that stratum's events. An event of a case that isn't comparable with it then adds no hazard, uncertainty or step to its curve, provided that one that is comparable was at risk at that event. If none was, or if the new case isn't ordinary, the prediction is refused at that time. Each period of a path goes by its own factors and stratum.
 
 `fit`'s third argument is an `Options`:
 
@@ -107,7 +107,7 @@ Each proof is about the calls that return. None says that sound data can be fitt
 **Bad data and predictions**
 - `fit` never succeeds with a bad span, a repeated name, or a confidence or significance that's out of range. If the names and options are good, the first bad span is refused by its position. The checks on the names and options refuse only bad ones, and give a repeated name's position. The check on the spans passes exactly when each is well formed and at least one has an event.
 - A curve gives no survival before its stratum's first entry or after its last exit. Along several periods, that holds for each one, and the curve covers just their times.
-- The cases that are taken as a stratum's ordinary ones have more than half of its events, and one of them is at risk at each event that their curves may leave out. This goes by the tables that the infinite effects leave, and by the code's own test of which cases are comparable. That test is only tested, and so is that such cases and events are always found, and that a curve leaves out just those.
+- Cases are only taken as ordinary if they have more than half of the events in the tables that were searched, which is checked on every fit. One of them is at risk at each time that's noted for their curves to leave out. The rest is only tested: that those tables are the whole stratum's, which cases are comparable, that ordinary cases and such times are always found, and that a curve leaves out just those.
 
 ## What's only tested
 - All of the arithmetic. It's compared with slow textbook formulas, and with published results for two clinical trials.

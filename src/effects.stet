@@ -36,13 +36,17 @@ pub spec fn reports_fate(effect: Effect, fate: Fate) -> Bool {
 }
 
 pub spec fn has_finite_figures(estimate: Estimate) -> Bool {
-  if estimate is :finite(found) { found.coefficient.is_finite() and found.standard_error.is_finite() }
+  if estimate is :finite(found) {
+    found.coefficient.is_finite() and found.standard_error.is_finite()
+  }
 }
 
 pub fn estimate_of(fate: Fate, coefficient: F64, standard_error: F64, confidence: F64) -> Estimate {
   claim fails == (fate == :finite and not (coefficient.is_finite() and standard_error.is_finite()))
   claim if succeeds and fate is :infinite(way) { result is :infinite(flagged) and flagged == way }
-  claim if succeeds { (result is :finite(_)) == (fate == :finite) and has_finite_figures(result) }
+  claim if succeeds {
+    (result is :finite(_)) == (fate == :finite) and has_finite_figures(result)
+  }
 
   match fate {
     :finite => :finite(multiplier_of(coefficient, standard_error, confidence))
@@ -53,7 +57,9 @@ pub fn estimate_of(fate: Fate, coefficient: F64, standard_error: F64, confidence
 
 fn multiplier_of(coefficient: F64, standard_error: F64, confidence: F64) -> Multiplier {
   // These overflow if the factor's unit is tiny.
-  if not coefficient.is_finite() or not standard_error.is_finite() { fail FitProblem.ill_conditioned }
+  if not coefficient.is_finite() or not standard_error.is_finite() {
+    fail FitProblem.ill_conditioned
+  }
 
   margin = statistics.normal_reach(confidence) * standard_error
   Multiplier {

@@ -1,7 +1,7 @@
 # Notes
 
 ## Open questions
-- Should rule 9 hold for a new case that's about a billion spreads out on a finite factor? Its gap in an infinite factor then passes for rounding, so it counts as comparable with every case. With a load of 1e9, a prototype gets a curve, and an ordinary machine gets a step at the prototype's breakdown. Both are kept, since predictions that were given had to stay the same.
+- Should a fit of very few named cases say that it can't show a drift? A chi-square by cases is never above the number of cases. So at a significance of 0.05, every trend of three cases or fewer is steady, with no warning, however clear its change. That follows the ticket, and is an exception to rule 6.
 
 ## Rules that must always hold
 1. A case counts as at risk only after it enters and until it leaves, only in its own stratum, and only once at each event.
@@ -9,11 +9,14 @@
 3. An effect that runs toward infinity is flagged and gets no ordinary interval. One that's merely large isn't flagged. This holds within the limits below on what ranks level: a value about 1e15 times the others' spread isn't refused, and may get a finite effect flagged.
 4. The multipliers that I'm given are the ones that fit my data best. If they can't be found, I'm told so.
 5. Predicted survival stays between 0 and 1, never rises, and isn't given before its stratum's first entry or after its last exit.
-6. An effect that clearly fades or grows gets a warning that says which, and a steady one is warned about only about as often as the significance level allows, even beside a related factor that drifts. The exceptions are an extreme case that contradicts the rest, since every case counts in full, and very coarse times. A brief reversal at either end may be named a fade or growth, and the Kaplan-Meier scale can miss a change when it's just short of being refused.
+6. An effect that clearly fades or grows gets a warning that says which, and a steady one is warned about only about as often as the significance level allows, even beside a related factor that drifts. The exceptions are an extreme case that contradicts the rest, since every case counts in full, very coarse times, repeated events of cases that aren't named, and named cases that are few, or of which few have the factor. A brief reversal at either end may be named a fade or growth, and the Kaplan-Meier scale can miss a change when it's just short of being refused.
 7. Bad data is refused, with its position. It's never skipped.
 8. When the test of all effects together is significant, I always get a warning about change over time.
 9. A case that isn't ordinary, as README.md defines it, gets no prediction that depends on an infinite effect, within the limit below on what's comparable.
 10. No multiplier, interval or p-value that I'm given is NaN.
+11. Beyond rounding, naming cases changes no multiplier, survival, or infinite or redundant flag, and never narrows an interval or lowers a p-value.
+12. No fit has a named case at risk twice at once in one stratum.
+13. Splitting named spans (both pieces keep the name), reordering them or renaming cases changes no figure beyond rounding.
 
 ## Other rules
 - Times tie only if they're exactly equal, so round any that were computed. They may be negative, except for events on the `:log_time` scale.
@@ -24,7 +27,7 @@
 - A finite multiplier or its interval may overflow to infinity or 0 if its factor's unit is far too large. Its `coefficient` still has the figure. If that or its standard error is too large to hold in the factor's own units, the fit fails as `:ill_conditioned`. Just short of that, a trend's `change` may overflow to infinity.
 - A small sample with extreme values may also fail as `:ill_conditioned`.
 - A fit that uses all its steps fails as `:out_of_steps` only if its last step still gained. Otherwise it's `:nearly_infinite`, though more steps may yet cross the flat stretch.
-- Two cases are comparable if their gap along each infinite or redundant effect is less than about 1e-9 of the factors' typical spread (or of their own distance from the median, if that's more). Two groups whose effects are both infinite are still comparable if the data fixes the gap between them.
+- Two cases are comparable if their gap along each infinite or redundant effect is less than about 1e-9 of the factors' typical spread (or of their own distance from the median, if that's more). Two groups whose effects are both infinite are still comparable if the data fixes the gap between them. A new case that's about a billion spreads out on a finite factor is comparable with every case, and the owner accepts that limit.
 - A prediction is refused for a case that breaks the relation which made a factor redundant.
 - Survival only falls at its stratum's event times. So it stays level through a gap in which no case was watched, and is 1 with no interval before the first event, or in a stratum that has none.
 - A pooled survival of exactly 1% hasn't run out, and nor has one within rounding of that, which is about 2e-16 of it for each event time.
@@ -32,3 +35,7 @@
 - An effect has no trend if a change in it would look exactly like a change in the others. Its warning says that the data can't show whether it holds steady.
 - The other effects may take a new course in each stage. There are up to 16, with about 30 events or more for each factor, so in a small sample they may only follow straight lines.
 - An effect reverses only if it's significant on both sides of its crossing. Otherwise it fades or grows, by whether its average moves toward or away from a multiplier of 1.
+- With names, it's the more cautious standard error that has to fit in the factor's own units. So in units that are just short of overflowing, naming the cases can bring `:ill_conditioned`.
+- By cases, the test of all factors is taken where every multiplier is 1. No effect has run there, so it uses the whole risk sets, and counts the infinite effects as its degrees of freedom do.
+- In the tests of all factors and of all trends, a direction in which no case has a share adds nothing, as when there are fewer cases than factors. Shares below about a millionth of the unnamed score's standard error pass for none.
+- With Efron's ties, a pull takes each of the tied events to have the mean weight of their cases.

@@ -7,6 +7,7 @@ import ./src/curves
 import ./src/effects
 import ./src/inputs
 import ./src/likelihood
+import ./src/naming
 import ./src/newton
 import ./src/preparing
 import ./src/problems
@@ -71,11 +72,23 @@ pub type Model {
 pub fn fit(names: [Text], spans: [Span], options: Options = Options {}) -> Model fails FitProblem {
   spec is_well_asked = inputs.is_well_asked(names, options)
   spec are_sound = every span in spans { is_sound(span, names.size) }
+  spec are_named_alike = naming.are_named_alike(spans)
 
   // Bad data is never fitted. The first bad span is refused by its position.
   claim if succeeds { is_well_asked and are_sound }
   claim if is_well_asked and not are_sound {
     fails FitProblem.bad_span(id, _) and inputs.is_first_unsound(spans, names.size, id)
+  }
+
+  // Nor is mixed naming or an overlap. They're refused next, in that order.
+  claim if succeeds { are_named_alike and naming.are_apart(spans) }
+  claim if is_well_asked and are_sound and not are_named_alike {
+    fails FitProblem.mixed_naming(id) and naming.is_first_unlike(spans, id)
+  }
+
+  claim if is_well_asked and are_sound and are_named_alike and not naming.are_apart(spans) {
+    fails FitProblem.overlap(name, id, earlier)
+      and naming.is_first_overlap(spans, name, id, earlier)
   }
 
   claim if succeeds {
@@ -118,6 +131,8 @@ pub fn fit(names: [Text], spans: [Span], options: Options = Options {}) -> Model
   inputs.check_options(options)
   inputs.check_names(names)
   inputs.check_spans(spans, names.size)
+  naming.check(spans)
+  inputs.check_events(spans)
 
   timeline = Timeline.of(spans, options.time_scale)
   (units, strata) = preparing.prepare(spans, names.size)

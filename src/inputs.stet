@@ -33,7 +33,7 @@ pub fn check_names(names: [Text]) {
 
 pub fn check_spans(spans: [Span], factor_count: Size) {
   spec are_sound = every span in spans { is_sound(span, factor_count) }
-  claim succeeds == (are_sound and spans.any(span => span.outcome == :event))
+  claim succeeds == are_sound
   claim if not are_sound {
     fails FitProblem.bad_span(id, _) and is_first_unsound(spans, factor_count, id)
   }
@@ -41,6 +41,10 @@ pub fn check_spans(spans: [Span], factor_count: Size) {
   for id, span in spans {
     if find_flaw(span, factor_count) is some(flaw) { fail FitProblem.bad_span(id, flaw) }
   }
+}
+
+pub fn check_events(spans: [Span]) {
+  claim succeeds == spans.any(span => span.outcome == :event)
 
   if spans.all(span => span.outcome == :censored) { fail FitProblem.no_events }
 }

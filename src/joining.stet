@@ -11,6 +11,7 @@ import ./spans { Outcome, Span, has_finite_factors, is_well_formed }
 // Returns the fewest spans that have the same risk sets, and always the same list for the same risk
 // sets. So adjoining pieces become one span, and a span that's in no risk set is left out. Each
 // start and stop is one of its stratum's event times, or minus infinity if it's before them all.
+// Pieces of different cases are joined too, so the spans that come back are unnamed.
 pub fn join(spans: [Span]) -> List<Span> {
   proved require every span in spans { is_well_formed(span) }
 
@@ -183,7 +184,9 @@ fn pair_up(ends: [(F64, End)], like: Span) -> List<Span> {
 
     start = starts.pop() else panic("a span starts before it stops")
     outcome: Outcome = if end == :event { :event } else { :censored }
-    if start < time { joined.push(Span { ..like, start, stop: time, outcome }) }
+    if start < time {
+      joined.push(Span { ..like, start, stop: time, outcome, case: "" })
+    }
   }
 
   joined

@@ -9,6 +9,9 @@ pub type FitProblem =
   | bad_significance
   | repeated_name(Size)
   | bad_span(Size, Flaw)
+  | mixed_naming(Size)
+  // The case, the first span that overlaps an earlier one, and the first that it overlaps.
+  | overlap(Text, Size, Size)
   | no_events
   | no_log_time(Size)
   | scale_runs_out
@@ -24,6 +27,9 @@ pub FitProblem is Shown {
       :bad_significance => "the significance has to be between 0 and 1"
       :repeated_name(factor) => "factor {factor} has the same name as an earlier one"
       :bad_span(span, flaw) => "span {span} {flaw.description}"
+      :mixed_naming(span) => "of spans 0 and {span}, only one names its case: name all or none"
+      :overlap(case, span, earlier) =>
+        "span {span} overlaps span {earlier}, so the case \"{case}\" would be at risk twice at once"
       :no_events => "no span ends in an event, so there's nothing to compare"
       :no_log_time(span) => "span {span} has its event at a time that has no logarithm"
       :scale_runs_out =>

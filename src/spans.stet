@@ -11,7 +11,10 @@ pub data Span {
   outcome: Outcome,
   factors: List<F64>,
   stratum: Text = "",
+  case: Text = "",  // The name of the case, such as a machine's serial number. Empty is unnamed.
 }
+
+pub fn Span.is_named(self) -> Bool { not @case.is_empty() }
 
 pub fn Span.is_at_risk(self, time: F64) -> Bool { @start < time <= @stop }
 

@@ -38,4 +38,4 @@
 - With names, it's the more cautious standard error that has to fit in the factor's own units. So in units that are just short of overflowing, naming the cases can bring `:ill_conditioned`.
 - By cases, the test of all factors is taken where every multiplier is 1. No effect has run there, so it uses the whole risk sets, and counts the infinite effects as its degrees of freedom do.
 - In the tests of all factors and of all trends, a direction in which no case has a share adds nothing, as when there are fewer cases than factors. Shares below about a millionth of the unnamed score's standard error pass for none.
-- With Efron's ties, a pull takes each of the tied events to have the mean weight of their cases.
+- With Efron's ties, a case's weight counts as it does in R: each of the tied events' draws from the risk set has their mean weight.

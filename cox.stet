@@ -3,6 +3,7 @@
 pub module
 
 import ./src/baselines { Baselines }
+import ./src/cases { Cases }
 import ./src/curves
 import ./src/effects
 import ./src/inputs
@@ -32,6 +33,7 @@ pub type Multiplier = effects.Multiplier
 pub type Runaway = runaways.Runaway
 pub type Trend = trends.Trend
 pub type Drift = trends.Drift
+pub type Case = cases.Case
 pub type Interval = statistics.Interval
 pub type ChiSquareTest = statistics.ChiSquareTest
 
@@ -47,6 +49,8 @@ pub type Flaw = spans.Flaw
 pub type Model {
   // One for each factor, in the order of their names.
   pub readonly effects: List<Effect>,
+  // Each named case once, in order of first appearance. It's empty if the spans weren't named.
+  pub readonly cases: List<Case>,
   pub readonly log_likelihood: F64,
   // Whether the factors together explain anything, by the likelihood ratio.
   pub readonly overall: ChiSquareTest,
@@ -140,6 +144,7 @@ pub fn fit(names: [Text], spans: [Span], options: Options = Options {}) -> Model
   limit = Limit.of(strata, names.size)
   peak =
     newton.climb(limit.cohorts, names.size, limit.variation.free, options.ties, options.max_steps)
+  named = Cases.of(spans, units, limit, peak, options.ties)
   gain = peak.likelihood.log_value - without_factors.log_value
   slopes = Slopes.at(peak, History { cohorts: limit.cohorts, timeline, ties: options.ties })
   finite = limit.variation.free.filter(factor => limit.fates[factor] == :finite)
@@ -148,7 +153,7 @@ pub fn fit(names: [Text], spans: [Span], options: Options = Options {}) -> Model
     effects: List.filled_by(names.size, factor => {
       scale = units.scales[factor]
       coefficient = peak.coefficients[factor] / scale
-      standard_error = peak.standard_error(factor) / scale
+      standard_error = cases.standard_error(peak, named, factor) / scale
       estimate =
         effects.estimate_of(limit.fates[factor], coefficient, standard_error, options.confidence)
       trend = if finite.has(factor) {
@@ -159,6 +164,7 @@ pub fn fit(names: [Text], spans: [Span], options: Options = Options {}) -> Model
 
       Effect { name: names[factor], estimate, trend }
     }),
+    cases: cases.list(named, limit.fates, units),
     log_likelihood: peak.likelihood.log_value,
     overall: ChiSquareTest.of(2.0 * gain, limit.fates.count(fate => fate != :redundant)),
     overall_trend: slopes.joint_test(finite),

@@ -123,7 +123,7 @@ fn compare(
 }
 
 // The share of the tied cases' risk that still counts, after `earlier` of their events.
-fn share_remaining(ties: Ties, earlier: Size, tied: Size) -> F64 {
+pub fn share_remaining(ties: Ties, earlier: Size, tied: Size) -> F64 {
   match ties {
     :efron => F64(tied - earlier) / F64(tied)
     :breslow => 1.0

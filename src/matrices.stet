@@ -1,7 +1,33 @@
-// Symmetric matrices, and solving equations with them.
+// Matrices, and solving equations with symmetric ones.
 
 import math
 import ./vectors
+
+// Rows of one width, which are stored together since there may be millions.
+pub type Rows { pub readonly count: Size, pub readonly width: Size, cells: List<F64> }
+
+pub fn Rows.zero(count: Size, width: Size) -> Rows {
+  Rows { count, width, cells: vectors.zeros(count * width) }
+}
+
+pub fn Rows.row(self, row: Size) -> [F64] { @cells[row * @width..][..@width] }
+
+pub fn Rows.add(edit self, row: Size, values: [F64]) {
+  vectors.add_scaled(edit @cells[row * @width..][..@width], values, 1.0)
+}
+
+// `convert` has to return rows of this width.
+pub fn Rows.map(self, width: Size, convert: fn([F64]) -> List<F64>) -> Rows {
+  var converted = Rows.zero(@count, width)
+  for row in 0..@count { converted.add(row, convert(@row(row))) }
+  converted
+}
+
+pub fn Rows.sum_of_squares(self, column: Size) -> F64 {
+  var sum = 0.0
+  for row in 0..@count { sum += @row(row)[column].powi(2) }
+  sum
+}
 
 // Only the lower triangle is stored, row by row.
 pub type Symmetric { pub readonly size: Size, cells: List<F64> }

@@ -37,11 +37,5 @@ pub fn Moments.add(edit self, factors: [F64], log_risk: F64) {
   new_share = added / total
   @scatter.add_squared_gap(factors, @mean, added * old_share)
   @weight = total
-
-  // Moving from the heavier side keeps an outlier of no weight from leaving its rounding behind.
-  if old_share >= new_share {
-    for i, value in factors { @mean[i] += new_share * (value - @mean[i]) }
-  } else {
-    for i, value in factors { @mean[i] = value + old_share * (@mean[i] - value) }
-  }
+  vectors.mix_in(edit @mean, factors, old_share, new_share)
 }

@@ -10,9 +10,9 @@ import ./summaries { Summed, Visits }
 
 // Spans are named by their positions in the list that the tree was built from. `survivors` come
 // through every time below this node, and aren't listed above it.
-pub type RiskSets { survivors: List<Size>, below: Below }
+pub type RiskSets { pub readonly survivors: List<Size>, pub readonly below: Below }
 
-type Below = leaf(Events) | halves(RiskSets, RiskSets)
+pub type Below = leaf(Events) | halves(RiskSets, RiskSets)
 
 // The spans whose events are tied at one time.
 pub data Events { time: F64, ended: List<Size> }

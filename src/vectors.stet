@@ -32,3 +32,15 @@ pub fn add_scaled(edit total: [F64], vector: [F64], scale: F64) {
 
   for i in 0..total.size { total[i] += scale * vector[i] }
 }
+
+// Brings new values into a weighted mean. The two shares add up to 1.
+pub inline fn mix_in(edit mean: [F64], values: [F64], old_share: F64, new_share: F64) {
+  require mean.size == values.size
+
+  // Moving from the heavier side keeps an outlier of no weight from leaving its rounding behind.
+  if old_share >= new_share {
+    for i, value in values { mean[i] += new_share * (value - mean[i]) }
+  } else {
+    for i, value in values { mean[i] = value + old_share * (mean[i] - value) }
+  }
+}

@@ -1,6 +1,8 @@
 // Named machines that break down repeatedly, which several tests use.
 
-import ../cox { Model, Options, Span, fit }
+import random
+import ../cox { Model, Options, Outcome, Span, fit }
+import ./samples
 
 pub fn machine(name: Str, factors: [F64], entry: F64, breakdowns: [F64], exit: F64) -> List<Span> {
   times = [entry] + breakdowns + [exit]
@@ -21,6 +23,37 @@ pub fn six() -> List<Span> {
     + machine("D", [0.0, 1.0], 0.0, [2.0, 5.0, 6.0, 9.0, 10.0], 12.0)
     + machine("E", [0.0, 2.0], 0.0, [], 12.0)
     + machine("F", [0.0, 3.0], 0.0, [8.0], 12.0)
+}
+
+pub fn six_in_two_strata() -> List<Span> {
+  six() + six().map(span => Span { ..span, stratum: "leaks" })
+}
+
+pub fn six_and_a_prototype() -> Model {
+  prototype = Span { ..samples.event(0.5, [1.0, 2.0, 1.0]), case: "P" }
+  fit(["worn", "load", "prototype"], samples.with_factor(six(), _ => 0.0) + [prototype])
+}
+
+// Machines of differing proneness, each in two strata at once, with late entries, gaps, many ties
+// and factors that change.
+pub fn drawn(edit rng: random.Rng, count: Size) -> List<Span> {
+  var spans = List<Span>()
+  for id in 0..count {
+    proneness = [0.3, 0.9][id % 2]
+    load = 3.0 * rng.normal()
+    for stratum in ["north", "south"] {
+      var start = F64(id % 3)
+      while start < 8.0 {
+        stop = start + F64(1 + rng.below(4))
+        outcome: Outcome = if rng.chance(proneness) { :event } else { :censored }
+        factors: List<F64> = [F64(rng.below(2)), load + rng.normal()]
+        spans.push(Span { start, stop, outcome, factors, stratum, case: "machine {id}" })
+        start = stop + F64(Int(rng.chance(0.2)))
+      }
+    }
+  }
+
+  spans
 }
 
 pub fn by_wear_and_load(spans: [Span], options: Options = Options {}) -> Model {

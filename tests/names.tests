@@ -23,7 +23,7 @@ test "adjoining spans, gaps, spans of no length, other strata and other spelling
   (start, stop) = each((3.5, 3.5), (12.0, 13.0), (14.0, 15.0))
   expect by_wear_and_load(six() + watched("A", start, stop)) succeeds
   expect by_wear_and_load(six() + watched(each("a", "A ", " "), 3.5, 7.5)) succeeds
-  expect by_wear_and_load(six() + six().map(span => Span { ..span, stratum: "leaks" })) succeeds
+  expect by_wear_and_load(machines.six_in_two_strata()) succeeds
 }
 
 test "bad options, factor names and spans come first, then mixed naming, overlaps and the rest" {

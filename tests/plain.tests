@@ -41,7 +41,7 @@ pub fn is_compared(span: Span, event: Span) -> Bool {
   span.stratum == event.stratum and span.start < event.stop <= span.stop
 }
 
-fn is_tied(span: Span, event: Span) -> Bool {
+pub fn is_tied(span: Span, event: Span) -> Bool {
   span.outcome == :event and span.stop == event.stop and span.stratum == event.stratum
 }
 

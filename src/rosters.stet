@@ -1,0 +1,77 @@
+// A fit's risk sets again, with the case that each span belongs to.
+//
+// The fit's own cohorts can't say that, since they join spans of different cases. They stay as they
+// are without names, so that naming cases can't move a multiplier or a flag.
+
+import ./cohorts { Cohort }
+import ./matrices { Rows }
+import ./risk_sets { RiskSets }
+import ./spans { Span }
+import ./units { Units }
+
+// One cohort's risk sets, and each of its spans' case number and factors, in the fit's units.
+pub type Roster {
+  pub readonly risk_sets: RiskSets,
+  pub readonly cases: List<Size>,
+  pub readonly factors: Rows,
+}
+
+// Named spans, with their cases numbered in order of first appearance.
+pub type Register { spans: [Span], pub readonly names: List<Text>, cases: List<Size> }
+
+pub fn Register.of(spans: [Span]) -> Register {
+  var names = List<Text>(), cases = List<Size>(), numbers = Map<Text, Size>()
+  for span in spans {
+    case = numbers.get_or_insert(span.case, names.size)
+    if case == names.size { names.push(span.case) }
+    cases.push(case)
+  }
+
+  Register { spans, names, cases }
+}
+
+// A roster for each stratum that the cohorts come from, in their order, with its whole risk sets.
+pub fn Register.by_stratum(self, cohorts: [Cohort], units: Units) -> List<Roster> {
+  var members = Map<Text, List<Size>>()
+  for cohort in cohorts { members[cohort.spans[0].stratum] = [] }
+  for id, span in @spans {
+    if edit members.get(span.stratum) is some(ids) { ids.push(id) }
+  }
+
+  members.map((_, ids) => @roster(ids, units))
+}
+
+// A roster for each of the tiers that infinite effects have split the strata into. Spans with the
+// same stratum and factors share a tier, and those that have none are in no risk set.
+pub fn Register.by_tier(self, tiers: [Cohort], units: Units) -> List<Roster> {
+  var tier_of = Map<(Text, List<u64>), Size>()
+  for i, tier in tiers {
+    for span in tier.spans { tier_of[kind_of(span.stratum, span.factors)] = i }
+  }
+
+  var members = List.filled(tiers.size, List<Size>())
+  for id, span in @spans {
+    kind = kind_of(span.stratum, units.convert(span.factors, span.stratum))
+    if tier_of.get(kind) is some(tier) { members[tier].push(id) }
+  }
+
+  members.map(ids => @roster(ids, units))
+}
+
+fn kind_of(stratum: Str, factors: [F64]) -> (Text, List<u64>) {
+  (stratum, factors.map(value => value.bits()))
+}
+
+fn Register.roster(self, ids: [Size], units: Units) -> Roster {
+  var times = List<Span>(), cases = List<Size>(), factors = Rows.zero(ids.size, units.scales.size)
+
+  // In order of time, a pass over a large roster is much faster.
+  for row, id in ids.sorted_by(id => @spans[id].stop) {
+    span = @spans[id]
+    times.push(Span { start: span.start, stop: span.stop, outcome: span.outcome, factors: [] })
+    cases.push(@cases[id])
+    factors.add(row, units.convert(span.factors, span.stratum))
+  }
+
+  Roster { risk_sets: RiskSets.of(times) else panic("a cohort has an event"), cases, factors }
+}

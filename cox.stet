@@ -52,7 +52,8 @@ pub type Model {
   // Each named case once, in order of first appearance. It's empty if the spans weren't named.
   pub readonly cases: List<Case>,
   pub readonly log_likelihood: F64,
-  // Whether the factors together explain anything, by the likelihood ratio.
+  // Whether the factors together explain anything, by the likelihood ratio. With names, it's the
+  // score test by cases if that's more cautious.
   pub readonly overall: ChiSquareTest,
   // Whether any effect changes over time. It's none if the data can't show any change.
   pub readonly overall_trend: ChiSquareTest?,
@@ -145,7 +146,6 @@ pub fn fit(names: [Text], spans: [Span], options: Options = Options {}) -> Model
   peak =
     newton.climb(limit.cohorts, names.size, limit.variation.free, options.ties, options.max_steps)
   named = Cases.of(spans, units, limit, peak, options.ties)
-  gain = peak.likelihood.log_value - without_factors.log_value
   slopes = Slopes.at(peak, History { cohorts: limit.cohorts, timeline, ties: options.ties })
   finite = limit.variation.free.filter(factor => limit.fates[factor] == :finite)
 
@@ -166,7 +166,7 @@ pub fn fit(names: [Text], spans: [Span], options: Options = Options {}) -> Model
     }),
     cases: cases.list(named, limit.fates, units),
     log_likelihood: peak.likelihood.log_value,
-    overall: ChiSquareTest.of(2.0 * gain, limit.fates.count(fate => fate != :redundant)),
+    overall: cases.overall_test(peak, named, without_factors, limit.fates),
     overall_trend: slopes.joint_test(finite),
     options,
     baselines: Baselines.of(spans, units, limit, peak, options),

@@ -1,13 +1,15 @@
 // The named cases of a fit, and how each one sways it.
 
-import ./likelihood { Ties }
-import ./matrices { Rows }
+import ./likelihood { Likelihood, Ties }
+import ./matrices { Cholesky, Rows }
 import ./newton { Point }
 import ./rosters { Register }
 import ./runaways { Fate, Limit }
 import ./shares
 import ./spans { Span }
+import ./statistics { ChiSquareTest }
 import ./units { Units }
+import ./vectors
 
 pub data Case {
   name: Text,
@@ -16,24 +18,33 @@ pub data Case {
   pulls: List<F64?>,
 }
 
-// `pulls` has a row for each name, in the fit's units.
-pub type Cases { names: List<Text>, pulls: Rows }
+// There's a row for each name, in the fit's units.
+pub type Cases {
+  names: List<Text>,
+  at_zero: Rows,  // The shares of the score without factors.
+  pulls: Rows,
+}
 
 // Returns none if the spans aren't named.
 pub fn Cases.of(spans: [Span], units: Units, limit: Limit, peak: Point, ties: Ties) -> Cases? {
   if not spans[0].is_named() { return none }
 
   register = Register.of(spans)
-  rosters = if limit.fates.any(fate => fate is :infinite(_)) {
-    register.by_tier(limit.cohorts, units)
-  } else {
-    register.by_stratum(limit.cohorts, units)
+  factor_count = peak.coefficients.size
+
+  // No effect has run yet at 0, so the risk sets are whole there.
+  var rosters = register.by_stratum(limit.cohorts, units)
+  var at_zero = Rows.zero(register.names.size, factor_count)
+  shares.divide(rosters, vectors.zeros(factor_count), ties, (case, part) => at_zero.add(case, part))
+
+  if limit.fates.any(fate => fate is :infinite(_)) {
+    rosters = register.by_tier(limit.cohorts, units)
   }
 
-  var at_peak = Rows.zero(register.names.size, peak.coefficients.size)
+  var at_peak = Rows.zero(register.names.size, factor_count)
   shares.divide(rosters, peak.coefficients, ties, (case, part) => at_peak.add(case, part))
-  pulls = at_peak.map(peak.coefficients.size, share => peak.information.solve(share))
-  Cases { names: register.names, pulls }
+  pulls = at_peak.map(factor_count, share => peak.information.solve(share))
+  Cases { names: register.names, at_zero, pulls }
 }
 
 // The more cautious of the peak's standard error, and the one that goes by cases.
@@ -41,6 +52,22 @@ pub fn standard_error(peak: Point, cases: Cases?, factor: Size) -> F64 {
   by_events = peak.standard_error(factor)
   named = cases else return by_events
   max(by_events, named.pulls.sum_of_squares(factor).sqrt())
+}
+
+// The more cautious of the likelihood ratio test of all the factors, and the score test by cases.
+pub fn overall_test(
+  peak: Point,
+  cases: Cases?,
+  at_zero: Likelihood,
+  fates: [Fate],
+) -> ChiSquareTest {
+  tested = List<Size>.filled_by(fates.size, i => i).filter(factor => fates[factor] != :redundant)
+  by_events = ChiSquareTest.of(2.0 * (peak.likelihood.log_value - at_zero.log_value), tested.size)
+  named = cases else return by_events
+
+  information = Cholesky.of(at_zero.information, tested)
+  whitened = named.at_zero.map(information.columns.size, share => information.whiten(share))
+  statistics.more_cautious(by_events, whitened)
 }
 
 pub fn list(cases: Cases?, fates: [Fate], units: Units) -> List<Case> {

@@ -1,5 +1,9 @@
 // Intervals and p-values.
 
+import math
+import ./matrices { Cholesky, Rows, Symmetric }
+import ./vectors
+
 pub data Interval { low: F64, high: F64 }
 
 pub data ChiSquareTest { statistic: F64, degrees_of_freedom: Size, p_value: F64 }
@@ -7,6 +11,31 @@ pub data ChiSquareTest { statistic: F64, degrees_of_freedom: Size, p_value: F64 
 pub fn ChiSquareTest.of(statistic: F64, degrees_of_freedom: Size) -> ChiSquareTest {
   p_value = chi_square_tail(statistic, degrees_of_freedom)
   ChiSquareTest { statistic, degrees_of_freedom, p_value }
+}
+
+// The cases' shares may all be 0 in some direction, as when there's one case. Adding this much
+// variance keeps their rounding from being divided by itself, which would look like evidence.
+const least_variance = 1e-12
+
+// Gives the test the robust score statistic, if that's smaller. Each row is a case's share of a
+// score that has been whitened, so that its parts have a variance of 1 if events are independent.
+pub fn more_cautious(by_events: ChiSquareTest, shares: Rows) -> ChiSquareTest {
+  claim not (result.statistic > by_events.statistic)
+    and result.degrees_of_freedom == by_events.degrees_of_freedom
+
+  origin = vectors.zeros(shares.width)
+  var score = vectors.zeros(shares.width)
+  var variance = Symmetric.filled_by(shares.width, (a, b) => least_variance * F64(Int(a == b)))
+  for case in 0..shares.count {
+    vectors.add_scaled(edit score, shares.row(case), 1.0)
+    variance.add_squared_gap(shares.row(case), origin, 1.0)
+  }
+
+  whitened = Cholesky.of(variance, List<Size>.filled_by(shares.width, i => i)).whiten(score)
+  ChiSquareTest.of(
+    min(by_events.statistic, math.dot(whitened, whitened)),
+    by_events.degrees_of_freedom,
+  )
 }
 
 // How likely an estimate this far from 0 is, on either side, if the truth is 0.

@@ -15,3 +15,10 @@ test "intervals reach as far as the normal table says" {
   expect normal_reach(0.95).is_near(1.959963985, 1e-9)
   expect normal_reach(0.999).is_near(3.290526731, 1e-9)
 }
+
+test "shares that are only rounding are no evidence" {
+  var shares = Rows.zero(2, 2)
+  shares.add(0, [3.0, 1e-16])
+  shares.add(1, [-1.0, 2e-16])
+  expect more_cautious(ChiSquareTest.of(4.0, 2), shares).statistic.is_near(0.4, 1e-9)
+}

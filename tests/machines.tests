@@ -29,9 +29,13 @@ pub fn six_in_two_strata() -> List<Span> {
   six() + six().map(span => Span { ..span, stratum: "leaks" })
 }
 
-pub fn six_and_a_prototype() -> Model {
+pub fn six_and_a_prototype() -> List<Span> {
   prototype = Span { ..samples.event(0.5, [1.0, 2.0, 1.0]), case: "P" }
-  fit(["worn", "load", "prototype"], samples.with_factor(six(), _ => 0.0) + [prototype])
+  samples.with_factor(six(), _ => 0.0) + [prototype]
+}
+
+pub fn by_wear_load_and_prototype() -> Model {
+  fit(["worn", "load", "prototype"], six_and_a_prototype())
 }
 
 // Machines of differing proneness, each in two strata at once, with late entries, gaps, many ties

@@ -72,6 +72,31 @@ pub fn information(spans: [Span], all: [Draw], a: Size, b: Size) -> F64 {
   total(all.size, i => all[i].covariance(spans, a, b))
 }
 
+// Each case's share of one factor's score, in which `scale` multiplies the draw at each position.
+// Tied events share each of their draws evenly.
+pub fn shares(spans: [Span], all: [Draw], a: Size, scale: fn(Size) -> F64) -> List<F64> {
+  var by_span = List.filled(spans.size, 0.0)
+  for i, draw in all {
+    (mean, total_risk, event) = (draw.mean(spans, a), draw.total_risk(), spans[draw.id])
+    tied = spans.count(span => is_tied(span, event))
+    for id, span in spans {
+      observed = if is_tied(span, event) { 1.0 / F64(tied) } else { 0.0 }
+      by_span[id] += scale(i) * (observed - draw.risks[id] / total_risk) * (span.factors[a] - mean)
+    }
+  }
+
+  var by_case = Map<Text, F64>()
+  for id, span in spans { by_case.get_or_insert(span.case, 0.0) += by_span[id] }
+  by_case.values()
+}
+
+// Each column has the cases' shares of one part of a score.
+pub fn robust_statistic(columns: [List<F64>]) -> F64 {
+  scores = columns.map(column => column.sum())
+  solved = solve(columns.map(a => columns.map(b => total(a.size, i => a[i] * b[i]))), scores)
+  total(scores.size, a => scores[a] * solved[a])
+}
+
 // Solves matrix × x = vector by Gauss-Jordan elimination. The matrix must be positive definite.
 pub fn solve(matrix: [List<F64>], vector: [F64]) -> List<F64> {
   size = vector.size

@@ -62,7 +62,7 @@ test "a copy in a second stratum is no fresh evidence, if it has the same names"
 }
 
 test "an infinite effect has no pulls, and the case that it sets aside pulls nothing" {
-  model = machines.six_and_a_prototype()
+  model = machines.by_wear_load_and_prototype()
   expect_figures_of_the_six(model)
   expect model.effects[2].estimate == :infinite(:sooner)
   expect model.cases.all(case => case.pulls[2] is none)

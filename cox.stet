@@ -211,8 +211,10 @@ pub fn Model.warnings(self) -> List<Text> {
   reports.warnings(@effects, is_changing)
 }
 
-// A table of the effects, followed by the warnings.
-pub fn Model.summary(self) -> Text { reports.summary(@effects, @warnings(), @options.confidence) }
+// A table of the effects, followed by the number of named cases, if any, and the warnings.
+pub fn Model.summary(self) -> Text {
+  reports.summary(@effects, @cases.size, @warnings(), @options.confidence)
+}
 
 spec fn Model.follows(self, spans: [Span]) -> Bool { @baselines.follows(spans) }
 

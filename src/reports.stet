@@ -60,14 +60,20 @@ table runaway_reason(way: Runaway) -> Str {
   :either_way => "its multiplier could run toward 0 or infinity, so it has no interval"
 }
 
-// A table of the effects, followed by the warnings.
-pub fn summary(effects: [Effect], warning_lines: [Text], confidence: F64) -> Text {
+// A table of the effects, followed by the number of named cases, if any, and the warnings.
+pub fn summary(
+  effects: [Effect],
+  case_count: Size,
+  warning_lines: [Text],
+  confidence: F64,
+) -> Text {
   var rows: List<List<Text>> = [
     ["factor", "multiplier", "{(100.0 * confidence).round_to(10)}% interval", "p", "over time"],
   ]
   rows.append(effects.map(row))
 
   var text = unicode.format_table(rows, [:left, :right, :right, :right])
+  if case_count > 0 { text.add("\n{case_count.with_noun("case")}\n") }
   for line in warning_lines { text.add("\n{line}") }
   text.trim_end()
 }

@@ -1,4 +1,5 @@
 import ../cox { fit }
+import ../tests/machines
 import ../tests/samples { censored, event, two_groups, with_factor }
 
 test "a multiplier isn't rounded to 0 or to 1" {
@@ -41,4 +42,22 @@ test "a warning says which way an effect runs or turns" {
     ]
   expect fit(["surgery"], two_groups(1, 1500, 1.5, -1.5)).warnings()
     == ["surgery: its effect reverses over time, so the multiplier is only an average"]
+}
+
+test "a summary gives the number of named cases, which isn't a warning" {
+  model = machines.by_wear_load_and_prototype()
+  expect model.warnings().size == 1
+  expect model.summary() == """
+    factor     multiplier     95% interval      p  over time
+    worn            2.014  0.392 to 10.343  0.402  steady
+    load            0.770   0.359 to 1.654  0.504  steady
+    prototype   unbounded
+
+    7 cases
+
+    prototype: its multiplier runs toward infinity, so it has no interval
+    """
+
+  six = machines.by_wear_and_load(machines.six_in_two_strata())
+  expect six.warnings().is_empty() and six.summary().ends_with("steady\n\n6 cases")
 }

@@ -29,7 +29,7 @@ fn Pass.walk(self, node: RiskSets, take survivors: Average, credit: fn(Size, [F6
   exposure = match node.below {
     :leaf(events) => @compare(events, survivors, credit)
     :halves(early, late) => {
-      var both = @walk(early, survivors, credit)
+      var both = @walk(early, copy survivors, credit)
       both.merge(@walk(late, survivors, credit))
       both
     }

@@ -145,8 +145,9 @@ pub fn fit(names: [Text], spans: [Span], options: Options = Options {}) -> Model
   limit = Limit.of(strata, names.size)
   peak =
     newton.climb(limit.cohorts, names.size, limit.variation.free, options.ties, options.max_steps)
-  named = Cases.of(spans, units, limit, peak, options.ties)
-  slopes = Slopes.at(peak, History { cohorts: limit.cohorts, timeline, ties: options.ties })
+  named = Cases.of(spans, units, limit, peak, timeline, options.ties)
+  slopes =
+    Slopes.at(peak, History { cohorts: limit.cohorts, timeline, ties: options.ties, cases: named })
   finite = limit.variation.free.filter(factor => limit.fates[factor] == :finite)
 
   Model {

@@ -3,11 +3,13 @@
 import ./likelihood { Likelihood, Ties }
 import ./matrices { Cholesky, Rows }
 import ./newton { Point }
+import ./risk_sets { all_times }
 import ./rosters { Register }
 import ./runaways { Fate, Limit }
 import ./shares
 import ./spans { Span }
 import ./statistics { ChiSquareTest }
+import ./timelines { Timeline }
 import ./units { Units }
 import ./vectors
 
@@ -21,12 +23,20 @@ pub data Case {
 // There's a row for each name, in the fit's units.
 pub type Cases {
   names: List<Text>,
-  at_zero: Rows,  // The shares of the score without factors.
+  at_zero: Rows,               // The shares of the score without factors.
+  pub readonly at_peak: Rows,  // The shares of the fitted model's score, with slopes added.
   pulls: Rows,
 }
 
 // Returns none if the spans aren't named.
-pub fn Cases.of(spans: [Span], units: Units, limit: Limit, peak: Point, ties: Ties) -> Cases? {
+pub fn Cases.of(
+  spans: [Span],
+  units: Units,
+  limit: Limit,
+  peak: Point,
+  timeline: Timeline,
+  ties: Ties,
+) -> Cases? {
   if not spans[0].is_named() { return none }
 
   register = Register.of(spans)
@@ -35,16 +45,21 @@ pub fn Cases.of(spans: [Span], units: Units, limit: Limit, peak: Point, ties: Ti
   // No effect has run yet at 0, so the risk sets are whole there.
   var rosters = register.by_stratum(limit.cohorts, units)
   var at_zero = Rows.zero(register.names.size, factor_count)
-  shares.divide(rosters, vectors.zeros(factor_count), ties, (case, part) => at_zero.add(case, part))
+  shares.divide(rosters, all_times, vectors.zeros(factor_count), timeline, ties, (case, part) => {
+    at_zero.add(case, part[..factor_count])
+  })
 
   if limit.fates.any(fate => fate is :infinite(_)) {
     rosters = register.by_tier(limit.cohorts, units)
   }
 
-  var at_peak = Rows.zero(register.names.size, factor_count)
-  shares.divide(rosters, peak.coefficients, ties, (case, part) => at_peak.add(case, part))
-  pulls = at_peak.map(factor_count, share => peak.information.solve(share))
-  Cases { names: register.names, at_zero, pulls }
+  var at_peak = Rows.zero(register.names.size, 2 * factor_count)
+  shares.divide(rosters, all_times, peak.coefficients, timeline, ties, (case, part) => {
+    at_peak.add(case, part)
+  })
+
+  pulls = at_peak.map(factor_count, share => peak.information.solve(share[..factor_count]))
+  Cases { names: register.names, at_zero, at_peak, pulls }
 }
 
 // The more cautious of the peak's standard error, and the one that goes by cases.

@@ -198,6 +198,11 @@ fn RiskSets.walk_within<Summary: Owned + Copy>(
   }
 }
 
+// Whether all of the node's times are on one side of the window.
+pub fn RiskSets.is_outside(self, window: Window) -> Bool {
+  @last_time() < window.first or window.last < @first_time()
+}
+
 fn RiskSets.first_time(self) -> F64 {
   claim identical(result, times_of(self)[0])
 

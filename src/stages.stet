@@ -2,6 +2,7 @@
 // can follow a drift of any shape.
 
 import math
+import ./cases { Cases }
 import ./cohorts { Cohort }
 import ./likelihood { Likelihood, Ties }
 import ./lines { Tally }
@@ -15,7 +16,7 @@ import ./vectors
 pub data Stage { window: Window, coefficients: List<F64>, sloped: Likelihood }
 
 // The data that a model was fitted to.
-pub data History { cohorts: [Cohort], timeline: read Timeline, ties: Ties }
+pub data History { cohorts: [Cohort], timeline: read Timeline, ties: Ties, cases: read Cases? }
 
 // The other factors' lines use up about two events each in every stage, if risk sets are small.
 const least_events_per_factor = 30

@@ -4,6 +4,7 @@
 // follow a straight line over time. But where theirs holds the other effects steady, here they may
 // change too. Otherwise a factor would be blamed for the drift of any that it's related to.
 
+import ./cases { Cases }
 import ./likelihood { Likelihood }
 import ./lines { Evidence }
 import ./matrices { Cholesky }
@@ -80,7 +81,8 @@ fn may_change(factor: Size, peak: Point, at_peak: [Stage], whole: Likelihood) ->
 
   between_stages = ChiSquareTest.of(misfits.sum(misfit => misfit * misfit), at_peak.size - 1)
   between_stages.p_value < suspicious_p_value
-    or (test_slopes(peak, whole, [factor]) is some(slope) and slope.p_value < suspicious_p_value)
+    or (test_slopes(peak, whole, [factor], none) is some(slope)
+      and slope.p_value < suspicious_p_value)
 }
 
 // Returns none if the data can't show a change, as when the factor varies at only one event time,
@@ -107,15 +109,26 @@ pub fn Slopes.trend(self, factor: Size, scale: F64, significance: F64) -> Trend?
 
 // Tests whether any of these factors' effects changes.
 pub fn Slopes.joint_test(self, factors: [Size]) -> ChiSquareTest? {
-  test_slopes(@peak, @whole, factors)
+  test_slopes(@peak, @whole, factors, @history.cases)
 }
 
-fn test_slopes(peak: Point, whole: Likelihood, factors: [Size]) -> ChiSquareTest? {
+fn test_slopes(
+  peak: Point,
+  whole: Likelihood,
+  factors: [Size],
+  cases: read Cases?,
+) -> ChiSquareTest? {
   columns = factors.map(factor => lines.slope_column(whole, factor))
-  whitened = peak.information.extended(whole.information, columns).whiten(whole.score)
-  of_slopes = whitened[peak.information.columns.size..]
+  information = peak.information.extended(whole.information, columns)
+  first_slope = peak.information.columns.size
+  whitened = information.whiten(whole.score)
+  of_slopes = whitened[first_slope..]
   if of_slopes.is_empty() { return none }
-  ChiSquareTest.of(of_slopes.sum(part => part * part), of_slopes.size)
+
+  by_events = ChiSquareTest.of(of_slopes.sum(part => part * part), of_slopes.size)
+  named = cases else return by_events
+  shares = named.at_peak.map(of_slopes.size, share => information.whiten(share)[first_slope..])
+  statistics.more_cautious(by_events, shares)
 }
 
 // A coefficient's course along the timeline.

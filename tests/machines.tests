@@ -25,6 +25,18 @@ pub fn six() -> List<Span> {
     + machine("F", [0.0, 3.0], 0.0, [8.0], 12.0)
 }
 
+// One prone machine is worn and early, and another is unworn and late. The factor is worn.
+pub fn eight() -> List<Span> {
+  machine("A", [1.0], 0.0, List.filled_by(9, i => F64(i + 1)), 10.0)
+    + machine("B", [1.0], 0.0, [5.0], 10.0)
+    + machine("C", [0.0], 0.0, [3.0], 10.0)
+    + machine("D", [0.0], 0.0, [7.0], 10.0)
+    + machine("E", [1.0], 10.0, [13.0], 20.0)
+    + machine("F", [1.0], 10.0, [17.0], 20.0)
+    + machine("G", [0.0], 10.0, [12.0, 14.0, 16.0, 18.0, 19.0], 20.0)
+    + machine("H", [0.0], 10.0, [15.0], 20.0)
+}
+
 pub fn six_in_two_strata() -> List<Span> {
   six() + six().map(span => Span { ..span, stratum: "leaks" })
 }

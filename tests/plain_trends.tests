@@ -29,8 +29,12 @@ pub fn findings(spans: [Span], peak: [F64], options: Options, critical: F64) -> 
   suspects = study.suspects(at_peak)
   stages = at_peak.flat_map(stage => study.climb([stage], suspects, 1.0))
 
-  var whole = study.sums(events, peak), overall = 0.0
+  var whole = study.sums(events, peak), overall = 0.0, by_cases = F64.infinity()
   for column in 0..2 * peak.size {
+    if column == peak.size and study.is_named() {
+      by_cases = plain.robust_statistic(whole.shares[peak.size..])
+    }
+
     if column >= peak.size { overall += whole.chi_square(column) }
     whole = whole.without(column)
   }
@@ -58,11 +62,13 @@ pub fn findings(spans: [Span], peak: [F64], options: Options, critical: F64) -> 
 
       Verdict { drift, change, chi_square: slope.chi_square(1) }
     }),
-    overall,
+    overall: min(overall, by_cases),
     stage_count: stages.size,
     steps_halved: stages.sum(stage => stage.halved),
   }
 }
+
+fn Study.is_named(self) -> Bool { @spans[0].case != "" }
 
 fn placed_events(spans: [Span], scale: TimeScale) -> List<Event> {
   ids = plain.event_ids(spans)
@@ -187,7 +193,13 @@ fn Study.is_reversed(self, stages: [Stage], factor: Size, crossing: F64, critica
 }
 
 // The log likelihood of some events, and its derivatives by each coefficient and then each slope.
-data Sums { log_value: F64 = 0.0, score: List<F64>, information: List<List<F64>> }
+// If the cases are named, `shares` has theirs of each score.
+data Sums {
+  log_value: F64 = 0.0,
+  score: List<F64>,
+  information: List<List<F64>>,
+  shares: List<List<F64>> = [],
+}
 
 fn Study.sums(self, events: [Event], coefficients: [F64]) -> Sums {
   count = coefficients.size
@@ -205,6 +217,10 @@ fn Study.sums(self, events: [Event], coefficients: [F64]) -> Sums {
       each_event = covariances[max(a % count, b % count)][min(a % count, b % count)]
       total(events.size, i => events[i].position.powi(a / count + b / count) * each_event[i])
     })),
+    shares: List.filled_by(2 * count, a => {
+      if not @is_named() { return [] }
+      plain.shares(@spans, draws, a % count, i => events[i].position.powi(a / count))
+    }),
   }
 }
 
@@ -231,11 +247,14 @@ fn Sums.without(self, column: Size) -> Sums {
   pivot = @information[column]
   if pivot[column] < least_information { return self }
 
-  shares = pivot.map(cell => cell / pivot[column])
+  ratios = pivot.map(cell => cell / pivot[column])
   Sums {
-    score: List.filled_by(pivot.size, a => @score[a] - shares[a] * @score[column]),
+    score: List.filled_by(pivot.size, a => @score[a] - ratios[a] * @score[column]),
     information: List.filled_by(pivot.size, a => {
-      List.filled_by(pivot.size, b => @information[a][b] - shares[a] * pivot[b])
+      List.filled_by(pivot.size, b => @information[a][b] - ratios[a] * pivot[b])
+    }),
+    shares: List.filled_by(@shares.size, a => {
+      List.filled_by(@shares[a].size, case => @shares[a][case] - ratios[a] * @shares[column][case])
     }),
   }
 }

@@ -4,7 +4,7 @@ import ./likelihood { Likelihood, Ties }
 import ./matrices { Cholesky, Rows }
 import ./newton { Point }
 import ./risk_sets { all_times }
-import ./rosters { Register }
+import ./rosters { Register, Roster }
 import ./runaways { Fate, Limit }
 import ./shares
 import ./spans { Span }
@@ -20,11 +20,12 @@ pub data Case {
   pulls: List<F64?>,
 }
 
-// There's a row for each name, in the fit's units.
+// The rows are one for each name, and in the fit's units.
 pub type Cases {
   names: List<Text>,
-  at_zero: Rows,               // The shares of the score without factors.
-  pub readonly at_peak: Rows,  // The shares of the fitted model's score, with slopes added.
+  pub readonly rosters: List<Roster>,  // One for each of the limit's cohorts.
+  at_zero: Rows,                       // The shares of the score without factors.
+  pub readonly at_peak: Rows,          // The shares of the fitted model's score, with slopes added.
   pulls: Rows,
 }
 
@@ -59,7 +60,7 @@ pub fn Cases.of(
   })
 
   pulls = at_peak.map(factor_count, share => peak.information.solve(share[..factor_count]))
-  Cases { names: register.names, at_zero, at_peak, pulls }
+  Cases { names: register.names, rosters, at_zero, at_peak, pulls }
 }
 
 // The more cautious of the peak's standard error, and the one that goes by cases.

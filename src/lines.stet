@@ -44,15 +44,23 @@ fn line_columns(sloped: Likelihood, factors: [Size]) -> List<Size> {
 
 // The score and information of one coefficient and then its slope, less all that the other factors'
 // lines could explain.
-pub data Evidence { score: List<F64>, information: Symmetric }
+pub data Evidence {
+  score: List<F64>,
+  information: Symmetric,
+  sources: List<Source>,  // One for each likelihood that it was taken from, in order.
+}
+
+// What a likelihood's score is multiplied by, to give each of the two scores its part of them.
+pub data Source { for_coefficient: List<F64>, for_slope: List<F64> }
 
 pub fn Evidence.empty() -> Evidence {
-  Evidence { score: [0.0, 0.0], information: Symmetric.zero(2) }
+  Evidence { score: [0.0, 0.0], information: Symmetric.zero(2), sources: [] }
 }
 
 pub fn Evidence.add(edit self, other: Evidence) {
   vectors.add_scaled(edit @score, other.score, 1.0)
   @information.add_scaled(other.information, 1.0)
+  @sources.extend(other.sources)
 }
 
 pub fn Evidence.total(parts: [Evidence]) -> Evidence {
@@ -60,6 +68,26 @@ pub fn Evidence.total(parts: [Evidence]) -> Evidence {
   for part in parts { sum.add(part) }
   sum
 }
+
+// The score for the last of these columns, less what the others explain, at a variance of 1.
+// Returns none if the data can't tell one of them from those before it.
+pub fn Evidence.contrast(self, columns: [Size]) -> Contrast? {
+  freed = Cholesky.of(@information, columns)
+  if freed.columns.size < columns.size { return none }
+
+  last = columns.size - 1
+  mix = freed.back_substitute(vectors.axis(columns.size, last), 2)
+  weights = @sources.map(source => {
+    var both = vectors.scaled(source.for_coefficient, mix[0])
+    vectors.add_scaled(edit both, source.for_slope, mix[1])
+    both
+  })
+
+  Contrast { score: freed.whiten(@score)[last], weights }
+}
+
+// `score` is the sum of some likelihoods' scores, each multiplied by its weights.
+pub data Contrast { score: F64, weights: List<List<F64>> }
 
 pub fn Evidence.of(sloped: Likelihood, factor: Size, free: [Size]) -> Evidence {
   others = line_columns(sloped, free.filter(other => other != factor))
@@ -95,12 +123,21 @@ fn evidence_beyond(sloped: Likelihood, factor: Size, take others: Cholesky) -> E
   shared = others.columns.size
   own = line_columns(sloped, [factor])
   all = others.extended(sloped.information, own)
-  if not all.columns.has(factor) { return Evidence.empty() }
+  if not all.columns.has(factor) {
+    nothing = vectors.zeros(sloped.score.size)
+    return Evidence {
+      ..Evidence.empty(),
+      sources: [Source { for_coefficient: nothing, for_slope: nothing }],
+    }
+  }
 
   score = all.whiten(sloped.score)
   rows = own.map(column => all.whiten(sloped.information.row(column)))
+  weights =
+    rows.map(row => all.back_substitute(vectors.zeros(shared) + row[shared..], sloped.score.size))
   Evidence {
     score: rows.map(row => math.dot(row[shared..], score[shared..])),
     information: Symmetric.filled_by(2, (a, b) => math.dot(rows[a][shared..], rows[b][shared..])),
+    sources: [Source { for_coefficient: weights[0], for_slope: weights[1] }],
   }
 }

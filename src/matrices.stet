@@ -116,7 +116,13 @@ pub fn Cholesky.whiten(self, vector: [F64]) -> List<F64> {
 
 // Solves matrix × x = vector in the kept columns. The other items of x are 0.
 pub fn Cholesky.solve(self, vector: [F64]) -> List<F64> {
-  var rest = @whiten(vector), solved = vectors.zeros(vector.size)
+  @back_substitute(@whiten(vector), vector.size)
+}
+
+// Solves L' x = rest, for an x of this size. The dot product of x with a vector is that of `rest`
+// with the whitened vector.
+pub fn Cholesky.back_substitute(self, take rest: List<F64>, size: Size) -> List<F64> {
+  var solved = vectors.zeros(size)
   for i, row in reverse @rows {
     value = rest[i] / row[i]
     solved[@columns[i]] = value

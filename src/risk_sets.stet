@@ -198,9 +198,9 @@ fn RiskSets.walk_within<Summary: Owned + Copy>(
   }
 }
 
-// Whether all of the node's times are on one side of the window.
+// Whether the window has no time from the node's first to its last.
 pub fn RiskSets.is_outside(self, window: Window) -> Bool {
-  @last_time() < window.first or window.last < @first_time()
+  min(@last_time(), window.last) < max(@first_time(), window.first)
 }
 
 fn RiskSets.first_time(self) -> F64 {

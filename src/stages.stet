@@ -5,10 +5,11 @@ import math
 import ./cases { Cases }
 import ./cohorts { Cohort }
 import ./likelihood { Likelihood, Ties }
-import ./lines { Tally }
-import ./matrices { Cholesky }
+import ./lines { Contrast, Tally }
+import ./matrices { Cholesky, Rows }
 import ./newton { Point }
 import ./risk_sets { Window }
+import ./shares
 import ./timelines { Timeline, are_in_order, divides }
 import ./vectors
 
@@ -152,4 +153,32 @@ pub fn History.tally(
   }
 
   groups.map(group => group.with_slopes())
+}
+
+// Returns the scores of some contrasts, whose weights are for these stages. With names, each is
+// scaled down to a variance of 1 if the squares of the cases' shares of it add up to more.
+pub fn History.cautious_scores(self, stages: [Stage], contrasts: [Contrast]) -> List<F64> {
+  named = @cases else return contrasts.map(contrast => contrast.score)
+  if contrasts.is_empty() { return [] }
+
+  var by_case = Rows.zero(named.at_peak.count, contrasts.size)
+  var weighted = vectors.zeros(contrasts.size)
+  for at, stage in stages {
+    shares.divide(
+      named.rosters,
+      stage.window,
+      stage.coefficients,
+      @timeline,
+      @ties,
+      (case, part) => {
+        for i, contrast in contrasts { weighted[i] = math.dot(contrast.weights[at], part) }
+        by_case.add(case, weighted)
+      },
+    )
+  }
+
+  List.filled_by(
+    contrasts.size,
+    i => contrasts[i].score / max(1.0, by_case.sum_of_squares(i)).sqrt(),
+  )
 }

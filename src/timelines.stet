@@ -56,6 +56,17 @@ pub fn Timeline.position(self, event_time: F64) -> F64 {
   @positions[count_before(@times, event_time)]
 }
 
+// The part of a window up to a position, and the part after it. Either may have no times.
+pub fn Timeline.sides(self, window: Window, position: F64) -> [Window; 2] {
+  passed = @positions.partition_point(each => each <= position)
+  last_early = @times[..passed].last() else -F64.infinity()
+  first_late = @times.get(passed) else F64.infinity()
+  [
+    Window { ..window, last: min(window.last, last_early) },
+    Window { ..window, first: max(window.first, first_late) },
+  ]
+}
+
 pub fn Timeline.event_count(self) -> Size { @events.size }
 
 // Divides the event times into windows with about as many events each. Tied events stay together,

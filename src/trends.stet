@@ -37,14 +37,16 @@ pub type Slopes {
   history: History,
   stages: List<Stage>,
   whole: Likelihood,  // Of all the stages, before they were refitted.
-  // For each free factor, in order. Infinite ones count, since the gap between two can drift.
-  held: List<Held>,
+  // For each free factor whose change the data could show. Infinite ones count, since the gap
+  // between two can drift.
+  held: Map<Size, Held>,
 }
   // The stages hold each event time exactly once.
   claim timelines.divides(@stages.map(stage => stage.window), @history.timeline.times)
 
-// A factor's one steady coefficient, and the evidence there for giving it a slope.
-data Held { coefficient: F64, evidence: Evidence }
+// A factor's one steady coefficient, and the evidence there for giving it a slope. `score` is the
+// slope's, at a variance of 1.
+data Held { coefficient: F64, evidence: Evidence, score: F64 }
 
 // A factor's coefficient is only refitted in each stage if some sign of a change has a p-value
 // below this. Refitting a steady one does no harm, but takes time.
@@ -57,23 +59,41 @@ pub fn Slopes.at(peak: Point, history: History) -> Slopes {
   suspects = free.filter(factor => may_change(factor, peak, at_peak, whole))
   refitted = at_peak.map(stage => history.refit(stage, suspects))
   by_stage = refitted.map(stage => Evidence.of_each(stage.sloped, free))
-  held = List.filled_by(free.size, i => {
-    factor = free[i]
+
+  var held = Map<Size, Held>(), others = List<(Size, Evidence)>()
+  for i, factor in free {
     if suspects.has(factor) {
       steady = history.hold(refitted, factor, peak)
       parts = steady.map(stage => Evidence.of(stage.sloped, factor, free))
-      Held { coefficient: steady[0].coefficients[factor], evidence: Evidence.total(parts) }
+      add_held(edit held, history, steady, [(factor, Evidence.total(parts))])
     } else {
-      parts = by_stage.map(each => each[i])
-      Held { coefficient: peak.coefficients[factor], evidence: Evidence.total(parts) }
+      others.push((factor, Evidence.total(by_stage.map(each => each[i]))))
     }
-  })
+  }
 
+  add_held(edit held, history, refitted, others)
   Slopes { peak, history, stages: refitted, whole, held }
 }
 
+// These factors' evidence comes from the same stages, so they share one pass over any named cases.
+fn add_held(
+  edit held: Map<Size, Held>,
+  history: History,
+  steady: [Stage],
+  found: [(Size, Evidence)],
+) {
+  shown = found.filter_map(
+    ((factor, evidence)) => some((factor, evidence, try evidence.contrast([0, 1])))
+  )
+  scores = history.cautious_scores(steady, shown.map(((_, _, slope)) => slope))
+  for i, (factor, evidence, _) in shown {
+    held[factor] = Held { coefficient: steady[0].coefficients[factor], evidence, score: scores[i] }
+  }
+}
+
 // Whether the factor seems to have a slope, or to differ between stages. The others are taken to be
-// steady, so that related factors can't hide each other's changes.
+// steady, so that related factors can't hide each other's changes. Names play no part, so that
+// they change no trend's score.
 fn may_change(factor: Size, peak: Point, at_peak: [Stage], whole: Likelihood) -> Bool {
   misfits = at_peak.flat_map(stage => {
     Cholesky.of(stage.sloped.information, [factor]).whiten(stage.sloped.score)
@@ -90,12 +110,9 @@ fn may_change(factor: Size, peak: Point, at_peak: [Stage], whole: Likelihood) ->
 pub fn Slopes.trend(self, factor: Size, scale: F64, significance: F64) -> Trend? {
   claim if result is some(trend) { (trend.drift != :steady) == (trend.p_value < significance) }
 
-  column = @peak.information.columns.find(factor) else panic("a finite factor is free")
-  Held { coefficient, evidence: own } = @held[column]
-  freed = Cholesky.of(own.information, [0, 1])
-  [_, of_slope] = freed.whiten(own.score) else return none
-  found = ChiSquareTest.of(of_slope * of_slope, 1)
-  step = freed.solve(own.score)
+  Held { coefficient, evidence: own, score } = try @held.get(factor)
+  found = ChiSquareTest.of(score * score, 1)
+  step = Cholesky.of(own.information, [0, 1]).solve(own.score)
   line = Line { first: coefficient + step[0], change: step[1], average: coefficient }
 
   drift = if found.p_value < significance {
@@ -145,21 +162,20 @@ fn Slopes.direction(self, factor: Size, line: Line, significance: F64) -> Drift 
 // A fitted line also crosses 0 for an effect that just dies out. So each side of the crossing has
 // to show an effect of its own, by a score test against none.
 fn Slopes.is_reversed_at(self, factor: Size, crossing: F64, significance: F64) -> Bool {
-  var sides = List.filled(2, Evidence.empty())
+  var sides = List.filled(2, List<Stage>())
   for stage in @stages {
     var coefficients = copy stage.coefficients
     coefficients[factor] = 0.0
-    parts = @history.tally(stage.window, coefficients, 2, time => {
-      Int(@history.timeline.position(time) > crossing)
-    })
-
+    windows = @history.timeline.sides(stage.window, crossing)
+    parts = @history.tally(stage.window, coefficients, 2, time => Int(time > windows[0].last))
     for i, part in parts {
-      sides[i].add(Evidence.of(part, factor, @peak.information.columns))
+      sides[i].push(Stage { window: windows[i], coefficients, sloped: part })
     }
   }
 
-  clear_effects = sides.filter_map(own => {
-    [effect] = Cholesky.of(own.information, [0]).whiten(own.score) else return none
+  clear_effects = sides.filter_map(side => {
+    parts = side.map(stage => Evidence.of(stage.sloped, factor, @peak.information.columns))
+    effect = @history.cautious_scores(side, [try Evidence.total(parts).contrast([0])])[0]
     if statistics.wald_p_value(effect, 1.0) < significance { some(effect) } else { none }
   })
 

@@ -50,7 +50,7 @@ pub fn findings(spans: [Span], peak: [F64], options: Options, critical: F64) -> 
       change = slope.score[1] / slope.information[1][1]
       average = held[0].coefficients[factor]
       first = average + (own.score[0] - change * own.information[0][1]) / own.information[0][0]
-      drift: Drift = if slope.chi_square(1) <= critical {
+      drift: Drift = if slope.cautious_chi_square(1) <= critical {
         :steady
       } else if study.is_reversed(stages, factor, -first / change, critical) {
         :reverses
@@ -60,7 +60,7 @@ pub fn findings(spans: [Span], peak: [F64], options: Options, critical: F64) -> 
         :grows
       }
 
-      Verdict { drift, change, chi_square: slope.chi_square(1) }
+      Verdict { drift, change, chi_square: slope.cautious_chi_square(1) }
     }),
     overall: min(overall, by_cases),
     stage_count: stages.size,
@@ -189,7 +189,8 @@ fn Study.is_reversed(self, stages: [Stage], factor: Size, crossing: F64, critica
     )
   )
 
-  sides.all(side => side.chi_square(0) > critical) and sides[0].score[0] * sides[1].score[0] < 0.0
+  sides.all(side => side.cautious_chi_square(0) > critical)
+    and sides[0].score[0] * sides[1].score[0] < 0.0
 }
 
 // The log likelihood of some events, and its derivatives by each coefficient and then each slope.
@@ -198,7 +199,7 @@ data Sums {
   log_value: F64 = 0.0,
   score: List<F64>,
   information: List<List<F64>>,
-  shares: List<List<F64>> = [],
+  shares: List<List<F64>>,
 }
 
 fn Study.sums(self, events: [Event], coefficients: [F64]) -> Sums {
@@ -236,7 +237,12 @@ fn added(parts: [Sums]) -> Sums {
     information: List.filled_by(size, a => {
       List.filled_by(size, b => parts.sum(part => part.information[a][b]))
     }),
+    shares: List.filled_by(size, a => added_shares(parts, a)),
   }
+}
+
+fn added_shares(parts: [Sums], column: Size) -> List<F64> {
+  List.filled_by(parts[0].shares[column].size, case => parts.sum(part => part.shares[column][case]))
 }
 
 // A column with less information than this has only rounding, as a slope has at a single time.
@@ -264,6 +270,13 @@ fn Sums.chi_square(self, column: Size) -> F64 {
   if information < least_information { 0.0 } else { @score[column].powi(2) / information }
 }
 
+// The same, with the squares of the cases' shares as the variance if that's larger.
+fn Sums.cautious_chi_square(self, column: Size) -> F64 {
+  by_cases = @shares[column].sum(share => share * share)
+  if by_cases == 0.0 { return @chi_square(column) }
+  min(@chi_square(column), @score[column].powi(2) / by_cases)
+}
+
 // Adds up what's left for one factor's coefficient and slope, once the others have had their own
 // lines in each stage.
 fn own_part(stages: [Sums], factor: Size) -> Sums {
@@ -281,5 +294,6 @@ fn own_part(stages: [Sums], factor: Size) -> Sums {
   Sums {
     score: own.map(a => total(left.size, i => left[i].score[a])),
     information: own.map(a => own.map(b => total(left.size, i => left[i].information[a][b]))),
+    shares: own.map(a => added_shares(left, a)),
   }
 }

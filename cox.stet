@@ -170,7 +170,7 @@ pub fn fit(names: [Text], spans: [Span], options: Options = Options {}) -> Model
     overall: cases.overall_test(peak, named, without_factors, limit.fates),
     overall_trend: slopes.joint_test(finite),
     options,
-    baselines: Baselines.of(spans, units, limit, peak, options),
+    baselines: Baselines.of(spans, units, limit, peak, named, options),
   }
 }
 

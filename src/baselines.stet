@@ -1,6 +1,8 @@
 // Each stratum's baseline hazard, and the survival that follows from it for a new case.
 
 import math
+import ./cases { Cases }
+import ./curve_pulls { CurvePulls, EventTime, Rise }
 import ./curves { Curve, Step, Survival }
 import ./inputs { Options }
 import ./likelihood { Hazard }
@@ -21,7 +23,7 @@ pub data Period { start: F64 = 0.0, stop: F64, factors: List<F64>, stratum: Text
 data Baseline {
   start: F64,
   stop: F64,
-  hazards: List<(F64, Hazard)> = [],
+  hazards: List<(EventTime, Hazard)> = [],
   majority: Majority? = none,  // It's only looked for if an infinite effect splits the events.
 }
 
@@ -30,7 +32,8 @@ pub type Baselines {
   units: Units,
   peak: Point,
   blind_spots: List<BlindSpot>,
-  reach: F64,  // Of an interval, in standard errors.
+  reach: F64,             // Of an interval, in standard errors.
+  by_cases: CurvePulls?,  // It's none if the cases aren't named.
 }
 
 pub fn Baselines.of(
@@ -38,6 +41,7 @@ pub fn Baselines.of(
   take units: Units,
   limit: Limit,
   take peak: Point,
+  named: Cases?,
   options: Options,
 ) -> Baselines {
   proved require every span in spans { span.start <= span.stop }
@@ -55,17 +59,19 @@ pub fn Baselines.of(
     baseline.stop = max(baseline.stop, span.stop)
   }
 
-  for cohort in limit.cohorts {
+  for i, cohort in limit.cohorts {
     invariant is_follow_up(by_stratum, spans)
 
     edit baseline = by_stratum.get(cohort.spans[0].stratum) else panic("a cohort has an event")
+    first = baseline.hazards.size
     likelihood.each_comparison(cohort, peak.coefficients, options.ties, comparison => {
-      baseline.hazards.push((comparison.time, comparison.hazard))
+      at = EventTime { time: comparison.time, cohort: i, earlier: baseline.hazards.size - first }
+      baseline.hazards.push((at, comparison.hazard))
     })
   }
 
   // An infinite effect splits a stratum into several cohorts, whose times interleave.
-  for _, edit baseline in by_stratum { baseline.hazards.sort_by(((time, _)) => time) }
+  for _, edit baseline in by_stratum { baseline.hazards.sort_by(((at, _)) => at.time) }
 
   blind_spots = limit.variation.blind_spots
   for tiers in limit.cohorts.chunks_by(cohort => cohort.spans[0].stratum[..]) {
@@ -77,7 +83,8 @@ pub fn Baselines.of(
   }
 
   reach = statistics.normal_reach(options.confidence)
-  Baselines { by_stratum, units, peak, blind_spots, reach }
+  by_cases = named.map(each => CurvePulls.of(each, peak, options.ties))
+  Baselines { by_stratum, units, peak, blind_spots, reach, by_cases }
 }
 
 // The whole time for which a stratum was watched.
@@ -97,12 +104,21 @@ pub fn Baselines.curve(self, periods: [Period]) -> Curve {
   first = periods.first() else fail PredictionProblem.no_periods
   var curve = Curve { start: first.start, stop: first.start, steps: [] }
   var total = CumulativeHazard { gradient: vectors.zeros(@peak.coefficients.size) }
+  var rises = List<Rise>()
   for position, period in periods {
     @check(period, position)
     if period.start != curve.stop { fail PredictionProblem.not_adjoining(position) }
 
-    curve.steps.append(@steps(period, edit total))
+    curve.steps.append(@steps(period, edit total, edit rises))
     curve.stop = period.stop
+  }
+
+  if @by_cases is some(by_cases) {
+    for i, variance in by_cases.variances(rises) {
+      if variance > rises[i].variance {
+        curve.steps[i].survival = @survival(rises[i].log_total, variance)
+      }
+    }
   }
 
   curve
@@ -121,7 +137,13 @@ fn Baselines.check(self, period: Period, position: Size) {
   }
 }
 
-fn Baselines.steps(self, period: Period, edit total: CumulativeHazard) -> List<Step> {
+// If the cases are named, it also adds a rise for each step.
+fn Baselines.steps(
+  self,
+  period: Period,
+  edit total: CumulativeHazard,
+  edit rises: List<Rise>,
+) -> List<Step> {
   claim if succeeds and period.start <= period.stop {
     @has_watched(period.stratum, period.start, period.stop)
   }
@@ -135,9 +157,10 @@ fn Baselines.steps(self, period: Period, edit total: CumulativeHazard) -> List<S
   factors = @units.convert(period.factors, period.stratum)
   if not vectors.length(factors).is_finite() { fail PredictionProblem.too_extreme }
 
-  first = baseline.hazards.partition_point(((time, _)) => time <= period.start)
-  end = baseline.hazards.partition_point(((time, _)) => time <= period.stop)
-  baseline.hazards[first..end].filter_map(((time, hazard)) => {
+  first = baseline.hazards.partition_point(((at, _)) => at.time <= period.start)
+  end = baseline.hazards.partition_point(((at, _)) => at.time <= period.stop)
+  baseline.hazards[first..end].filter_map(((at, hazard)) => {
+    time = at.time
     if not are_comparable(factors, hazard.mean, @blind_spots) {
       if baseline.majority is some(majority) and majority.spares(factors, time, @blind_spots) {
         return none
@@ -146,20 +169,26 @@ fn Baselines.steps(self, period: Period, edit total: CumulativeHazard) -> List<S
       fail PredictionProblem.not_estimable(time)
     }
 
-    total.add(hazard, factors, @peak.coefficients)
-    some(Step { time, survival: @survival(total) })
+    log_added = hazard.log_size + math.dot(factors, @peak.coefficients)
+    total.add(log_added, hazard, factors)
+    gradient = @peak.information.whiten(total.gradient)
+    variance = total.variance + math.dot(gradient, gradient)
+    if @by_cases is not none {
+      rises.push(Rise { at, log_added, log_total: total.log_size, variance, gradient })
+    }
+
+    some(Step { time, survival: @survival(total.log_size, variance) })
   })
 }
 
 // The interval is symmetric in the log of the cumulative hazard, which keeps it between 0 and 1.
-fn Baselines.survival(self, total: CumulativeHazard) -> Survival {
-  from_coefficients = @peak.information.whiten(total.gradient)
-  margin = @reach * (total.variance + math.dot(from_coefficients, from_coefficients)).sqrt()
+fn Baselines.survival(self, log_hazard: F64, variance: F64) -> Survival {
+  margin = @reach * variance.sqrt()
   Survival {
-    probability: chance_of_surviving(total.log_size),
+    probability: chance_of_surviving(log_hazard),
     interval: Interval {
-      low: chance_of_surviving(total.log_size + margin),
-      high: chance_of_surviving(total.log_size - margin),
+      low: chance_of_surviving(log_hazard + margin),
+      high: chance_of_surviving(log_hazard - margin),
     },
   }
 }
@@ -170,9 +199,8 @@ fn chance_of_surviving(log_hazard: F64) -> F64 { (-log_hazard.exp()).exp() }
 // if the coefficients were known, and `gradient` is how it moves with them.
 data CumulativeHazard { log_size: F64 = -F64.infinity(), variance: F64 = 0.0, gradient: List<F64> }
 
-fn CumulativeHazard.add(edit self, hazard: Hazard, factors: [F64], coefficients: [F64]) {
-  log_added = hazard.log_size + math.dot(factors, coefficients)
-  log_total = max(@log_size, log_added) + (-(@log_size - log_added).abs()).exp().log1p()
+fn CumulativeHazard.add(edit self, log_added: F64, hazard: Hazard, factors: [F64]) {
+  log_total = statistics.log_sum(@log_size, log_added)
   old_share = (@log_size - log_total).exp()
   new_share = (log_added - log_total).exp()
 

@@ -29,6 +29,14 @@ pub fn Rows.sum_of_squares(self, column: Size) -> F64 {
   sum
 }
 
+// The sum of each row's outer product with itself.
+pub fn Rows.squares(self) -> Symmetric {
+  origin = vectors.zeros(@width)
+  var sum = Symmetric.zero(@width)
+  for row in 0..@count { sum.add_squared_gap(@row(row), origin, 1.0) }
+  sum
+}
+
 // Only the lower triangle is stored, row by row.
 pub type Symmetric { pub readonly size: Size, cells: List<F64> }
 
@@ -53,6 +61,19 @@ pub fn Symmetric.at(self, row: Size, column: Size) -> F64 {
 
 pub fn Symmetric.row(self, row: Size) -> List<F64> {
   List.filled_by(@size, column => @at(row, column))
+}
+
+// vector × matrix × vector.
+pub fn Symmetric.quadratic_form(self, vector: [F64]) -> F64 {
+  require vector.size == @size
+
+  var sum = 0.0
+  for row, value in vector {
+    cells = @cells[row_start(row)..][..row + 1]
+    sum += value * (2.0 * math.dot(cells[..row], vector[..row]) + cells[row] * value)
+  }
+
+  sum
 }
 
 pub fn Symmetric.scale(edit self, by: F64) {

@@ -23,14 +23,11 @@ pub fn more_cautious(by_events: ChiSquareTest, shares: Rows) -> ChiSquareTest {
   claim not (result.statistic > by_events.statistic)
     and result.degrees_of_freedom == by_events.degrees_of_freedom
 
-  origin = vectors.zeros(shares.width)
   var score = vectors.zeros(shares.width)
-  var variance = Symmetric.filled_by(shares.width, (a, b) => least_variance * F64(Int(a == b)))
-  for case in 0..shares.count {
-    vectors.add_scaled(edit score, shares.row(case), 1.0)
-    variance.add_squared_gap(shares.row(case), origin, 1.0)
-  }
+  for case in 0..shares.count { vectors.add_scaled(edit score, shares.row(case), 1.0) }
 
+  var variance = shares.squares()
+  variance.add_scaled(Symmetric.filled_by(shares.width, (a, b) => F64(Int(a == b))), least_variance)
   whitened = Cholesky.of(variance, List<Size>.filled_by(shares.width, i => i)).whiten(score)
   ChiSquareTest.of(
     min(by_events.statistic, math.dot(whitened, whitened)),
@@ -69,4 +66,10 @@ pub fn normal_reach(confidence: F64) -> F64 {
   }
 
   high
+}
+
+// The logarithm of exp(a) + exp(b), even if those would overflow.
+pub fn log_sum(a: F64, b: F64) -> F64 {
+  if a == -F64.infinity() { return b }
+  max(a, b) + (-(a - b).abs()).exp().log1p()
 }

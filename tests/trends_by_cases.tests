@@ -57,11 +57,6 @@ test "the trends of cases that are in two strata at once match the slow model" (
   var rng = random.new(seed)
   spans = machines.drawn(edit rng, 10)
   options = samples.drawn_options(edit rng)
-  if plain_trends.runs_out(spans, options.time_scale) {
-    expect by_wear_and_load(spans, options) fails :scale_runs_out
-    return
-  }
-
   model = by_wear_and_load(samples.in_pieces(spans, seed), options)
   peak = [0, 1].map(factor => multiplier(model, factor).coefficient)
   slow = plain_trends.findings(spans, peak, options, critical: 3.841458820694124)

@@ -83,8 +83,21 @@ pub fn Baselines.of(
   }
 
   reach = statistics.normal_reach(options.confidence)
-  by_cases = named.map(each => CurvePulls.of(each, peak, options.ties))
+  by_cases = named.map(each => {
+    CurvePulls.of(each, peak, options.ties, log_hazards(by_stratum, limit.cohorts.size))
+  })
+
   Baselines { by_stratum, units, peak, blind_spots, reach, by_cases }
+}
+
+// Each cohort's, in order of time.
+fn log_hazards(by_stratum: Map<Text, Baseline>, cohort_count: Size) -> List<List<F64>> {
+  var by_cohort = List.filled(cohort_count, List<F64>())
+  for _, baseline in by_stratum {
+    for (at, hazard) in baseline.hazards { by_cohort[at.cohort].push(hazard.log_size) }
+  }
+
+  by_cohort
 }
 
 // The whole time for which a stratum was watched.
@@ -114,7 +127,7 @@ pub fn Baselines.curve(self, periods: [Period]) -> Curve {
   }
 
   if @by_cases is some(by_cases) {
-    for i, variance in by_cases.variances(rises) {
+    for i, variance in by_cases.variances(rises, is_one_period: periods.size == 1) {
       if variance > rises[i].variance {
         curve.steps[i].survival = @survival(rises[i].log_total, variance)
       }

@@ -29,25 +29,49 @@ pub type CurvePulls {
   // pull through the coefficients.
   on_coefficients: Rows,
   squares: Symmetric,  // Of those rows.
+  // The sums at each event time of each cohort, for a curve that has taken all of its steps so far
+  // with the same factors. Those multiply each step alike, so they don't change the sums.
+  whole_curves: List<List<PullSums>> = [],
 }
 
-pub fn CurvePulls.of(named: Cases, peak: Point, ties: Ties) -> CurvePulls {
+// `log_hazards` has the baseline's at each event time of each cohort.
+pub fn CurvePulls.of(
+  named: Cases,
+  peak: Point,
+  ties: Ties,
+  log_hazards: [List<F64>],
+) -> CurvePulls {
   on_coefficients =
     named.at_peak.map(peak.information.columns.size, share => peak.information.whiten(share))
   squares = on_coefficients.squares()
-  CurvePulls {
+  var pulls = CurvePulls {
     rosters: named.rosters,
     coefficients: peak.coefficients,
     ties,
     on_coefficients,
     squares,
   }
+
+  var ledger = pulls.new_ledger()
+  for cohort, own in log_hazards {
+    sums = ledger.follow(pulls.stretch(cohort, risk_sets.all_times, own))
+    pulls.whole_curves.push(sums)
+    ledger.clear(pulls.rosters[cohort])
+  }
+
+  pulls
 }
 
 // The sum of the cases' squared pulls at each step, through both baseline and coefficients.
-pub fn CurvePulls.variances(self, rises: [Rise]) -> List<F64> {
-  var ledger = Ledger.new(@on_coefficients.count, @on_coefficients.width)
-  sums = @follow(rises, edit ledger)
+pub fn CurvePulls.variances(self, rises: [Rise], is_one_period: Bool) -> List<F64> {
+  first = rises.first() else return []
+  is_whole = is_one_period
+    and every i, rise in rises { rise.at.cohort == first.at.cohort and rise.at.earlier == i }
+  if is_whole { return @combine(rises, @whole_curves[first.at.cohort]) }
+  @combine(rises, @follow(rises))
+}
+
+fn CurvePulls.combine(self, rises: [Rise], sums: [PullSums]) -> List<F64> {
   List.filled_by(rises.size, i => {
     gradient = rises[i].gradient
     sums[i].squares + 2.0 * math.dot(sums[i].products, gradient) + @squares.quadratic_form(gradient)
@@ -55,22 +79,30 @@ pub fn CurvePulls.variances(self, rises: [Rise]) -> List<F64> {
 }
 
 // Steps that follow each other in one cohort share a walk, whichever periods they're in.
-fn CurvePulls.follow(self, rises: [Rise], edit ledger: Ledger) -> List<PullSums> {
-  var sums = List<PullSums>()
+fn CurvePulls.follow(self, rises: [Rise]) -> List<PullSums> {
+  var sums = List<PullSums>(), ledger = @new_ledger()
   steps = List<Size>.filled_by(rises.size, i => i)
   for run in steps.chunks_by(i => (rises[i].at.cohort, rises[i].at.earlier - i)) {
     (first, last) = (rises[run[0]].at, rises[run[run.size - 1]].at)
-    stretch = Stretch {
-      roster: @rosters[first.cohort],
-      window: Window { first: first.time, last: last.time },
-      log_hazards: run.map(i => rises[i].log_added),
-      coefficients: @coefficients,
-      on_coefficients: @on_coefficients,
-      ties: @ties,
-    }
-
-    sums.append(ledger.follow(stretch))
+    window = Window { first: first.time, last: last.time }
+    log_hazards = run.map(i => rises[i].log_added)
+    sums.append(ledger.follow(@stretch(first.cohort, window, log_hazards)))
   }
 
   sums
+}
+
+fn CurvePulls.new_ledger(self) -> Ledger {
+  Ledger.new(@on_coefficients.count, @on_coefficients.width)
+}
+
+fn CurvePulls.stretch(self, cohort: Size, window: Window, log_hazards: [F64]) -> Stretch {
+  Stretch {
+    roster: @rosters[cohort],
+    window,
+    log_hazards,
+    coefficients: @coefficients,
+    on_coefficients: @on_coefficients,
+    ties: @ties,
+  }
 }

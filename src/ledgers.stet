@@ -20,7 +20,7 @@ pub data PullSums { squares: F64, products: List<F64> }
 pub data Stretch {
   roster: read Roster,
   window: Window,
-  log_hazards: List<F64>,
+  log_hazards: [F64],
   coefficients: [F64],
   on_coefficients: read Rows,  // Each case's pulls.
   ties: Ties,

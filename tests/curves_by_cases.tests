@@ -87,6 +87,15 @@ test "each step's variance is the larger of today's and the cases' squared pulls
   }
 }
 
+test "a whole curve is the same as a path that keeps its factors" (seed: Int) {
+  var rng = random.new(seed)
+  model = by_wear_and_load(machines.drawn(edit rng, 10))
+  early = drawn_period(edit rng, 0.0, 3.5)
+  whole = model.survival(early.factors, early.stratum)
+  path = model.survival_along([early, Period { ..early, start: 3.5, stop: whole.stop }])
+  samples.expect_same_curves(whole, path)
+}
+
 test "an interval stays between 0 and 1, however extreme the new case" (seed: Int) {
   var rng = random.new(seed)
   model = by_wear_and_load(machines.drawn(edit rng, 10))

@@ -1,7 +1,7 @@
 // Data that several tests use.
 
 import random
-import ../cox { Model, Multiplier, Options, Span, Ties, TimeScale }
+import ../cox { Curve, Model, Multiplier, Options, Span, Ties, TimeScale }
 
 pub fn event(stop: F64, take factors: List<F64>) -> Span { Span { stop, outcome: :event, factors } }
 
@@ -91,6 +91,17 @@ pub fn expect_same_trends(a: Model, b: Model) {
       expect found.p_value.is_near(expected.p_value, 1e-6)
       expect found.change.is_near(expected.change, 1e-6 * max(1.0, expected.change.abs()))
     }
+  }
+}
+
+pub fn expect_same_curves(a: Curve, b: Curve) {
+  expect a.steps.map(step => step.time) == b.steps.map(step => step.time)
+  for i, step in a.steps {
+    expect b.steps[i].survival.probability.is_near(step.survival.probability, 1e-9)
+    expect step.survival.interval is some(expected)
+      and b.steps[i].survival.interval is some(found)
+      and found.low.is_near(expected.low, 1e-7)
+      and found.high.is_near(expected.high, 1e-7)
   }
 }
 

@@ -63,15 +63,43 @@ fn kind_of(stratum: Str, factors: [F64]) -> (Text, List<u64>) {
 }
 
 fn Register.roster(self, ids: [Size], units: Units) -> Roster {
-  var times = List<Span>(), cases = List<Size>(), factors = Rows.zero(ids.size, units.scales.size)
-
   // In order of time, a pass over a large roster is much faster.
-  for row, id in ids.sorted_by(id => @spans[id].stop) {
-    span = @spans[id]
-    times.push(Span { start: span.start, stop: span.stop, outcome: span.outcome, factors: [] })
-    cases.push(@cases[id])
+  stays = @stays(ids).sorted_by(stay => stay.stop)
+  var times = List<Span>(), cases = List<Size>(), factors = Rows.zero(stays.size, units.scales.size)
+  for row, stay in stays {
+    span = @spans[stay.last]
+    times.push(Span { start: stay.start, stop: stay.stop, outcome: span.outcome, factors: [] })
+    cases.push(@cases[stay.last])
     factors.add(row, units.convert(span.factors, span.stratum))
   }
 
   Roster { risk_sets: RiskSets.of(times) else panic("a cohort has an event"), cases, factors }
+}
+
+// Adjoining spans of one case, with the same factors and no event between them. `last` is the
+// position of the one that ends it.
+data Stay { start: F64, stop: F64, last: Size }
+
+// Joins some spans of one stratum, so that a row for each month costs as little as it does unnamed.
+fn Register.stays(self, ids: [Size]) -> List<Stay> {
+  var stays = List<Stay>()
+  for id in ids.sorted_by(id => (@cases[id], @spans[id].start)) {
+    span = @spans[id]
+    if span.start == span.stop { continue }  // It was never at risk.
+
+    if edit stays.last() is some(stay) and continues(@spans[stay.last], span) {
+      stay = Stay { start: stay.start, stop: span.stop, last: id }
+    } else {
+      stays.push(Stay { start: span.start, stop: span.stop, last: id })
+    }
+  }
+
+  stays
+}
+
+fn continues(early: Span, late: Span) -> Bool {
+  early.stop == late.start
+    and early.outcome == :censored
+    and early.case == late.case
+    and early.factors == late.factors
 }

@@ -20,9 +20,9 @@ pub data Case {
   pulls: List<F64?>,
 }
 
-// The rows are one for each name, and in the fit's units.
+// Each case has the row of its number, in the fit's units.
 pub type Cases {
-  names: List<Text>,
+  numbers: Map<Text, Size>,
   pub readonly rosters: List<Roster>,  // One for each of the limit's cohorts.
   at_zero: Rows,                       // The shares of the score without factors.
   pub readonly at_peak: Rows,          // The shares of the fitted model's score, with slopes added.
@@ -45,7 +45,7 @@ pub fn Cases.of(
 
   // No effect has run yet at 0, so the risk sets are whole there.
   var rosters = register.by_stratum(limit.cohorts, units)
-  var at_zero = Rows.zero(register.names.size, factor_count)
+  var at_zero = Rows.zero(register.numbers.size, factor_count)
   shares.divide(rosters, all_times, vectors.zeros(factor_count), timeline, ties, (case, part) => {
     at_zero.add(case, part[..factor_count])
   })
@@ -54,13 +54,13 @@ pub fn Cases.of(
     rosters = register.by_tier(limit.cohorts, units)
   }
 
-  var at_peak = Rows.zero(register.names.size, 2 * factor_count)
+  var at_peak = Rows.zero(register.numbers.size, 2 * factor_count)
   shares.divide(rosters, all_times, peak.coefficients, timeline, ties, (case, part) => {
     at_peak.add(case, part)
   })
 
   pulls = at_peak.map(factor_count, share => peak.information.solve(share[..factor_count]))
-  Cases { names: register.names, rosters, at_zero, at_peak, pulls }
+  Cases { numbers: register.numbers, rosters, at_zero, at_peak, pulls }
 }
 
 // The more cautious of the peak's standard error, and the one that goes by cases.
@@ -88,8 +88,8 @@ pub fn overall_test(
 
 pub fn list(cases: Cases?, fates: [Fate], units: Units) -> List<Case> {
   named = cases else return []
-  List.filled_by(named.names.size, case => Case {
-    name: named.names[case],
+  named.numbers.map((name, case) => Case {
+    name,
     pulls: List.filled_by(fates.size, factor => if fates[factor] == :finite {
       some(named.pulls.row(case)[factor] / units.scales[factor])
     } else {

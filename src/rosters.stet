@@ -16,18 +16,26 @@ pub type Roster {
   pub readonly factors: Rows,
 }
 
-// Named spans, with their cases numbered in order of first appearance.
-pub type Register { spans: [Span], pub readonly names: List<Text>, cases: List<Size> }
+// Named spans, with a number for each case.
+pub type Register {
+  spans: [Span],
+  pub readonly numbers: Map<Text, Size>,  // The names are in order of first appearance.
+  cases: List<Size>,                      // Each span's.
+}
 
 pub fn Register.of(spans: [Span]) -> Register {
-  var names = List<Text>(), cases = List<Size>(), numbers = Map<Text, Size>()
+  var numbers = Map<Text, Size>(), as_listed = List<Size>(), stops = List<(F64, Size)>()
   for span in spans {
-    case = numbers.get_or_insert(span.case, names.size)
-    if case == names.size { names.push(span.case) }
-    cases.push(case)
+    case = numbers.get_or_insert(span.case, stops.size)
+    if case == stops.size { stops.push((span.stop, case)) }
+    as_listed.push(case)
   }
 
-  Register { spans, names, cases }
+  // Numbers that follow time keep a pass over a million cases from jumping about in memory.
+  var by_time = List<Size>.filled(stops.size, 0)
+  for number, (_, case) in stops.sorted() { by_time[case] = number }
+  for _, edit number in numbers { number = by_time[number] }
+  Register { spans, numbers, cases: as_listed.map(case => by_time[case]) }
 }
 
 // A roster for each stratum that the cohorts come from, in their order, with its whole risk sets.

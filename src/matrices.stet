@@ -108,6 +108,28 @@ pub fn Cholesky.of(matrix: Symmetric, wanted: [Size]) -> Cholesky {
   Cholesky { columns: [], rows: [] }.extended(matrix, wanted)
 }
 
+// Factors all of `rows.squares()`, with `added` on its diagonal. It rotates each row in, since
+// squaring them would lose twice the digits in a direction in which they hardly vary.
+pub fn Cholesky.of_squares(rows: Rows, added: F64) -> Cholesky {
+  require added > 0.0
+
+  var lower = List.filled_by(rows.width, i => vectors.scaled(vectors.axis(i + 1, i), added.sqrt()))
+  for row in 0..rows.count {
+    var rest = copy rows.row(row)
+    for i in 0..rows.width {
+      length = (lower[i][i] * lower[i][i] + rest[i] * rest[i]).sqrt()
+      (cosine, sine) = (lower[i][i] / length, rest[i] / length)
+      for j in i..rows.width {
+        cell = lower[j][i]
+        lower[j][i] = cosine * cell + sine * rest[j]
+        rest[j] = cosine * rest[j] - sine * cell
+      }
+    }
+  }
+
+  Cholesky { columns: List<Size>.filled_by(rows.width, i => i), rows: lower }
+}
+
 // Goes on to more columns, of a matrix that's the same in those that are done.
 pub fn Cholesky.extended(take self, matrix: Symmetric, wanted: [Size]) -> Cholesky {
   for column in wanted {

@@ -1,7 +1,7 @@
 // Intervals and p-values.
 
 import math
-import ./matrices { Cholesky, Rows, Symmetric }
+import ./matrices { Cholesky, Rows }
 import ./vectors
 
 pub data Interval { low: F64, high: F64 }
@@ -26,9 +26,7 @@ pub fn more_cautious(by_events: ChiSquareTest, shares: Rows) -> ChiSquareTest {
   var score = vectors.zeros(shares.width)
   for case in 0..shares.count { vectors.add_scaled(edit score, shares.row(case), 1.0) }
 
-  var variance = shares.squares()
-  variance.add_scaled(Symmetric.filled_by(shares.width, (a, b) => F64(Int(a == b))), least_variance)
-  whitened = Cholesky.of(variance, List<Size>.filled_by(shares.width, i => i)).whiten(score)
+  whitened = Cholesky.of_squares(shares, least_variance).whiten(score)
   ChiSquareTest.of(
     min(by_events.statistic, math.dot(whitened, whitened)),
     by_events.degrees_of_freedom,

@@ -18,7 +18,7 @@ fn draw(edit rng: random.Rng, shape: Shape) -> F64 {
   }
 }
 
-fn awkward_sample(seed: Int) -> List<Span> {
+pub fn awkward_sample(seed: Int) -> List<Span> {
   var rng = random.new(seed)
   shapes = List.filled_by(1 + rng.below(8), _ => Shape.all[rng.below(Shape.all.size)])
   count = 3 + rng.below(60)

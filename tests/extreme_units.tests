@@ -2,6 +2,7 @@
 
 import random
 import ../cox { Model, Options, Span, fit }
+import ./machines
 import ./samples { censored, multiplier, with_factor }
 
 fn in_units(spans: [Span], units: [F64]) -> List<Span> {
@@ -24,6 +25,17 @@ test "an infinite or redundant effect has no figure to overflow" {
   tiny = in_units(with_factor(spans, span => span.factors[1]), [1.0, 1e-310, 1e-310])
   model = fit(["load", "prototype", "copy"], tiny)
   expect model.effects[1].estimate == :infinite(:later) and model.effects[2].estimate == :redundant
+}
+
+test "pulls only rescale with a factor's unit, until the standard error by cases is too large" {
+  unit = each(1e-300, 1e300)
+  model = machines.by_wear_and_load(in_units(machines.six(), [unit, 1.0]))
+  expect model.cases[0].pulls[0] is some(pull) and (pull * unit).is_near(0.4624, 5e-5)
+  expect (multiplier(model, 0).standard_error * unit).is_near(0.8349, 5e-5)
+
+  tiny = in_units(machines.six(), [4.2e-309, 1.0])
+  expect machines.by_wear_and_load(machines.unnamed(tiny)) succeeds
+  expect machines.by_wear_and_load(tiny) fails :ill_conditioned
 }
 
 // Each of these comparisons is false for a NaN.

@@ -72,6 +72,24 @@ pub fn drawn(edit rng: random.Rng, count: Size) -> List<Span> {
   spans
 }
 
+// Shares the spans among this many cases, or more if they'd overlap. Each span also gets a copy in
+// up to two more strata, so that a case's events aren't independent.
+pub fn named_with_copies(spans: [Span], case_count: Size) -> List<Span> {
+  var named = List<Span>()
+  for id, span in spans {
+    is_busy = named.any(other => {
+      other.case == "case {id % case_count}" and other.start < span.stop and span.start < other.stop
+    })
+
+    case = "case {if is_busy { id } else { id % case_count }}"
+    for kind in 0..1 + id % 3 {
+      named.push(Span { ..span, stratum: "{span.stratum} {kind}", case })
+    }
+  }
+
+  named
+}
+
 pub fn by_wear_and_load(spans: [Span], options: Options = Options {}) -> Model {
   fit(["worn", "load"], spans, options)
 }

@@ -3,6 +3,7 @@
 
 import random
 import ../cox { Model, Options, Period, Span, Survival, Ties, fit }
+import ./machines
 import ./plain { Draw, Peak, total }
 import ./samples
 import ./tiny
@@ -68,10 +69,35 @@ fn Study.expect_textbook(self, path: [Period], found: Survival) {
   expect found.probability.is_near((-hazard).exp(), 1e-5)
   interval = found.interval else return
   solved = plain.solve(@peak.information, slope)
-  stretch =
-    (1.959963984540 * (variance + total(3, a => slope[a] * solved[a])).sqrt() / hazard).exp()
+  variance += total(3, a => slope[a] * solved[a])
+  if @spans[0].case != "" { variance = max(variance, @variance_by_cases(path, solved)) }
+  stretch = (1.959963984540 * variance.sqrt() / hazard).exp()
   expect interval.low.is_near((-hazard * stretch).exp(), 1e-5)
   expect interval.high.is_near((-hazard / stretch).exp(), 1e-5)
+}
+
+// Each case's pull on a figure, by the gradient of the figure through the inverse information.
+fn Study.pulls(self, solved: [F64]) -> List<F64> {
+  shares = [0, 1, 2].map(a => plain.shares(@spans, @draws, a, _ => solved[a]))
+  List.filled_by(shares[0].size, case => total(3, a => shares[a][case]))
+}
+
+fn Study.variance_by_cases(self, path: [Period], solved: [F64]) -> F64 {
+  var on_baseline = Map.of(@spans, span => (span.case, 0.0))
+  for period in path {
+    for draw in @draws.filter(draw => is_within(@spans[draw.id], period)) {
+      added = plain.risk(period.factors, @peak.coefficients) / draw.total_risk()
+      tied = @spans.count(span => plain.is_tied(span, @spans[draw.id]))
+      for id, span in @spans {
+        observed = F64(Int(plain.is_tied(span, @spans[draw.id]))) / F64(tied)
+        on_baseline.get_or_insert(span.case, 0.0) += added
+          * (observed - draw.risks[id] / draw.total_risk())
+      }
+    }
+  }
+
+  (direct, indirect) = (on_baseline.values(), @pulls(solved))
+  total(direct.size, case => (direct[case] + indirect[case]).powi(2))
 }
 
 // Returns whether a curve was given that leaves out an event.
@@ -134,4 +160,31 @@ test "the slow model agrees on many curves that leave out an event" {
   set_time_limit(120s)
 
   expect List.filled_by(2000, expect_as_modeled).sum() >= 500
+}
+
+test "with names, the pulls and the intervals are the slow model's too" (seed: Int) {
+  var rng = random.new(seed)
+  unnamed = tiny.sample(edit rng)
+  spans = machines.named_with_copies(unnamed, 1 + rng.below(6))
+  ties = Ties.all[rng.below(2)]
+  study = Study.of(spans, ties)
+  model = fit(["a", "b", "c"], spans, Options { ties })
+  for _ in 0..20 {
+    _ = study.expect_prediction(model, drawn_path(edit rng, spans))
+  }
+
+  // The slow climb would share an effect with a redundant factor, where a fit leaves that out.
+  kept = model.effects.map(effect => F64(Int(effect.estimate != :redundant)))
+  reduced = Study.of(
+    spans.map(span => Span { ..span, factors: List.filled_by(3, a => kept[a] * span.factors[a]) }),
+    ties,
+  )
+  for factor, effect in model.effects {
+    axis = List.filled_by(3, a => F64(Int(a == factor)))
+    for case, expected in reduced.pulls(plain.solve(reduced.peak.information, axis)) {
+      found = model.cases[case].pulls[factor]
+      expect (found is none) == (effect.multiplier() is none)
+      if found is some(pull) { expect pull.is_near(expected, 1e-5) }
+    }
+  }
 }

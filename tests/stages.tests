@@ -2,6 +2,7 @@
 
 import random
 import ../cox { Drift, Options, Span, fit }
+import ./machines
 import ./plain
 import ./plain_trends { Findings }
 import ./samples { drawn_options, multiplier }
@@ -70,25 +71,14 @@ test "each trend matches the slow model of the stages" (seed: Int) {
   _ = expect_as_modeled(spans, drawn_options(edit rng))
 }
 
-// Each case has a copy in up to two more strata, so that its events aren't independent.
-fn named_with_copies(spans: [Span]) -> List<Span> {
-  var copies = List<Span>()
-  for id, span in spans {
-    for kind in 0..1 + id % 3 {
-      copies.push(Span { ..span, stratum: "{span.stratum} {kind}", case: "{id}" })
-    }
-  }
-
-  copies
-}
-
 test "with names, each trend matches the slow model, and each kind of drift is met" {
   set_time_limit(120s)
 
   found = List.filled_by(16, seed => {
     var rng = random.new(seed)
     quarters = drawn_quarters(edit rng, 2 + seed % 2)
-    expect_as_modeled(named_with_copies(drifting(edit rng, 200, quarters)), drawn_options(edit rng))
+    spans = machines.named_with_copies(drifting(edit rng, 200, quarters), 200)
+    expect_as_modeled(spans, drawn_options(edit rng))
   })
 
   expect found.all(each => each.stage_count > 1)

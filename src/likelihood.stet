@@ -61,27 +61,28 @@ pub fn each_comparison_within(
   ties: Ties,
   visit: fn(Comparison),
 ) {
-  log_risks = cohort.spans.map(span => math.dot(span.factors, coefficients))
+  rivals = cohort.spans.map(span => Rival {
+    factors: span.factors,
+    log_risk: math.dot(span.factors, coefficients),
+  })
+
   _ = cohort.risk_sets.each_within(
     window,
     Moments.empty(coefficients.size),
-    (edit survivors, id) => survivors.add(cohort.spans[id].factors, log_risks[id]),
-    (events, survivors) => visit(compare(cohort, log_risks, events, survivors, ties)),
+    (edit survivors, id) => survivors.add(rivals[id].factors, rivals[id].log_risk),
+    (events, survivors) => visit(compare(rivals, events, survivors, ties)),
   )
 }
 
+// All that a pass needs of a span. A large pass mostly waits for memory, so it's kept small.
+data Rival { factors: [F64], log_risk: F64 }
+
 // Each tied event is compared with a mixture of the survivors and the tied cases. Only the shares
 // in that mixture differ between events, so the loop over them needs no vectors.
-fn compare(
-  cohort: Cohort,
-  log_risks: [F64],
-  events: Events,
-  survivors: Moments,
-  ties: Ties,
-) -> Comparison {
+fn compare(rivals: [Rival], events: Events, survivors: Moments, ties: Ties) -> Comparison {
   factor_count = survivors.mean.size
   var ended = Moments.empty(factor_count)
-  for id in events.ended { ended.add(cohort.spans[id].factors, log_risks[id]) }
+  for id in events.ended { ended.add(rivals[id].factors, rivals[id].log_risk) }
 
   log_unit = max(survivors.log_unit, ended.log_unit)
   survivor_unit = (survivors.log_unit - log_unit).exp()
@@ -93,7 +94,7 @@ fn compare(
   for earlier, id in events.ended {
     remaining_unit = ended_unit * share_remaining(ties, earlier, events.ended.size)
     total = survivor_unit * survivors.weight + remaining_unit * ended.weight
-    likelihood.log_value += log_risks[id] - log_unit - total.ln()
+    likelihood.log_value += rivals[id].log_risk - log_unit - total.ln()
     hazard += 1.0 / total
     hazard_squares += 1.0 / (total * total)
     per_ended += remaining_unit / total
@@ -102,7 +103,7 @@ fn compare(
 
   per_survivor = survivor_unit * hazard
   for i, mean in ended.mean {
-    likelihood.score[i] = math.sum_of(events.ended, id => cohort.spans[id].factors[i] - mean)
+    likelihood.score[i] = math.sum_of(events.ended, id => rivals[id].factors[i] - mean)
       + per_survivor * survivors.weight * (mean - survivors.mean[i])
   }
 

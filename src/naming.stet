@@ -29,12 +29,35 @@ pub fn check(spans: [Span]) {
 
 // The position of the first span that overlaps one that's listed before it.
 fn find_overlap(spans: [Span]) -> Size? {
+  proved require every span in spans { is_well_formed(span) and span.case != "" }
+
+  claim if result is none { are_apart(spans) }
+  claim if result is some(id) {
+    id < spans.size and are_apart(spans[..id]) and any j in 0..id { clash(spans[j], spans[id]) }
+  }
+
   by_start = List<Size>.filled_by(spans.size, id => id).sorted_by(id => spans[id].start)
 
   // Only the spans that are listed before `found` still matter. Those of them that have started
   // don't overlap, so the next can only overlap the latest of its own case and stratum.
   var found: Size = spans.size, latest = Map<(Text, Text), Size>()
-  for id in by_start {
+  for done, id in by_start {
+    invariant every _, each in latest { each < spans.size }
+    invariant found == spans.size
+      or (found < spans.size and any j in 0..found { clash(spans[j], spans[found]) })
+    invariant every a in by_start[..done] {
+      every b in by_start[..done] {
+        if a < b < found { not clash(spans[a], spans[b]) }
+      }
+    }
+
+    invariant every a in by_start[..done] {
+      if a < found and spans[a].start < spans[a].stop and done < by_start.size {
+        latest.get((spans[a].case, spans[a].stratum)) == a
+          or spans[a].stop <= spans[by_start[done]].start
+      }
+    }
+
     span = spans[id]
     if span.start == span.stop { continue }
 

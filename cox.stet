@@ -9,16 +9,17 @@ import ./src/effects
 import ./src/inputs
 import ./src/likelihood
 import ./src/naming
-import ./src/newton
+import ./src/newton { Point }
 import ./src/preparing
 import ./src/problems
 import ./src/reports
-import ./src/runaways { Limit }
+import ./src/runaways { Fate, Limit }
 import ./src/spans { is_sound }
 import ./src/stages { History }
 import ./src/statistics
 import ./src/timelines { Timeline }
 import ./src/trends { Slopes }
+import ./src/units { Units }
 import ./src/vectors
 
 pub type Span = spans.Span
@@ -65,6 +66,13 @@ pub type Model {
 
   // A finite effect's coefficient and standard error are finite numbers.
   claim every effect in @effects { effects.has_finite_figures(effect.estimate) }
+
+  // A case has a pull on each finite effect, and on no other.
+  claim every case in @cases {
+    case.pulls.size == @effects.size and every factor, effect in @effects {
+      (case.pulls[factor] is not none) == (effect.estimate is :finite(_))
+    }
+  }
 
   // A trend is called steady exactly when it isn't significant.
   claim every effect in @effects {
@@ -122,6 +130,9 @@ pub fn fit(names: [Text], spans: [Span], options: Options = Options {}) -> Model
     }
   }
 
+  // Each named case is listed once, and no others are.
+  claim if succeeds { cases.are_cases_of(result.cases, spans) }
+
   // The model knows each stratum's first entry and last exit.
   claim if succeeds { result.follows(spans) }
 
@@ -151,20 +162,7 @@ pub fn fit(names: [Text], spans: [Span], options: Options = Options {}) -> Model
   finite = limit.variation.free.filter(factor => limit.fates[factor] == :finite)
 
   Model {
-    effects: List.filled_by(names.size, factor => {
-      scale = units.scales[factor]
-      coefficient = peak.coefficients[factor] / scale
-      standard_error = cases.standard_error(peak, named, factor) / scale
-      estimate =
-        effects.estimate_of(limit.fates[factor], coefficient, standard_error, options.confidence)
-      trend = if finite.has(factor) {
-        slopes.trend(factor, scale, options.significance)
-      } else {
-        none
-      }
-
-      Effect { name: names[factor], estimate, trend }
-    }),
+    effects: effects_of(names, limit.fates, units, peak, named, slopes, options),
     cases: cases.list(named, limit.fates, units),
     log_likelihood: peak.likelihood.log_value,
     overall: cases.overall_test(peak, named, without_factors, limit.fates),
@@ -172,6 +170,41 @@ pub fn fit(names: [Text], spans: [Span], options: Options = Options {}) -> Model
     options,
     baselines: Baselines.of(spans, units, limit, peak, named, options),
   }
+}
+
+fn effects_of(
+  names: [Text],
+  fates: [Fate],
+  units: Units,
+  peak: Point,
+  named: Cases?,
+  slopes: Slopes,
+  options: Options,
+) -> List<Effect> {
+  claim if succeeds {
+    result.size == names.size and every factor, effect in result {
+      effect.name == names[factor]
+        and effects.reports_fate(effect, fates[factor])
+        and effects.has_finite_figures(effect.estimate)
+        and if effect.trend is some(trend) {
+          (trend.drift != :steady) == (trend.p_value < options.significance)
+        }
+    }
+  }
+
+  List.filled_by(names.size, factor => {
+    scale = units.scales[factor]
+    coefficient = peak.coefficients[factor] / scale
+    standard_error = cases.standard_error(peak, named, factor) / scale
+    estimate = effects.estimate_of(fates[factor], coefficient, standard_error, options.confidence)
+    trend = if fates[factor] == :finite {
+      slopes.trend(factor, scale, options.significance)
+    } else {
+      none
+    }
+
+    Effect { name: names[factor], estimate, trend }
+  })
 }
 
 // Predicts survival for a new case whose factors never change, from its stratum's first entry to

@@ -4,7 +4,7 @@ import ./likelihood { Likelihood, Ties }
 import ./matrices { Cholesky, Rows }
 import ./newton { Point }
 import ./risk_sets { all_times }
-import ./rosters { Register, Roster }
+import ./rosters { Register, Roster, are_names_of }
 import ./runaways { Fate, Limit }
 import ./shares
 import ./spans { Span }
@@ -22,7 +22,7 @@ pub data Case {
 
 // Each case has the row of its number, in the fit's units.
 pub type Cases {
-  numbers: Map<Text, Size>,
+  pub readonly numbers: Map<Text, Size>,
   pub readonly rosters: List<Roster>,  // One for each of the limit's cohorts.
   at_zero: Rows,                       // The shares of the score without factors.
   pub readonly at_peak: Rows,          // The shares of the fitted model's score, with slopes added.
@@ -38,6 +38,9 @@ pub fn Cases.of(
   timeline: Timeline,
   ties: Ties,
 ) -> Cases? {
+  claim (result is none) == (spans[0].case == "")
+  claim if result is some(named) { are_names_of(named.numbers, spans) }
+
   if not spans[0].is_named() { return none }
 
   register = Register.of(spans)
@@ -65,6 +68,8 @@ pub fn Cases.of(
 
 // The more cautious of the peak's standard error, and the one that goes by cases.
 pub fn standard_error(peak: Point, cases: Cases?, factor: Size) -> F64 {
+  claim not (result < peak.standard_error(factor))
+
   by_events = peak.standard_error(factor)
   named = cases else return by_events
   max(by_events, named.pulls.sum_of_squares(factor).sqrt())
@@ -87,6 +92,13 @@ pub fn overall_test(
 }
 
 pub fn list(cases: Cases?, fates: [Fate], units: Units) -> List<Case> {
+  claim are_different(result)
+  claim if cases is some(named) { have_names(result, named.numbers) } else { result.size == 0 }
+  claim every case in result {
+    case.pulls.size == fates.size
+      and every factor, fate in fates { (case.pulls[factor] is not none) == (fate == :finite) }
+  }
+
   named = cases else return []
   named.numbers.map((name, case) => Case {
     name,
@@ -96,4 +108,26 @@ pub fn list(cases: Cases?, fates: [Fate], units: Units) -> List<Case> {
       none
     }),
   })
+}
+
+pub spec fn are_cases_of(listed: [Case], spans: [Span]) -> Bool {
+  are_different(listed)
+    and (every span in spans {
+      span.case == "" or any case in listed { case.name == span.case }
+    })
+    and every case in listed {
+      case.name != "" and any span in spans { span.case == case.name }
+    }
+}
+
+spec fn are_different(listed: [Case]) -> Bool {
+  every i in 0..listed.size {
+    every j in 0..i { listed[j].name != listed[i].name }
+  }
+}
+
+spec fn have_names(listed: [Case], numbers: Map<Text, Size>) -> Bool {
+  (every case in listed { numbers.has(case.name) }) and every name, _ in numbers {
+    any case in listed { case.name == name }
+  }
 }

@@ -24,8 +24,12 @@ pub type Register {
 }
 
 pub fn Register.of(spans: [Span]) -> Register {
+  claim are_names_of(result.numbers, spans)
+
   var numbers = Map<Text, Size>(), as_listed = List<Size>(), stops = List<(F64, Size)>()
-  for span in spans {
+  for done, span in spans {
+    invariant are_names_of(numbers, spans[..done])
+
     case = numbers.get_or_insert(span.case, stops.size)
     if case == stops.size { stops.push((span.stop, case)) }
     as_listed.push(case)
@@ -110,4 +114,10 @@ fn continues(early: Span, late: Span) -> Bool {
     and early.outcome == :censored
     and early.case == late.case
     and early.factors == late.factors
+}
+
+pub spec fn are_names_of(numbers: Map<Text, Size>, spans: [Span]) -> Bool {
+  (every span in spans { numbers.has(span.case) }) and every name, _ in numbers {
+    any span in spans { span.case == name }
+  }
 }

@@ -37,17 +37,38 @@ A span is a stretch of time over which one case's factors stayed the same. It's 
 
 A fit depends only on the risk sets. So it's the same, with the same warnings, whether a case comes as one span or in adjoining pieces with the same factors, such as a row for each month. Nor does any estimate or trend change if you add spans that are at risk at no event of their own stratum. The one exception is the `:kaplan_meier` time scale, which pools the strata. A stratum with no events, or any span that's only at risk at another stratum's events, may still move that scale, and so the tests of steadiness on it. Those same spans may bring or lift its refusal, which is described below.
 
-An event at the very time that its span starts is refused. A case may have several events, each ending a span, but they count as independent. If some cases are prone to repeats, the intervals and p-values will look surer than they should.
+An event at the very time that its span starts is refused. A case may have several events, each ending a span, but they count as independent unless you name the cases. Without names, if some cases are prone to repeats, the intervals and p-values will look surer than they should.
+
+## Named cases
+A span may name its `case`, as in `Span { stop: 3.0, outcome: :event, factors: [3.0], case: "pump 7" }`. Names are compared exactly, and an empty one is no name. Name every span or none, or the fit fails as `:mixed_naming`, with the first span that differs from span 0.
+
+Two spans of one case in one stratum may not share a stretch of time, so a duplicated row is caught. The fit fails as `:overlap`, with the name, the first listed span that overlaps an earlier one, and the first that it overlaps. Adjoining spans, gaps and spans of no length are fine. So is overlap across strata, such as one for each kind of failure, and that's still one case. Bad options, factor names and spans are reported first, then mixed naming, then overlaps, then the other refusals.
+
+`model.cases` lists each case once, in order of first appearance, with its `name` and its `pulls`, one for each factor. A pull is how fast the coefficient moves as that case's weight rises from 1, over all its spans and strata (its dfbeta), by the chosen handling of ties. It's none for an infinite or redundant effect, and beside those it goes by the finite effects' own risk sets. A case in no risk set has pulls of 0.
+
+Names change no multiplier, survival or flag. Each measure of uncertainty is the more cautious of the unnamed one and one that goes by cases, and drifts, warnings and the summary follow it:
+
+| Figure | By cases |
+|-|-|
+| A standard error, with its interval and p-value | The root of the sum of the squared pulls. |
+| The variance at each step of a curve or path | The sum of the cases' squared pulls on its cumulative hazard, through both baseline and coefficients. |
+| The variance of a trend's score, or of one side of a reversal's | The sum of the squares of the cases' shares of it. The score and the trend's `change` stay the same. |
+| `overall` and `overall_trend` | The robust score statistic, with the same degrees of freedom. |
+
+In 400 simulated fleets of 150 machines of differing proneness, the 95% interval missed 147 times without names and 16 with them, and a steady effect was warned about 153 and 24 times. There are two limits:
+- **Few cases, or a factor that few have, can still look too sure.** The sums of squares aren't centered or corrected for small samples, and no fit is refused for having few cases. Few cases can also hide a real drift, since a chi-square by cases is never above their number.
+- **With repeats, a curve describes a case of average proneness.** It isn't the share of a mixed fleet that will last, and its interval doesn't cover how much cases differ.
 
 ## The model
 | Name | What it gives |
 |-|-|
 | `effects` | Each factor's `name`, `estimate` and `trend`. |
+| `cases` | Each named case's `name` and `pulls`. It's empty without names. |
 | `warnings()` | A sentence for each effect that's infinite, redundant or not known to hold steady, and one for a change that can't be put down to any single effect. |
-| `summary()` | A table of the effects, followed by the warnings. |
+| `summary()` | A table of the effects, followed by the number of named cases, if any, and the warnings. |
 | `survival(factors, stratum)` | A new case's curve, with `at(time)`, `median()` and `steps`. |
 | `survival_along(periods)` | The same for a case whose factors will change, or that has already lasted a while. |
-| `overall`, `log_likelihood` | The likelihood ratio test of all the factors, and the log partial likelihood. |
+| `overall`, `log_likelihood` | The likelihood ratio test of all the factors (or the test by cases, if that's more cautious), and the log partial likelihood. |
 | `overall_trend` | A test of whether any effect changes over time. |
 
 An `estimate` is one of these:
@@ -87,6 +108,8 @@ The `:kaplan_meier` scale stands still once nearly all of the early cases have e
 
 A million spans with 10 factors take 10 to 15 seconds and about 700 MB, as measured by bench/main.stet. Each effect that drifts adds up to about half as much again, so they take five times as long if all do.
 
+With names, they take about twice as long and up to 2 GB. A whole curve takes about twice as long too. A path takes about a second however many periods it has, and up to about 40 ms more each time that it changes stratum. Names cost most where they keep rows from being joined: a million adjoining rows with few changes of factors, each named as a case of its own, take 6 seconds instead of 1.
+
 ## What's proved
 Each proof is about the calls that return. None says that sound data can be fitted, which is only tested.
 
@@ -100,12 +123,14 @@ Each proof is about the calls that return. None says that sound data can be fitt
 **Effects and warnings**
 - `fit` reports each factor under its own name, and as the search for infinite and redundant effects found it. A flagged effect has no multiplier, interval or trend. The search itself is only tested.
 - A finite effect's coefficient and standard error are finite numbers. That's checked on every fit, which fails otherwise.
+- Each named case is listed once, and no others are. It has a pull on each finite effect, and on no other. The list's order and the pulls' values are only tested.
 - `warnings()` has a sentence for each effect that's infinite, redundant, drifting or without a trend. It starts with the effect's name, and says which way it runs or drifts. Whenever `overall_trend` is significant, there's a sentence about change over time, which is that some effect changes if no single trend is significant. There are no others. That the summary repeats them is only tested.
 - A trend is `:steady` exactly when its p-value isn't below the significance.
 - The stages hold each event time exactly once, and neither a refit nor holding an effect steady changes a stage's times.
 
 **Bad data and predictions**
-- `fit` never succeeds with a bad span, a repeated name, or a confidence or significance that's out of range. If the names and options are good, the first bad span is refused by its position. The checks on the names and options refuse only bad ones, and give a repeated name's position. The check on the spans passes exactly when each is well formed and at least one has an event.
+- `fit` never succeeds with a bad span, a repeated name, or a confidence or significance that's out of range. If the names and options are good, the first bad span is refused by its position. The checks on the names and options refuse only bad ones, and give a repeated name's position. The checks on the spans pass exactly when each is well formed, all or none are named, no named case overlaps itself, and at least one has an event.
+- `fit` never succeeds with mixed naming, or with two spans of one named case in one stratum that share a stretch of time. If the options, factor names and spans are good, mixed naming is refused by its first position, and otherwise an overlap by its name and the two positions described above.
 - A curve gives no survival before its stratum's first entry or after its last exit. Along several periods, that holds for each one, and the curve covers just their times.
 - Cases are only taken as ordinary if they have more than half of the events in the tables that were searched, which is checked on every fit. One of them is at risk at each time that's noted for their curves to leave out. The rest is only tested: that those tables are the whole stratum's, which cases are comparable, that ordinary cases and such times are always found, and that a curve leaves out just those.
 
@@ -117,8 +142,10 @@ Each proof is about the calls that return. None says that sound data can be fitt
 - That the same risk sets are always joined into the same spans. So it's only tested that splitting spans changes no estimate, trend, warning or prediction, and that spans in no risk set change no estimate, trend or warning, even when effects drift strongly.
 - That no estimate or trend changes with a shift that a whole risk set shares, such as a season's, or with the factors of cases that an infinite effect sets aside.
 - Which predictions are given beside infinite and redundant effects, and their steps and figures, against a slow model on small samples.
+- Everything that goes by cases, including that it uses the same risk sets as the fit. The pulls on coefficients and curves are compared with refits at slightly different weights, and the tests with slow models.
+- That naming cases changes no multiplier, survival or flag, and never narrows an interval or lowers a p-value. And that splitting, reordering or renaming changes no figure by cases.
 - That no multiplier, interval or p-value is NaN, in any units.
 - That survival never rises or leaves 0 to 1, even beside infinite effects.
-- That drifts get the right name, and that a multiplier's interval and a drift warning are wrong about as often as they should be, even beside a related factor that drifts, and for factors that are rare or have long tails.
+- That drifts get the right name, and that a multiplier's interval and a drift warning are wrong about as often as they should be, even beside a related factor that drifts, for factors that are rare or have long tails, and for named machines that are prone to repeats.
 
 Indexes and sizes are checked at run time, and so is that each factor's origin and scale are finite, and its scale positive.

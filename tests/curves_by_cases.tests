@@ -36,6 +36,12 @@ test "a prototype's breakdown adds nothing to the others' curves, and its own is
   expect model.survival([1.0, 2.0, 1.0]) fails :not_estimable(_)
 }
 
+test "a new case that's comparable with everything gets a step at the prototype's breakdown too" {
+  curve = machines.by_wear_load_and_prototype().survival([1.0, 1e10, 0.0])
+  expect curve.steps[0].time == 0.5
+  expect_at(curve, 12.0, 1.0, 0.0, 1.0)  // Load's effect could go either way.
+}
+
 fn log_hazard(refit: Weighted, spans: [Span], path: [Period], time: F64) -> F64 {
   var hazard = 0.0
   for i, draw in refit.draws {

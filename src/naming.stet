@@ -42,7 +42,6 @@ fn find_overlap(spans: [Span]) -> Size? {
   // don't overlap, so the next can only overlap the latest of its own case and stratum.
   var found: Size = spans.size, latest = Map<(Text, Text), Size>()
   for done, id in by_start {
-    invariant every _, each in latest { each < spans.size }
     invariant found == spans.size
       or (found < spans.size and any j in 0..found { clash(spans[j], spans[found]) })
     invariant every a in by_start[..done] {

@@ -4,6 +4,7 @@ pub module
 
 import ./src/baselines { Baselines }
 import ./src/cases { Cases }
+import ./src/comparisons
 import ./src/curves
 import ./src/effects
 import ./src/inputs
@@ -45,6 +46,7 @@ pub type Survival = curves.Survival
 
 pub type FitProblem = problems.FitProblem
 pub type PredictionProblem = problems.PredictionProblem
+pub type ComparisonProblem = problems.ComparisonProblem
 pub type Flaw = spans.Flaw
 
 pub type Model {
@@ -205,6 +207,12 @@ fn effects_of(
 
     Effect { name: names[factor], estimate, trend }
   })
+}
+
+// What the first case's risk is as a multiple of the second's, in the same stratum at the same
+// time. If an effect in which they differ drifts, it's only an average.
+pub fn Model.compare(self, first: [F64], second: [F64]) -> Multiplier fails ComparisonProblem {
+  comparisons.compare(first, second, @effects, @baselines, @options.confidence)
 }
 
 // Predicts survival for a new case whose factors never change, from its stratum's first entry to

@@ -29,8 +29,8 @@ data Baseline {
 
 pub type Baselines {
   by_stratum: Map<Text, Baseline>,
-  units: Units,
-  peak: Point,
+  pub readonly units: Units,
+  pub readonly peak: Point,
   blind_spots: List<BlindSpot>,
   reach: F64,             // Of an interval, in standard errors.
   by_cases: CurvePulls?,  // It's none if the cases aren't named.

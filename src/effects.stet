@@ -16,7 +16,8 @@ pub type Estimate =
   // model is fitted without it.
   | redundant
 
-// What one more unit of a factor multiplies the risk by, which is also called the hazard ratio.
+// What one more unit of a factor multiplies the risk by, or what one case's risk is as a multiple
+// of another's. It's also called the hazard ratio.
 pub data Multiplier {
   value: F64,
   interval: Interval,
@@ -49,17 +50,19 @@ pub fn estimate_of(fate: Fate, coefficient: F64, standard_error: F64, confidence
   }
 
   match fate {
-    :finite => :finite(multiplier_of(coefficient, standard_error, confidence))
+    :finite => {
+      // These overflow if the factor's unit is tiny.
+      found = Multiplier.of(coefficient, standard_error, confidence)
+      :finite(found else fail FitProblem.ill_conditioned)
+    }
     :infinite(way) => :infinite(way)
     :redundant => :redundant
   }
 }
 
-fn multiplier_of(coefficient: F64, standard_error: F64, confidence: F64) -> Multiplier {
-  // These overflow if the factor's unit is tiny.
-  if not coefficient.is_finite() or not standard_error.is_finite() {
-    fail FitProblem.ill_conditioned
-  }
+// Returns none if the coefficient or its standard error has overflowed.
+pub fn Multiplier.of(coefficient: F64, standard_error: F64, confidence: F64) -> Multiplier? {
+  if not coefficient.is_finite() or not standard_error.is_finite() { return none }
 
   margin = statistics.normal_reach(confidence) * standard_error
   Multiplier {

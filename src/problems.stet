@@ -69,3 +69,16 @@ pub PredictionProblem is Shown {
     }
   }
 }
+
+pub type ComparisonProblem = bad_first(Flaw) | bad_second(Flaw) | not_estimable | too_extreme
+
+pub ComparisonProblem is Shown {
+  fn text(self) -> Text {
+    match self {
+      :bad_first(flaw) => "the first list {flaw.description}"
+      :bad_second(flaw) => "the second list {flaw.description}"
+      :not_estimable => "the ratio of the cases' risks depends on an infinite or redundant effect"
+      :too_extreme => "the cases are so far apart that their comparison overflows"
+    }
+  }
+}

@@ -7,3 +7,10 @@ test "a problem says where it is" {
   expect "{PredictionProblem.outside_follow_up(Interval { low: 0.0, high: 35.0 })}"
     == "the stratum was only watched from 0 to 35"
 }
+
+test "a refused comparison says which list is bad, and why" {
+  expect "{ComparisonProblem.bad_first(:factor_not_finite)}"
+    == "the first list has a factor that isn't a finite number"
+  expect "{ComparisonProblem.bad_second(:wrong_factor_count)}"
+    == "the second list doesn't have one value for each factor"
+}

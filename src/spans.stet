@@ -36,7 +36,7 @@ pub fn Span.split_at(self, time: F64) -> (Span, Span)? {
   (Span { ..self, stop: time, outcome: :censored }, Span { ..self, start: time })
 }
 
-// Why a span can't be used.
+// Why a span or a list of factors can't be used.
 pub table Flaw       | description: Str {
   time_not_finite    | "has a time that isn't a finite number"
   stops_before_start | "stops before it starts"
@@ -70,7 +70,14 @@ pub fn find_flaw(span: Span, factor_count: Size) -> Flaw? {
   if not span.start.is_finite() or not span.stop.is_finite() { return :time_not_finite }
   if span.stop < span.start { return :stops_before_start }
   if span.has_event_at(span.start) { return :event_at_start }
-  if span.factors.size != factor_count { return :wrong_factor_count }
-  if span.factors.any(value => not value.is_finite()) { return :factor_not_finite }
+  find_factor_flaw(span.factors, factor_count)
+}
+
+pub fn find_factor_flaw(factors: [F64], factor_count: Size) -> Flaw? {
+  claim (result is none)
+    == (factors.size == factor_count and factors.all(value => value.is_finite()))
+
+  if factors.size != factor_count { return :wrong_factor_count }
+  if factors.any(value => not value.is_finite()) { return :factor_not_finite }
   none
 }

@@ -35,6 +35,7 @@ pub fn more_cautious(by_events: ChiSquareTest, shares: Rows) -> ChiSquareTest {
 
 // How likely an estimate this far from 0 is, on either side, if the truth is 0.
 pub fn wald_p_value(estimate: F64, standard_error: F64) -> F64 {
+  if estimate == 0.0 { return 1.0 }  // Its standard error may be 0 too.
   chi_square_tail((estimate / standard_error).powi(2), 1)
 }
 

@@ -1,0 +1,88 @@
+// One case's risk as a multiple of another's.
+
+import ../cox { Model, Multiplier, Options, fit }
+import ./machines { by_wear_and_load, six, unnamed }
+import ./plans { Plan, by_plan, subscribers }
+import ./samples { multiplier }
+
+fn by_plus_and_pro(options: Options = Options {}) -> Model {
+  by_plan([:plus, :pro], subscribers([:plus, :pro]), options)
+}
+
+fn expect_figures(found: Multiplier, value: F64, standard_error: F64, low: F64, high: F64) {
+  expect found.value.is_near(value, 5e-4) and found.standard_error.is_near(standard_error, 5e-5)
+  expect found.interval.low.is_near(low, 5e-4) and found.interval.high.is_near(high, 5e-4)
+}
+
+fn expect_pro_against_plus(found: Multiplier) {
+  expect_figures(found, 5.851, 0.6669, 1.583, 21.622)
+  expect found.coefficient.is_near(1.7666, 5e-5) and found.p_value.is_near(0.0081, 5e-5)
+}
+
+fn expect_pro_against_basic(found: Multiplier) {
+  expect_figures(found, 9.185, 0.9170, 1.523, 55.412)
+  expect found.p_value.is_near(0.0156, 5e-5)
+}
+
+test "two plans are compared either way round, allowing for how their effects vary together" {
+  model = by_plus_and_pro()
+  expect_pro_against_plus(model.compare([0.0, 1.0], [1.0, 0.0]))
+
+  back = model.compare([1.0, 0.0], [0.0, 1.0])
+  expect back.value.is_near(0.1709, 5e-5) and back.standard_error.is_near(0.6669, 5e-5)
+  expect back.interval.low.is_near(0.0462, 5e-5) and back.interval.high.is_near(0.6316, 5e-5)
+  expect back.p_value.is_near(0.0081, 5e-5)
+}
+
+test "a plan against the one without a factor has its own effect's figures" {
+  model = by_plus_and_pro()
+  expect_pro_against_basic(model.compare([0.0, 1.0], [0.0, 0.0]))
+  expect_pro_against_basic(multiplier(model, 1))
+}
+
+test "it doesn't matter which plan goes without a factor" {
+  model = by_plan([:basic, :pro], subscribers([:basic, :pro]))
+  expect_pro_against_plus(model.compare([0.0, 1.0], [0.0, 0.0]))
+  expect_pro_against_basic(model.compare([0.0, 1.0], [1.0, 0.0]))
+}
+
+test "a comparison follows the fit's ties and confidence" {
+  model = by_plus_and_pro(Options { ties: :breslow, confidence: 0.8 })
+  found = model.compare([0.0, 1.0], [1.0, 0.0])
+  expect_figures(found, 5.307, 0.6582, 2.283, 12.336)
+  expect found.p_value.is_near(0.0112, 5e-5)
+}
+
+test "only the gap between two machines matters, and they needn't have been seen" {
+  model = by_wear_and_load(unnamed(six()))
+  light = each(1.0, 101.0)
+  worn = model.compare([1.0, light + 2.0], [0.0, light])
+  expect_figures(worn, 1.195, 0.7854, 0.256, 5.572)
+  expect worn.p_value.is_near(0.820, 5e-4)
+
+  loaded = model.compare([0.0, 3.5], [0.0, 1.0])
+  expect_figures(loaded, 0.521, 0.7311, 0.124, 2.184)
+  expect loaded.p_value.is_near(0.373, 5e-4)
+}
+
+test "a case has exactly its own risk" {
+  same = by_plus_and_pro().compare([0.0, 1.0], [0.0, 1.0])
+  expect same.value == 1.0 and same.interval.low == 1.0 and same.interval.high == 1.0
+  expect same.coefficient == 0.0 and same.standard_error == 0.0 and same.p_value == 1.0
+}
+
+test "a bad list is refused, and the first is checked first" {
+  model = by_plus_and_pro()
+  expect model.compare([0.0, 1.0], [1.0]) fails :bad_second(:wrong_factor_count)
+  expect model.compare([F64.nan(), 1.0], [1.0]) fails :bad_first(:factor_not_finite)
+  expect model.compare([0.0, 1.0], [F64.infinity(), 0.0]) fails :bad_second(:factor_not_finite)
+  expect model.compare([F64.nan(), 1.0, 0.0], []) fails :bad_first(:wrong_factor_count)
+}
+
+test "an infinite effect gives no multiplier, unless the cases are alike in it" {
+  model = fit(["worn", "load", "prototype"], unnamed(machines.six_and_a_prototype()))
+  expect model.compare([1.0, 3.0, 1.0], [0.0, 1.0, 0.0]) fails :not_estimable
+
+  both = each(0.0, 1.0)
+  expect_figures(model.compare([1.0, 3.0, both], [0.0, 1.0, both]), 1.195, 0.7854, 0.256, 5.572)
+}

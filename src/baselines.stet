@@ -32,8 +32,8 @@ pub type Baselines {
   pub readonly units: Units,
   pub readonly peak: Point,
   blind_spots: List<BlindSpot>,
-  reach: F64,             // Of an interval, in standard errors.
-  by_cases: CurvePulls?,  // It's none if the cases aren't named.
+  reach: F64,                          // Of an interval, in standard errors.
+  pub readonly by_cases: CurvePulls?,  // It's none if the cases aren't named.
 }
 
 pub fn Baselines.of(

@@ -5,7 +5,6 @@ import ./baselines { Baselines }
 import ./effects { Effect, Multiplier }
 import ./problems { ComparisonProblem }
 import ./spans { find_factor_flaw }
-import ./vectors
 
 pub fn compare(
   first: [F64],
@@ -27,6 +26,14 @@ pub fn compare(
 
   gap = List.filled_by(effects.size, i => (first[i] - second[i]) / fitted.units.scales[i])
   coefficient = math.dot(gap, fitted.peak.coefficients)
-  standard_error = vectors.length(fitted.peak.information.whiten(gap))
-  Multiplier.of(coefficient, standard_error, confidence) else fail ComparisonProblem.too_extreme
+  Multiplier.of(coefficient, standard_error(gap, fitted), confidence)
+    else fail ComparisonProblem.too_extreme
+}
+
+// Of the coefficients' sum over a gap. With names, it's the one by cases if that's more cautious.
+fn standard_error(gap: [F64], fitted: Baselines) -> F64 {
+  whitened = fitted.peak.information.whiten(gap)
+  by_events = math.dot(whitened, whitened)
+  by_cases = fitted.by_cases else return by_events.sqrt()
+  max(by_events, by_cases.variance_along(whitened)).sqrt()
 }

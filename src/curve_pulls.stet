@@ -71,6 +71,10 @@ pub fn CurvePulls.variances(self, rises: [Rise], is_one_period: Bool) -> List<F6
   @combine(rises, @follow(rises))
 }
 
+// The sum of the cases' squared pulls on a figure that only moves with the coefficients. Its
+// gradient has to be whitened by their information.
+pub fn CurvePulls.variance_along(self, gradient: [F64]) -> F64 { @squares.quadratic_form(gradient) }
+
 fn CurvePulls.combine(self, rises: [Rise], sums: [PullSums]) -> List<F64> {
   List.filled_by(rises.size, i => {
     gradient = rises[i].gradient

@@ -1,7 +1,10 @@
 // One case's risk as a multiple of another's.
 
-import ../cox { Model, Multiplier, Options, fit }
+import random
+import ../cox { Model, Multiplier, Options, Ties, fit }
 import ./machines { by_wear_and_load, six, unnamed }
+import ./plain
+import ./plain_weights { Nudged }
 import ./plans { Plan, by_plan, subscribers }
 import ./samples { multiplier }
 
@@ -63,6 +66,53 @@ test "only the gap between two machines matters, and they needn't have been seen
   loaded = model.compare([0.0, 3.5], [0.0, 1.0])
   expect_figures(loaded, 0.521, 0.7311, 0.124, 2.184)
   expect loaded.p_value.is_near(0.373, 5e-4)
+}
+
+test "named machines get the wider interval that goes by cases" {
+  model = by_wear_and_load(six())
+  worn = model.compare([1.0, 3.0], [0.0, 1.0])
+  expect_figures(worn, 1.195, 1.2184, 0.110, 13.020)
+  expect worn.p_value.is_near(0.884, 5e-4)
+
+  loaded = model.compare([0.0, 3.5], [0.0, 1.0])
+  expect_figures(loaded, 0.521, 0.9746, 0.077, 3.519)
+  expect loaded.p_value.is_near(0.504, 5e-4)
+}
+
+test "a comparison stays as it is if it would be surer by cases" {
+  var spans = subscribers([:plus, :pro])
+  for id, edit span in spans { span.case = "subscriber {id}" }
+  model = by_plan([:plus, :pro], spans)
+  expect_pro_against_plus(model.compare([0.0, 1.0], [1.0, 0.0]))
+
+  pulls = model.cases.filter_map(case => (try case.pulls[1]) - (try case.pulls[0]))
+  expect pulls.sum(pull => pull * pull).sqrt().is_near(0.5940, 5e-5)
+}
+
+test "a comparison has the textbook figures, and each case's pull on it is as refits say" (
+  seed: Int,
+) {
+  var rng = random.new(seed)
+  spans = machines.drawn(edit rng, 10)
+  options = Options { ties: Ties.all[rng.below(2)] }
+  (first, second) = (List.filled_by(2, _ => rng.normal()), List.filled_by(2, _ => rng.normal()))
+  gap = [0, 1].map(a => first[a] - second[a])
+
+  peak = plain.pulled_peak(spans, options.ties)
+  solved = plain.solve(peak.information, gap)
+  by_events = plain.total(2, a => gap[a] * solved[a]).sqrt()
+  found = by_wear_and_load(unnamed(spans), options).compare(first, second)
+  expect found.value.ln().is_near(plain.risk(gap, peak.coefficients).ln(), 1e-6)
+  expect found.standard_error.is_near(by_events, 1e-6)
+
+  model = by_wear_and_load(samples.in_pieces(spans, seed), options)
+  pulls = model.cases.map(case => {
+    nudged = Nudged.of(spans, case.name, peak.coefficients, options.ties)
+    nudged.pull_on(refit => plain.risk(gap, refit.coefficients).ln())
+  })
+
+  by_cases = pulls.sum(pull => pull * pull).sqrt()
+  expect model.compare(first, second).standard_error.is_near(max(by_events, by_cases), 1e-6)
 }
 
 test "a case has exactly its own risk" {

@@ -5,6 +5,8 @@ import ./baselines { Baselines }
 import ./effects { Effect, Multiplier }
 import ./problems { ComparisonProblem }
 import ./spans { find_factor_flaw }
+import ./statistics
+import ./units { Units }
 
 pub fn compare(
   first: [F64],
@@ -24,10 +26,32 @@ pub fn compare(
     }
   }
 
-  gap = List.filled_by(effects.size, i => (first[i] - second[i]) / fitted.units.scales[i])
-  coefficient = math.dot(gap, fitted.peak.coefficients)
-  Multiplier.of(coefficient, standard_error(gap, fitted), confidence)
+  gap = Gap.between(first, second, fitted.units)
+  coefficient = math.dot(gap.shape, fitted.peak.coefficients)
+  error = standard_error(gap.shape, fitted)
+  found = Multiplier.of(coefficient.ldexp(gap.power), error.ldexp(gap.power), confidence)
     else fail ComparisonProblem.too_extreme
+
+  // A tiny gap's figures may have lost their digits, but its size doesn't change the p-value.
+  Multiplier { ..found, p_value: statistics.wald_p_value(coefficient, error) }
+}
+
+// One case's factors less another's, in the fit's units, as `shape` times 2 to the `power`. The
+// shape's largest part is about 1, so that it can be squared however near or far the cases are.
+data Gap { shape: List<F64>, power: Int }
+
+// This doesn't go by the strata's origins, since they cancel and would only add rounding.
+fn Gap.between(first: [F64], second: [F64], units: Units) -> Gap {
+  parts = List.filled_by(first.size, factor => {
+    (difference, above) = (first[factor] - second[factor]).frexp()
+    if not difference.is_finite() { fail ComparisonProblem.too_extreme }
+
+    (scale, below) = units.scales[factor].frexp()
+    (difference / scale, above - below)
+  })
+
+  power = parts.filter(((fraction, _)) => fraction != 0.0).map(((_, own)) => own).max() else 0
+  Gap { shape: parts.map(((fraction, own)) => fraction.ldexp(own - power)), power }
 }
 
 // Of the coefficients' sum over a gap. With names, it's the one by cases if that's more cautious.

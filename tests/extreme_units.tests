@@ -90,3 +90,28 @@ test "in any units, a fit has the same p-values and no NaN, unless a figure is t
     }
   }
 }
+
+test "a comparison is the same in any units, and one more unit is the factor's own effect" {
+  units: List<F64> = [each(1e-308, 1.0, 1e300), each(2.3e-309, 1e-160, 1e307)]
+  model = machines.by_wear_and_load(in_units(machines.six(), units))
+  found = model.compare([units[0], 3.0 * units[1]], [0.0, units[1]])
+  expect found.value.is_near(1.195, 5e-4) and found.standard_error.is_near(1.2184, 5e-5)
+
+  (own, one_more) = (multiplier(model, 1), model.compare([5.0, 1.0], [5.0, 0.0]))
+  expect (one_more.coefficient / own.coefficient).is_near(1.0, 1e-12)
+  expect (one_more.standard_error / own.standard_error).is_near(1.0, 1e-12)
+  expect one_more.p_value.is_near(own.p_value, 1e-12)
+}
+
+test "cases that are very near or far have the same p-value, and no NaN" {
+  model = machines.by_wear_and_load(machines.six())
+  found = model.compare([0.0, each(5e-324, 1e-200, 1e200, -1e308)], [0.0, 0.0])
+  expect found.p_value.is_near(multiplier(model, 1).p_value, 1e-12)
+  expect found.interval.low <= found.value <= found.interval.high
+}
+
+test "a comparison that's too large to hold is refused" {
+  model = machines.by_wear_and_load(in_units(machines.six(), [1e-300, 1.0]))
+  expect model.compare([1e10, 0.0], [0.0, 0.0]) fails :too_extreme
+  expect model.compare([0.0, 1e308], [0.0, -1e308]) fails :too_extreme
+}

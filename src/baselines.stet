@@ -31,7 +31,7 @@ pub type Baselines {
   by_stratum: Map<Text, Baseline>,
   pub readonly units: Units,
   pub readonly peak: Point,
-  blind_spots: List<BlindSpot>,
+  pub readonly blind_spots: List<BlindSpot>,
   reach: F64,                          // Of an interval, in standard errors.
   pub readonly by_cases: CurvePulls?,  // It's none if the cases aren't named.
 }

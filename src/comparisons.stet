@@ -4,9 +4,11 @@ import math
 import ./baselines { Baselines }
 import ./effects { Effect, Multiplier }
 import ./problems { ComparisonProblem }
+import ./redundancy
 import ./spans { find_factor_flaw }
 import ./statistics
 import ./units { Units }
+import ./vectors
 
 pub fn compare(
   first: [F64],
@@ -20,13 +22,15 @@ pub fn compare(
     fail ComparisonProblem.bad_second(flaw)
   }
 
-  for factor, effect in effects {
-    if first[factor] != second[factor] and effect.estimate is not :finite(_) {
-      fail ComparisonProblem.not_estimable
-    }
+  if hangs_on_one_flag(first, second, effects) { fail ComparisonProblem.not_estimable }
+
+  // The data may fix a gap between flagged factors, as for two groups that are both infinitely
+  // worse than a third. Then any of the best coefficients give the same sum, so the peak's will do.
+  gap = Gap.between(first, second, fitted.units)
+  if not redundancy.are_comparable(gap.shape, vectors.zeros(effects.size), fitted.blind_spots) {
+    fail ComparisonProblem.not_estimable
   }
 
-  gap = Gap.between(first, second, fitted.units)
   coefficient = math.dot(gap.shape, fitted.peak.coefficients)
   error = standard_error(gap.shape, fitted)
   found = Multiplier.of(coefficient.ldexp(gap.power), error.ldexp(gap.power), confidence)
@@ -34,6 +38,22 @@ pub fn compare(
 
   // A tiny gap's figures may have lost their digits, but its size doesn't change the p-value.
   Multiplier { ..found, p_value: statistics.wald_p_value(coefficient, error) }
+}
+
+// Whether the cases differ in one flagged factor, and in nothing that could make up for it. Finite
+// factors can only do that for a redundant one. This goes by the flags, so rounding can't hide it.
+fn hangs_on_one_flag(first: [F64], second: [F64], effects: [Effect]) -> Bool {
+  var finite = 0, infinite = 0, redundant = 0
+  for factor, effect in effects {
+    if first[factor] == second[factor] { continue }
+    match effect.estimate {
+      :finite(_) => finite += 1
+      :infinite(_) => infinite += 1
+      :redundant => redundant += 1
+    }
+  }
+
+  infinite + redundant == 1 and (infinite == 1 or finite == 0)
 }
 
 // One case's factors less another's, in the fit's units, as `shape` times 2 to the `power`. The

@@ -5,8 +5,8 @@ import ../cox { Model, Multiplier, Options, Ties, fit }
 import ./machines { by_wear_and_load, six, unnamed }
 import ./plain
 import ./plain_weights { Nudged }
-import ./plans { Plan, by_plan, subscribers }
-import ./samples { multiplier }
+import ./plans { Plan, by_plan, on_plan, subscribers }
+import ./samples { censored, multiplier }
 
 fn by_plus_and_pro(options: Options = Options {}) -> Model {
   by_plan([:plus, :pro], subscribers([:plus, :pro]), options)
@@ -131,8 +131,37 @@ test "a bad list is refused, and the first is checked first" {
 
 test "an infinite effect gives no multiplier, unless the cases are alike in it" {
   model = fit(["worn", "load", "prototype"], unnamed(machines.six_and_a_prototype()))
-  expect model.compare([1.0, 3.0, 1.0], [0.0, 1.0, 0.0]) fails :not_estimable
+  (load, prototype) = (each(3.0, 1e12), each(1.0, 1e-12))
+  expect model.compare([1.0, load, prototype], [0.0, 1.0, 0.0]) fails :not_estimable
 
   both = each(0.0, 1.0)
   expect_figures(model.compare([1.0, 3.0, both], [0.0, 1.0, both]), 1.195, 0.7854, 0.256, 5.572)
+}
+
+test "two plans that are infinitely worse than a third are still compared with each other" {
+  coded: List<Plan> = each([:plus, :pro], [:basic, :pro], [:basic, :plus])
+  (basic, plus, pro) =
+    (Plan.basic.factors(coded), Plan.plus.factors(coded), Plan.pro.factors(coded))
+  model = by_plan(coded, on_plan(:plus, coded) + on_plan(:pro, coded) + [censored(12.0, basic)])
+  expected = multiplier(by_plan([:pro], on_plan(:plus, [:pro]) + on_plan(:pro, [:pro])), 0)
+  samples.expect_same_multipliers(model.compare(pro, plus), expected)
+  expect model.compare(pro, basic) fails :not_estimable
+  expect model.compare(basic, plus) fails :not_estimable
+}
+
+test "with a factor for every plan, the one that's redundant is compared too" {
+  model = by_plan(Plan.all, subscribers(Plan.all))
+  expect model.effects[2].estimate == :redundant
+  expect_pro_against_plus(model.compare([0.0, 0.0, 1.0], [0.0, 1.0, 0.0]))
+  expect_pro_against_basic(model.compare([0.0, 0.0, 1.0], [1.0, 0.0, 0.0]))
+  expect model.compare([0.0, 0.0, 1.0], [0.0, 0.0, 0.0]) fails :not_estimable
+}
+
+// With basic and plus, this is one more unit of a finite effect, which is really basic against
+// plus.
+test "a plan that nobody was on isn't compared, even if it's the one without a factor" {
+  coded: List<Plan> = each([:plus, :pro], [:basic, :plus])
+  model = by_plan(coded, on_plan(:basic, coded) + on_plan(:plus, coded))
+  expect model.effects[0].estimate is :finite(_) and model.effects[1].estimate == :redundant
+  expect model.compare(Plan.basic.factors(coded), Plan.pro.factors(coded)) fails :not_estimable
 }

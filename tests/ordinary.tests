@@ -1,5 +1,5 @@
-// Predictions beside infinite and redundant effects, against a slow model of which ones are given
-// and what they say. The model calls none of the package's code.
+// Predictions and comparisons beside infinite and redundant effects, against a slow model of which
+// ones are given and what they say. The model calls none of the package's code.
 
 import random
 import ../cox { Model, Options, Period, Span, Survival, Ties, fit }
@@ -185,6 +185,38 @@ test "with names, the pulls and the intervals are the slow model's too" (seed: I
       found = model.cases[case].pulls[factor]
       expect (found is none) == (effect.multiplier() is none)
       if found is some(pull) { expect pull.is_near(expected, 1e-5) }
+    }
+  }
+}
+
+fn Study.expect_comparison(self, model: Model, first: [F64], second: [F64]) {
+  if not @are_comparable(first, second) {
+    expect model.compare(first, second) fails :not_estimable
+    return
+  }
+
+  gap = [0, 1, 2].map(a => first[a] - second[a])
+  solved = plain.solve(@peak.information, gap)
+  var variance = total(3, a => gap[a] * solved[a])
+  if @spans[0].case != "" {
+    variance = max(variance, @pulls(solved).sum(pull => pull * pull))
+  }
+
+  found = model.compare(first, second)
+  expect found.coefficient.is_near(total(3, a => gap[a] * @peak.coefficients[a]), 1e-5)
+  expect found.standard_error.is_near(variance.sqrt(), 1e-5)
+}
+
+test "two cases are compared or refused as the slow model says, with or without names" (seed: Int) {
+  var rng = random.new(seed)
+  unnamed = tiny.sample(edit rng)
+  ties = Ties.all[rng.below(2)]
+  for spans in [unnamed, machines.named_with_copies(unnamed, 1 + rng.below(6))] {
+    study = Study.of(spans, ties)
+    model = fit(["a", "b", "c"], spans, Options { ties })
+    for cell in 0..27 {
+      first: List<F64> = [F64(cell / 9), F64(cell / 3 % 3), F64(cell % 3)]
+      study.expect_comparison(model, first, spans[rng.below(spans.size)].factors)
     }
   }
 }

@@ -94,6 +94,14 @@ pub fn expect_same_trends(a: Model, b: Model) {
   }
 }
 
+// The figures agree to a millionth of a standard error.
+pub fn expect_same_multipliers(found: Multiplier, expected: Multiplier) {
+  margin = 1e-6 * expected.standard_error
+  expect found.coefficient.is_near(expected.coefficient, margin)
+  expect found.standard_error.is_near(expected.standard_error, margin)
+  expect found.p_value.is_near(expected.p_value, 1e-6)
+}
+
 pub fn expect_same_curves(a: Curve, b: Curve) {
   expect a.steps.map(step => step.time) == b.steps.map(step => step.time)
   for i, step in a.steps {

@@ -15,7 +15,7 @@ import ./src/preparing
 import ./src/problems
 import ./src/reports
 import ./src/runaways { Fate, Limit }
-import ./src/spans { is_sound }
+import ./src/spans { are_sound_factors, is_factor_flaw, is_sound }
 import ./src/stages { History }
 import ./src/statistics
 import ./src/timelines { Timeline }
@@ -212,6 +212,27 @@ fn effects_of(
 // What the first case's risk is as a multiple of the second's, in the same stratum at the same
 // time. If an effect in which they differ drifts, it's only an average.
 pub fn Model.compare(self, first: [F64], second: [F64]) -> Multiplier fails ComparisonProblem {
+  spec is_first_sound = are_sound_factors(first, @effects.size)
+  spec is_second_sound = are_sound_factors(second, @effects.size)
+
+  // Just the bad lists are refused as such, each for its own flaw, and the first comes first.
+  claim (fails ComparisonProblem.bad_first(_)) == not is_first_sound
+  claim (fails ComparisonProblem.bad_second(_)) == (is_first_sound and not is_second_sound)
+  claim if fails ComparisonProblem.bad_first(flaw) { is_factor_flaw(flaw, first, @effects.size) }
+  claim if fails ComparisonProblem.bad_second(flaw) { is_factor_flaw(flaw, second, @effects.size) }
+
+  // An infinite or redundant effect can't be given an interval by comparing cases that differ in
+  // just its factor.
+  claim if succeeds {
+    every factor, effect in @effects {
+      if comparisons.differ_only_in(first, second, factor) { effect.estimate is :finite(_) }
+    }
+  }
+
+  claim if succeeds {
+    result.coefficient.is_finite() and result.standard_error.is_finite()
+  }
+
   comparisons.compare(first, second, @effects, @baselines, @options.confidence)
 }
 

@@ -43,8 +43,20 @@ pub fn compare(
 // Whether the cases differ in one flagged factor, and in nothing that could make up for it. Finite
 // factors can only do that for a redundant one. This goes by the flags, so rounding can't hide it.
 fn hangs_on_one_flag(first: [F64], second: [F64], effects: [Effect]) -> Bool {
+  claim every lone, effect in effects {
+    if differ_only_in(first, second, lone) { result == (effect.estimate is not :finite(_)) }
+  }
+
   var finite = 0, infinite = 0, redundant = 0
   for factor, effect in effects {
+    invariant every lone, own in effects {
+      if differ_only_in(first, second, lone) {
+        finite == Int(lone < factor and own.estimate is :finite(_))
+          and infinite == Int(lone < factor and own.estimate is :infinite(_))
+          and redundant == Int(lone < factor and own.estimate is :redundant)
+      }
+    }
+
     if first[factor] == second[factor] { continue }
     match effect.estimate {
       :finite(_) => finite += 1
@@ -80,4 +92,9 @@ fn standard_error(gap: [F64], fitted: Baselines) -> F64 {
   by_events = math.dot(whitened, whitened)
   by_cases = fitted.by_cases else return by_events.sqrt()
   max(by_events, by_cases.variance_along(whitened)).sqrt()
+}
+
+pub spec fn differ_only_in(first: [F64], second: [F64], factor: Int) -> Bool {
+  first.size == second.size
+    and every i in 0..first.size { (first[i] != second[i]) == (i == factor) }
 }

@@ -62,6 +62,16 @@ pub spec fn is_well_formed(span: Span) -> Bool {
     and has_finite_factors(span)
 }
 
+pub spec fn are_sound_factors(factors: [F64], factor_count: Int) -> Bool {
+  factors.size == factor_count and factors.all(value => value.is_finite())
+}
+
+// Whether this is what's wrong with a list of factors that isn't sound.
+pub spec fn is_factor_flaw(flaw: Flaw, factors: [F64], factor_count: Int) -> Bool {
+  flaw
+    == if factors.size != factor_count { Flaw.wrong_factor_count } else { Flaw.factor_not_finite }
+}
+
 pub spec fn has_finite_factors(span: Span) -> Bool { span.factors.all(value => value.is_finite()) }
 
 pub fn find_flaw(span: Span, factor_count: Size) -> Flaw? {
@@ -74,8 +84,8 @@ pub fn find_flaw(span: Span, factor_count: Size) -> Flaw? {
 }
 
 pub fn find_factor_flaw(factors: [F64], factor_count: Size) -> Flaw? {
-  claim (result is none)
-    == (factors.size == factor_count and factors.all(value => value.is_finite()))
+  claim (result is none) == are_sound_factors(factors, factor_count)
+  claim if result is some(flaw) { is_factor_flaw(flaw, factors, factor_count) }
 
   if factors.size != factor_count { return :wrong_factor_count }
   if factors.any(value => not value.is_finite()) { return :factor_not_finite }

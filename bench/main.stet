@@ -60,6 +60,13 @@ fn time_predictions(model: Model) {
   Console.print("a path of {path.size} periods: {Clock.monotonic() - path_began}")
 }
 
+fn time_comparisons(model: Model) {
+  usual = List.filled(model.effects.size, 0.0)
+  began = Clock.monotonic()
+  for i in 0..100_000 { _ = model.compare(usual.map(_ => F64(i)), usual) }
+  Console.print("100,000 comparisons: {Clock.monotonic() - began}")
+}
+
 fn main() -> u8 {
   args = Env.args()
   are_named = args is [_, _, _, "named"]
@@ -75,6 +82,7 @@ fn main() -> u8 {
   model = cox.fit(List.filled_by(factor_count, factor => "x{factor}"), spans)
   Console.print("{spans.size} spans with {factor_count} factors: {Clock.monotonic() - began}")
   time_predictions(model)
+  time_comparisons(model)
 
   for factor, effect in model.effects {
     is_found = effect.multiplier() is some(found)

@@ -45,4 +45,5 @@
 - The owner accepts the time taken by adjoining rows that are each named as a case.
 - A comparison is refused if a list doesn't have one finite number for each factor. The first list is checked first, and a list's length before its values.
 - A comparison is refused if it depends on an infinite or redundant effect, and doesn't say which way it would run. It's given if the data fixes it, even when the factors in which the cases differ are flagged.
-- A case against itself is exactly 1, with a standard error of 0 and a p-value of 1.
+- In a comparison, a gap along an infinite or redundant effect passes for rounding if it's less than about 1e-9 of the cases' whole gap, in the factors' typical spreads. It never does if they differ in just one flagged factor, and that's infinite or is their only difference. Cases less than about a millionth of a spread apart may be refused, if their own rounding breaks a redundant factor's relation.
+- A comparison's value or interval may overflow to infinity or 0, as an effect's may.

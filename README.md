@@ -1,5 +1,5 @@
 # cox
-Finds which factors bring an event sooner, such as a breakdown or a canceled subscription, even though many cases haven't ended yet. It fits Cox proportional hazards models with strata, tied times, late entry and factors that change. You get risk multipliers with intervals, a test of whether each effect holds steady, and predicted survival for new cases.
+Finds which factors bring an event sooner, such as a breakdown or a canceled subscription, even though many cases haven't ended yet. It fits Cox proportional hazards models with strata, tied times, late entry and factors that change. You get risk multipliers with intervals, a test of whether each effect holds steady, comparisons of one case with another, and predicted survival for new cases.
 
 Add it to your program with `stet add PATH/TO/THIS/FOLDER stats/cox`.
 
@@ -51,12 +51,13 @@ Names change no multiplier, survival or flag. Each measure of uncertainty is the
 | Figure | By cases |
 |-|-|
 | A standard error, with its interval and p-value | The root of the sum of the squared pulls. |
+| A comparison's standard error | The root of the sum of the cases' squared pulls on its coefficient. |
 | The variance at each step of a curve or path | The sum of the cases' squared pulls on its cumulative hazard, through both baseline and coefficients. |
 | The variance of a trend's score, or of one side of a reversal's | The sum of the squares of the cases' shares of it. The score and the trend's `change` stay the same. |
 | `overall` and `overall_trend` | The robust score statistic, with the same degrees of freedom. |
 
 In 400 simulated fleets of 150 machines of differing proneness, the 95% interval missed 147 times without names and 16 with them, and a steady effect was warned about 153 and 24 times. There are two limits:
-- **Few cases, or a factor that few have, can still look too sure.** The sums of squares aren't centered or corrected for small samples, and no fit is refused for having few cases. Few cases can also hide a real drift, since a chi-square by cases is never above their number.
+- **Few cases, or a factor that few have, can still look too sure.** The sums of squares aren't centered or corrected for small samples, and no fit is refused for having few cases. Few cases can also hide a real drift, since a chi-square by cases is never above their number. So at the default significance, three named cases or fewer can't show a drift: every trend is steady, with no warning.
 - **With repeats, a curve describes a case of average proneness.** It isn't the share of a mixed fleet that will last, and its interval doesn't cover how much cases differ.
 
 ## The model
@@ -66,6 +67,7 @@ In 400 simulated fleets of 150 machines of differing proneness, the 95% interval
 | `cases` | Each named case's `name` and `pulls`. It's empty without names. |
 | `warnings()` | A sentence for each effect that's infinite, redundant or not known to hold steady, and one for a change that can't be put down to any single effect. |
 | `summary()` | A table of the effects, followed by the number of named cases, if any, and the warnings. |
+| `compare(first, second)` | What one case's risk is as a multiple of another's. See Comparing two cases. |
 | `survival(factors, stratum)` | A new case's curve, with `at(time)`, `median()` and `steps`. |
 | `survival_along(periods)` | The same for a case whose factors will change, or that has already lasted a while. |
 | `overall`, `log_likelihood` | The likelihood ratio test of all the factors (or the test by cases, if that's more cautious), and the log partial likelihood. |
@@ -80,7 +82,7 @@ A `trend` has a `p_value`, and a `drift` of `:steady`, `:fades`, `:grows` or `:r
 
 When factors nearly always go together, the data may not say which of them is changing. If `overall_trend` is significant and no single effect is found to drift, each stays `:steady`, and the warnings and the summary end with "some effect changes over time, but the data can't say which". That sentence is left out once any effect is found to drift, so a second change among such factors can go unmentioned.
 
-`fit` fails with a `FitProblem` and a prediction with a `PredictionProblem`, and each prints as a sentence. A prediction that depends on an infinite effect is refused, since it would promise certain survival or certain failure.
+`fit` fails with a `FitProblem`, a prediction with a `PredictionProblem` and a comparison with a `ComparisonProblem`, and each prints as a sentence. A prediction that depends on an infinite effect is refused, since it would promise certain survival or certain failure.
 
 A rare group that all ended first doesn't cost the other cases their curves. Two cases are *comparable* if the ratio of their risks depends on no infinite or redundant effect. A new case is *ordinary* in a stratum if cases comparable with it have more than half of that stratum's events. An event of a case that isn't comparable with it then adds no hazard, uncertainty or step to its curve, provided that one that is comparable was at risk at that event. If none was, or if the new case isn't ordinary, the prediction is refused at that time. Each period of a path goes by its own factors and stratum.
 
@@ -110,6 +112,25 @@ A million spans with 10 factors take 10 to 15 seconds and about 700 MB, as measu
 
 With names, they take about twice as long and up to 2 GB. A whole curve takes about twice as long too. A path takes about a second however many periods it has, and up to about 40 ms more each time that it changes stratum. Names cost most where they keep rows from being joined: a million adjoining rows with few changes of factors, each named as a case of its own, take 6 seconds instead of 1.
 
+## Comparing two cases
+`model.compare(first, second)` takes the factors of any two cases, seen or not, which are taken to be in the same stratum at the same time. It returns the first's risk as a multiple of the second's, as a `Multiplier`.
+
+```stet
+model = cox.fit(["plus", "pro"], spans)
+found = model.compare([0.0, 1.0], [1.0, 0.0])  // Pro against plus.
+Console.print("{found.value} ({found.interval.low} to {found.interval.high})")
+```
+
+Its `coefficient` is the sum of the fit's coefficients, each times the first case's value less the second's. Its `standard_error` allows for how those vary together, and its `value`, `interval` and `p_value` follow as an effect's do, at the fit's confidence. A case against itself is exactly 1, with a p-value of 1. It has no trend, and **it's only an average if an effect drifts**, so check `warnings()` too. It takes a few microseconds with 10 factors, however many spans or named cases there were.
+
+| It fails as | When |
+|-|-|
+| `:bad_first(flaw)`, `:bad_second(flaw)` | That list doesn't have one finite number for each factor. The first is checked first. |
+| `:not_estimable` | The ratio depends on an infinite or redundant effect, so the data doesn't fix it. `effects` says which those are. |
+| `:too_extreme` | A difference, the coefficient or its standard error is too large to hold in a float. |
+
+Cases may differ in flagged factors and still be compared. If nobody on the basic plan canceled, plus and pro are both infinite, but pro against plus is given. If every plan has a factor, the last is redundant, but any two plans are compared. Cases that break the relation which made a factor redundant are refused, even if they only differ in a finite factor. So one more degree Celsius is refused if Fahrenheit is a factor too, and stays the same.
+
 ## What's proved
 Each proof is about the calls that return. None says that sound data can be fitted, which is only tested.
 
@@ -134,6 +155,11 @@ Each proof is about the calls that return. None says that sound data can be fitt
 - A curve gives no survival before its stratum's first entry or after its last exit. Along several periods, that holds for each one, and the curve covers just their times.
 - Cases are only taken as ordinary if they have more than half of the events in the tables that were searched, which is checked on every fit. One of them is at risk at each time that's noted for their curves to leave out. The rest is only tested: that those tables are the whole stratum's, which cases are comparable, that ordinary cases and such times are always found, and that a curve leaves out just those.
 
+**Comparisons**
+- A list is refused as bad exactly when it doesn't have one finite number for each factor. The refusal says which list and why, and the first comes first.
+- Two cases that differ in just one factor get no multiplier if its effect is infinite or redundant. Which other comparisons are given is only tested.
+- A comparison's coefficient and standard error are finite numbers. That's checked on every call, which fails otherwise.
+
 ## What's only tested
 - All of the arithmetic. It's compared with slow textbook formulas, and with published results for two clinical trials.
 - How many stages there are, their refits, and each trend's figures and name, against a slow model of the whole method.
@@ -142,6 +168,8 @@ Each proof is about the calls that return. None says that sound data can be fitt
 - That the same risk sets are always joined into the same spans. So it's only tested that splitting spans changes no estimate, trend, warning or prediction, and that spans in no risk set change no estimate, trend or warning, even when effects drift strongly.
 - That no estimate or trend changes with a shift that a whole risk set shares, such as a season's, or with the factors of cases that an infinite effect sets aside.
 - Which predictions are given beside infinite and redundant effects, and their steps and figures, against a slow model on small samples.
+- A comparison's figures, and when it's refused beside infinite and redundant effects, against a slow model on small samples, with and without names.
+- That one more unit compares as the factor's effect says, that swapping the cases inverts a comparison, and that splitting spans or changing which value of a category goes without a factor changes none.
 - Everything that goes by cases, including that it uses the same risk sets as the fit. The pulls on coefficients and curves are compared with refits at slightly different weights, and the tests with slow models.
 - That naming cases changes no multiplier, survival or flag, and never narrows an interval or lowers a p-value. And that splitting, reordering or renaming changes no figure by cases.
 - That no multiplier, interval or p-value is NaN, in any units.

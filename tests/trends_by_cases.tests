@@ -28,6 +28,17 @@ test "two prone machines don't pass for a fading effect, once they're named" {
   expect after.warnings().is_empty()
 }
 
+// The owner accepts this limit.
+test "three named machines can't show a drift, however clear it is" {
+  early = List.filled_by(40, i => F64(i + 1))
+  spans = machine("A", [1.0], 0.0, early + [70.0], 100.0)
+    + machine("B", [0.0], 0.0, [20.0] + early.map(time => time + 50.0), 100.0)
+    + machine("C", [0.0], 0.0, early.map(time => time + 55.5), 100.0)
+
+  expect trend(fit(["worn"], unnamed(spans)), 0).p_value < 1e-6
+  expect fit(["worn"], spans).warnings().is_empty()
+}
+
 test "an effect doesn't reverse if one machine is all the evidence on a side" {
   var spans = List<Span>()
   for id in 0..80 {

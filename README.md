@@ -132,14 +132,16 @@ Its `coefficient` is the sum of the fit's coefficients, each times the first cas
 Cases may differ in flagged factors and still be compared. If nobody on the basic plan canceled, plus and pro are both infinite, but pro against plus is given. If every plan has a factor, the last is redundant, but any two plans are compared. Cases that break the relation which made a factor redundant are refused, even if they only differ in a finite factor. So one more degree Celsius is refused if Fahrenheit is a factor too, and stays the same.
 
 ## What's proved
-Each proof is about the calls that return. None says that sound data can be fitted, which is only tested.
+Each proof is about the calls that return. None says that sound data gets a fit, a curve or a comparison, or that a figure is right. That's only tested.
 
 **Risk sets**
-- The tables that a fit builds have the risk sets of the spans that it was given. Each stratum with an event has one table. At each of its event times, that table has just as many cases with any given factors at risk, and ending, as those spans do. This covers joining the spans, changing their units and grouping them by stratum. But it counts by the factors in their new units, so it's only tested that the change of units keeps different values apart.
+
+A risk set is the cases at risk at one event time, and a fit keeps each stratum's in a table. With names, the figures by cases are worked out from a second set of tables. That those match, and are summed rightly, is only tested.
+- Each stratum with an event has one table. At each of its event times, the table has the same cases at risk, and the same ones ending, as the spans that you gave. Cases are counted by their factors once those are rescaled, and it's only tested that rescaling keeps different values apart.
 - In a table, a span is listed exactly once at each event time after its start and up to its stop, and at no other. It's listed as ending only at its own event. The table has every event time, once and in order, and never mixes strata.
-- A walk over a table, or over a stage's part of it, visits each of those event times once and in order. Its sum then has each span that survives that time once, and no other. The proof goes by a record that the two small helpers in src/summaries.stet keep. That the record is true of their calls, and what's added up for each span, are only tested.
-- Splitting spans with `split_at`, reordering them and adding ones that are in no risk set change none of those counts, in the joined spans or in the tables. That the figures then come out the same is only tested.
-- An infinite effect divides the tables further. That loses no event, and puts no case at risk more often than before. Which rivals each event keeps is only tested.
+- A sum over a table, or over one stage of it, takes each event time once and in order. At each, it takes every span that lasts through that time once, and no other. The two small helpers that do the adding (src/summaries.stet), and what they add for each span, are only tested.
+- Splitting spans with `split_at`, reordering them and adding ones that are in no risk set change no risk set in the tables. That the figures then come out the same is only tested.
+- An infinite effect divides the tables further. That loses no event, and puts no case at risk more often than before. Which cases each event is then compared with is only tested.
 
 **Effects and warnings**
 - `fit` reports each factor under its own name, and as the search for infinite and redundant effects found it. A flagged effect has no multiplier, interval or trend. The search itself is only tested.
@@ -147,17 +149,17 @@ Each proof is about the calls that return. None says that sound data can be fitt
 - Each named case is listed once, and no others are. It has a pull on each finite effect, and on no other. The list's order and the pulls' values are only tested.
 - `warnings()` has a sentence for each effect that's infinite, redundant, drifting or without a trend. It starts with the effect's name, and says which way it runs or drifts. Whenever `overall_trend` is significant, there's a sentence about change over time, which is that some effect changes if no single trend is significant. There are no others. That the summary repeats them is only tested.
 - A trend is `:steady` exactly when its p-value isn't below the significance.
-- The stages hold each event time exactly once, and neither a refit nor holding an effect steady changes a stage's times.
+- In the test of steadiness, each event time is in exactly one stage, and stays there when the stages are refitted.
 
 **Bad data and predictions**
 - `fit` never succeeds with a bad span, a repeated name, or a confidence or significance that's out of range. If the names and options are good, the first bad span is refused by its position. The checks on the names and options refuse only bad ones, and give a repeated name's position. The checks on the spans pass exactly when each is well formed, all or none are named, no named case overlaps itself, and at least one has an event.
 - `fit` never succeeds with mixed naming, or with two spans of one named case in one stratum that share a stretch of time. If the options, factor names and spans are good, mixed naming is refused by its first position, and otherwise an overlap by its name and the two positions described above.
-- A curve gives no survival before its stratum's first entry or after its last exit. Along several periods, that holds for each one, and the curve covers just their times.
-- Cases are only taken as ordinary if they have more than half of the events in the tables that were searched, which is checked on every fit. One of them is at risk at each time that's noted for their curves to leave out. The rest is only tested: that those tables are the whole stratum's, which cases are comparable, that ordinary cases and such times are always found, and that a curve leaves out just those.
+- A curve's `at` gives no survival before its stratum's first entry or after its last exit. A path's periods each have to lie within those times, and `at` covers just those periods. Which `steps` a curve has, and so its `median()`, is only tested.
+- Cases are only taken as ordinary if they have more than half of the events that were counted, which is checked on every fit. An event time is only marked for their curves to leave out if one of them was at risk then. The rest is only tested: that the whole stratum's events are counted, which cases are comparable, that ordinary cases and such times are always found, and that a curve leaves out just those.
 
 **Comparisons**
 - A list is refused as bad exactly when it doesn't have one finite number for each factor. The refusal says which list and why, and the first comes first.
-- Two cases that differ in just one factor get no multiplier if its effect is infinite or redundant. Which other comparisons are given is only tested.
+- Two cases that differ in just one factor get no multiplier if its effect is infinite or redundant. If they differ in more, it's only tested that a comparison which depends on such an effect is refused. The same goes for every prediction.
 - A comparison's coefficient and standard error are finite numbers. That's checked on every call, which fails otherwise.
 
 ## What's only tested

@@ -4,7 +4,7 @@ import random
 import ../cox { Model, Multiplier, Options, Span, fit }
 import ./awkward { awkward_sample }
 import ./machines { named_with_copies, unnamed }
-import ./plans { Plan }
+import ./plans { codings, recoded }
 import ./samples { expect_same_multipliers }
 import ./tiny
 
@@ -120,23 +120,11 @@ test "a redundant factor changes no comparison of cases that keep to its relatio
   }
 }
 
-// The first factor stays, and the second is the position of a plan.
-fn recoded(factors: [F64], coded: [Plan]) -> List<F64> {
-  plan = Plan.all[factors[1].to_int() else panic("it's whole")]
-  factors[..1] + plan.factors(coded)
-}
-
 // In tiny samples, a plan often has no events, no subscribers or a stratum to itself.
 test "which plan goes without a factor changes no comparison, and no refusal of one" (seed: Int) {
   var rng = random.new(seed)
   drawn = tiny.sample(edit rng)
   spans = if rng.chance(0.5) { drawn } else { named_with_copies(drawn, 1 + rng.below(6)) }
-  codings: List<List<Plan>> = [
-    [:plus, :pro],
-    [:basic, :pro],
-    [:basic, :plus],
-    [:basic, :plus, :pro],
-  ]
   models = codings.map(coded => {
     rows = spans.map(span => Span { ..span, factors: recoded(span.factors, coded) })
     fitted(rows, Options {}) else panic("it was refused")

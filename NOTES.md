@@ -19,7 +19,7 @@
 13. Splitting named spans (both pieces keep the name), reordering them or renaming cases changes no figure beyond rounding.
 14. A case with one more unit of one factor than another, and otherwise the same, compares with it as that factor's own effect says. So there's no multiplier if the effect is infinite or redundant. The exception is in the open question.
 15. Swapping the two cases of a comparison inverts the multiplier and its interval, and keeps the p-value.
-16. Which value of a category goes without a factor changes no comparison, beyond rounding, even if that value's effect is infinite.
+16. Which value of a category goes without a factor changes no comparison, and not the test of all trends, beyond rounding, even if that value had no events. That test covers every gap that the data fixes, though a flagged effect has no trend of its own.
 
 ## Other rules
 - Times tie only if they're exactly equal, so round any that were computed. They may be negative, except for events on the `:log_time` scale.

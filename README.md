@@ -71,7 +71,7 @@ In 400 simulated fleets of 150 machines of differing proneness, the 95% interval
 | `survival(factors, stratum)` | A new case's curve, with `at(time)`, `median()` and `steps`. |
 | `survival_along(periods)` | The same for a case whose factors will change, or that has already lasted a while. |
 | `overall`, `log_likelihood` | The likelihood ratio test of all the factors (or the test by cases, if that's more cautious), and the log partial likelihood. |
-| `overall_trend` | A test of whether any effect changes over time. |
+| `overall_trend` | A test of whether any effect changes over time, or any gap that the data fixes between flagged ones. |
 
 An `estimate` is one of these:
 - `:finite(multiplier)` has what one more unit multiplies the risk by, as its `value`, with an `interval`, `coefficient`, `standard_error` and `p_value`. `effect.multiplier()` returns it, if there is one.
@@ -129,7 +129,7 @@ Its `coefficient` is the sum of the fit's coefficients, each times the first cas
 | `:not_estimable` | The ratio depends on an infinite or redundant effect, so the data doesn't fix it. `effects` says which those are. |
 | `:too_extreme` | A difference, the coefficient or its standard error is too large to hold in a float. |
 
-Cases may differ in flagged factors and still be compared. If nobody on the basic plan canceled, plus and pro are both infinite, but pro against plus is given. If every plan has a factor, the last is redundant, but any two plans are compared. Cases that break the relation which made a factor redundant are refused, even if they only differ in a finite factor. So one more degree Celsius is refused if Fahrenheit is a factor too, and stays the same.
+Cases may differ in flagged factors and still be compared. If nobody on the basic plan canceled, plus and pro are both infinite, but pro against plus is given. Neither has a trend, but `overall_trend` covers their gap, so a change in it brings the warning that some effect changes over time. If every plan has a factor, the last is redundant, but any two plans are compared. Cases that break the relation which made a factor redundant are refused, even if they only differ in a finite factor. So one more degree Celsius is refused if Fahrenheit is a factor too, and stays the same.
 
 ## What's proved
 Each proof is about the calls that return. None says that sound data gets a fit, a curve or a comparison, or that a figure is right. That's only tested.
@@ -172,6 +172,7 @@ A risk set is the cases at risk at one event time, and a fit keeps each stratum'
 - Which predictions are given beside infinite and redundant effects, and their steps and figures, against a slow model on small samples.
 - A comparison's figures, and when it's refused beside infinite and redundant effects, against a slow model on small samples, with and without names.
 - That one more unit compares as the factor's effect says, that swapping the cases inverts a comparison, and that splitting spans or changing which value of a category goes without a factor changes none.
+- That `overall_trend` covers the gaps between infinite effects, and is the same whichever value of a category goes without a factor.
 - Everything that goes by cases, including that it uses the same risk sets as the fit. The pulls on coefficients and curves are compared with refits at slightly different weights, and the tests with slow models.
 - That naming cases changes no multiplier, survival or flag, and never narrows an interval or lowers a p-value. And that splitting, reordering or renaming changes no figure by cases.
 - That no multiplier, interval or p-value is NaN, in any units.

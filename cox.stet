@@ -58,7 +58,8 @@ pub type Model {
   // Whether the factors together explain anything, by the likelihood ratio. With names, it's the
   // score test by cases if that's more cautious.
   pub readonly overall: ChiSquareTest,
-  // Whether any effect changes over time. It's none if the data can't show any change.
+  // Whether any effect changes over time, or any gap that the data fixes between flagged ones. It's
+  // none if the data can't show any change.
   pub readonly overall_trend: ChiSquareTest?,
   pub readonly options: Options,
   baselines: Baselines,
@@ -161,14 +162,13 @@ pub fn fit(names: [Text], spans: [Span], options: Options = Options {}) -> Model
   named = Cases.of(spans, units, limit, peak, timeline, options.ties)
   slopes =
     Slopes.at(peak, History { cohorts: limit.cohorts, timeline, ties: options.ties, cases: named })
-  finite = limit.variation.free.filter(factor => limit.fates[factor] == :finite)
 
   Model {
     effects: effects_of(names, limit.fates, units, peak, named, slopes, options),
     cases: cases.list(named, limit.fates, units),
     log_likelihood: peak.likelihood.log_value,
     overall: cases.overall_test(peak, named, without_factors, limit.fates),
-    overall_trend: slopes.joint_test(finite),
+    overall_trend: slopes.joint_test(),
     options,
     baselines: Baselines.of(spans, units, limit, peak, named, options),
   }

@@ -124,9 +124,10 @@ pub fn Slopes.trend(self, factor: Size, scale: F64, significance: F64) -> Trend?
   Trend { drift, change: line.change / scale, chi_square: found.statistic, p_value: found.p_value }
 }
 
-// Tests whether any of these factors' effects changes.
-pub fn Slopes.joint_test(self, factors: [Size]) -> ChiSquareTest? {
-  test_slopes(@peak, @whole, factors, @history.cases)
+// Tests whether any gap that the data fixes changes. A free factor that's flagged as infinite
+// stands for such a gap, as between two groups that are both infinitely worse than a third.
+pub fn Slopes.joint_test(self) -> ChiSquareTest? {
+  test_slopes(@peak, @whole, @peak.information.columns, @history.cases)
 }
 
 fn test_slopes(

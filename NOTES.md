@@ -20,6 +20,7 @@
 14. A case with one more unit of one factor than another, and otherwise the same, compares with it as that factor's own effect says. So there's no multiplier if the effect is infinite or redundant. The exception is in the open question.
 15. Swapping the two cases of a comparison inverts the multiplier and its interval, and keeps the p-value.
 16. Which value of a category goes without a factor changes no comparison, and not the test of all trends, beyond rounding, even if that value had no events. That test covers every gap that the data fixes, though a flagged effect has no trend of its own.
+17. A factor that never varied gets the same refusals in any units.
 
 ## Other rules
 - Times tie only if they're exactly equal, so round any that were computed. They may be negative, except for events on the `:log_time` scale.
@@ -32,6 +33,7 @@
 - A fit that uses all its steps fails as `:out_of_steps` only if its last step still gained. Otherwise it's `:nearly_infinite`, though more steps may yet cross the flat stretch.
 - Two cases are comparable if their gap along each infinite or redundant effect is less than about 1e-9 of the factors' typical spread (or of their own distance from the median, if that's more). Two groups whose effects are both infinite are still comparable if the data fixes the gap between them. A new case that's about a billion spreads out on a finite factor is comparable with every case, and the owner accepts that limit.
 - A prediction is refused for a case that breaks the relation which made a factor redundant.
+- A factor never varied if the spans that are at risk in each stratum share one value of it. Two of its values are the same if they differ by less than about 1e-15 of their size, so only 0 is the same as 0. Two cases that differ in nothing else are still refused, by rule 14.
 - Survival only falls at its stratum's event times. So it stays level through a gap in which no case was watched, and is 1 with no interval before the first event, or in a stratum that has none.
 - A pooled survival of exactly 1% hasn't run out, and nor has one within rounding of that, which is about 2e-16 of it for each event time.
 - Each effect's trend is tested at the significance level by itself, with no correction for how many there are.

@@ -82,7 +82,7 @@ A `trend` has a `p_value`, and a `drift` of `:steady`, `:fades`, `:grows` or `:r
 
 When factors nearly always go together, the data may not say which of them is changing. If `overall_trend` is significant and no single effect is found to drift, each stays `:steady`, and the warnings and the summary end with "some effect changes over time, but the data can't say which". That sentence is left out once any effect is found to drift, so a second change among such factors can go unmentioned.
 
-`fit` fails with a `FitProblem`, a prediction with a `PredictionProblem` and a comparison with a `ComparisonProblem`, and each prints as a sentence. A prediction that depends on an infinite effect is refused, since it would promise certain survival or certain failure.
+`fit` fails with a `FitProblem`, a prediction with a `PredictionProblem` and a comparison with a `ComparisonProblem`, and each prints as a sentence. A prediction that depends on an infinite effect is refused, since it would promise certain survival or certain failure. If a factor never varied, a prediction for another value of it is refused too, however small the values are, and so is a comparison of cases that differ in it. A difference that's only the values' own rounding, as between 0.3 and 0.1 + 0.2, doesn't count.
 
 A rare group that all ended first doesn't cost the other cases their curves. Two cases are *comparable* if the ratio of their risks depends on no infinite or redundant effect. A new case is *ordinary* in a stratum if cases comparable with it have more than half of that stratum's events. An event of a case that isn't comparable with it then adds no hazard, uncertainty or step to its curve, provided that one that is comparable was at risk at that event. If none was, or if the new case isn't ordinary, the prediction is refused at that time. Each period of a path goes by its own factors and stratum.
 
@@ -173,6 +173,7 @@ A risk set is the cases at risk at one event time, and a fit keeps each stratum'
 - A comparison's figures, and when it's refused beside infinite and redundant effects, against a slow model on small samples, with and without names.
 - That one more unit compares as the factor's effect says, that swapping the cases inverts a comparison, and that splitting spans or changing which value of a category goes without a factor changes none.
 - That `overall_trend` covers the gaps between infinite effects, and is the same whichever value of a category goes without a factor.
+- That a change in a factor that never varied is refused in any units, unless it's only rounding.
 - Everything that goes by cases, including that it uses the same risk sets as the fit. The pulls on coefficients and curves are compared with refits at slightly different weights, and the tests with slow models.
 - That naming cases changes no multiplier, survival or flag, and never narrows an interval or lowers a p-value. And that splitting, reordering or renaming changes no figure by cases.
 - That no multiplier, interval or p-value is NaN, in any units.

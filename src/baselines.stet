@@ -170,10 +170,12 @@ fn Baselines.steps(
   factors = @units.convert(period.factors, period.stratum)
   if not vectors.length(factors).is_finite() { fail PredictionProblem.too_extreme }
 
+  departs = @units.departs(period.factors, period.stratum)
   first = baseline.hazards.partition_point(((at, _)) => at.time <= period.start)
   end = baseline.hazards.partition_point(((at, _)) => at.time <= period.stop)
   baseline.hazards[first..end].filter_map(((at, hazard)) => {
     time = at.time
+    if departs { fail PredictionProblem.not_estimable(time) }
     if not are_comparable(factors, hazard.mean, @blind_spots) {
       if baseline.majority is some(majority) and majority.spares(factors, time, @blind_spots) {
         return none

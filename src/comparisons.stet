@@ -22,7 +22,9 @@ pub fn compare(
     fail ComparisonProblem.bad_second(flaw)
   }
 
-  if hangs_on_one_flag(first, second, effects) { fail ComparisonProblem.not_estimable }
+  if hangs_on_one_flag(first, second, effects) or fitted.units.differ_in_a_constant(first, second) {
+    fail ComparisonProblem.not_estimable
+  }
 
   // The data may fix a gap between flagged factors, as for two groups that are both infinitely
   // worse than a third. Then any of the best coefficients give the same sum, so the peak's will do.
@@ -75,6 +77,8 @@ data Gap { shape: List<F64>, power: Int }
 // This doesn't go by the strata's origins, since they cancel and would only add rounding.
 fn Gap.between(first: [F64], second: [F64], units: Units) -> Gap {
   parts = List.filled_by(first.size, factor => {
+    if units.constants.has(factor) { return (0.0, 0) }  // They only differ in it by rounding.
+
     (difference, above) = (first[factor] - second[factor]).frexp()
     if not difference.is_finite() { fail ComparisonProblem.too_extreme }
 

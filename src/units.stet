@@ -5,7 +5,13 @@ import ./problems { FitProblem }
 import ./spans { Span }
 
 // Spans are only compared within a stratum, so each stratum can have its own origin.
-pub type Units { origins: Map<Text, List<Origin>>, pub readonly scales: List<Scale> }
+pub type Units {
+  origins: Map<Text, List<Origin>>,
+  pub readonly scales: List<Scale>,
+  // The factors that never varied within a stratum. They have no spread to measure a difference by,
+  // so they're converted to 0, and `departs` and `differ_in_a_constant` go by their own values.
+  pub readonly constants: Set<Size>,
+}
 
 // With these, converting a finite factor never gives NaN.
 type Origin = F64 where it.is_finite()
@@ -23,7 +29,7 @@ pub fn Units.of(spans: [Span], factor_count: Size) -> Units {
   var members = Map<Text, List<Size>>()
   for id, span in spans { members.get_or_insert(span.stratum, []).push(id) }
 
-  var units = Units { origins: Map(), scales: [] }
+  var units = Units { origins: Map(), scales: [], constants: Set() }
   for stratum, _ in members { units.origins[stratum] = [] }
   for factor in 0..factor_count {
     var distances = List<F64>()
@@ -34,7 +40,9 @@ pub fn Units.of(spans: [Span], factor_count: Size) -> Units {
       distances.append(values.map(value => offset(value, origin).abs()))
     }
 
-    units.scales.push(scale_of(distances.filter(distance => distance > 0.0)))
+    distances.retain(distance => distance > 0.0)
+    if distances.is_empty() { units.constants.add(factor) }
+    units.scales.push(scale_of(distances))
   }
 
   units
@@ -45,7 +53,19 @@ pub fn Units.convert(self, factors: [F64], stratum: Str) -> List<F64> {
 
   // A stratum with no events has no spans in the fit, so any origin will do.
   origins = @origins.get(stratum) else List<Origin>.filled(factors.size, 0.0)
-  List.filled_by(factors.size, i => offset(factors[i], origins[i]) / @scales[i])
+  List.filled_by(factors.size, i => {
+    if @constants.has(i) { 0.0 } else { offset(factors[i], origins[i]) / @scales[i] }
+  })
+}
+
+// Whether a case has another value than its stratum's in a factor that never varied.
+pub fn Units.departs(self, factors: [F64], stratum: Str) -> Bool {
+  @origins.get(stratum) is some(origins) and @differ_in_a_constant(factors, origins)
+}
+
+// Whether two cases differ by more than rounding in a factor that never varied.
+pub fn Units.differ_in_a_constant(self, a: [F64], b: [F64]) -> Bool {
+  @constants.any(i => offset(a[i], b[i]) != 0.0 and offset(b[i], a[i]) != 0.0)
 }
 
 // The spans come back in order of time, and so do their factors in memory, which makes each pass
@@ -99,7 +119,7 @@ pub spec fn Units.converted(self, factors: [F64], stratum: Str) -> List<F64> {
 
   range_list(0, factors.size).map(i => {
     origin = @origins.get(stratum)?.get(i) else 0.0
-    offset(factors[i], origin) / (@scales.get(i) else 1.0)
+    if @constants.has(i) { 0.0 } else { offset(factors[i], origin) / (@scales.get(i) else 1.0) }
   })
 }
 

@@ -27,7 +27,7 @@
 - A censored span of no length is accepted, and is never at risk.
 - Factors must have different names, and a fit needs at least one event.
 - In deciding what's infinite or redundant, two spans rank level if they differ by less than about 1e-11 of the factors' typical spread (or of their own distance from the median, if that's more), or 1e-15 of a factor's whole range.
-- A fit fails, and names the factor, if one is nearly but not exactly redundant (to about one part in a million), or if an effect is finite but so flat that rounding hides its peak. One span with a huge value in two factors, such as 99999999, can make them nearly redundant.
+- A fit fails, and names the factor, if one is nearly but not exactly redundant (to about one part in a million), or if an effect is finite but so flat that rounding hides its peak. One span with a huge value in two factors, such as 99999999, can make them nearly redundant. Beside an infinite effect, a copy that's right to about 1e-7 of its spread is refused or left out, even if its rounding happens to order the events.
 - A finite multiplier or its interval may overflow to infinity or 0 if its factor's unit is far too large. Its `coefficient` still has the figure. If that or its standard error is too large to hold in the factor's own units, the fit fails as `:ill_conditioned`. Just short of that, a trend's `change` may overflow to infinity.
 - A small sample with extreme values may also fail as `:ill_conditioned`.
 - A fit that uses all its steps fails as `:out_of_steps` only if its last step still gained. Otherwise it's `:nearly_infinite`, though more steps may yet cross the flat stretch.

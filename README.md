@@ -76,7 +76,7 @@ In 400 simulated fleets of 150 machines of differing proneness, the 95% interval
 An `estimate` is one of these:
 - `:finite(multiplier)` has what one more unit multiplies the risk by, as its `value`, with an `interval`, `coefficient`, `standard_error` and `p_value`. `effect.multiplier()` returns it, if there is one.
 - `:infinite(way)` means that the fit keeps improving as the effect grows, as for a group with no events. The way is `:sooner`, `:later` or `:either_way`. The other effects are still estimated.
-- `:redundant` means that the factor adds nothing to those listed before it, and was left out.
+- `:redundant` means that the factor adds nothing to those listed before it, and was left out. A finely rounded copy of a factor is either redundant, or gets the fit refused as `:nearly_redundant`.
 
 A `trend` has a `p_value`, and a `drift` of `:steady`, `:fades`, `:grows` or `:reverses`. Steady only means that no change was significant, and a brief reversal at either end may be named a fade or growth. To model a drift, split the spans at some time, and give the factor one column for before it and one for after.
 
@@ -167,6 +167,7 @@ A risk set is the cases at risk at one event time, and a fit keeps each stratum'
 - How many stages there are, their refits, and each trend's figures and name, against a slow model of the whole method.
 - When the `:kaplan_meier` scale is refused, against exact fractions.
 - Which effects are infinite or redundant, against a search of every direction on small samples, and that the other effects are then the best ones, against a slow climb.
+- That a finely rounded copy or sum of factors changes no other factor's flag.
 - That the same risk sets are always joined into the same spans. So it's only tested that splitting spans changes no estimate, trend, warning or prediction, and that spans in no risk set change no estimate, trend or warning, even when effects drift strongly.
 - That no estimate or trend changes with a shift that a whole risk set shares, such as a season's, or with the factors of cases that an infinite effect sets aside.
 - Which predictions are given beside infinite and redundant effects, and their steps and figures, against a slow model on small samples.

@@ -23,16 +23,14 @@ pub fn Rank.of(factors: [F64], direction: [F64], margin_share: F64 = tie_share) 
   Rank { low: position - margin, high: position + margin }
 }
 
-// Returns an upset as the factors of the case that ended less those of its rival, at length 1.
+// Returns an upset as the factors of the case that ended less those of its rival.
 pub fn find_upset(cohorts: [Cohort], direction: [F64]) -> List<F64>? {
   heading = vectors.normalized(direction)
 
   // Wide margins come first, since what's computed from a clear upset loses fewer digits.
   for margin_share in [1e-2, 1e-6, tie_share] {
     upsets = cohorts.filter_map(cohort => worst_upset(cohort, heading, margin_share))
-    if upsets.min_by(upset => math.dot(upset, heading)) is some(worst) {
-      return vectors.normalized(worst)
-    }
+    if upsets.min_by(upset => math.dot(upset, heading)) is some(worst) { return worst }
   }
 
   none

@@ -7,6 +7,7 @@
 import ./cohorts { Cohort }
 import ./cones
 import ./head_counts { Question }
+import ./matrices { Symmetric }
 import ./problems { FitProblem }
 import ./ranking { Rank, find_upset }
 import ./redundancy { Variation }
@@ -36,10 +37,16 @@ pub type Fate = finite | infinite(Runaway) | redundant
 // A direction of length 1 that moves a coefficient by less than this only does so by rounding.
 const least_movement = 1e-10
 
-pub fn Limit.of(take strata: List<Cohort>, factor_count: Size) -> Limit {
+// `information` is the strata's where every coefficient is 0.
+pub fn Limit.of(take strata: List<Cohort>, information: Symmetric) -> Limit {
   claim if succeeds { is_split_from(result.cohorts, old strata) }
 
+  factor_count = information.size
   whole = Variation.of(strata, factor_count)
+
+  // Its rounding could order the events in one search, and pass for a tie in the next.
+  if whole.find_near_copy(information) is some(factor) { fail FitProblem.nearly_redundant(factor) }
+
   first = endless_direction(strata, whole) else {
     fates = List<Fate>.filled_by(factor_count, factor => if whole.free.has(factor) {
       :finite
@@ -60,7 +67,7 @@ pub fn Limit.of(take strata: List<Cohort>, factor_count: Size) -> Limit {
 fn endless_direction(groups: [Cohort], variation: Variation) -> List<F64>? {
   var target = vectors.zeros(variation.factor_count())
   for upset in variation.upsets { vectors.add_scaled(edit target, upset, 1.0) }
-  cones.nearest_open(target, direction => find_upset(groups, direction))
+  cones.nearest_open(target, direction => vectors.normalized(try find_upset(groups, direction)))
 }
 
 // Goes to the limit along this direction, and then along any that's still endless there.
@@ -73,7 +80,11 @@ fn follow(direction: [F64], groups: [Cohort], before: Variation) -> (List<Cohort
   for cohort in groups { tiers.append(tiers_of(cohort, direction)) }
 
   after = Variation.of(tiers, direction.size)
-  if after.free.size >= before.free.size { fail FitProblem.ill_conditioned }
+  if after.free.size >= before.free.size {
+    // A factor that was redundant among more spans can only have been so to within its rounding.
+    freed = after.free.first_where(factor => not before.free.has(factor))
+    fail FitProblem.nearly_redundant(freed else fail FitProblem.ill_conditioned)
+  }
 
   next = endless_direction(tiers, after) else return (tiers, after)
 

@@ -44,6 +44,7 @@
 - By cases, the test of all factors is taken where every multiplier is 1. No effect has run there, so it uses the whole risk sets, and counts the infinite effects as its degrees of freedom do.
 - In the tests of all factors and of all trends, a direction in which no case has a share adds nothing, as when there are fewer cases than factors. Shares below about a millionth of the unnamed score's standard error pass for none.
 - With Efron's ties, a case's weight counts as it does in R: each of the tied events' draws from the risk set has their mean weight.
+- A fit with a case's duration among its factors may take at most about ten times as long as an ordinary one.
 - The owner accepts the time taken by adjoining rows that are each named as a case.
 - A comparison is refused if a list doesn't have one finite number for each factor. The first list is checked first, and a list's length before its values.
 - A comparison is refused if it depends on an infinite or redundant effect, and doesn't say which way it would run. It's given if the data fixes it, even when the factors in which the cases differ are flagged.

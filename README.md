@@ -110,6 +110,8 @@ The `:kaplan_meier` scale stands still once nearly all of the early cases have e
 
 A million spans with 10 factors take 10 to 15 seconds and about 700 MB, as measured by bench/main.stet. Each effect that drifts adds up to about half as much again, so they take five times as long if all do.
 
+A factor that orders the events, such as a case's own duration, is flagged as infinite in up to about five times as long as an ordinary fit takes, as measured by bench/ordering.stet.
+
 With names, they take about twice as long and up to 2 GB. A whole curve takes about twice as long too. A path takes about a second however many periods it has, and up to about 40 ms more each time that it changes stratum. Names cost most where they keep rows from being joined: a million adjoining rows with few changes of factors, each named as a case of its own, take 6 seconds instead of 1.
 
 ## Comparing two cases

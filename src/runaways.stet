@@ -9,7 +9,7 @@ import ./cones
 import ./head_counts { Question }
 import ./matrices { Symmetric }
 import ./problems { FitProblem }
-import ./ranking { Rank, find_upset }
+import ./ranking { Rank, Search }
 import ./redundancy { Variation }
 import ./spans { Span }
 import ./vectors
@@ -58,7 +58,9 @@ pub fn Limit.of(take strata: List<Cohort>, information: Symmetric) -> Limit {
   }
 
   (tiers, variation) = follow(first, strata, whole)
-  fates = List.filled_by(factor_count, factor => fate_of(factor, strata, whole, variation))
+  var open = List<List<F64>>()
+  fates =
+    List.filled_by(factor_count, factor => fate_of(factor, strata, whole, variation, edit open))
   Limit { cohorts: tiers, variation, fates }
 }
 
@@ -67,7 +69,8 @@ pub fn Limit.of(take strata: List<Cohort>, information: Symmetric) -> Limit {
 fn endless_direction(groups: [Cohort], variation: Variation) -> List<F64>? {
   var target = vectors.zeros(variation.factor_count())
   for upset in variation.upsets { vectors.add_scaled(edit target, upset, 1.0) }
-  cones.nearest_open(target, direction => vectors.normalized(try find_upset(groups, direction)))
+  var search = Search { cohorts: groups }
+  cones.nearest_open(target, direction => vectors.normalized(try search.next(direction)))
 }
 
 // Goes to the limit along this direction, and then along any that's still endless there.
@@ -133,8 +136,15 @@ fn tiers_of(cohort: Cohort, direction: [F64]) -> List<Cohort> {
   kept
 }
 
-// An effect is infinite if the whole data can see it and the limit can't.
-fn fate_of(factor: Size, strata: [Cohort], whole: Variation, in_limit: Variation) -> Fate {
+// An effect is infinite if the whole data can see it and the limit can't. `open` has the directions
+// with no upset that have been found so far.
+fn fate_of(
+  factor: Size,
+  strata: [Cohort],
+  whole: Variation,
+  in_limit: Variation,
+  edit open: List<List<F64>>,
+) -> Fate {
   if not whole.free.has(factor) { return :redundant }
 
   is_lost = in_limit.blind_spots.any(
@@ -143,7 +153,9 @@ fn fate_of(factor: Size, strata: [Cohort], whole: Variation, in_limit: Variation
   )
   if not is_lost { return :finite }
 
-  match (can_run(factor, 1.0, strata, whole), can_run(factor, -1.0, strata, whole)) {
+  can_rise = can_run(factor, 1.0, strata, whole, edit open)
+  can_fall = can_run(factor, -1.0, strata, whole, edit open)
+  match (can_rise, can_fall) {
     (true, false) => :infinite(:sooner)
     (false, true) => :infinite(:later)
     (true, true) => :infinite(:either_way)
@@ -152,16 +164,27 @@ fn fate_of(factor: Size, strata: [Cohort], whole: Variation, in_limit: Variation
 }
 
 // Whether some direction with no upset moves this coefficient this way, and no redundant one at
-// all.
-fn can_run(factor: Size, sign: F64, strata: [Cohort], whole: Variation) -> Bool {
+// all. A search takes many passes over the spans, but what it finds usually answers for about half
+// of the other factors too.
+fn can_run(
+  factor: Size,
+  sign: F64,
+  strata: [Cohort],
+  whole: Variation,
+  edit open: List<List<F64>>,
+) -> Bool {
+  if open.any(direction => sign * direction[factor] > least_movement) { return true }
+
   target = vectors.scaled(vectors.axis(whole.factor_count(), factor), sign)
-  open = cones.nearest_open(target, direction => {
-    var upset = try find_upset(strata, direction)
+  var search = Search { cohorts: strata }
+  found = cones.nearest_open(target, direction => {
+    var upset = try search.next(direction)
     for spot in whole.blind_spots { upset[spot.factor] = 0.0 }
     vectors.normalized(upset)
   })
 
-  open is not none
+  open.push(found else return false)
+  true
 }
 
 // Whether the tiers have all the cohorts' events, and put no case at risk more often than those do.

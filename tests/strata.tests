@@ -2,6 +2,7 @@
 
 import random
 import ../cox { Drift, Model, Options, Span, TimeScale, Trend, fit }
+import ./plain_trends
 import ./samples { event, multiplier }
 
 // A hazard that's `early` until some time, and then `late`.
@@ -82,4 +83,119 @@ test "an effect that fades among matched pairs is still said to" {
   }
 
   expect faded >= 190
+}
+
+fn drawn_pace(edit rng: random.Rng) -> F64 { 10.0.pow(6.0 * rng.float() - 3.0) }
+
+test "stretching a stratum's times changes no trend" (seed: Int) {
+  var rng = random.new(seed)
+  spans = samples.mixed(seed, 400)
+  pace = drawn_pace(edit rng)
+  stretched = spans.map(span => if span.stratum == "north" {
+    span
+  } else {
+    Span { ..span, start: pace * span.start, stop: pace * span.stop }
+  })
+
+  // The pooled Kaplan-Meier curve may run out.
+  options = samples.drawn_options(edit rng)
+  if [spans, stretched].any(rows => plain_trends.runs_out(rows, options.time_scale)) { return }
+
+  samples.expect_same_trends(fit(["a", "b"], spans, options), fit(["a", "b"], stretched, options))
+}
+
+test "an effect that fades or grows in every stratum is named so, on either side of 1" (seed: Int) {
+  set_time_limit(120s)
+
+  var rng = random.new(seed), spans = List<Span>()
+  drift = [Drift.fades, Drift.grows][rng.below(2)]
+  harmful_share = [0.0, 0.5, 1.0][rng.below(3)]
+  for site in 0..2 + rng.below(5) {
+    weak = 1.2 + rng.float()
+    strong = weak * (3.0 + rng.float())
+    (early, late) = if drift == :fades { (strong, weak) } else { (weak, strong) }
+    hazard = if rng.chance(harmful_share) {
+      Hazard { early, late, until: 0.7 / early }
+    } else {
+      Hazard { early: 1.0 / early, late: 1.0 / late, until: 0.7 }
+    }
+
+    spans.append(stratum_of("site {site}", hazard, drawn_pace(edit rng), drawn(edit rng, 2000)))
+  }
+
+  found = trend(fit(["offer"], spans, samples.drawn_options(edit rng)))
+  expect found.drift == drift and found.p_value < 0.001
+}
+
+// Stronger effects go with longer times, as they would have to for pooling to mislead.
+test "an effect that's steady in each of few or many strata is seldom warned about" {
+  set_time_limit(120s)
+
+  (count, size, spread) = each((3, 400, 3.0), (12, 100, 1.0), (40, 40, 1.0), (40, 40, 0.0))
+  var doubted = 0, doubted_by_all = 0
+  for seed in 0..200 {
+    var rng = random.new(seed), spans = List<Span>()
+    for site in 0..count {
+      strength = rng.float()
+      hazard = steady(2.0 * (spread * (strength - 0.5)).exp())
+      spans.append(stratum_of("site {site}", hazard, 100.0.pow(strength), drawn(edit rng, size)))
+    }
+
+    model = fit(["offer"], spans, samples.drawn_options(edit rng))
+    doubted += Int(trend(model).drift != :steady)
+    doubted_by_all += Int(model.overall_trend is some(overall) and overall.p_value < 0.05)
+  }
+
+  // That's 5%, and two and a half standard deviations.
+  expect doubted <= 18 and doubted_by_all <= 18
+}
+
+// A few cases can't fix a stratum's own coefficient, and pretending that they do looks like a
+// drift.
+test "a steady effect that few have in each stratum is seldom warned about" {
+  set_time_limit(120s)
+
+  var warned = 0
+  for seed in 0..200 {
+    var rng = random.new(seed)
+    spans = List.filled_by(1500, id => {
+      has_it = id % 100 < 4
+      stop = drawn(edit rng, 1)[0] / if has_it { 2.0 } else { 1.0 }
+      Span { ..event(stop, [F64(Int(has_it))]), stratum: "site {id / 100}" }
+    })
+
+    warned += Int(not fit(["rare"], spans).warnings().is_empty())
+  }
+
+  expect warned <= 18
+}
+
+// The second factor doubles the hazard throughout, and usually agrees with the first.
+fn related(edit rng: random.Rng, stratum: Str, size: Size, first: Hazard, pace: F64) -> List<Span> {
+  drawn(edit rng, size).map(endurance => {
+    a = rng.below(2)
+    b = if rng.chance(0.85) { a } else { 1 - a }
+    lifetime = (if a == 1 { first } else { steady(1.0) }).lifetime(endurance / F64(1 + b))
+    Span { ..event(pace * lifetime, [F64(a), F64(b)]), stratum }
+  })
+}
+
+test "a steady effect is seldom blamed for a related one that fades in strata of any pace" {
+  set_time_limit(120s)
+
+  (count, size) = each((2, 600), (20, 60))
+  var faded = 0, blamed = 0
+  for seed in 0..200 {
+    var rng = random.new(seed), spans = List<Span>()
+    for site in 0..count {
+      first = Hazard { early: 4.0 + 4.0 * rng.float(), late: 1.0, until: 0.1 }
+      spans.append(related(edit rng, "site {site}", size, first, drawn_pace(edit rng)))
+    }
+
+    model = fit(["first", "second"], spans)
+    faded += Int(trend(model, 0).drift == :fades)
+    blamed += Int(trend(model, 1).drift != :steady)
+  }
+
+  expect faded >= 190 and blamed <= 18
 }

@@ -1,15 +1,16 @@
 # Notes
 
 ## Open questions
+- Should an effect be said to fade if it harms in some strata and helps in others, and each has less than a sixteenth of the events? Rule 6 asks for that, but for now such strata share one slope, so their drifts can cancel. Telling them apart would take stages for each, whose bias warns about steady effects.
 - Should one more unit of a finite factor be compared, if a redundant factor follows from it and stays the same? Rules 14 and 16 clash there, so for now it's refused, as rule 4 asks. Say that nobody is on pro, and the factors are basic and plus. Then plus is redundant, and basic's effect is really basic against plus. Rule 14 would give that figure for basic against pro, which is refused when the factors are plus and pro.
 
 ## Rules that must always hold
 1. A case counts as at risk only after it enters and until it leaves, only in its own stratum, and only once at each event.
-2. Splitting a span into adjoining pieces with the same factors changes no risk set, and so changes no warning or refusal, and no figure or prediction by more than rounding, even when effects drift strongly. Spans that are in no risk set change no estimate or trend either, except by moving the Kaplan-Meier scale, which pools the strata. That may also bring or lift the scale's refusal.
+2. Splitting a span into adjoining pieces with the same factors changes no risk set, and so changes no warning or refusal, and no figure or prediction by more than rounding, even when effects drift strongly. Spans that are in no risk set change no estimate or trend either, except by moving the Kaplan-Meier scale, where it pools strata. That may also bring or lift the scale's refusal.
 3. An effect that runs toward infinity is flagged and gets no ordinary interval. One that's merely large isn't flagged. This holds within the limits below on what ranks level: a value about 1e15 times the others' spread isn't refused, and may get a finite effect flagged.
 4. The multipliers that I'm given are the ones that fit my data best. If they can't be found, I'm told so.
 5. Predicted survival stays between 0 and 1, never rises, and isn't given before its stratum's first entry or after its last exit.
-6. An effect that clearly fades or grows gets a warning that says which, and a steady one is warned about only about as often as the significance level allows, even beside a related factor that drifts. The exceptions are an extreme case that contradicts the rest, since every case counts in full, very coarse times, repeated events of cases that aren't named, and named cases that are few, or of which few have the factor. The owner accepts that three or fewer can't show a drift. A brief reversal at either end may be named a fade or growth, and the Kaplan-Meier scale can miss a change when it's just short of being refused.
+6. An effect that clearly fades or grows gets a warning that says which, and a steady one is warned about only about as often as the significance level allows, even beside a related factor that drifts. Only change within a stratum counts, however long each stratum's cases last. The exceptions are small strata, which stay pooled so that they keep their warnings, the open question, an extreme case that contradicts the rest, since every case counts in full, very coarse times, repeated events of cases that aren't named, and named cases that are few, or of which few have the factor. The owner accepts that three or fewer can't show a drift. A brief reversal at either end may be named a fade or growth, and the Kaplan-Meier scale can miss a change when it's just short of being refused.
 7. Bad data is refused, with its position. It's never skipped.
 8. When the test of all effects together is significant, I always get a warning about change over time.
 9. A case that isn't ordinary, as README.md defines it, gets no prediction that depends on an infinite effect, within the limit below on what's comparable.
@@ -38,7 +39,9 @@
 - A pooled survival of exactly 1% hasn't run out, and nor has one within rounding of that, which is about 2e-16 of it for each event time.
 - Each effect's trend is tested at the significance level by itself, with no correction for how many there are.
 - An effect has no trend if a change in it would look exactly like a change in the others. Its warning says that the data can't show whether it holds steady.
-- The other effects may take a new course in each stage. There are up to 16, with about 30 events or more for each factor, so in a small sample they may only follow straight lines.
+- The other effects may take a new course in each stage. There are up to 16 in each stratum that has a sixteenth of the events, and up to 16 that the others share, with about 30 events or more for each factor, so in a small sample they may only follow straight lines.
+- A stratum's own coefficients only move from the fit's as far as the differences between all the strata bear out. An effect clearly harms or helps in a stratum if its p-value there is below 0.01.
+- Whether the Kaplan-Meier scale is refused goes by all the spans together, even if the strata have their own timelines.
 - An effect reverses only if it's significant on both sides of its crossing. Otherwise it fades or grows, by whether its average moves toward or away from a multiplier of 1.
 - With names, it's the more cautious standard error that has to fit in the factor's own units. So in units that are just short of overflowing, naming the cases can bring `:ill_conditioned`.
 - By cases, the test of all factors is taken where every multiplier is 1. No effect has run there, so it uses the whole risk sets, and counts the infinite effects as its degrees of freedom do.

@@ -35,7 +35,7 @@ demo/main.stet is a larger example, with strata, an effect that fades and one th
 ## The data
 A span is a stretch of time over which one case's factors stayed the same. It's at risk after its `start`, up to and including its `stop`. When a factor changes, end the span as `:censored` and begin another. `span.split_at(time)` makes the two pieces. A span may name a `stratum`, such as a site, and is then only compared with spans of that stratum. Factors are numbers, so give a category a factor of 0 or 1 for each of its values but one.
 
-A fit depends only on the risk sets. So it's the same, with the same warnings, whether a case comes as one span or in adjoining pieces with the same factors, such as a row for each month. Nor does any estimate or trend change if you add spans that are at risk at no event of their own stratum. The one exception is the `:kaplan_meier` time scale, which pools the strata. A stratum with no events, or any span that's only at risk at another stratum's events, may still move that scale, and so the tests of steadiness on it. Those same spans may bring or lift its refusal, which is described below.
+A fit depends only on the risk sets. So it's the same, with the same warnings, whether a case comes as one span or in adjoining pieces with the same factors, such as a row for each month. Nor does any estimate or trend change if you add spans that are at risk at no event of their own stratum. The one exception is the `:kaplan_meier` time scale, where it pools strata. A stratum with no events, or any span that's only at risk at another stratum's events, may still move that scale, and so the tests of steadiness on it. Those same spans may bring or lift its refusal, which is described below.
 
 An event at the very time that its span starts is refused. A case may have several events, each ending a span, but they count as independent unless you name the cases. Without names, if some cases are prone to repeats, the intervals and p-values will look surer than they should.
 
@@ -98,7 +98,8 @@ A rare group that all ended first doesn't cost the other cases their curves. Two
 
 A multiplier has Wald's interval, and survival a log-log interval that counts the uncertainty in both the baseline and the coefficients.
 
-The test of steadiness is Grambsch and Therneau's score test, and `overall_trend` and a one-factor fit match its published figures. With several factors, each effect's figures differ from those, as from R's `cox.zph`. That tests one effect while holding the others steady, so it blames a factor for the drift of a related one. Here the others may change too, and only what they can't explain counts. In the ovarian cancer trial, on the `:kaplan_meier` scale, age and status get chi-squares of 1.26 and 2.94, where the published ones are 0.70 and 2.37.
+### The test of steadiness
+The test of steadiness is Grambsch and Therneau's score test, and unless several strata are tested apart, `overall_trend` and a one-factor fit match its published figures. With several factors, each effect's figures differ from those, as from R's `cox.zph`. That tests one effect while holding the others steady, so it blames a factor for the drift of a related one. Here the others may change too, and only what they can't explain counts. In the ovarian cancer trial, on the `:kaplan_meier` scale, age and status get chi-squares of 1.26 and 2.94, where the published ones are 0.70 and 2.37.
 
 The other effects needn't change in a straight line, since the events are divided into as many as 16 stages, and they may take a new course in each. The effect that's being tested keeps one coefficient throughout. The p-values are still approximate. In simulations at a significance of 0.05, a steady effect was usually warned about in 5 or 6% of samples. That rose to about 10% with only a few events for each factor, for or beside a factor that's very rare or has a very long tail, and in large samples beside a closely related measurement whose effect jumps severalfold.
 
@@ -108,6 +109,16 @@ Very coarse times can spoil it too, since effects look weaker when much of a ris
 
 The `:kaplan_meier` scale stands still once nearly all of the early cases have ended, and misses any change after that. That can be soon if cases have repeated events, or if only a few are at risk at the first events. So a fit on it fails as `:scale_runs_out` if more than a tenth of all events come at times just before which the pooled survival is already below 1%. Use `:rank` for such data. The scale can still be weak just short of that limit.
 
+### Trends in strata
+Only change within a stratum counts. Each stratum has its own timeline, from its first event to its last, and an effect may be stronger in one than in another. So an effect that fades among both monthly and yearly plans is said to fade, and one that's steady within each is steady. The strata share one slope, and a trend's `change` is a mean of theirs.
+
+**A stratum is small if it has fewer events than the largest of 30, ten for each fitted factor, and a third of the square root of the number of all events.** Small strata, such as matched pairs, can't show a change by themselves, so they're pooled and tested as one. Among them, a difference in both pace and effect can still hide a drift or invent one.
+
+- A stratum, or the pool of small ones, goes by `:rank` if it has less than a sixteenth of the events, or if its own `:kaplan_meier` scale runs out.
+- If an effect clearly harms in some strata and helps in others, the two sides are tested apart. The trend is that of the clearer side, with its p-value doubled. Strata that each have less than a sixteenth of the events are all taken to be on one side, so opposite drifts among those can cancel, as they can in `overall_trend`.
+- With 50 to 250 strata of 30 to 100 events each, a steady effect was warned about in 5 to 11% of samples, and in 22% when the strata differed and some were just small enough to be pooled.
+
+### Time and memory
 A million spans with 10 factors take 10 to 15 seconds and about 700 MB, as measured by bench/main.stet. Each effect that drifts adds up to about half as much again, so they take five times as long if all do.
 
 A factor that orders the events, such as a case's own duration, is flagged as infinite in up to about five times as long as an ordinary fit takes, as measured by bench/ordering.stet.
@@ -151,7 +162,7 @@ A risk set is the cases at risk at one event time, and a fit keeps each stratum'
 - Each named case is listed once, and no others are. It has a pull on each finite effect, and on no other. The list's order and the pulls' values are only tested.
 - `warnings()` has a sentence for each effect that's infinite, redundant, drifting or without a trend. It starts with the effect's name, and says which way it runs or drifts. Whenever `overall_trend` is significant, there's a sentence about change over time, which is that some effect changes if no single trend is significant. There are no others. That the summary repeats them is only tested.
 - A trend is `:steady` exactly when its p-value isn't below the significance.
-- In the test of steadiness, each event time is in exactly one stage, and stays there when the stages are refitted.
+- In the test of steadiness, each event's time is on a timeline, and each time on each timeline is in exactly one stage, and stays there when the stages are refitted. That a stratum is tested on the right timeline is only tested.
 
 **Bad data and predictions**
 - `fit` never succeeds with a bad span, a repeated name, or a confidence or significance that's out of range. If the names and options are good, the first bad span is refused by its position. The checks on the names and options refuse only bad ones, and give a repeated name's position. The checks on the spans pass exactly when each is well formed, all or none are named, no named case overlaps itself, and at least one has an event.
@@ -166,7 +177,7 @@ A risk set is the cases at risk at one event time, and a fit keeps each stratum'
 
 ## What's only tested
 - All of the arithmetic. It's compared with slow textbook formulas, and with published results for two clinical trials.
-- How many stages there are, their refits, and each trend's figures and name, against a slow model of the whole method.
+- Which strata are pooled, their own coefficients, how many stages there are, their refits, and each trend's figures and name, against a slow model of the whole method.
 - When the `:kaplan_meier` scale is refused, against exact fractions.
 - Which effects are infinite or redundant, against a search of every direction on small samples, and that the other effects are then the best ones, against a slow climb.
 - That a finely rounded copy or sum of factors changes no other factor's flag.
@@ -181,6 +192,6 @@ A risk set is the cases at risk at one event time, and a fit keeps each stratum'
 - That naming cases changes no multiplier, survival or flag, and never narrows an interval or lowers a p-value. And that splitting, reordering or renaming changes no figure by cases.
 - That no multiplier, interval or p-value is NaN, in any units.
 - That survival never rises or leaves 0 to 1, even beside infinite effects.
-- That drifts get the right name, and that a multiplier's interval and a drift warning are wrong about as often as they should be, even beside a related factor that drifts, for factors that are rare or have long tails, and for named machines that are prone to repeats.
+- That drifts get the right name, and that a multiplier's interval and a drift warning are wrong about as often as they should be, even beside a related factor that drifts, for factors that are rare or have long tails, in strata of differing pace and strength, and for named machines that are prone to repeats.
 
 Indexes and sizes are checked at run time, and so is that each factor's origin and scale are finite, and its scale positive.

@@ -11,6 +11,7 @@ import ./src/inputs
 import ./src/likelihood
 import ./src/naming
 import ./src/newton { Point }
+import ./src/pools
 import ./src/preparing
 import ./src/problems
 import ./src/reports
@@ -112,7 +113,7 @@ pub fn fit(names: [Text], spans: [Span], options: Options = Options {}) -> Model
   }
 
   // The effects are fitted to tables that have the risk sets of these spans.
-  claim before Limit.of(tables, _) {
+  claim before Limit.of(tables, _, _) {
     last preparing.prepare returned prepared
       and preparing.are_tables_of(tables, prepared.0.converted_spans(spans))
   }
@@ -129,7 +130,7 @@ pub fn fit(names: [Text], spans: [Span], options: Options = Options {}) -> Model
   // The times that the stages divide include that of every event.
   claim before Slopes.at(_, history) {
     every span in spans {
-      span.outcome == :censored or history.timeline.times.has(span.stop)
+      span.outcome == :censored or any pool in history.pools { pool.timeline.times.has(span.stop) }
     }
   }
 
@@ -156,12 +157,17 @@ pub fn fit(names: [Text], spans: [Span], options: Options = Options {}) -> Model
   timeline = Timeline.of(spans, options.time_scale)
   (units, strata) = preparing.prepare(spans, names.size)
   without_factors = likelihood.evaluate(strata, vectors.zeros(names.size), options.ties)
-  limit = Limit.of(strata, without_factors.information)
+  limit = Limit.of(strata, names.size, without_factors.information)
   peak =
     newton.climb(limit.cohorts, names.size, limit.variation.free, options.ties, options.max_steps)
   named = Cases.of(spans, units, limit, peak, timeline, options.ties)
-  slopes =
-    Slopes.at(peak, History { cohorts: limit.cohorts, timeline, ties: options.ties, cases: named })
+  pooled = pools.of(spans, timeline, limit.cohorts, peak, options)
+  slopes = Slopes.at(peak, History {
+    cohorts: limit.cohorts,
+    pools: pooled,
+    ties: options.ties,
+    cases: named,
+  })
 
   Model {
     effects: effects_of(names, limit.fates, units, peak, named, slopes, options),

@@ -57,6 +57,15 @@ pub fn Evidence.empty() -> Evidence {
   Evidence { score: [0.0, 0.0], information: Symmetric.zero(2), sources: [] }
 }
 
+// Takes nothing from this likelihood.
+pub fn Evidence.blank(sloped: Likelihood) -> Evidence {
+  nothing = vectors.zeros(sloped.score.size)
+  Evidence {
+    ..Evidence.empty(),
+    sources: [Source { for_coefficient: nothing, for_slope: nothing }],
+  }
+}
+
 pub fn Evidence.add(edit self, other: Evidence) {
   vectors.add_scaled(edit @score, other.score, 1.0)
   @information.add_scaled(other.information, 1.0)
@@ -123,13 +132,7 @@ fn evidence_beyond(sloped: Likelihood, factor: Size, take others: Cholesky) -> E
   shared = others.columns.size
   own = line_columns(sloped, [factor])
   all = others.extended(sloped.information, own)
-  if not all.columns.has(factor) {
-    nothing = vectors.zeros(sloped.score.size)
-    return Evidence {
-      ..Evidence.empty(),
-      sources: [Source { for_coefficient: nothing, for_slope: nothing }],
-    }
-  }
+  if not all.columns.has(factor) { return Evidence.blank(sloped) }
 
   score = all.whiten(sloped.score)
   rows = own.map(column => all.whiten(sloped.information.row(column)))

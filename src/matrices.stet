@@ -162,6 +162,12 @@ pub fn Cholesky.solve(self, vector: [F64]) -> List<F64> {
   @back_substitute(@whiten(vector), vector.size)
 }
 
+// The inverse in the kept columns, of a matrix of this size. Its other cells are 0.
+pub fn Cholesky.inverse(self, size: Size) -> Symmetric {
+  whitened = List.filled_by(size, column => @whiten(vectors.axis(size, column)))
+  Symmetric.filled_by(size, (row, column) => math.dot(whitened[row], whitened[column]))
+}
+
 // Solves L' x = rest, for an x of this size. The dot product of x with a vector is that of `rest`
 // with the whitened vector.
 pub fn Cholesky.back_substitute(self, take rest: List<F64>, size: Size) -> List<F64> {

@@ -38,10 +38,9 @@ pub type Fate = finite | infinite(Runaway) | redundant
 const least_movement = 1e-10
 
 // `information` is the strata's where every coefficient is 0.
-pub fn Limit.of(take strata: List<Cohort>, information: Symmetric) -> Limit {
+pub fn Limit.of(take strata: List<Cohort>, factor_count: Size, information: Symmetric) -> Limit {
   claim if succeeds { is_split_from(result.cohorts, old strata) }
 
-  factor_count = information.size
   whole = Variation.of(strata, factor_count)
 
   // Its rounding could order the events in one search, and pass for a tie in the next.

@@ -4,20 +4,25 @@
 import math
 import ./cases { Cases }
 import ./cohorts { Cohort }
-import ./likelihood { Likelihood, Ties }
+import ./likelihood { Comparison, Likelihood, Ties }
 import ./lines { Contrast, Tally }
 import ./matrices { Cholesky, Rows }
 import ./newton { Point }
-import ./risk_sets { Window }
+import ./pools { Pool }
+import ./risk_sets { Window, all_times }
 import ./shares
-import ./timelines { Timeline, are_in_order, divides }
+import ./timelines { are_in_order }
 import ./vectors
 
-// `sloped` is the likelihood of the window's events at these coefficients, with slopes added.
-pub data Stage { window: Window, coefficients: List<F64>, sloped: Likelihood }
+// Some of one pool's event times, and the coefficients that it's given for those.
+pub data Piece { pool: Size, window: Window, coefficients: List<F64> }
+
+// `sloped` is the likelihood of the pieces' events at their coefficients, with slopes added. Their
+// pools are all on this track.
+pub data Stage { track: Size, pieces: List<Piece>, sloped: Likelihood }
 
 // The data that a model was fitted to.
-pub data History { cohorts: [Cohort], timeline: read Timeline, ties: Ties, cases: read Cases? }
+pub data History { cohorts: [Cohort], pools: [Pool], ties: Ties, cases: read Cases? }
 
 // The other factors' lines use up about two events each in every stage, if risk sets are small.
 const least_events_per_factor = 30
@@ -37,18 +42,82 @@ const hold_slack = 2.0
 // A climb usually takes a try or two. One that's cut short still fits no worse than it began.
 const max_tries = 20
 
-pub fn History.stages(self, peak: Point) -> List<Stage> {
-  claim divides(result.map(stage => stage.window), @timeline.times)
+pub fn History.stages(self, factor_count: Size) -> List<Stage> {
+  claim divide_pools(result, @pools)
 
-  windows = @timeline.divide(stage_count(@timeline.event_count(), peak.information.columns.size))
-  parts =
-    @tally(risk_sets.all_times, peak.coefficients, windows.size, time => find_window(windows, time))
+  var all = List<Stage>(), done = Set<Size>()
+  for at, pool in @pools {
+    invariant every earlier in @pools[..at] { done.has(earlier.track) }
+    invariant every i, each in @pools {
+      every time in each.timeline.times { holding(all, i, time) == Int(done.has(each.track)) }
+    }
 
-  List.filled_by(windows.size, i => Stage {
-    window: windows[i],
-    coefficients: peak.coefficients,
-    sloped: parts[i],
-  })
+    if done.has(pool.track) { continue }
+    done.add(pool.track)
+    all.append(@stages_of(pool.track, factor_count))
+  }
+
+  all
+}
+
+// Each stage has the same share of each pool's events, as nearly as their ties allow.
+fn History.stages_of(self, track: Size, factor_count: Size) -> List<Stage> {
+  claim every i, pool in @pools {
+    every time in pool.timeline.times { holding(result, i, time) == Int(pool.track == track) }
+  }
+
+  event_count =
+    @pools.sum(pool => if pool.track == track { pool.timeline.event_count() } else { 0 })
+  count = stage_count(event_count, factor_count)
+  var pieces = List.filled(count, List<Piece>())
+  var tallies = List.filled(count, Tally.empty(@pools[0].coefficients.size))
+  for pool in 0..@pools.size {
+    invariant pieces.size == count
+    invariant every i, each in @pools {
+      every time in each.timeline.times {
+        pieces.sum(run => holding_among(run, i, time)) == Int(i < pool and each.track == track)
+      }
+    }
+
+    if @pools[pool].track != track { continue }
+
+    Pool { timeline, coefficients, .. } = @pools[pool]
+    windows = timeline.divide(count)
+    runs = windows.map(window => timeline.run_at(window.first, count))
+    spec before = pieces
+    for at, window in windows {
+      invariant pieces.size == count
+      invariant every i: Int {
+        every time: F64 {
+          pieces.sum(run => holding_among(run, i, time))
+            == before.sum(run => holding_among(run, i, time))
+              + if i == pool { windows[..at].count(each => each.holds(time)) } else { 0 }
+        }
+      }
+
+      pieces[runs[at]].push(Piece { pool, window, coefficients })
+    }
+
+    prove every time in timeline.times { windows.count(each => each.holds(time)) == 1 }
+
+    @each_time(Piece { pool, window: all_times, coefficients }, (comparison, position) => {
+      tallies[runs[find_window(windows, comparison.time)]].add(comparison.likelihood, position)
+    })
+  }
+
+  var kept = List<Stage>()
+  for run, own in pieces {
+    invariant every i: Int {
+      every time: F64 {
+        holding(kept, i, time) == pieces[..run].sum(each => holding_among(each, i, time))
+      }
+    }
+
+    if own.is_empty() { continue }
+    kept.push(Stage { track, pieces: own, sloped: tallies[run].with_slopes() })
+  }
+
+  kept
 }
 
 // A refit picks a stage's events by its window, so the first tally has to pick the same ones.
@@ -70,21 +139,21 @@ fn stage_count(event_count: Size, factor_count: Size) -> Size {
 // Moves these factors' coefficients to those that suit this stage. Far from those, the wrong cases
 // get the weight in each risk set, and that looks like a change in every related factor's effect.
 pub fn History.refit(self, take start: Stage, factors: [Size]) -> Stage {
-  claim identical(result.window, (old start).window)
+  claim identical(result.places(), (old start).places())
 
   @climb([start], factors, refit_slack)[0]
 }
 
-// Gives one factor the same coefficient in every stage, which starts from its value at the peak and
-// moves to suit them all. The peak's may be far off, since it makes up for the others' drifts.
-pub fn History.hold(self, stages: [Stage], factor: Size, peak: Point) -> List<Stage> {
+// Gives one factor the same coefficient in all of a pool's stages. It starts from the pool's own,
+// and moves to suit them all. That may be far off, since it makes up for the others' drifts.
+pub fn History.hold(self, stages: [Stage], factor: Size) -> List<Stage> {
   claim has_windows_of(result, stages)
 
-  at_peak = stages.map(stage => {
-    var coefficients = copy stage.coefficients
-    coefficients[factor] = peak.coefficients[factor]
-    @moved(stage, coefficients)
-  })
+  at_peak = stages.map(stage => @moved(stage, piece => {
+    var coefficients = copy piece.coefficients
+    coefficients[factor] = @pools[piece.pool].coefficients[factor]
+    coefficients
+  }))
 
   @climb(at_peak, [factor], hold_slack)
 }
@@ -100,11 +169,11 @@ fn History.climb(self, take start: List<Stage>, factors: [Size], slack: F64) -> 
     step = Cholesky.of(here.information, factors).solve(here.score)
     if math.dot(step, here.score) < slack * slack { break }
 
-    next = stages.map(stage => {
-      var coefficients = copy stage.coefficients
-      vectors.add_scaled(edit coefficients, step[..stage.coefficients.size], share)
-      @moved(stage, coefficients)
-    })
+    next = stages.map(stage => @moved(stage, piece => {
+      var coefficients = copy piece.coefficients
+      vectors.add_scaled(edit coefficients, step[..piece.coefficients.size], share)
+      coefficients
+    }))
 
     if total(next).log_value > here.log_value {
       stages = next
@@ -117,13 +186,22 @@ fn History.climb(self, take start: List<Stage>, factors: [Size], slack: F64) -> 
   stages
 }
 
-fn History.moved(self, stage: Stage, take coefficients: List<F64>) -> Stage {
-  claim identical(result.window, stage.window)
+fn History.moved(self, stage: Stage, coefficients_of: fn(Piece) -> List<F64>) -> Stage {
+  claim identical(result.places(), stage.places())
 
-  if coefficients == stage.coefficients { return stage }
+  pieces = stage.pieces.map(piece => Piece { ..piece, coefficients: coefficients_of(piece) })
+  if pieces == stage.pieces { stage } else { @stage_of(stage.track, pieces) }
+}
 
-  sloped = @tally(stage.window, coefficients, 1, _ => 0)[0]
-  Stage { window: stage.window, coefficients, sloped }
+pub fn History.stage_of(self, track: Size, take pieces: List<Piece>) -> Stage {
+  claim identical(result.pieces, old pieces)
+
+  var tally = Tally.empty(pieces[0].coefficients.size)
+  for piece in pieces {
+    @each_time(piece, (comparison, position) => tally.add(comparison.likelihood, position))
+  }
+
+  Stage { track, pieces, sloped: tally.with_slopes() }
 }
 
 pub fn total(stages: [Stage]) -> Likelihood {
@@ -132,27 +210,41 @@ pub fn total(stages: [Stage]) -> Likelihood {
   sum
 }
 
-pub spec fn has_windows_of(after: [Stage], before: [Stage]) -> Bool {
-  identical(after.map(stage => stage.window), before.map(stage => stage.window))
+// Whether each of each pool's event times is in exactly one piece of one stage.
+pub spec fn divide_pools(stages: [Stage], pools: [Pool]) -> Bool {
+  every i, pool in pools {
+    every time in pool.timeline.times { holding(stages, i, time) == 1 }
+  }
 }
 
-// Sorts a window's event times into groups, and returns each group's likelihood with slopes.
-pub fn History.tally(
-  self,
-  window: Window,
-  coefficients: [F64],
-  group_count: Size,
-  group_of: fn(F64) -> Size,
-) -> List<Likelihood> {
-  var groups = List.filled(group_count, Tally.empty(coefficients.size))
-  for cohort in @cohorts {
-    likelihood.each_comparison_within(window, cohort, coefficients, @ties, comparison => {
-      position = @timeline.position(comparison.time)
-      groups[group_of(comparison.time)].add(comparison.likelihood, position)
-    })
-  }
+spec fn holding(stages: [Stage], pool: Int, time: F64) -> Int {
+  stages.sum(stage => stage.places().count(place => place.0 == pool and place.1.holds(time)))
+}
 
-  groups.map(group => group.with_slopes())
+spec fn holding_among(pieces: [Piece], pool: Int, time: F64) -> Int {
+  pieces.count(piece => piece.pool == pool and piece.window.holds(time))
+}
+
+pub spec fn Stage.places(self) -> [(Size, Window)] {
+  @pieces.map(piece => (piece.pool, piece.window))
+}
+
+pub spec fn has_windows_of(after: [Stage], before: [Stage]) -> Bool {
+  identical(after.map(stage => stage.places()), before.map(stage => stage.places()))
+}
+
+// Visits each of a piece's event times in each cohort, with its position on the pool's timeline.
+fn History.each_time(self, piece: Piece, visit: fn(Comparison, F64)) {
+  pool = @pools[piece.pool]
+  for at in pool.cohorts {
+    likelihood.each_comparison_within(
+      piece.window,
+      @cohorts[at],
+      piece.coefficients,
+      @ties,
+      comparison => { visit(comparison, pool.timeline.position(comparison.time)) },
+    )
+  }
 }
 
 // Returns the scores of some contrasts, whose weights are for these stages. With names, each is
@@ -164,21 +256,35 @@ pub fn History.cautious_scores(self, stages: [Stage], contrasts: [Contrast]) -> 
   var by_case = Rows.zero(named.at_peak.count, contrasts.size)
   var weighted = vectors.zeros(contrasts.size)
   for at, stage in stages {
-    shares.divide(
-      named.rosters,
-      stage.window,
-      stage.coefficients,
-      @timeline,
-      @ties,
-      (case, part) => {
-        for i, contrast in contrasts { weighted[i] = math.dot(contrast.weights[at], part) }
-        by_case.add(case, weighted)
-      },
-    )
+    for piece in stage.pieces {
+      shares.divide_pool(
+        named.rosters,
+        @pools[piece.pool],
+        piece.window,
+        piece.coefficients,
+        @ties,
+        (case, part) => {
+          for i, contrast in contrasts { weighted[i] = math.dot(contrast.weights[at], part) }
+          by_case.add(case, weighted)
+        },
+      )
+    }
   }
 
   List.filled_by(
     contrasts.size,
     i => contrasts[i].score / max(1.0, by_case.sum_of_squares(i)).sqrt(),
   )
+}
+
+// Each case's share of the score with slopes, at each pool's own coefficients.
+pub fn History.shares_in_pools(self, named: Cases) -> Rows {
+  var by_case = Rows.zero(named.at_peak.count, named.at_peak.width)
+  for pool in @pools {
+    shares.divide_pool(named.rosters, pool, all_times, pool.coefficients, @ties, (case, part) => {
+      by_case.add(case, part)
+    })
+  }
+
+  by_case
 }

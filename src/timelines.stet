@@ -4,7 +4,7 @@ import ./problems { FitProblem }
 import ./risk_sets { Window, is_rising }
 import ./spans { Span }
 
-// Each scale pools the strata.
+// A large stratum has a timeline of its own on the scale, and the small ones share one.
 pub type TimeScale =
   // An event's place in the order of all events, which a few very late ones can't distort.
   | rank
@@ -69,12 +69,17 @@ pub fn Timeline.sides(self, window: Window, position: F64) -> [Window; 2] {
 
 pub fn Timeline.event_count(self) -> Size { @events.size }
 
+// Which of this many equal runs of the events has the first one at this time.
+pub fn Timeline.run_at(self, time: F64, count: Size) -> Int {
+  count_before(@events, time) * count / @events.size
+}
+
 // Divides the event times into windows with about as many events each. Tied events stay together,
 // so there may be fewer windows than were asked for.
 pub fn Timeline.divide(self, count: Size) -> List<Window> {
   claim divides(result, @times)
 
-  runs = @times.chunks_by(time => count_before(@events, time) * count / @events.size)
+  runs = @times.chunks_by(time => @run_at(time, count))
   windows = runs.map(run => Window { first: run[0], last: run[run.size - 1] })
   prove identical(runs.flat_map(run => run), @times)
   proof runs_divide(runs, windows, @times)

@@ -4,20 +4,21 @@
 // follow a straight line over time. But where theirs holds the other effects steady, here they may
 // change too. Otherwise a factor would be blamed for the drift of any that it's related to.
 
-import ./cases { Cases }
 import ./likelihood { Likelihood }
 import ./lines { Evidence }
-import ./matrices { Cholesky }
+import ./matrices { Cholesky, Rows }
 import ./newton { Point }
-import ./stages { History, Stage }
+import ./sides { Side }
+import ./stages { History, Piece, Stage }
 import ./statistics { ChiSquareTest }
-import ./timelines
 
 pub data Trend {
   drift: Drift,
-  // A rough estimate of how much the coefficient changes from the first event to the last.
+  // A rough estimate of how much the coefficient changes from a stratum's first event to its last.
   change: F64,
   chi_square: F64,
+  // It's twice the chi-square's if the effect harms in some strata and helps in others, since the
+  // trend is then that of the clearer side.
   p_value: F64,
 }
 
@@ -41,12 +42,11 @@ pub type Slopes {
   // between two can drift.
   held: Map<Size, Held>,
 }
-  // The stages hold each event time exactly once.
-  claim timelines.divides(@stages.map(stage => stage.window), @history.timeline.times)
+  // The stages hold each event time of each pool exactly once.
+  claim stages.divide_pools(@stages, @history.pools)
 
-// A factor's one steady coefficient, and the evidence there for giving it a slope. `score` is the
-// slope's, at a variance of 1.
-data Held { coefficient: F64, evidence: Evidence, score: F64 }
+// `score` is the slope's, at a variance of 1.
+data Held { side: Side, score: F64 }
 
 // A factor's coefficient is only refitted in each stage if some sign of a change has a p-value
 // below this. Refitting a steady one does no harm, but takes time.
@@ -54,20 +54,20 @@ const suspicious_p_value = 0.01
 
 pub fn Slopes.at(peak: Point, history: History) -> Slopes {
   free = peak.information.columns
-  at_peak = history.stages(peak)
+  at_peak = history.stages(free.size)
   whole = stages.total(at_peak)
   suspects = free.filter(factor => may_change(factor, peak, at_peak, whole))
   refitted = at_peak.map(stage => history.refit(stage, suspects))
   by_stage = refitted.map(stage => Evidence.of_each(stage.sloped, free))
 
-  var held = Map<Size, Held>(), others = List<(Size, Evidence)>()
+  var held = Map<Size, Held>(), others = List<(Size, List<Evidence>)>()
   for i, factor in free {
     if suspects.has(factor) {
-      steady = history.hold(refitted, factor, peak)
+      steady = history.hold(refitted, factor)
       parts = steady.map(stage => Evidence.of(stage.sloped, factor, free))
-      add_held(edit held, history, steady, [(factor, Evidence.total(parts))])
+      add_held(edit held, history, steady, [(factor, parts)])
     } else {
-      others.push((factor, Evidence.total(by_stage.map(each => each[i]))))
+      others.push((factor, by_stage.map(each => each[i])))
     }
   }
 
@@ -80,15 +80,12 @@ fn add_held(
   edit held: Map<Size, Held>,
   history: History,
   steady: [Stage],
-  found: [(Size, Evidence)],
+  found: [(Size, List<Evidence>)],
 ) {
-  shown = found.filter_map(
-    ((factor, evidence)) => some((factor, evidence, try evidence.contrast([0, 1])))
-  )
-  scores = history.cautious_scores(steady, shown.map(((_, _, slope)) => slope))
-  for i, (factor, evidence, _) in shown {
-    held[factor] = Held { coefficient: steady[0].coefficients[factor], evidence, score: scores[i] }
-  }
+  shown =
+    found.filter_map(((factor, parts)) => some((factor, try sides.clearest(steady, factor, parts))))
+  scores = history.cautious_scores(steady, shown.map(((_, side)) => side.slope))
+  for i, (factor, side) in shown { held[factor] = Held { side, score: scores[i] } }
 }
 
 // Whether the factor seems to have a slope, or to differ between stages. The others are taken to be
@@ -110,71 +107,85 @@ fn may_change(factor: Size, peak: Point, at_peak: [Stage], whole: Likelihood) ->
 pub fn Slopes.trend(self, factor: Size, scale: F64, significance: F64) -> Trend? {
   claim if result is some(trend) { (trend.drift != :steady) == (trend.p_value < significance) }
 
-  Held { coefficient, evidence: own, score } = try @held.get(factor)
+  Held { side, score } = try @held.get(factor)
+  Side { coefficient, evidence: own, .. } = side
   found = ChiSquareTest.of(score * score, 1)
+  p_value = min(1.0, F64(side.tried) * found.p_value)
   step = Cholesky.of(own.information, [0, 1]).solve(own.score)
   line = Line { first: coefficient + step[0], change: step[1], average: coefficient }
 
-  drift = if found.p_value < significance {
-    @direction(factor, line, significance)
+  drift = if p_value < significance {
+    @direction(factor, side.tracks, line, significance)
   } else {
     :steady
   }
 
-  Trend { drift, change: line.change / scale, chi_square: found.statistic, p_value: found.p_value }
+  Trend { drift, change: line.change / scale, chi_square: found.statistic, p_value }
 }
 
 // Tests whether any gap that the data fixes changes. A free factor that's flagged as infinite
 // stands for such a gap, as between two groups that are both infinitely worse than a third.
 pub fn Slopes.joint_test(self) -> ChiSquareTest? {
-  test_slopes(@peak, @whole, @peak.information.columns, @history.cases)
+  free = @peak.information.columns
+  named = @history.cases else return test_slopes(@peak, @whole, free, none)
+
+  // A lone pool has the peak's coefficients and timeline, so its shares are known already.
+  if @history.pools.size == 1 { return test_slopes(@peak, @whole, free, named.at_peak) }
+  test_slopes(@peak, @whole, free, @history.shares_in_pools(named))
 }
 
 fn test_slopes(
   peak: Point,
   whole: Likelihood,
   factors: [Size],
-  cases: read Cases?,
+  by_case: read Rows?,
 ) -> ChiSquareTest? {
   columns = factors.map(factor => lines.slope_column(whole, factor))
-  information = peak.information.extended(whole.information, columns)
-  first_slope = peak.information.columns.size
+  steady = Cholesky.of(whole.information, peak.information.columns)
+  first_slope = steady.columns.size
+  information = steady.extended(whole.information, columns)
   whitened = information.whiten(whole.score)
   of_slopes = whitened[first_slope..]
   if of_slopes.is_empty() { return none }
 
   by_events = ChiSquareTest.of(of_slopes.sum(part => part * part), of_slopes.size)
-  named = cases else return by_events
-  shares = named.at_peak.map(of_slopes.size, share => information.whiten(share)[first_slope..])
+  named = by_case else return by_events
+  shares = named.map(of_slopes.size, share => information.whiten(share)[first_slope..])
   statistics.more_cautious(by_events, shares)
 }
 
 // A coefficient's course along the timeline.
 data Line { first: F64, change: F64, average: F64 }
 
-fn Slopes.direction(self, factor: Size, line: Line, significance: F64) -> Drift {
+fn Slopes.direction(self, factor: Size, tracks: [Size], line: Line, significance: F64) -> Drift {
   claim result != :steady
 
   crossing = -line.first / line.change
-  if 0.0 < crossing < 1.0 and @is_reversed_at(factor, crossing, significance) { return :reverses }
+  if 0.0 < crossing < 1.0 and @is_reversed_at(factor, tracks, crossing, significance) {
+    return :reverses
+  }
+
   if line.change * line.average < 0.0 { :fades } else { :grows }
 }
 
 // A fitted line also crosses 0 for an effect that just dies out. So each side of the crossing has
 // to show an effect of its own, by a score test against none.
-fn Slopes.is_reversed_at(self, factor: Size, crossing: F64, significance: F64) -> Bool {
-  var sides = List.filled(2, List<Stage>())
-  for stage in @stages {
-    var coefficients = copy stage.coefficients
-    coefficients[factor] = 0.0
-    windows = @history.timeline.sides(stage.window, crossing)
-    parts = @history.tally(stage.window, coefficients, 2, time => Int(time > windows[0].last))
-    for i, part in parts {
-      sides[i].push(Stage { window: windows[i], coefficients, sloped: part })
-    }
-  }
+fn Slopes.is_reversed_at(
+  self,
+  factor: Size,
+  tracks: [Size],
+  crossing: F64,
+  significance: F64,
+) -> Bool {
+  counted = @stages.filter(stage => tracks.has(stage.track))
+  clear_effects = [0, 1].filter_map(half => {
+    side = counted.map(stage => @history.stage_of(stage.track, stage.pieces.map(piece => {
+      var coefficients = copy piece.coefficients
+      coefficients[factor] = 0.0
+      window = @history.pools[piece.pool].timeline.sides(piece.window, crossing)[half]
+      Piece { pool: piece.pool, window, coefficients }
+    })))
 
-  clear_effects = sides.filter_map(side => {
     parts = side.map(stage => Evidence.of(stage.sloped, factor, @peak.information.columns))
     effect = @history.cautious_scores(side, [try Evidence.total(parts).contrast([0])])[0]
     if statistics.wald_p_value(effect, 1.0) < significance { some(effect) } else { none }

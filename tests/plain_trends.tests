@@ -4,6 +4,7 @@
 import big { Integer }
 import ../cox { Drift, Options, Span, TimeScale }
 import ./plain { total }
+import ./plain_pools
 
 pub data Verdict { drift: Drift, change: F64, chi_square: F64 }
 
@@ -11,25 +12,35 @@ pub data Findings {
   verdicts: List<Verdict>,
   overall: F64,
   // These say how much of the method a sample has tried.
-  stage_count: Size,
+  stage_count: Size,  // On the track that has most.
+  minor_pools: Size,
+  sided_trends: Size,
   steps_halved: Size,
 }
 
-data Event { id: Size, position: F64 }
+// `earlier` of its pool's `pool_size` events came before it. A minor pool has no track of its own.
+data Event { id: Size, position: F64, pool: Size, track: Size?, earlier: Size, pool_size: Size }
 data Study { spans: [Span], options: read Options }
-data Stage { events: List<Event>, coefficients: List<F64>, halved: Size = 0 }
+
+// It has coefficients for each pool.
+data Stage { events: List<Event>, coefficients: List<List<F64>>, halved: Size = 0 }
 
 // `peak` has the fitted coefficients. A p-value below the significance is a chi-square above
-// `critical`.
+// `critical`. The significance has to be 0.05 if a trend has two sides.
 pub fn findings(spans: [Span], peak: [F64], options: Options, critical: F64) -> Findings {
   study = Study { spans, options }
-  events = placed_events(spans, options.time_scale)
-  at_peak =
-    divided(spans, events, peak.size).map(part => Stage { events: part, coefficients: peak })
+  pools = plain_pools.pools_of(spans, peak.size)
+  levels =
+    plain_pools.own_coefficients(pools.map(ids => ids.map(id => spans[id])), peak, options.ties)
+  events = List
+    .filled_by(pools.size, pool => pool_events(spans, pools[pool], pool, options.time_scale))
+    .flat_map(each => each)
+  tracks = events.group_by(event => event.track).values().map(track => divided(track, peak.size))
+  at_peak = tracks.flat_map(each => each).map(part => Stage { events: part, coefficients: levels })
   suspects = study.suspects(at_peak)
   stages = at_peak.flat_map(stage => study.climb([stage], suspects, 1.0))
 
-  var whole = study.sums(events, peak), overall = 0.0, by_cases = F64.infinity()
+  var whole = study.sums(events, levels), overall = 0.0, by_cases = F64.infinity()
   for column in 0..2 * peak.size {
     if column == peak.size and study.is_named() {
       by_cases = plain.robust_statistic(whole.shares[peak.size..])
@@ -39,40 +50,102 @@ pub fn findings(spans: [Span], peak: [F64], options: Options, critical: F64) -> 
     whole = whole.without(column)
   }
 
+  var sided_trends = 0
+  verdicts = List.filled_by(peak.size, factor => {
+    var held = copy stages
+    for edit stage in held {
+      for pool, level in levels { stage.coefficients[pool][factor] = level[factor] }
+    }
+
+    if suspects.has(factor) { held = study.climb(held, [factor], 4.0) }
+
+    sides = study.sides(held, factor)
+    sided_trends += sides.size - 1
+    side = sides.max_by(each => own_part(study.sums_of_each(each), factor).without(0).chi_square(1))
+      else panic("there's a side")
+    unheld = stages.filter(stage => side.any(each => each.events == stage.events))
+
+    own = own_part(study.sums_of_each(side), factor)
+    slope = own.without(0)
+    change = slope.score[1] / slope.information[1][1]
+    average = study.level(side, factor).0
+    first = average + (own.score[0] - change * own.information[0][1]) / own.information[0][0]
+    drift: Drift = if slope.cautious_chi_square(1) <= [critical, critical_of_two][sides.size - 1] {
+      :steady
+    } else if study.is_reversed(unheld, factor, -first / change, critical) {
+      :reverses
+    } else if change * average < 0.0 {
+      :fades
+    } else {
+      :grows
+    }
+
+    Verdict { drift, change, chi_square: slope.cautious_chi_square(1) }
+  })
+
   Findings {
-    verdicts: List.filled_by(peak.size, factor => {
-      var held = copy stages
-      for edit stage in held { stage.coefficients[factor] = peak[factor] }
-      if suspects.has(factor) { held = study.climb(held, [factor], 4.0) }
-
-      own = own_part(study.sums_of_each(held), factor)
-      slope = own.without(0)
-      change = slope.score[1] / slope.information[1][1]
-      average = held[0].coefficients[factor]
-      first = average + (own.score[0] - change * own.information[0][1]) / own.information[0][0]
-      drift: Drift = if slope.cautious_chi_square(1) <= critical {
-        :steady
-      } else if study.is_reversed(stages, factor, -first / change, critical) {
-        :reverses
-      } else if change * average < 0.0 {
-        :fades
-      } else {
-        :grows
-      }
-
-      Verdict { drift, change, chi_square: slope.cautious_chi_square(1) }
-    }),
+    verdicts,
     overall: min(overall, by_cases),
-    stage_count: stages.size,
+    stage_count: tracks.map(track => track.size).max() else 0,
+    minor_pools: Set.of(events.filter(event => event.track is none).map(event => event.pool)).size,
+    sided_trends,
     steps_halved: stages.sum(stage => stage.halved),
   }
 }
 
+// The chi-square that has a p-value of 0.025.
+const critical_of_two = 5.023886187314888
+
+// All the stages, unless the factor clearly harms on one track and helps on another.
+fn Study.sides(self, held: [Stage], factor: Size) -> List<List<Stage>> {
+  tracks = held.group_by(stage => stage.events[0].track).values()
+  scores = tracks.map(track => {
+    (mean, information) = @level(track, factor)
+    mean * information.sqrt()
+  })
+
+  clear = suspicious.sqrt()
+  if not (scores.any(score => score > clear) and scores.any(score => score < -clear)) {
+    return [held]
+  }
+
+  var sides = List.filled(2, List<Stage>())
+  for i, track in tracks { sides[Int(scores[i] > 0.0)].extend(track) }
+  sides
+}
+
+// A factor's mean coefficient in some stages, by its information in each, and their total.
+fn Study.level(self, stages: [Stage], factor: Size) -> (F64, F64) {
+  weights = @sums_of_each(stages).map(sums => own_part([sums], factor).information[0][0])
+  means = stages.map(stage => {
+    pools = Set.of(stage.events.map(event => event.pool)).keys()
+    pools.sum(pool => stage.coefficients[pool][factor]) / F64(pools.size)
+  })
+
+  (total(stages.size, i => weights[i] * means[i]) / weights.sum(), weights.sum())
+}
+
 fn Study.is_named(self) -> Bool { @spans[0].case != "" }
 
-fn placed_events(spans: [Span], scale: TimeScale) -> List<Event> {
-  ids = plain.event_ids(spans)
-  times = ids.map(id => spans[id].stop)
+// A pool goes by rank if it has less than a sixteenth of the events, or if its scale runs out.
+fn pool_events(spans: [Span], ids: [Size], pool: Size, scale: TimeScale) -> List<Event> {
+  own = ids.map(id => spans[id])
+  ended = ids.filter(id => spans[id].outcome == :event)
+  is_major = 16 * ended.size >= plain.event_ids(spans).size
+  placed = positions(own, if is_major and not runs_out(own, scale) { scale } else { :rank })
+  List.filled_by(ended.size, i => Event {
+    id: ended[i],
+    position: placed[i],
+    pool,
+    track: if is_major { pool } else { none },
+    earlier: ended.count(other => spans[other].stop < spans[ended[i]].stop),
+    pool_size: ended.size,
+  })
+}
+
+// Of each event, from 0 at the first to 1 at the last.
+fn positions(spans: [Span], scale: TimeScale) -> List<F64> {
+  times = plain.event_ids(spans).map(id => spans[id].stop)
   shares_lost = times.map(time => {
     tied = times.count(other => other == time)
     at_risk = spans.count(span => span.start < time <= span.stop)
@@ -93,8 +166,9 @@ fn placed_events(spans: [Span], scale: TimeScale) -> List<Event> {
     :log_time => time.ln()
   })
 
-  [low, .., high] = values.sorted() else panic("a trend takes two events")
-  List.filled_by(ids.size, i => Event { id: ids[i], position: (values[i] - low) / (high - low) })
+  sorted = values.sorted()
+  (low, high) = (sorted[0], sorted[sorted.size - 1])
+  values.map(value => if low == high { 0.0 } else { (value - low) / (high - low) })
 }
 
 // Whether it's the Kaplan-Meier scale, and more than a tenth of the events come when the survival
@@ -117,35 +191,37 @@ pub fn runs_out(spans: [Span], scale: TimeScale) -> Bool {
   false
 }
 
-// There are up to 16 stages, with about 30 events for each factor. Tied events share a stage.
-fn divided(spans: [Span], events: [Event], factor_count: Size) -> List<List<Event>> {
+// A track has up to 16 stages, with about 30 events for each factor. Tied events share a stage.
+fn divided(events: [Event], factor_count: Size) -> List<List<Event>> {
   count = if factor_count == 1 { 1 } else { (events.size / (30 * factor_count)).clamp(1, 16) }
   var stages = List.filled(count, List<Event>())
-  for event in events {
-    earlier = events.count(other => spans[other.id].stop < spans[event.id].stop)
-    stages[earlier * count / events.size].push(event)
-  }
-
+  for event in events { stages[event.earlier * count / event.pool_size].push(event) }
   stages.filter(stage => not stage.is_empty())
 }
 
-// The chi-squares that have a p-value of 0.01, with 1 to 15 degrees of freedom.
-const suspicious: List<F64> = [
-  6.634897, 9.21034, 11.344867, 13.276704, 15.086272, 16.811894, 18.475307, 20.090235, 21.665994,
-  23.209251, 24.72497, 26.216967, 27.68825, 29.141238, 30.577914,
-]
+// The chi-square that has a p-value of 0.01 with one degree of freedom.
+const suspicious = 6.634897
+
+// Whether a chi-square has a p-value below 0.01, by the series for the incomplete gamma function.
+fn is_suspicious(chi_square: F64, degrees: Size) -> Bool {
+  (a, x) = (F64(degrees) / 2.0, chi_square / 2.0)
+  total(5000, n => ((a + F64(n)) * x.ln() - x - (a + F64(n) + 1.0).ln_gamma()).exp()) > 0.99
+}
+
+expect not is_suspicious(6.6348, 1) and is_suspicious(6.6350, 1)
+expect not is_suspicious(30.5779, 15) and is_suspicious(30.5780, 15)
 
 // The factors that seem to have a slope or to differ between stages, if the others are steady.
 fn Study.suspects(self, at_peak: [Stage]) -> List<Size> {
-  count = at_peak[0].coefficients.size
+  count = @spans[0].factors.size
   parts = @sums_of_each(at_peak)
   var slopes = added(parts)
   for factor in 0..count { slopes = slopes.without(factor) }
 
   List<Size>.filled_by(count, factor => factor).filter(factor => {
     between = total(parts.size, i => parts[i].chi_square(factor))
-    slopes.chi_square(count + factor) > suspicious[0]
-      or (parts.size > 1 and between > suspicious[parts.size - 2])
+    slopes.chi_square(count + factor) > suspicious
+      or (parts.size > 1 and is_suspicious(between, parts.size - 1))
   })
 }
 
@@ -159,7 +235,9 @@ fn Study.climb(self, take stages: List<Stage>, factors: [Size], small: F64) -> L
 
     var next = copy stages
     for edit stage in next {
-      for i, factor in factors { stage.coefficients[factor] += share * step[i] }
+      for edit own in stage.coefficients {
+        for i, factor in factors { own[factor] += share * step[i] }
+      }
     }
 
     there = added(@sums_of_each(next))
@@ -182,7 +260,7 @@ fn Study.is_reversed(self, stages: [Stage], factor: Size, crossing: F64, critica
     is_late => own_part(
       stages.map(stage => {
         var coefficients = copy stage.coefficients
-        coefficients[factor] = 0.0
+        for edit own in coefficients { own[factor] = 0.0 }
         @sums(stage.events.filter(event => (event.position > crossing) == is_late), coefficients)
       }),
       factor,
@@ -202,9 +280,9 @@ data Sums {
   shares: List<List<F64>>,
 }
 
-fn Study.sums(self, events: [Event], coefficients: [F64]) -> Sums {
-  count = coefficients.size
-  draws = events.map(event => plain.draw_of(@spans, event.id, coefficients, @options.ties))
+fn Study.sums(self, events: [Event], by_pool: [List<F64>]) -> Sums {
+  count = by_pool[0].size
+  draws = events.map(event => plain.draw_of(@spans, event.id, by_pool[event.pool], @options.ties))
   covariances = List.filled_by(count, a => List.filled_by(a + 1, b => {
     draws.map(draw => draw.covariance(@spans, a, b))
   }))

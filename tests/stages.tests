@@ -39,6 +39,9 @@ fn drifting(edit rng: random.Rng, count: Size, quarters: Quarters) -> List<Span>
   })
 }
 
+// A large stratum has stages of its own, and needs enough events for those.
+fn in_one_stratum(spans: [Span]) -> List<Span> { spans.map(span => Span { ..span, stratum: "" }) }
+
 fn is_close(found: F64, expected: F64) -> Bool {
   found.is_near(expected, 1e-6 * max(1.0, expected.abs()))
 }
@@ -77,7 +80,7 @@ test "with names, each trend matches the slow model, and each kind of drift is m
   found = List.filled_by(16, seed => {
     var rng = random.new(seed)
     quarters = drawn_quarters(edit rng, 2 + seed % 2)
-    spans = machines.named_with_copies(drifting(edit rng, 200, quarters), 200)
+    spans = machines.named_with_copies(in_one_stratum(drifting(edit rng, 260, quarters)), 260)
     expect_as_modeled(spans, drawn_options(edit rng))
   })
 
@@ -117,7 +120,29 @@ test "a large sample has no more than 16 stages" {
 
   var rng = random.new(1)
   quarters = drawn_quarters(edit rng, 2)
-  spans = drifting(edit rng, 1400, quarters)
+  spans = in_one_stratum(drifting(edit rng, 1400, quarters))
   expect plain.event_ids(spans).size >= 17 * 60
   expect expect_as_modeled(spans, Options {}).stage_count == 16
+}
+
+test "with large, minor and pooled strata whose effects differ, each trend matches the slow model" {
+  set_time_limit(120s)
+
+  found = List.filled_by(8, seed => {
+    var rng = random.new(seed), spans = List<Span>()
+    for site, size in [250, 250, 250, 64, 64, 64, 64, 20, 20] {
+      pace = 0.1 + 10.0 * rng.float()
+      spans.append(drifting(edit rng, size, drawn_quarters(edit rng, 1 + seed % 2)).map(span => {
+        Span { ..span, start: pace * span.start, stop: pace * span.stop, stratum: "site {site}" }
+      }))
+    }
+
+    if seed >= 4 {
+      for id, edit span in spans { span.case = "case {id % 250}" }
+    }
+
+    expect_as_modeled(spans, drawn_options(edit rng))
+  })
+
+  expect found.any(each => each.minor_pools > 2) and found.any(each => each.sided_trends > 0)
 }

@@ -1,5 +1,5 @@
 import random
-import ../cox { Drift, Model, Options, Ties, TimeScale, Trend, fit }
+import ../cox { Drift, Model, Options, Span, Ties, TimeScale, Trend, fit }
 import ./plain
 import ./samples { censored, event, multiplier, two_groups, with_factor }
 
@@ -15,8 +15,17 @@ test "the ovarian trial has its published tests of steadiness" {
   expect (overall.statistic - trend(model, 0).chi_square).is_near(2.371, 5e-4)
 }
 
-test "with strata, ties and late entry, the test matches the textbook score test" (seed: Int) {
+// The textbook pools the strata, and so does a fit if each has as few as 20 spans.
+fn in_small_strata(seed: Int) -> List<Span> {
   var spans = samples.mixed(seed, 60)
+  for id, edit span in spans { span.stratum = "site {id % 3}" }
+  spans
+}
+
+test "with small strata, ties and late entry, the test matches the textbook score test" (
+  seed: Int,
+) {
+  var spans = in_small_strata(seed)
   for edit span in spans { span.factors.truncate(1) }
   model = fit(["a"], samples.in_pieces(spans, seed), Options { time_scale: :time })
 
@@ -37,7 +46,7 @@ test "with strata, ties and late entry, the test matches the textbook score test
 
 test "in a small sample, each trend is its slope in the model where all have one" (seed: Int) {
   ties = each(Ties.all)
-  var rng = random.stream(seed, 2), spans = samples.mixed(seed, 60)
+  var rng = random.stream(seed, 2), spans = in_small_strata(seed)
   for edit span in spans {
     span.factors.push(span.factors[0] + span.factors[1] + rng.normal())
   }

@@ -199,3 +199,42 @@ test "a steady effect is seldom blamed for a related one that fades in strata of
 
   expect faded >= 190 and blamed <= 18
 }
+
+test "a stratum whose own Kaplan-Meier scale runs out goes by rank" {
+  var rng = random.new(1)
+  fading = stratum_of("a", Hazard { early: 4.0, late: 1.5, until: 0.2 }, 1.0, drawn(edit rng, 1000))
+
+  // The first case is alone at risk in a, so its curve falls to 0. Nothing varies in b.
+  spans = [Span { ..event(-1.0, [0.0]), start: -2.0, stratum: "a" }]
+    + fading
+    + List.filled_by(100, i => Span { ..event(F64(i + 1), [0.0]), start: -2.0, stratum: "b" })
+
+  model = fit(["offer"], spans, Options { time_scale: :kaplan_meier })
+  expect trend(model).drift == :fades
+  samples.expect_same_trends(model, fit(["offer"], spans))
+}
+
+test "a stratum is pooled below 30 events, 10 for each factor, or a third of the root of them all" {
+  (factor_count, others, least) = each((1, 0, 30), (4, 0, 40), (1, 14_000, 40))
+  size = each(least - 1, least)
+  names = List.filled_by(factor_count, factor => "x{factor}")
+  chi_squares = [1.0, 100.0].map(pace => {
+    var rng = random.new(1)
+    spans = List.filled_by(2 * size, id => {
+      stop = (1.0 + rng.float()) * if id < size { 1.0 } else { pace }
+      Span { ..event(stop, names.map(_ => rng.normal())), stratum: "site {id / size}" }
+    })
+
+    trend(fit(names, spans + List.filled(others, event(1.0, [0.0])))).chi_square
+  })
+
+  expect chi_squares[0].is_near(chi_squares[1], 1e-9) == (size == least)
+}
+
+test "a far larger stratum in which no factor varies gets no steady effect blamed" {
+  var rng = random.new(each(0..4))
+  spans = related(edit rng, "a", 3000, Hazard { early: 7.0, late: 1.0, until: 0.1 }, 1.0)
+  alike = List.filled_by(60_000, i => event(F64(200 + i % 1000), [0.0, 0.0]))
+  (alone, beside) = (fit(["first", "second"], spans), fit(["first", "second"], spans + alike))
+  samples.expect_same_trends(alone, beside)
+}

@@ -2,7 +2,6 @@
 
 ## Open questions
 - Should an effect be said to fade if it harms in some strata and helps in others, and each has less than a sixteenth of the events? Rule 6 asks for that, but for now such strata share one slope, so their drifts can cancel. Telling them apart would take stages for each, whose bias warns about steady effects.
-- Should one more unit of a finite factor be compared, if a redundant factor follows from it and stays the same? Rules 14 and 16 clash there, so for now it's refused, as rule 4 asks. Say that nobody is on pro, and the factors are basic and plus. Then plus is redundant, and basic's effect is really basic against plus. Rule 14 would give that figure for basic against pro, which is refused when the factors are plus and pro.
 
 ## Rules that must always hold
 1. A case counts as at risk only after it enters and until it leaves, only in its own stratum, and only once at each event.
@@ -10,7 +9,7 @@
 3. An effect that runs toward infinity is flagged and gets no ordinary interval. One that's merely large isn't flagged. This holds within the limits below on what ranks level: a value about 1e15 times the others' spread isn't refused, and may get a finite effect flagged.
 4. The multipliers that I'm given are the ones that fit my data best. If they can't be found, I'm told so.
 5. Predicted survival stays between 0 and 1, never rises, and isn't given before its stratum's first entry or after its last exit.
-6. An effect that clearly fades or grows gets a warning that says which, and a steady one is warned about only about as often as the significance level allows, even beside a related factor that drifts. Only change within a stratum counts, however long each stratum's cases last. The exceptions are small strata, which stay pooled so that they keep their warnings, the open question, an extreme case that contradicts the rest, since every case counts in full, very coarse times, repeated events of cases that aren't named, and named cases that are few, or of which few have the factor. The owner accepts that three or fewer can't show a drift. A brief reversal at either end may be named a fade or growth, and the Kaplan-Meier scale can miss a change when it's just short of being refused.
+6. An effect that clearly fades or grows gets a warning that says which, and a steady one is warned about only about as often as the significance level allows, even beside a related factor that drifts. Only change within a stratum counts, however long each stratum's cases last. The exceptions are small strata, which stay pooled so that they keep their warnings, the open question, an extreme case that contradicts the rest, since every case counts in full, very coarse times, repeated events of cases that aren't named, and named cases that are few, or of which few have the factor. The owner accepts that three or fewer can't show a drift, and that an effect which rises and falls back can be called steady. A brief reversal at either end may be named a fade or growth, and the Kaplan-Meier scale can miss a change when it's just short of being refused.
 7. Bad data is refused, with its position. It's never skipped.
 8. When the test of all effects together is significant, I always get a warning about change over time.
 9. A case that isn't ordinary, as README.md defines it, gets no prediction that depends on an infinite effect, within the limit below on what's comparable.
@@ -18,7 +17,7 @@
 11. Beyond rounding, naming cases changes no multiplier, survival, or infinite or redundant flag, and never narrows an interval or lowers a p-value.
 12. No fit has a named case at risk twice at once in one stratum.
 13. Splitting named spans (both pieces keep the name), reordering them or renaming cases changes no figure beyond rounding.
-14. A case with one more unit of one factor than another, and otherwise the same, compares with it as that factor's own effect says. So there's no multiplier if the effect is infinite or redundant. The exception is in the open question.
+14. A case with one more unit of one factor than another, and otherwise the same, compares with it as that factor's own effect says. So there's no multiplier if the effect is infinite or redundant. The exception is one more unit of a finite factor that breaks a redundant factor's relation, which is refused.
 15. Swapping the two cases of a comparison inverts the multiplier and its interval, and keeps the p-value.
 16. Which value of a category goes without a factor changes no comparison, and not the test of all trends, beyond rounding, even if that value had no events. That test covers every gap that the data fixes, though a flagged effect has no trend of its own.
 17. A factor that never varied gets the same refusals in any units.
@@ -48,7 +47,7 @@
 - In the tests of all factors and of all trends, a direction in which no case has a share adds nothing, as when there are fewer cases than factors. Shares below about a millionth of the unnamed score's standard error pass for none.
 - With Efron's ties, a case's weight counts as it does in R: each of the tied events' draws from the risk set has their mean weight.
 - A fit with a case's duration among its factors may take at most about ten times as long as an ordinary one.
-- The owner accepts the time taken by adjoining rows that are each named as a case.
+- The owner accepts the time taken by adjoining rows that are each named as a case, and the limits that README.md lists as accepted.
 - A comparison is refused if a list doesn't have one finite number for each factor. The first list is checked first, and a list's length before its values.
 - A comparison is refused if it depends on an infinite or redundant effect, and doesn't say which way it would run. It's given if the data fixes it, even when the factors in which the cases differ are flagged.
 - In a comparison, a gap along an infinite or redundant effect passes for rounding if it's less than about 1e-9 of the cases' whole gap, in the factors' typical spreads. It never does if they differ in just one flagged factor, and that's infinite or is their only difference. Cases less than about a millionth of a spread apart may be refused, if their own rounding breaks a redundant factor's relation.

@@ -119,7 +119,7 @@ Only change within a stratum counts. Each stratum has its own timeline, from its
 - With 50 to 250 strata of 30 to 100 events each, a steady effect was warned about in 5 to 11% of samples, and in 22% when the strata differed and some were just small enough to be pooled.
 
 ### Time and memory
-A million spans with 10 factors take 10 to 15 seconds and about 700 MB, as measured by bench/main.stet. Each effect that drifts adds up to about half as much again, so they take five times as long if all do.
+A million spans with 10 factors take 18 to 25 seconds and about 700 MB, as measured by bench/main.stet. Each effect that drifts adds up to about half as much again, so they take five times as long if all do.
 
 A factor that orders the events, such as a case's own duration, is flagged as infinite in up to about five times as long as an ordinary fit takes, as measured by bench/ordering.stet.
 
@@ -143,6 +143,14 @@ Its `coefficient` is the sum of the fit's coefficients, each times the first cas
 | `:too_extreme` | A difference, the coefficient or its standard error is too large to hold in a float. |
 
 Cases may differ in flagged factors and still be compared. If nobody on the basic plan canceled, plus and pro are both infinite, but pro against plus is given. Neither has a trend, but `overall_trend` covers their gap, so a change in it brings the warning that some effect changes over time. If every plan has a factor, the last is redundant, but any two plans are compared. Cases that break the relation which made a factor redundant are refused, even if they only differ in a finite factor. So one more degree Celsius is refused if Fahrenheit is a factor too, and stays the same.
+
+## Accepted limits
+None of these brings a warning.
+- **The test of steadiness looks for change in one direction.** An effect that rises and falls back can be called steady, however large the change.
+- **Survival stays level where nobody was watched, and is 1 in a stratum with no events.** So one mistyped late time can stretch a curve far beyond the real data.
+- **A factor that few named cases have can look too sure.** Its interval is then too narrow, and its p-value too low.
+- **A category of hundreds of values is slow if the one without a factor had no events.** With 200 values and 20,000 spans, a fit takes about 50 seconds instead of 16. Leave a common value without a factor instead.
+- **A gap of about a billion spreads on a finite factor can hide flagged differences in a comparison.** Two such cases may get a multiplier although it depends on an infinite or redundant effect.
 
 ## What's proved
 Each proof is about the calls that return. None says that sound data gets a fit, a curve or a comparison, or that a figure is right. That's only tested.

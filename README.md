@@ -101,7 +101,7 @@ A multiplier has Wald's interval, and survival a log-log interval that counts th
 ### The test of steadiness
 The test of steadiness is Grambsch and Therneau's score test, and unless several strata are tested apart, `overall_trend` and a one-factor fit match its published figures. With several factors, each effect's figures differ from those, as from R's `cox.zph`. That tests one effect while holding the others steady, so it blames a factor for the drift of a related one. Here the others may change too, and only what they can't explain counts. In the ovarian cancer trial, on the `:kaplan_meier` scale, age and status get chi-squares of 1.26 and 2.94, where the published ones are 0.70 and 2.37.
 
-The other effects needn't change in a straight line, since the events are divided into as many as 16 stages, and they may take a new course in each. The effect that's being tested keeps one coefficient throughout. The p-values are still approximate. In simulations at a significance of 0.05, a steady effect was usually warned about in 5 or 6% of samples. That rose to about 10% with only a few events for each factor, for or beside a factor that's very rare or has a very long tail, and in large samples beside a closely related measurement whose effect jumps severalfold.
+The other effects needn't change in a straight line, since a stratum's events are divided into as many as 16 stages, and they may take a new course in each. The effect that's being tested keeps one coefficient throughout. The p-values are still approximate. In simulations at a significance of 0.05, a steady effect was usually warned about in 5 or 6% of samples. That rose to about 10% with only a few events for each factor, for or beside a factor that's very rare or has a very long tail, and in large samples beside a closely related measurement whose effect jumps severalfold.
 
 One case can spoil that. Say that it's far out on a factor whose effect reverses, and lasts through a time when the other cases say that it should have ended at once. No coefficient suits both it and them, so a related factor is blamed. With one such case among 600, at 8 standard deviations, a steady effect was warned about in 18 to 94% of samples, by which side it was on. Such a case can also make its own factor's steady effect seem to fade, as it did in up to 25%. So check extreme values before you trust a warning, and never pass a code for "missing" as a value.
 

@@ -72,7 +72,6 @@ fn History.stages_of(self, track: Size, factor_count: Size) -> List<Stage> {
   var pieces = List.filled(count, List<Piece>())
   var tallies = List.filled(count, Tally.empty(@pools[0].coefficients.size))
   for pool in 0..@pools.size {
-    invariant pieces.size == count
     invariant every i, each in @pools {
       every time in each.timeline.times {
         pieces.sum(run => holding_among(run, i, time)) == Int(i < pool and each.track == track)
@@ -86,7 +85,6 @@ fn History.stages_of(self, track: Size, factor_count: Size) -> List<Stage> {
     runs = windows.map(window => timeline.run_at(window.first, count))
     spec before = pieces
     for at, window in windows {
-      invariant pieces.size == count
       invariant every i: Int {
         every time: F64 {
           pieces.sum(run => holding_among(run, i, time))

@@ -1,15 +1,12 @@
 # Notes
 
-## Open questions
-- Should an effect be said to fade if it harms in some strata and helps in others, and each has less than a sixteenth of the events? Rule 6 asks for that, but for now such strata share one slope, so their drifts can cancel. Telling them apart would take stages for each, whose bias warns about steady effects.
-
 ## Rules that must always hold
 1. A case counts as at risk only after it enters and until it leaves, only in its own stratum, and only once at each event.
 2. Splitting a span into adjoining pieces with the same factors changes no risk set, and so changes no warning or refusal, and no figure or prediction by more than rounding, even when effects drift strongly. Spans that are in no risk set change no estimate or trend either, except by moving the Kaplan-Meier scale, where it pools strata. That may also bring or lift the scale's refusal.
 3. An effect that runs toward infinity is flagged and gets no ordinary interval. One that's merely large isn't flagged. This holds within the limits below on what ranks level: a value about 1e15 times the others' spread isn't refused, and may get a finite effect flagged.
 4. The multipliers that I'm given are the ones that fit my data best. If they can't be found, I'm told so.
 5. Predicted survival stays between 0 and 1, never rises, and isn't given before its stratum's first entry or after its last exit.
-6. An effect that clearly fades or grows gets a warning that says which, and a steady one is warned about only about as often as the significance level allows, even beside a related factor that drifts. Only change within a stratum counts, however long each stratum's cases last. The exceptions are small strata, which stay pooled so that they keep their warnings, the open question, an extreme case that contradicts the rest, since every case counts in full, very coarse times, repeated events of cases that aren't named, and named cases that are few, or of which few have the factor. The owner accepts that three or fewer can't show a drift, and that an effect which rises and falls back can be called steady. A brief reversal at either end may be named a fade or growth, and the Kaplan-Meier scale can miss a change when it's just short of being refused.
+6. An effect that clearly fades or grows gets a warning that says which, and a steady one is warned about only about as often as the significance level allows, even beside a related factor that drifts. Only change within a stratum counts, however long each stratum's cases last. The exceptions are small strata, which stay pooled so that they keep their warnings, opposite effects among strata that each have under a sixteenth of the events, an extreme case that contradicts the rest, since every case counts in full, very coarse times, repeated events of cases that aren't named, and named cases that are few, or of which few have the factor. The owner accepts that three or fewer can't show a drift, and that an effect which rises and falls back can be called steady. A brief reversal at either end may be named a fade or growth, and the Kaplan-Meier scale can miss a change when it's just short of being refused.
 7. Bad data is refused, with its position. It's never skipped.
 8. When the test of all effects together is significant, I always get a warning about change over time.
 9. A case that isn't ordinary, as README.md defines it, gets no prediction that depends on an infinite effect, within the limit below on what's comparable.

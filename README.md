@@ -147,10 +147,13 @@ Cases may differ in flagged factors and still be compared. If nobody on the basi
 ## Accepted limits
 None of these brings a warning.
 - **The test of steadiness looks for change in one direction.** An effect that rises and falls back can be called steady, however large the change.
+- **Opposite effects in lesser strata can hide a drift.** Among strata that each have under a sixteenth of the events, an effect that harms in some and helps in others can be called steady though it fades in all. With 20 such strata, it was in 98 of 100 samples.
 - **Survival stays level where nobody was watched, and is 1 in a stratum with no events.** So one mistyped late time can stretch a curve far beyond the real data.
 - **A factor that few named cases have can look too sure.** Its interval is then too narrow, and its p-value too low.
 - **A category of hundreds of values is slow if the one without a factor had no events.** With 200 values and 20,000 spans, a fit takes about 50 seconds instead of 16. Leave a common value without a factor instead.
 - **A gap of about a billion spreads on a finite factor can hide flagged differences in a comparison.** Two such cases may get a multiplier although it depends on an infinite or redundant effect.
+- **Half a million unrounded durations are too many for a factor.** The fit may be refused as ill conditioned, or other factors may be flagged as running one way where either way is right.
+- **A coarsely rounded copy of a factor can be flagged as infinite.** That happens in a small sample, if its rounding orders the events.
 
 ## What's proved
 Each proof is about the calls that return. None says that sound data gets a fit, a curve or a comparison, or that a figure is right. That's only tested.

@@ -1,7 +1,7 @@
 // The intervals of predicted survival, when the cases are named.
 
 import random
-import ../cox { Curve, Model, Options, Period, Span, Ties, fit }
+import ../cox { Curve, Options, Period, Span, Ties, fit }
 import ./machines { by_wear_and_load, six, unnamed }
 import ./plain
 import ./plain_weights { Nudged, Weighted }

@@ -2,6 +2,7 @@
 
 import random
 import ../cox { Model, Options, Span, fit }
+import ./lifetimes { drawn_endurance }
 import ./machines { named_with_copies }
 import ./plain_trends
 import ./plans { Plan, by_plan }
@@ -51,7 +52,7 @@ fn with_loyal_plan(edit rng: random.Rng, loyal: Size) -> List<Span> {
   List.filled_by(60 + rng.below(300), _ => {
     (usage, plan, site) = (rng.normal(), rng.below(3), rng.below(3))
     Span {
-      stop: -(1.0 - rng.float()).ln() / (risks[3 * site + plan] * (0.5 * usage).exp()),
+      stop: drawn_endurance(edit rng) / (risks[3 * site + plan] * (0.5 * usage).exp()),
       outcome: if plan == loyal { :censored } else { :event },
       factors: [usage, F64(plan)],
       stratum: "site {site}",

@@ -2,6 +2,7 @@
 
 import random
 import ../cox { Options, Span, Ties, TimeScale, fit }
+import ./lifetimes { Hazard }
 import ./samples { at_whole_times, censored, event, expect_same_trends, multiplier }
 
 const names: List<Text> = ["load", "outdoors"]
@@ -78,12 +79,9 @@ fn drawn_fleet(seed: Int) -> List<Span> {
   List.filled_by(2000, _ => {
     load = rng.normal()
     outdoors = F64(Int(load + 0.7 * rng.normal() > 0.5))
-    late_hazard = 0.03 * 2.0.pow(outdoors)
-    early_hazard = late_hazard * 3.0.pow(load)
-    endurance = -(1.0 - rng.float()).ln()
-    left = endurance - 4.0 * early_hazard
-    time = if left < 0.0 { endurance / early_hazard } else { 4.0 + left / late_hazard }
-    if time < 12.0 { event(time, [load, outdoors]) } else { censored(12.0, [load, outdoors]) }
+    late = 0.03 * 2.0.pow(outdoors)
+    hazard = Hazard { early: late * 3.0.pow(load), late, until: 4.0 }
+    hazard.drawn_span(edit rng, [load, outdoors], end: 12.0)
   })
 }
 

@@ -1,11 +1,10 @@
 // How often intervals and drift warnings are wrong, when some machines are prone to breakdowns.
 
 import random
-import ../cox { Model, Span, fit }
+import ../cox { Span, fit }
+import ./lifetimes { drawn_endurance }
 import ./machines { machine, unnamed }
 import ./samples { multiplier }
-
-fn exponential(edit rng: random.Rng) -> F64 { -(1.0 - rng.float()).ln() }
 
 // Wear multiplies a machine's rate by `early` until time 18, and by `late` after it.
 fn fleet(seed: Int, early: F64, late: F64) -> List<Span> {
@@ -14,7 +13,7 @@ fn fleet(seed: Int, early: F64, late: F64) -> List<Span> {
     worn = F64(id % 2)
     entry = 12.0 * F64(rng.below(3))
     exit = entry + 12.0
-    rate = 0.25 * exponential(edit rng)
+    rate = 0.25 * drawn_endurance(edit rng)
 
     var breakdowns = List<F64>()
     for (start, stop, by_wear) in [
@@ -23,7 +22,7 @@ fn fleet(seed: Int, early: F64, late: F64) -> List<Span> {
     ] {
       var time = start
       loop {
-        time += exponential(edit rng) / (rate * by_wear.pow(worn))
+        time += drawn_endurance(edit rng) / (rate * by_wear.pow(worn))
         if time >= stop { break }
         breakdowns.push(time)
       }

@@ -2,6 +2,7 @@
 
 import random
 import ../cox { Drift, Options, Span, TimeScale, Trend, fit }
+import ./lifetimes { drawn_endurance }
 import ./samples { drawn_options }
 
 // A coefficient in each quarter of a year.
@@ -10,7 +11,7 @@ type Course = [F64; 4]
 // Follows a case from the start of some quarter to the end of the year.
 fn watched(edit rng: random.Rng, first: Size, factors: List<F64>, courses: [Course]) -> Span {
   start = F64(first)
-  var endurance = -(1.0 - rng.float()).ln()
+  var endurance = drawn_endurance(edit rng)
   for quarter in first..4 {
     hazard = 0.15 * (factors[0] * courses[0][quarter] + factors[1] * courses[1][quarter]).exp()
     if endurance < hazard {

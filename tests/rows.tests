@@ -2,7 +2,7 @@
 
 import random
 import ../cox { Options, Span, TimeScale, fit }
-import ./plain
+import ./lifetimes { Year }
 import ./samples
 
 type Shape = bell | skewed | count | common | rare
@@ -24,24 +24,15 @@ fn draw(edit rng: random.Rng, shape: Shape, wear: F64) -> F64 {
 fn drifting_sample(edit rng: random.Rng) -> List<Span> {
   shapes = List.filled_by(2 + rng.below(3), _ => Shape.all[rng.below(Shape.all.size)])
   quarters = List.filled_by(4, _ => shapes.map(_ => 3.0 * rng.float() - 1.5))
-  is_tied = rng.chance(0.5)
+  year = Year { quarters, mean_life: 3.0, is_tied: rng.chance(0.5) }
   List.filled_by(1000, id => {
     wear = rng.normal()
     factors = shapes.map(shape => draw(edit rng, shape, wear))
-    is_immune = id % 100 == 0
-    first = rng.below(2) * rng.below(3)
-    var stop = 4.0
-    for quarter in first..4 {
-      lifetime = -3.0 * (1.0 - rng.float()).ln() / plain.risk(factors, quarters[quarter])
-      if lifetime < 1.0 and not is_immune { stop = min(stop, F64(quarter) + lifetime) }
-    }
-
-    Span {
-      start: F64(first),
-      stop: if is_tied { (4.0 * stop).ceil() / 4.0 } else { stop },
-      outcome: if stop < 4.0 { :event } else { :censored },
-      factors: factors + [F64(Int(is_immune))],
-      stratum: if rng.chance(0.7) { "north" } else { "south" },
+    span = year.drawn_span(edit rng, factors)
+    if id % 100 == 0 {
+      Span { ..span, stop: 4.0, outcome: :censored, factors: factors + [1.0] }
+    } else {
+      Span { ..span, factors: factors + [0.0] }
     }
   })
 }

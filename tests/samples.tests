@@ -2,6 +2,7 @@
 
 import random
 import ../cox { Curve, Model, Multiplier, Options, Span, Ties, TimeScale }
+import ./lifetimes { Hazard, drawn_endurance }
 
 pub fn event(stop: F64, take factors: List<F64>) -> Span { Span { stop, outcome: :event, factors } }
 
@@ -15,7 +16,7 @@ pub fn mixed(seed: Int, count: Size) -> List<Span> {
   List.filled_by(count, _ => {
     factors: List<F64> = [rng.normal(), F64(rng.below(2))]
     start = F64(rng.below(2) * rng.below(8))
-    lifetime = -6.0 * (1.0 - rng.float()).ln() * (0.7 * factors[1] - 0.5 * factors[0]).exp()
+    lifetime = 6.0 * drawn_endurance(edit rng) * (0.7 * factors[1] - 0.5 * factors[0]).exp()
     Span {
       start,
       stop: start + lifetime.floor() + 1.0,
@@ -156,10 +157,7 @@ pub fn two_groups(seed: Int, count: Size, early: F64, late: F64) -> List<Span> {
   var rng = random.new(seed)
   List.filled_by(count, id => {
     group = F64(id % 2)
-    endurance = -2.0 * (1.0 - rng.float()).ln()
-    early_rate = (early * group).exp()
-    left = endurance - 0.5 * early_rate
-    time = if left < 0.0 { endurance / early_rate } else { 0.5 + left / (late * group).exp() }
-    if time < 2.0 { event(time, [group]) } else { censored(2.0, [group]) }
+    hazard = Hazard { early: 0.5 * (early * group).exp(), late: 0.5 * (late * group).exp() }
+    hazard.drawn_span(edit rng, [group], end: 2.0)
   })
 }

@@ -2,6 +2,7 @@
 
 import random
 import ../cox { Drift, Options, Span, fit }
+import ./lifetimes { Year }
 import ./machines
 import ./plain
 import ./plain_trends { Findings }
@@ -17,24 +18,14 @@ fn drawn_quarters(edit rng: random.Rng, factor_count: Size) -> Quarters {
 // Two strata with late entries. The factors are related, and in different units. Half of the
 // samples have tied times.
 fn drifting(edit rng: random.Rng, count: Size, quarters: Quarters) -> List<Span> {
-  is_tied = rng.chance(0.5)
+  year = Year { quarters, mean_life: 2.0, is_tied: rng.chance(0.5) }
   List.filled_by(count, _ => {
     wear = rng.normal()
     shapes = [wear, F64(Int(wear + rng.normal() > 0.0)), (0.3 * (wear + rng.normal())).exp() - 1.0]
     factors = shapes[..quarters[0].size]
-    first = rng.below(2) * rng.below(3)
-    var stop = 4.0
-    for quarter in first..4 {
-      lifetime = -2.0 * (1.0 - rng.float()).ln() / plain.risk(factors, quarters[quarter])
-      if lifetime < 1.0 { stop = min(stop, F64(quarter) + lifetime) }
-    }
-
     Span {
-      start: F64(first),
-      stop: if is_tied { (4.0 * stop).ceil() / 4.0 } else { stop },
-      outcome: if stop < 4.0 { :event } else { :censored },
+      ..year.drawn_span(edit rng, factors),
       factors: List.filled_by(factors.size, factor => [5.0, 1.0, 0.1][factor] * factors[factor]),
-      stratum: if rng.chance(0.7) { "north" } else { "south" },
     }
   })
 }

@@ -2,19 +2,9 @@
 
 import random
 import ../cox { Drift, Model, Options, Span, TimeScale, Trend, fit }
+import ./lifetimes { Hazard, drawn_endurance, even_endurance }
 import ./plain_trends
 import ./samples { event, multiplier }
-
-// A hazard that's `early` until some time, and then `late`.
-data Hazard { early: F64, late: F64, until: F64 = 0.5 }
-
-fn steady(hazard: F64) -> Hazard { Hazard { early: hazard, late: hazard } }
-
-// When the cumulative hazard reaches a case's endurance.
-fn Hazard.lifetime(self, endurance: F64) -> F64 {
-  left = endurance - @early * @until
-  if left < 0.0 { endurance / @early } else { @until + left / @late }
-}
 
 // Each endurance gives a case with a value of 0 and a hazard of 1, and the next one with a value of
 // 1 and this hazard. `pace` multiplies all of their times.
@@ -26,12 +16,12 @@ fn stratum_of(stratum: Str, hazard: Hazard, pace: F64, endurances: [F64]) -> Lis
 }
 
 fn drawn(edit rng: random.Rng, count: Size) -> List<F64> {
-  List.filled_by(count, _ => -(1.0 - rng.float()).ln())
+  List.filled_by(count, _ => drawn_endurance(edit rng))
 }
 
 // Two groups of 1,000 in each stratum, whose endurances are evenly spread.
 fn monthly_and_yearly(a: Hazard, b: Hazard, options: Options) -> Model {
-  even = List.filled_by(2000, i => -(1.0 - (F64(i / 2) + 0.5) / 1000.0).ln())
+  even = List.filled_by(2000, i => even_endurance(i / 2, 1000))
   fit(["offer"], stratum_of("a", a, 1.0, even) + stratum_of("b", b, 12.0, even), options)
 }
 
@@ -49,7 +39,10 @@ test "an effect that fades among both monthly and yearly plans is said to fade" 
 }
 
 test "an effect that's steady on both plans, but stronger on one, gets no warning" {
-  model = monthly_and_yearly(steady(2.0), steady(3.0), Options { time_scale: each(TimeScale.all) })
+  model = monthly_and_yearly(Hazard.steady(2.0), Hazard.steady(3.0), Options {
+    time_scale: each(TimeScale.all),
+  })
+
   expect multiplier(model, 0).value.is_near(2.421, 5e-4)
   expect trend(model).drift == :steady and model.warnings().is_empty()
 }
@@ -60,8 +53,8 @@ test "with drawn times, it seldom gets one" {
   var warned = 0
   for seed in 0..200 {
     var rng = random.new(seed)
-    spans = stratum_of("a", steady(2.0), 1.0, drawn(edit rng, 600))
-      + stratum_of("b", steady(3.0), 12.0, drawn(edit rng, 600))
+    spans = stratum_of("a", Hazard.steady(2.0), 1.0, drawn(edit rng, 600))
+      + stratum_of("b", Hazard.steady(3.0), 12.0, drawn(edit rng, 600))
     warned += Int(not fit(["offer"], spans).warnings().is_empty())
   }
 
@@ -137,7 +130,7 @@ test "an effect that's steady in each of few or many strata is seldom warned abo
     var rng = random.new(seed), spans = List<Span>()
     for site in 0..count {
       strength = rng.float()
-      hazard = steady(2.0 * (spread * (strength - 0.5)).exp())
+      hazard = Hazard.steady(2.0 * (spread * (strength - 0.5)).exp())
       spans.append(stratum_of("site {site}", hazard, 100.0.pow(strength), drawn(edit rng, size)))
     }
 
@@ -160,7 +153,7 @@ test "a steady effect that few have in each stratum is seldom warned about" {
     var rng = random.new(seed)
     spans = List.filled_by(1500, id => {
       has_it = id % 100 < 4
-      stop = drawn(edit rng, 1)[0] / if has_it { 2.0 } else { 1.0 }
+      stop = drawn_endurance(edit rng) / if has_it { 2.0 } else { 1.0 }
       Span { ..event(stop, [F64(Int(has_it))]), stratum: "site {id / 100}" }
     })
 
@@ -175,7 +168,7 @@ fn related(edit rng: random.Rng, stratum: Str, size: Size, first: Hazard, pace: 
   drawn(edit rng, size).map(endurance => {
     a = rng.below(2)
     b = if rng.chance(0.85) { a } else { 1 - a }
-    lifetime = (if a == 1 { first } else { steady(1.0) }).lifetime(endurance / F64(1 + b))
+    lifetime = (if a == 1 { first } else { Hazard.steady(1.0) }).lifetime(endurance / F64(1 + b))
     Span { ..event(pace * lifetime, [F64(a), F64(b)]), stratum }
   })
 }

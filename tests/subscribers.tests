@@ -2,6 +2,7 @@
 
 import random
 import ../cox { Drift, Model, Options, Span, Ties, TimeScale, fit }
+import ./lifetimes { Hazard }
 import ./samples { censored, event, multiplier }
 
 const names: List<Text> = ["promo", "monthly"]
@@ -100,12 +101,9 @@ test "two effects whose changes can't be told apart have no trends" {
 fn drawn_subscriber(edit rng: random.Rng) -> Span {
   promo = F64(rng.below(2))
   monthly = if rng.chance(0.8) { promo } else { 1.0 - promo }
-  late_hazard = 0.02 * 2.0.pow(monthly)
-  early_hazard = late_hazard * 4.0.pow(promo)
-  endurance = -(1.0 - rng.float()).ln()
-  left = endurance - 3.0 * early_hazard
-  time = if left < 0.0 { endurance / early_hazard } else { 3.0 + left / late_hazard }
-  if time < 12.0 { event(time, [promo, monthly]) } else { censored(12.0, [promo, monthly]) }
+  usual = 0.02 * 2.0.pow(monthly)
+  hazard = Hazard { early: usual * 4.0.pow(promo), late: usual, until: 3.0 }
+  hazard.drawn_span(edit rng, [promo, monthly], end: 12.0)
 }
 
 test "in drawn samples, a fading promotion is found and paying monthly is seldom blamed" {

@@ -1,4 +1,4 @@
-import ../cox { Curve, Interval, Options, Period, Span, Survival, Ties, fit }
+import ../cox { Curve, Options, Period, Span, Survival, Ties, fit }
 import ./plain
 import ./samples { censored, event, multiplier, with_factor }
 

@@ -2,6 +2,7 @@
 
 import random
 import ../cox { Curve, Model, Options, Period, Span, fit }
+import ./fits { expect_same_trends, fitted, multiplier }
 import ./samples { censored, event }
 
 type Shape = bell | common | rare | count | skewed | decaying | with_outliers
@@ -40,15 +41,14 @@ fn sample_of(edit rng: random.Rng, shapes: [Shape], count: Size) -> List<Span> {
 test "awkward samples are fitted, and the same way when they're split" {
   seed = each(0..400)
   spans = awkward_sample(seed)
-  names = List.filled_by(spans[0].factors.size, factor => "x{factor}")
-  model = fit(names, spans)
-  split = fit(names, samples.in_pieces(spans, seed))
+  model = fitted(spans)
+  split = fitted(samples.in_pieces(spans, seed))
 
   expect split.log_likelihood.is_near(model.log_likelihood, 1e-8)
-  samples.expect_same_trends(model, split)
+  expect_same_trends(model, split)
   for factor, effect in model.effects {
     if effect.multiplier() is some(expected) {
-      found = samples.multiplier(split, factor)
+      found = multiplier(split, factor)
       expect found.coefficient.is_near(expected.coefficient, 1e-6 * expected.standard_error)
     } else {
       expect split.effects[factor].estimate == effect.estimate
@@ -99,7 +99,7 @@ test "survival never rises or leaves 0 to 1, even beside infinite effects" (seed
   var rng = random.new(seed), refused = 0
   for _ in 0..8 {
     spans = awkward_sample(rng.below(1_000_000_000))
-    model = fit(List.filled_by(spans[0].factors.size, factor => "x{factor}"), spans) catch _ {
+    model = fitted(spans) catch _ {
       refused += 1
       continue
     }
@@ -127,9 +127,8 @@ fn own_prediction(model: Model, span: Span) -> Text {
 test "splitting an awkward sample changes no prediction, and no refusal of one" {
   seed = each(0..400)
   spans = awkward_sample(seed)
-  names = List.filled_by(spans[0].factors.size, factor => "x{factor}")
-  model = fit(names, spans)
-  split = fit(names, samples.in_pieces(spans, seed))
+  model = fitted(spans)
+  split = fitted(samples.in_pieces(spans, seed))
   for span in spans {
     expect own_prediction(split, span) == own_prediction(model, span)
   }

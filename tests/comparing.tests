@@ -2,11 +2,12 @@
 
 import random
 import ../cox { Model, Multiplier, Options, Ties, fit }
+import ./fits { expect_same_multipliers, multiplier }
 import ./machines { by_wear_and_load, six, unnamed }
 import ./plain
 import ./plain_weights { Nudged }
 import ./plans { Plan, by_plan, on_plan, subscribers }
-import ./samples { censored, multiplier }
+import ./samples { censored }
 
 fn by_plus_and_pro(options: Options = Options {}) -> Model {
   by_plan([:plus, :pro], subscribers([:plus, :pro]), options)
@@ -144,7 +145,7 @@ test "two plans that are infinitely worse than a third are still compared with e
     (Plan.basic.factors(coded), Plan.plus.factors(coded), Plan.pro.factors(coded))
   model = by_plan(coded, on_plan(:plus, coded) + on_plan(:pro, coded) + [censored(12.0, basic)])
   expected = multiplier(by_plan([:pro], on_plan(:plus, [:pro]) + on_plan(:pro, [:pro])), 0)
-  samples.expect_same_multipliers(model.compare(pro, plus), expected)
+  expect_same_multipliers(model.compare(pro, plus), expected)
   expect model.compare(pro, basic) fails :not_estimable
   expect model.compare(basic, plus) fails :not_estimable
 }

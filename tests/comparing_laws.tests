@@ -3,16 +3,11 @@
 import random
 import ../cox { Model, Multiplier, Options, Span, fit }
 import ./awkward { awkward_sample }
+import ./fits { expect_same_multipliers, fitted_unless_refused }
 import ./machines { named_with_copies, unnamed }
 import ./plans { codings, recoded }
-import ./samples { expect_same_multipliers }
+import ./samples
 import ./tiny
-
-fn fitted(spans: [Span], options: Options) -> Model? {
-  fit(List.filled_by(spans[0].factors.size, factor => "x{factor}"), spans, options) catch _ {
-    return none
-  }
-}
 
 fn compared(model: Model, first: [F64], second: [F64]) -> Multiplier? {
   model.compare(first, second) catch :not_estimable { return none }
@@ -38,7 +33,7 @@ fn drawn_sample(edit rng: random.Rng) -> List<Span> {
 fn is_followed(model: Model, spans: [Span], factor: Size) -> Bool {
   var without = copy spans
   for edit span in without { span.factors[factor] = 0.0 }
-  other = fitted(without, model.options) else panic("it was refused")
+  other = fitted_unless_refused(without, model.options) else panic("it was refused")
   model.effects.count(effect => effect.estimate == :redundant)
     == other.effects.count(effect => effect.estimate == :redundant)
 }
@@ -48,7 +43,7 @@ test "one more unit of a factor compares as its effect says, unless a redundant 
 ) {
   var rng = random.new(seed)
   spans = drawn_sample(edit rng)
-  model = fitted(spans, samples.drawn_options(edit rng)) else return
+  model = fitted_unless_refused(spans, samples.drawn_options(edit rng)) else return
   base = spans[0].factors.map(value => value.round())
   for factor, effect in model.effects {
     var more = copy base
@@ -67,7 +62,7 @@ test "swapping the cases inverts the multiplier and its interval, and keeps the 
 ) {
   var rng = random.new(seed)
   spans = drawn_sample(edit rng)
-  model = fitted(spans, samples.drawn_options(edit rng)) else return
+  model = fitted_unless_refused(spans, samples.drawn_options(edit rng)) else return
   for span in spans {
     other = spans[rng.below(spans.size)]
     (forth, back) =
@@ -91,9 +86,10 @@ test "splitting and naming move no comparison or refusal, and naming makes none 
   var rng = random.new(seed)
   spans = named_with_copies(awkward_sample(seed), 1 + rng.below(30))
   options = samples.drawn_options(edit rng)
-  model = fitted(spans, options) else return
-  split = fitted(samples.in_pieces(spans, seed), options) else panic("it was refused")
-  without_names = fitted(unnamed(spans), options) else panic("it was refused")
+  model = fitted_unless_refused(spans, options) else return
+  split =
+    fitted_unless_refused(samples.in_pieces(spans, seed), options) else panic("it was refused")
+  without_names = fitted_unless_refused(unnamed(spans), options) else panic("it was refused")
   for span in spans {
     other = spans[rng.below(spans.size)]
     named = compared(model, span.factors, other.factors)
@@ -127,7 +123,7 @@ test "which plan goes without a factor changes no comparison, and no refusal of 
   spans = if rng.chance(0.5) { drawn } else { named_with_copies(drawn, 1 + rng.below(6)) }
   models = codings.map(coded => {
     rows = spans.map(span => Span { ..span, factors: recoded(span.factors, coded) })
-    fitted(rows, Options {}) else panic("it was refused")
+    fitted_unless_refused(rows, Options {}) else panic("it was refused")
   })
 
   for pair in 0..36 {

@@ -1,18 +1,12 @@
 // The intervals of predicted survival, when the cases are named.
 
 import random
-import ../cox { Curve, Options, Period, Span, Ties, fit }
+import ../cox { Options, Period, Span, Ties, fit }
+import ./fits { expect_same_curves, expect_survival, multiplier }
 import ./machines { by_wear_and_load, six, unnamed }
 import ./plain
 import ./plain_weights { Nudged, Weighted }
-import ./samples { multiplier }
-
-fn expect_at(curve: Curve, time: F64, probability: F64, low: F64, high: F64) {
-  found = curve.at(time) else panic("outside the curve")
-  interval = found.interval else panic("before the first event")
-  expect found.probability.is_near(probability, 5e-5)
-  expect interval.low.is_near(low, 5e-5) and interval.high.is_near(high, 5e-5)
-}
+import ./samples
 
 fn wearing_at_7(more_factors: [F64]) -> List<Period> {
   [
@@ -23,23 +17,23 @@ fn wearing_at_7(more_factors: [F64]) -> List<Period> {
 
 test "the six machines' curve and path have wider intervals once they're named" {
   (before, after) = (by_wear_and_load(unnamed(six())), by_wear_and_load(six()))
-  expect_at(before.survival([1.0, 2.0]), 6.0, 0.0923, 0.0077, 0.3110)
-  expect_at(after.survival([1.0, 2.0]), 6.0, 0.0923, 0.0009, 0.4429)
-  expect_at(before.survival_along(wearing_at_7([])), 10.0, 0.1319, 0.0221, 0.3408)
-  expect_at(after.survival_along(wearing_at_7([])), 10.0, 0.1319, 0.0170, 0.3651)
+  expect_survival(before.survival([1.0, 2.0]), 6.0, 0.0923, 0.0077, 0.3110)
+  expect_survival(after.survival([1.0, 2.0]), 6.0, 0.0923, 0.0009, 0.4429)
+  expect_survival(before.survival_along(wearing_at_7([])), 10.0, 0.1319, 0.0221, 0.3408)
+  expect_survival(after.survival_along(wearing_at_7([])), 10.0, 0.1319, 0.0170, 0.3651)
 }
 
 test "a prototype's breakdown adds nothing to the others' curves, and its own is still refused" {
   model = machines.by_wear_load_and_prototype()
-  expect_at(model.survival([1.0, 2.0, 0.0]), 6.0, 0.0923, 0.0009, 0.4429)
-  expect_at(model.survival_along(wearing_at_7([0.0])), 10.0, 0.1319, 0.0170, 0.3651)
+  expect_survival(model.survival([1.0, 2.0, 0.0]), 6.0, 0.0923, 0.0009, 0.4429)
+  expect_survival(model.survival_along(wearing_at_7([0.0])), 10.0, 0.1319, 0.0170, 0.3651)
   expect model.survival([1.0, 2.0, 1.0]) fails :not_estimable(_)
 }
 
 test "a new case that's comparable with everything gets a step at the prototype's breakdown too" {
   curve = machines.by_wear_load_and_prototype().survival([1.0, 1e10, 0.0])
   expect curve.steps[0].time == 0.5
-  expect_at(curve, 12.0, 1.0, 0.0, 1.0)  // Load's effect could go either way.
+  expect_survival(curve, 12.0, 1.0, 0.0, 1.0)  // Load's effect could go either way.
 }
 
 fn log_hazard(refit: Weighted, spans: [Span], path: [Period], time: F64) -> F64 {
@@ -62,7 +56,9 @@ fn drawn_period(edit rng: random.Rng, start: F64, stop: F64) -> Period {
   Period { start, stop, factors: [rng.normal(), 3.0 * rng.normal()], stratum }
 }
 
-test "each step's variance is the larger of today's and the cases' squared pulls" (seed: Int) {
+test "each step's variance is the larger of the unnamed one and the cases' squared pulls" (
+  seed: Int,
+) {
   var rng = random.new(seed)
   spans = machines.drawn(edit rng, 10)
   options = Options { ties: Ties.all[rng.below(2)] }
@@ -99,7 +95,7 @@ test "a whole curve is the same as a path that keeps its factors" (seed: Int) {
   early = drawn_period(edit rng, 0.0, 3.5)
   whole = model.survival(early.factors, early.stratum)
   path = model.survival_along([early, Period { ..early, start: 3.5, stop: whole.stop }])
-  samples.expect_same_curves(whole, path)
+  expect_same_curves(whole, path)
 }
 
 test "an interval stays between 0 and 1, however extreme the new case" (seed: Int) {
@@ -121,5 +117,11 @@ test "with no factors, the variance is that of the machines' counts" {
 
   // They have 9, 1, 2, 5, 0 and 1 breakdowns, whose squared distances from 3 add up to 58.
   stretch = (1.959963984540 * 58.0.sqrt() / 18.0).exp()
-  expect_at(model.survival([]), 12.0, (-3.0).exp(), (-3.0 * stretch).exp(), (-3.0 / stretch).exp())
+  expect_survival(
+    model.survival([]),
+    12.0,
+    (-3.0).exp(),
+    (-3.0 * stretch).exp(),
+    (-3.0 / stretch).exp(),
+  )
 }

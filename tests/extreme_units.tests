@@ -2,8 +2,9 @@
 
 import random
 import ../cox { Model, Options, Span, fit }
+import ./fits { multiplier }
 import ./machines
-import ./samples { censored, multiplier, with_factor }
+import ./samples { censored, with_factor }
 
 fn in_units(spans: [Span], units: [F64]) -> List<Span> {
   spans.map(span => Span {

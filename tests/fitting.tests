@@ -1,6 +1,7 @@
 import ../cox { Model, Options, Span, Ties, fit }
+import ./fits { multiplier }
 import ./plain
-import ./samples { censored, event, multiplier }
+import ./samples { censored, event }
 
 fn agree(a: Model, b: Model) -> Bool {
   a.log_likelihood.is_near(b.log_likelihood, 1e-8) and [0, 1].all(factor => {

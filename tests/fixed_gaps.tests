@@ -1,7 +1,8 @@
 // The test of all trends covers each gap that the data fixes, even one between infinite effects.
 
 import random
-import ../cox { Model, Options, Span, fit }
+import ../cox { Model, Options, Span }
+import ./fits { fitted }
 import ./lifetimes { drawn_endurance }
 import ./machines { named_with_copies }
 import ./plain_trends
@@ -26,18 +27,18 @@ test "a comparison that reverses is warned about, though both of its plans are i
   expect found.value.is_near(0.697, 5e-4)
   expect found.interval.low.is_near(0.416, 5e-4) and found.interval.high.is_near(1.167, 5e-4)
 
-  for fitted in [model, by_plan([:basic, :pro], early_and_late([:basic, :pro]))] {
-    overall = fitted.overall_trend else panic("no test of all trends")
+  for either in [model, by_plan([:basic, :pro], early_and_late([:basic, :pro]))] {
+    overall = either.overall_trend else panic("no test of all trends")
     expect overall.statistic.is_near(57.44, 5e-3) and overall.degrees_of_freedom == 1
-    expect fitted.warnings().any(line => line.contains("over time"))
-    expect fitted.summary().contains("over time, ")
+    expect either.warnings().any(line => line.contains("over time"))
+    expect either.summary().contains("over time, ")
   }
 }
 
 // The first factor stays, and the second is the position of a plan.
 fn fit_as(coded: [Plan], spans: [Span], options: Options) -> Model {
   rows = spans.map(span => Span { ..span, factors: plans.recoded(span.factors, coded) })
-  fit(List.filled_by(1 + coded.size, factor => "x{factor}"), rows, options)
+  fitted(rows, options)
 }
 
 fn expect_same_overall(a: Model, b: Model) {

@@ -2,8 +2,9 @@
 
 import random
 import ../cox { Options, Span, Ties, TimeScale, fit }
+import ./fits { expect_same_trends, multiplier }
 import ./lifetimes { Hazard }
-import ./samples { at_whole_times, censored, event, expect_same_trends, multiplier }
+import ./samples { at_whole_times, censored, event }
 
 const names: List<Text> = ["load", "outdoors"]
 

@@ -1,7 +1,8 @@
 import random
 import ../cox { Estimate, Options, Span, Ties, fit }
+import ./fits { fitted, multiplier }
 import ./plain
-import ./samples { censored, event, multiplier, with_factor }
+import ./samples { censored, event, with_factor }
 import ./tiny
 
 fn verdict(estimate: Estimate) -> Text {
@@ -13,8 +14,7 @@ fn verdict(estimate: Estimate) -> Text {
 }
 
 fn verdicts(spans: [Span]) -> List<Text> {
-  names = List.filled_by(spans[0].factors.size, factor => "x{factor}")
-  fit(names, spans).effects.map(effect => verdict(effect.estimate))
+  fitted(spans).effects.map(effect => verdict(effect.estimate))
 }
 
 test "a group with no events is flagged, and the rest are fitted as if it weren't there" {

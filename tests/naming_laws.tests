@@ -1,16 +1,11 @@
 // What naming cases may change, and what it never may, on samples of awkward shapes.
 
 import random
-import ../cox { Curve, Model, Options, Period, Span, fit }
+import ../cox { Curve, Model, Period, Span }
 import ./awkward { awkward_sample }
+import ./fits { expect_same_curves, expect_same_trends, fitted_unless_refused, multiplier }
 import ./machines { unnamed }
-import ./samples { multiplier }
-
-fn fitted(spans: [Span], options: Options) -> Model? {
-  fit(List.filled_by(spans[0].factors.size, factor => "x{factor}"), spans, options) catch _ {
-    return none
-  }
-}
+import ./samples
 
 fn own_curve(model: Model, span: Span) -> Curve? {
   own = Period { start: span.start, stop: span.stop, factors: span.factors, stratum: span.stratum }
@@ -60,7 +55,8 @@ test "naming cases moves no estimate or flag, and makes nothing surer" (seed: In
   var rng = random.new(seed)
   spans = machines.named_with_copies(awkward_sample(seed), 1 + rng.below(30))
   options = samples.drawn_options(edit rng)
-  (named, without_names) = (fitted(spans, options), fitted(unnamed(spans), options))
+  (named, without_names) =
+    (fitted_unless_refused(spans, options), fitted_unless_refused(unnamed(spans), options))
   expect (named is none) == (without_names is none)
 
   (after, before) = (named else return, without_names else return)
@@ -74,7 +70,7 @@ test "naming cases moves no estimate or flag, and makes nothing surer" (seed: In
 
 // `b` has each of `a`'s cases under its name spelled backward.
 fn expect_same_figures(a: Model, b: Model) {
-  samples.expect_same_trends(a, b)
+  expect_same_trends(a, b)
   expect b.overall.statistic.is_near(a.overall.statistic, 1e-6)
   if a.overall_trend is some(expected) {
     expect b.overall_trend is some(found) and found.statistic.is_near(expected.statistic, 1e-6)
@@ -103,12 +99,13 @@ fn expect_same_in_other_rows(seed: Int) {
   var rng = random.new(seed)
   spans = machines.named_with_copies(awkward_sample(seed), 1 + rng.below(30))
   options = samples.drawn_options(edit rng)
-  model = fitted(spans, options) else return
-  other = fitted(renamed(samples.in_pieces(spans, seed)), options) else panic("it was refused")
+  model = fitted_unless_refused(spans, options) else return
+  other = fitted_unless_refused(renamed(samples.in_pieces(spans, seed)), options)
+    else panic("it was refused")
   expect_same_figures(model, other)
   for span in spans {
     expected = own_curve(model, span) else continue
-    samples.expect_same_curves(expected, own_curve(other, span) else panic("it was refused"))
+    expect_same_curves(expected, own_curve(other, span) else panic("it was refused"))
   }
 }
 
@@ -142,5 +139,5 @@ test "a shift that a whole risk set shares changes no figure by cases" (seed: In
     }
   }))
 
-  samples.expect_same_curves(model.survival_along(paths[0]), other.survival_along(paths[1]))
+  expect_same_curves(model.survival_along(paths[0]), other.survival_along(paths[1]))
 }

@@ -2,9 +2,9 @@
 
 import random
 import ../cox { Span, fit }
+import ./fits { multiplier }
 import ./lifetimes { drawn_endurance }
 import ./machines { machine, unnamed }
-import ./samples { multiplier }
 
 // Wear multiplies a machine's rate by `early` until time 18, and by `late` after it.
 fn fleet(seed: Int, early: F64, late: F64) -> List<Span> {

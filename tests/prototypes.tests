@@ -1,7 +1,8 @@
 // Eight ordinary machines, beside prototypes whose effect is infinite.
 
 import ../cox { Curve, Model, Period, Span, Survival, fit }
-import ./samples { censored, event, multiplier, with_factor }
+import ./fits { expect_survival, multiplier }
+import ./samples { censored, event, with_factor }
 
 const usual: List<F64> = [1.0, 0.0]
 const prototype: List<F64> = [1.0, 1.0]
@@ -11,13 +12,6 @@ fn fit_with(prototypes: [Span]) -> Model {
   model = fit(["load", "prototype"], each(spans, samples.in_pieces(spans, 1)))
   expect multiplier(model, 0).value.is_near(4.199, 5e-4)
   model
-}
-
-fn expect_survival(curve: Curve, time: F64, probability: F64, low: F64, high: F64) {
-  found = curve.at(time) else panic("outside the curve")
-  interval = found.interval else panic("no interval")
-  expect found.probability.is_near(probability, 5e-5)
-  expect interval.low.is_near(low, 5e-5) and interval.high.is_near(high, 5e-5)
 }
 
 fn expect_usual(curve: Curve) {

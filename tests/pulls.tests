@@ -2,9 +2,10 @@
 
 import random
 import ../cox { Model, Options, Span, Ties, fit }
+import ./fits { multiplier }
 import ./machines { by_wear_and_load, machine, six, unnamed }
 import ./plain_weights { Nudged }
-import ./samples { multiplier }
+import ./samples
 
 fn pull(model: Model, case: Size, factor: Size) -> F64 {
   model.cases[case].pulls[factor] else panic("the effect isn't finite")

@@ -1,5 +1,6 @@
 import ../cox { Span, fit }
-import ./samples { censored, event, multiplier, with_factor }
+import ./fits { multiplier }
+import ./samples { censored, event, with_factor }
 
 test "a factor that adds nothing is flagged, and the others are fitted without it" (seed: Int) {
   spans = samples.mixed(seed, 80)

@@ -2,6 +2,7 @@
 
 import random
 import ../cox { Drift, Options, Span, TimeScale, Trend, fit }
+import ./fits { expect_same_trends, trend }
 import ./lifetimes { drawn_endurance }
 import ./samples { drawn_options }
 
@@ -48,7 +49,7 @@ fn graded(edit rng: random.Rng, count: Size, noise: F64, courses: [Course]) -> L
 }
 
 fn second_trend(spans: [Span], options: Options = Options {}) -> Trend {
-  fit(["first", "second"], spans, options).effects[1].trend else panic("no trend")
+  trend(fit(["first", "second"], spans, options), 1)
 }
 
 test "a steady effect isn't blamed for one that rises and falls, as their overlap changes" {
@@ -67,7 +68,7 @@ test "a trend doesn't depend on the factors' order or units, or on how spans are
 
   options = drawn_options(edit rng)
   expected = second_trend(spans, options)
-  found = fit(["second", "first"], swapped, options).effects[0].trend else panic("no trend")
+  found = trend(fit(["second", "first"], swapped, options), 0)
   expect found.drift == expected.drift
   expect found.chi_square.is_near(expected.chi_square, 1e-6)
   expect (100.0 * found.change).is_near(expected.change, 1e-6)
@@ -156,7 +157,7 @@ test "a season that warms every machine alike changes no trend" {
   warmed = samples.at_whole_times(spans)
     .map(span => Span { ..span, factors: [span.factors[0] + 10.0 * span.start, span.factors[1]] })
 
-  samples.expect_same_trends(fit(["heat", "outdoors"], spans), fit(["heat", "outdoors"], warmed))
+  expect_same_trends(fit(["heat", "outdoors"], spans), fit(["heat", "outdoors"], warmed))
 }
 
 type Shape = bell | common | rare | skewed | long_tail

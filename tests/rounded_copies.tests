@@ -2,8 +2,9 @@
 
 import random
 import ../cox { Span, fit }
+import ./fits { expect_same_multipliers, multiplier }
 import ./plain
-import ./samples { multiplier }
+import ./samples
 
 fn by_age(places: Int) -> List<Span> {
   List.filled_by(20, i => {
@@ -63,7 +64,7 @@ test "a finely rounded copy or sum is refused, or leaves the other flags as they
     expect model.effects[4].estimate == :redundant
     for factor, effect in expected {
       if effect.multiplier() is some(found) {
-        samples.expect_same_multipliers(multiplier(model, factor), found)
+        expect_same_multipliers(multiplier(model, factor), found)
       } else {
         expect model.effects[factor].estimate == effect.estimate
       }

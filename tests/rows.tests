@@ -1,7 +1,8 @@
 // A fit depends on its risk sets, and not on the rows that they were given in.
 
 import random
-import ../cox { Options, Span, TimeScale, fit }
+import ../cox { Options, Span, TimeScale }
+import ./fits { expect_same_trends, fitted, multiplier }
 import ./lifetimes { Year }
 import ./samples
 
@@ -56,13 +57,12 @@ fn idle_spans(edit rng: random.Rng, spans: [Span], scale: TimeScale) -> List<Spa
 }
 
 fn expect_same_fit(spans: [Span], others: [Span], options: Options) {
-  names = List.filled_by(spans[0].factors.size, factor => "x{factor}")
-  model = fit(names, spans, options)
-  other = fit(names, others, options)
-  samples.expect_same_trends(model, other)
+  model = fitted(spans, options)
+  other = fitted(others, options)
+  expect_same_trends(model, other)
   for factor, effect in model.effects {
     expected = effect.multiplier() else continue
-    found = samples.multiplier(other, factor)
+    found = multiplier(other, factor)
     expect found.coefficient.is_near(expected.coefficient, 1e-8)
     expect found.standard_error.is_near(expected.standard_error, 1e-8)
   }

@@ -1,7 +1,7 @@
 // Data that several tests use.
 
 import random
-import ../cox { Curve, Model, Multiplier, Options, Span, Ties, TimeScale }
+import ../cox { Options, Span, Ties, TimeScale }
 import ./lifetimes { Hazard, drawn_endurance }
 
 pub fn event(stop: F64, take factors: List<F64>) -> Span { Span { stop, outcome: :event, factors } }
@@ -76,42 +76,6 @@ pub fn machines() -> List<Span> {
 
 pub fn drawn_options(edit rng: random.Rng) -> Options {
   Options { time_scale: TimeScale.all[rng.below(4)], ties: Ties.all[rng.below(2)] }
-}
-
-pub fn multiplier(model: Model, factor: Size) -> Multiplier {
-  model.effects[factor].multiplier() else panic("the effect isn't finite")
-}
-
-// The fits have the same verdicts and warnings, and each trend's figures agree to a millionth.
-pub fn expect_same_trends(a: Model, b: Model) {
-  expect a.warnings() == b.warnings()
-  for factor, effect in a.effects {
-    expect effect.trend?.drift == b.effects[factor].trend?.drift
-    if effect.trend is some(expected) and b.effects[factor].trend is some(found) {
-      expect found.chi_square.is_near(expected.chi_square, 1e-6 * max(1.0, expected.chi_square))
-      expect found.p_value.is_near(expected.p_value, 1e-6)
-      expect found.change.is_near(expected.change, 1e-6 * max(1.0, expected.change.abs()))
-    }
-  }
-}
-
-// The figures agree to a millionth of a standard error.
-pub fn expect_same_multipliers(found: Multiplier, expected: Multiplier) {
-  margin = 1e-6 * expected.standard_error
-  expect found.coefficient.is_near(expected.coefficient, margin)
-  expect found.standard_error.is_near(expected.standard_error, margin)
-  expect found.p_value.is_near(expected.p_value, 1e-6)
-}
-
-pub fn expect_same_curves(a: Curve, b: Curve) {
-  expect a.steps.map(step => step.time) == b.steps.map(step => step.time)
-  for i, step in a.steps {
-    expect b.steps[i].survival.probability.is_near(step.survival.probability, 1e-9)
-    expect step.survival.interval is some(expected)
-      and b.steps[i].survival.interval is some(found)
-      and found.low.is_near(expected.low, 1e-7)
-      and found.high.is_near(expected.high, 1e-7)
-  }
 }
 
 // Cuts the spans at random times, half of which may be event times, and shuffles the pieces.

@@ -2,8 +2,9 @@
 
 import random
 import ../cox { FitProblem, Options, Span, TimeScale, fit }
+import ./fits { multiplier }
 import ./plain_trends
-import ./samples { censored, event, multiplier }
+import ./samples { censored, event }
 
 const kaplan_meier = Options { time_scale: :kaplan_meier }
 

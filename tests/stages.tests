@@ -2,11 +2,12 @@
 
 import random
 import ../cox { Drift, Options, Span, fit }
+import ./fits { multiplier, trend }
 import ./lifetimes { Year }
 import ./machines
 import ./plain
 import ./plain_trends { Findings }
-import ./samples { drawn_options, multiplier }
+import ./samples { drawn_options }
 
 // The coefficients in each of four quarters, for factors whose spread is about 1.
 type Quarters = List<List<F64>>
@@ -47,7 +48,7 @@ fn expect_as_modeled(spans: [Span], options: Options) -> Findings {
 
   expect model.overall_trend is some(overall) and is_close(overall.statistic, slow.overall)
   for factor, expected in slow.verdicts {
-    found = model.effects[factor].trend else panic("no trend")
+    found = trend(model, factor)
     expect is_close(found.chi_square, expected.chi_square)
     expect is_close(found.change, expected.change)
     expect found.drift == expected.drift

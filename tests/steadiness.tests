@@ -1,9 +1,8 @@
 import random
-import ../cox { Drift, Model, Options, Span, Ties, TimeScale, Trend, fit }
+import ../cox { Drift, Options, Span, Ties, TimeScale, fit }
+import ./fits { multiplier, trend }
 import ./plain
-import ./samples { censored, event, multiplier, two_groups, with_factor }
-
-fn trend(model: Model, factor: Size) -> Trend { model.effects[factor].trend else panic("no trend") }
+import ./samples { censored, event, two_groups, with_factor }
 
 test "the ovarian trial has its published tests of steadiness" {
   model = fit(["age", "status"], samples.ovarian(), Options { time_scale: :kaplan_meier })

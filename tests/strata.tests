@@ -1,10 +1,11 @@
 // Only change within a stratum counts as a drift, however long each stratum's cases last.
 
 import random
-import ../cox { Drift, Model, Options, Span, TimeScale, Trend, fit }
+import ../cox { Drift, Model, Options, Span, TimeScale, fit }
+import ./fits { expect_same_trends, fitted, multiplier, trend }
 import ./lifetimes { Hazard, drawn_endurance, even_endurance }
 import ./plain_trends
-import ./samples { event, multiplier }
+import ./samples { event }
 
 // Each endurance gives a case with a value of 0 and a hazard of 1, and the next one with a value of
 // 1 and this hazard. `pace` multiplies all of their times.
@@ -25,16 +26,12 @@ fn monthly_and_yearly(a: Hazard, b: Hazard, options: Options) -> Model {
   fit(["offer"], stratum_of("a", a, 1.0, even) + stratum_of("b", b, 12.0, even), options)
 }
 
-fn trend(model: Model, factor: Size = 0) -> Trend {
-  model.effects[factor].trend else panic("no trend")
-}
-
 test "an effect that fades among both monthly and yearly plans is said to fade" {
   (early, late, value) = each((4.0, 1.5, 1.995), (5.0, 2.0, 2.245))
   options = Options { time_scale: each(TimeScale.all) }
   model = monthly_and_yearly(Hazard { early: 2.0, late: 1.0 }, Hazard { early, late }, options)
   expect multiplier(model, 0).value.is_near(value, 5e-4)
-  expect trend(model).drift == :fades and trend(model).p_value < 0.001
+  expect trend(model, 0).drift == :fades and trend(model, 0).p_value < 0.001
   expect model.overall_trend is some(overall) and overall.p_value < 0.001
 }
 
@@ -44,7 +41,7 @@ test "an effect that's steady on both plans, but stronger on one, gets no warnin
   })
 
   expect multiplier(model, 0).value.is_near(2.421, 5e-4)
-  expect trend(model).drift == :steady and model.warnings().is_empty()
+  expect trend(model, 0).drift == :steady and model.warnings().is_empty()
 }
 
 test "with drawn times, it seldom gets one" {
@@ -72,7 +69,7 @@ test "an effect that fades among matched pairs is still said to" {
       spans.append(stratum_of("pair {pair}", hazard, 1.0, drawn(edit rng, 2)))
     }
 
-    faded += Int(trend(fit(["offer"], spans)).drift == :fades)
+    faded += Int(trend(fit(["offer"], spans), 0).drift == :fades)
   }
 
   expect faded >= 190
@@ -94,7 +91,7 @@ test "stretching a stratum's times changes no trend" (seed: Int) {
   options = samples.drawn_options(edit rng)
   if [spans, stretched].any(rows => plain_trends.runs_out(rows, options.time_scale)) { return }
 
-  samples.expect_same_trends(fit(["a", "b"], spans, options), fit(["a", "b"], stretched, options))
+  expect_same_trends(fit(["a", "b"], spans, options), fit(["a", "b"], stretched, options))
 }
 
 test "an effect that fades or grows in every stratum is named so, on either side of 1" (seed: Int) {
@@ -116,7 +113,7 @@ test "an effect that fades or grows in every stratum is named so, on either side
     spans.append(stratum_of("site {site}", hazard, drawn_pace(edit rng), drawn(edit rng, 2000)))
   }
 
-  found = trend(fit(["offer"], spans, samples.drawn_options(edit rng)))
+  found = trend(fit(["offer"], spans, samples.drawn_options(edit rng)), 0)
   expect found.drift == drift and found.p_value < 0.001
 }
 
@@ -135,7 +132,7 @@ test "an effect that's steady in each of few or many strata is seldom warned abo
     }
 
     model = fit(["offer"], spans, samples.drawn_options(edit rng))
-    doubted += Int(trend(model).drift != :steady)
+    doubted += Int(trend(model, 0).drift != :steady)
     doubted_by_all += Int(model.overall_trend is some(overall) and overall.p_value < 0.05)
   }
 
@@ -203,22 +200,22 @@ test "a stratum whose own Kaplan-Meier scale runs out goes by rank" {
     + List.filled_by(100, i => Span { ..event(F64(i + 1), [0.0]), start: -2.0, stratum: "b" })
 
   model = fit(["offer"], spans, Options { time_scale: :kaplan_meier })
-  expect trend(model).drift == :fades
-  samples.expect_same_trends(model, fit(["offer"], spans))
+  expect trend(model, 0).drift == :fades
+  expect_same_trends(model, fit(["offer"], spans))
 }
 
 test "a stratum is pooled below 30 events, 10 for each factor, or a third of the root of them all" {
   (factor_count, others, least) = each((1, 0, 30), (4, 0, 40), (1, 14_000, 40))
   size = each(least - 1, least)
-  names = List.filled_by(factor_count, factor => "x{factor}")
   chi_squares = [1.0, 100.0].map(pace => {
     var rng = random.new(1)
     spans = List.filled_by(2 * size, id => {
       stop = (1.0 + rng.float()) * if id < size { 1.0 } else { pace }
-      Span { ..event(stop, names.map(_ => rng.normal())), stratum: "site {id / size}" }
+      factors = List.filled_by(factor_count, _ => rng.normal())
+      Span { ..event(stop, factors), stratum: "site {id / size}" }
     })
 
-    trend(fit(names, spans + List.filled(others, event(1.0, [0.0])))).chi_square
+    trend(fitted(spans + List.filled(others, event(1.0, [0.0]))), 0).chi_square
   })
 
   expect chi_squares[0].is_near(chi_squares[1], 1e-9) == (size == least)
@@ -229,5 +226,5 @@ test "a far larger stratum in which no factor varies gets no steady effect blame
   spans = related(edit rng, "a", 3000, Hazard { early: 7.0, late: 1.0, until: 0.1 }, 1.0)
   alike = List.filled_by(60_000, i => event(F64(200 + i % 1000), [0.0, 0.0]))
   (alone, beside) = (fit(["first", "second"], spans), fit(["first", "second"], spans + alike))
-  samples.expect_same_trends(alone, beside)
+  expect_same_trends(alone, beside)
 }

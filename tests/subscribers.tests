@@ -2,8 +2,9 @@
 
 import random
 import ../cox { Drift, Model, Options, Span, Ties, TimeScale, fit }
+import ./fits { multiplier }
 import ./lifetimes { Hazard }
-import ./samples { censored, event, multiplier }
+import ./samples { censored, event }
 
 const names: List<Text> = ["promo", "monthly"]
 

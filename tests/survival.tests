@@ -1,6 +1,7 @@
 import ../cox { Curve, Options, Period, Span, Survival, Ties, fit }
+import ./fits { multiplier }
 import ./plain
-import ./samples { censored, event, multiplier, with_factor }
+import ./samples { censored, event, with_factor }
 
 fn chance(curve: Curve, time: F64) -> F64 {
   curve.at(time)?.probability else panic("outside the curve")

@@ -1,14 +1,13 @@
 // The tests of steadiness, when the cases are named.
 
 import random
-import ../cox { Model, Span, Trend, fit }
+import ../cox { Model, Span, fit }
+import ./fits { multiplier, trend }
 import ./machines { by_wear_and_load, eight, machine, six, unnamed }
 import ./plain_trends
-import ./samples { multiplier }
+import ./samples
 
 fn of_all_trends(model: Model) -> F64 { model.overall_trend?.statistic else panic("no trends") }
-
-fn trend(model: Model, factor: Size) -> Trend { model.effects[factor].trend else panic("no trend") }
 
 test "a trend stays as it is if it would be surer by cases" {
   model = by_wear_and_load(each(six(), unnamed(six())))

@@ -14,15 +14,15 @@ fn in_units(spans: [Span], units: [F64]) -> List<Span> {
 }
 
 test "a coefficient that's too large to hold is refused" {
-  load = multiplier(fit(["load"], in_units(samples.machines(), [1e-300])), 0)
+  load = multiplier(fit(["load"], in_units(samples.under_load(), [1e-300])), 0)
   expect load.coefficient.is_near(1.435e300, 5e296) and load.p_value.is_near(0.048, 5e-4)
   expect load.value == F64.infinity()
 
-  expect fit(["load"], in_units(samples.machines(), [1e-310])) fails :ill_conditioned
+  expect fit(["load"], in_units(samples.under_load(), [1e-310])) fails :ill_conditioned
 }
 
 test "an infinite or redundant effect has no figure to overflow" {
-  spans = with_factor(samples.machines(), _ => 0.0) + [censored(10.0, [1.0, 1.0])]
+  spans = with_factor(samples.under_load(), _ => 0.0) + [censored(10.0, [1.0, 1.0])]
   tiny = in_units(with_factor(spans, span => span.factors[1]), [1.0, 1e-310, 1e-310])
   model = fit(["load", "prototype", "copy"], tiny)
   expect model.effects[1].estimate == :infinite(:later) and model.effects[2].estimate == :redundant

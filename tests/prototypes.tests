@@ -8,7 +8,7 @@ const usual: List<F64> = [1.0, 0.0]
 const prototype: List<F64> = [1.0, 1.0]
 
 fn fit_with(prototypes: [Span]) -> Model {
-  spans = with_factor(samples.machines(), _ => 0.0) + prototypes
+  spans = with_factor(samples.under_load(), _ => 0.0) + prototypes
   model = fit(["load", "prototype"], each(spans, samples.in_pieces(spans, 1)))
   expect multiplier(model, 0).value.is_near(4.199, 5e-4)
   model

@@ -67,8 +67,8 @@ pub fn ovarian() -> List<Span> {
   ]
 }
 
-// Eight machines, whose factor is their load.
-pub fn machines() -> List<Span> {
+// Eight unnamed machines that break down at most once, whose factor is their load.
+pub fn under_load() -> List<Span> {
   [(2.0, 3.0), (3.0, 1.0), (4.0, 2.0), (6.0, 2.0), (7.0, 0.0), (8.0, 1.0)].map(
     ((time, load)) => event(time, [load])
   ) + [censored(5.0, [1.0]), censored(10.0, [0.0])]

@@ -1,4 +1,5 @@
-// Subscribers who may have come by a promotion, and may pay monthly. Most do both or neither.
+// Only the factor that drifts is warned about. The subscribers here may have come by a promotion,
+// and may pay monthly, and most do both or neither.
 
 import random
 import ../cox { Drift, Model, Options, Span, Ties, TimeScale, fit }

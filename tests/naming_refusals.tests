@@ -1,4 +1,4 @@
-// Mixed naming and overlaps.
+// A fit is refused if only some spans name their case, or if a named case overlaps itself.
 
 import random
 import ../cox { FitProblem, Options, Span, fit }

@@ -1,4 +1,5 @@
-// Machines whose load only matters at first. Most of those with a high load stand outdoors.
+// Trends don't depend on the rows, and don't blame a steady effect. The machines here have a load
+// that only matters at first, and most of those with a high load stand outdoors.
 
 import random
 import ../cox { Options, Span, Ties, TimeScale, fit }

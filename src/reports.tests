@@ -1,5 +1,6 @@
-import ../cox { fit }
+import ../cox { Options, fit }
 import ../tests/machines
+import ../tests/plans { by_plan, subscribers }
 import ../tests/samples { censored, event, two_groups, with_factor }
 
 test "a multiplier isn't rounded to 0 or to 1" {
@@ -60,4 +61,18 @@ test "a summary gives the number of named cases, which isn't a warning" {
 
   six = machines.by_wear_and_load(machines.six_in_two_strata())
   expect six.warnings().is_empty() and six.summary().ends_with("steady\n\n6 cases")
+}
+
+test "a summary is headed by the fit's confidence, and has the intervals at that confidence" {
+  model = by_plan([:plus, :pro], subscribers([:plus, :pro]), Options { confidence: 0.8 })
+  expect model.summary() == """
+    factor  multiplier     80% interval      p  over time
+    plus         1.570   0.545 to 4.518  0.585  steady
+    pro          9.185  2.836 to 29.747  0.016  steady
+    """
+}
+
+test "a summary counts one named case in the singular" {
+  spans = machines.machine("A", [], 0.0, [1.0, 2.0, 3.0], 3.0)[..3]
+  expect fit([], spans).summary().ends_with("\n1 case")
 }

@@ -1,6 +1,7 @@
 import ../cox { Model, Options, Span, Ties, fit }
-import ./fits { multiplier }
+import ./fits { multiplier, trend }
 import ./plain
+import ./plans { by_plan, subscribers }
 import ./samples { censored, event }
 
 fn agree(a: Model, b: Model) -> Bool {
@@ -87,4 +88,30 @@ test "bad input is refused, with its position" {
 
 test "running out of steps is a failure" {
   expect fit(["placebo"], samples.leukemia(), Options { max_steps: 1 }) fails :out_of_steps(1)
+}
+
+test "times may be negative, except for events on the log scale" {
+  spans = subscribers([:plus, :pro])
+    .map(span => Span { ..span, start: span.start - 100.0, stop: span.stop - 100.0 })
+  model = by_plan([:plus, :pro], spans)
+  expect multiplier(model, 0).value.is_near(1.570, 5e-4)
+  expect multiplier(model, 1).value.is_near(9.185, 5e-4)
+  expect model.survival([0.0, 1.0]).at(-99.0) is some(survival)
+    and survival.probability.is_near(0.824, 5e-4)
+
+  // The first listed event is refused. In reverse, a censored span comes before it.
+  on_log_scale = Options { time_scale: :log_time }
+  expect by_plan([:plus, :pro], spans, on_log_scale) fails :no_log_time(0)
+  expect by_plan([:plus, :pro], spans.reversed(), on_log_scale) fails :no_log_time(1)
+}
+
+test "times only tie if they're exactly equal" {
+  others = [event(0.3, [0.0]), censored(1.0, [0.0]), censored(1.0, [1.0])]
+  tied = fit(["a"], others + [event(0.3, [1.0])])
+  expect multiplier(tied, 0).value.is_near(1.000, 5e-4) and tied.summary().contains("untested")
+  expect tied.warnings() == ["a: the data can't show whether its effect holds steady"]
+
+  apart = fit(["a"], others + [event(0.1 + 0.2, [1.0])])
+  expect multiplier(apart, 0).value.is_near(0.707, 5e-4)
+  expect trend(apart, 0).drift == :steady and apart.warnings().is_empty()
 }

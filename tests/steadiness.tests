@@ -1,6 +1,7 @@
 import random
 import ../cox { Drift, Options, Span, Ties, TimeScale, fit }
 import ./fits { multiplier, trend }
+import ./lifetimes { Hazard, even_endurance }
 import ./plain
 import ./samples { censored, event, two_groups, with_factor }
 
@@ -100,4 +101,21 @@ test "an infinite effect has no trend, and doesn't disturb the others'" {
   alone = fit(["placebo"], samples.leukemia())
   expect model.effects[1].trend is none and model.overall_trend?.degrees_of_freedom == 1
   expect trend(model, 0).chi_square.is_near(trend(alone, 0).chi_square, 1e-9)
+}
+
+// The owner accepts this limit.
+test "an effect that rises and falls back can be called steady" {
+  // The hazard is 1 until time 0.2, and this from then on.
+  later = Hazard { early: 7.0, late: 1.0, until: 0.4 }
+  spans = List.filled_by(1000, case => even_endurance(case, 1000)).flat_map(endurance => {
+    lifetime = if endurance < 0.2 { endurance } else { 0.2 + later.lifetime(endurance - 0.2) }
+    [event(endurance, [0.0]), event(lifetime, [1.0])]
+  })
+
+  model = fit(["a"], spans)
+  found = multiplier(model, 0)
+  expect found.value.is_near(3.080, 5e-4)
+  expect found.interval.low.is_near(2.793, 5e-4) and found.interval.high.is_near(3.398, 5e-4)
+  expect trend(model, 0).drift == :steady and trend(model, 0).p_value.is_near(0.477, 5e-4)
+  expect model.warnings().is_empty()
 }

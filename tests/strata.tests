@@ -117,6 +117,19 @@ test "an effect that fades or grows in every stratum is named so, on either side
   expect found.drift == drift and found.p_value < 0.001
 }
 
+test "an effect that harms in one stratum and helps in another fades, with its p-value doubled" {
+  even = List.filled_by(400, i => even_endurance(i / 2, 200))
+  spans = stratum_of("a", Hazard { early: 3.0, late: 1.5 }, 1.0, even)
+    + stratum_of("b", Hazard { early: 1.0 / 3.0, late: 2.0 / 3.0 }, 1.0, even)
+  model = fit(["offer"], spans)
+  expect multiplier(model, 0).value.is_near(1.114, 5e-4)
+
+  found = trend(model, 0)
+  expect found.drift == :fades and found.chi_square.is_near(6.315, 5e-4)
+  expect found.p_value.is_near(0.0239, 5e-5)
+  expect found.p_value.is_near(2.0 * (found.chi_square / 2.0).sqrt().erfc(), 1e-12)
+}
+
 // Stronger effects go with longer times, as they would have to for pooling to mislead.
 test "an effect that's steady in each of few or many strata is seldom warned about" {
   set_time_limit(120s)

@@ -1,6 +1,7 @@
 import ../cox { Curve, Options, Period, Span, Survival, Ties, fit }
 import ./fits { multiplier }
 import ./plain
+import ./plans { Plan, by_plan, subscribers }
 import ./samples { censored, event, with_factor }
 
 fn chance(curve: Curve, time: F64) -> F64 {
@@ -115,4 +116,23 @@ test "each stratum's curve runs from its own first entry to its own last exit" {
   expect model.survival_along([
     Period { start: 9.0, stop: 20.0, factors: [1.0], stratum: "late" },
   ]) fails :outside_follow_up(_)
+}
+
+test "each plan has its own median survival" {
+  model = by_plan([:plus, :pro], subscribers([:plus, :pro]))
+  (plan, median) = each((Plan.basic, 11.0), (Plan.plus, 9.0), (Plan.pro, 3.0))
+  expect model.survival(plan.factors([:plus, :pro])).median() == median
+}
+
+// The owner accepts this limit.
+test "survival doesn't fall through a time in which nobody was watched" {
+  basic = Plan.basic.factors([:plus, :pro])
+  latecomer = Span { ..censored(101.0, basic), start: 100.0 }
+  model = by_plan([:plus, :pro], subscribers([:plus, :pro]) + [latecomer])
+  curve = model.survival(basic)
+  expect curve.at(100.0) == curve.at(11.0) and chance(curve, 100.0).is_near(0.420, 5e-4)
+  expect curve.at(100.0)?.interval is some(interval)
+    and interval.low.is_near(0.031, 5e-4)
+    and interval.high.is_near(0.806, 5e-4)
+  expect model.survival_along([Period { start: 20.0, stop: 90.0, factors: basic }]).steps.is_empty()
 }

@@ -98,12 +98,12 @@ pub fn fit(names: [Text], spans: [Span], options: Options = Options {}) -> Model
   }
 
   // Nor is mixed naming or an overlap. They're refused next, in that order.
-  claim if succeeds { are_named_alike and naming.are_apart(spans) }
+  claim if succeeds { are_named_alike and naming.have_no_overlap(spans) }
   claim if is_well_asked and are_sound and not are_named_alike {
     fails FitProblem.mixed_naming(id) and naming.is_first_unlike(spans, id)
   }
 
-  claim if is_well_asked and are_sound and are_named_alike and not naming.are_apart(spans) {
+  claim if is_well_asked and are_sound and are_named_alike and not naming.have_no_overlap(spans) {
     fails FitProblem.overlap(name, id, earlier)
       and naming.is_first_overlap(spans, name, id, earlier)
   }

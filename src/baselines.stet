@@ -64,9 +64,9 @@ pub fn Baselines.of(
 
     edit baseline = by_stratum.get(cohort.spans[0].stratum) else panic("a cohort has an event")
     first = baseline.hazards.size
-    likelihood.each_comparison(cohort, peak.coefficients, options.ties, comparison => {
-      at = EventTime { time: comparison.time, cohort: i, earlier: baseline.hazards.size - first }
-      baseline.hazards.push((at, comparison.hazard))
+    likelihood.each_term(cohort, peak.coefficients, options.ties, term => {
+      at = EventTime { time: term.time, cohort: i, earlier: baseline.hazards.size - first }
+      baseline.hazards.push((at, term.hazard))
     })
   }
 

@@ -92,7 +92,7 @@ pub fn overall_test(
 }
 
 pub fn list(cases: Cases?, fates: [Fate], units: Units) -> List<Case> {
-  claim are_different(result)
+  claim lists_no_case_twice(result)
   claim if cases is some(named) { have_names(result, named.numbers) } else { result.size == 0 }
   claim every case in result {
     case.pulls.size == fates.size
@@ -111,7 +111,7 @@ pub fn list(cases: Cases?, fates: [Fate], units: Units) -> List<Case> {
 }
 
 pub spec fn are_cases_of(listed: [Case], spans: [Span]) -> Bool {
-  are_different(listed)
+  lists_no_case_twice(listed)
     and (every span in spans {
       span.case == "" or any case in listed { case.name == span.case }
     })
@@ -120,7 +120,7 @@ pub spec fn are_cases_of(listed: [Case], spans: [Span]) -> Bool {
     }
 }
 
-spec fn are_different(listed: [Case]) -> Bool {
+spec fn lists_no_case_twice(listed: [Case]) -> Bool {
   every i in 0..listed.size {
     every j in 0..i { listed[j].name != listed[i].name }
   }

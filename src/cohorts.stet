@@ -40,7 +40,7 @@ pub fn by_stratum(take spans: List<Span>) -> List<Cohort> {
       }
     }
 
-    invariant are_apart(cohorts)
+    invariant share_no_stratum(cohorts)
     invariant every group in groups[..done] {
       group.value.all(span => span.outcome == :censored)
         or any cohort in cohorts { cohort.stratum() == group.key }
@@ -62,14 +62,14 @@ pub spec fn Cohort.stratum(self) -> Text { @spans[0].stratum }
 
 // Whether each stratum that has an event has one cohort, which holds all its spans and no others.
 pub spec fn are_strata_of(cohorts: [Cohort], spans: [Span]) -> Bool {
-  are_apart(cohorts)
+  share_no_stratum(cohorts)
     and (every cohort in cohorts { identical(cohort.spans, members_of(spans, cohort.stratum())) })
     and every span in spans {
       span.outcome == :censored or any cohort in cohorts { cohort.stratum() == span.stratum }
     }
 }
 
-pub spec fn are_apart(cohorts: [Cohort]) -> Bool {
+pub spec fn share_no_stratum(cohorts: [Cohort]) -> Bool {
   every i in 0..cohorts.size {
     every j in 0..i { cohorts[i].stratum() != cohorts[j].stratum() }
   }

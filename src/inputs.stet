@@ -21,7 +21,7 @@ pub fn check_options(options: Options) {
 }
 
 pub fn check_names(names: [Text]) {
-  claim succeeds == are_different(names)
+  claim succeeds == has_no_repeat(names)
   claim if fails {
     fails FitProblem.repeated_name(id) and id < names.size and names[..id].has(names[id])
   }
@@ -57,10 +57,10 @@ pub spec fn is_first_unsound(spans: [Span], factor_count: Int, id: Int) -> Bool 
 
 // Whether a fit can be asked for with these names and options.
 pub spec fn is_well_asked(names: [Text], options: Options) -> Bool {
-  0.0 < options.confidence < 1.0 and 0.0 < options.significance < 1.0 and are_different(names)
+  0.0 < options.confidence < 1.0 and 0.0 < options.significance < 1.0 and has_no_repeat(names)
 }
 
-spec fn are_different(names: [Text]) -> Bool {
+spec fn has_no_repeat(names: [Text]) -> Bool {
   every i in 0..names.size {
     every j in 0..i { names[i] != names[j] }
   }

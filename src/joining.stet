@@ -121,7 +121,7 @@ fn sorted_ends(spans: [Span], ids: [Size], event_times: [F64]) -> List<(F64, End
   proved require every id in ids { id < spans.size and is_well_formed(spans[id]) }
   proved require are_sorted(event_times)
 
-  claim are_in_order(result) and still_open(result) == 0
+  claim are_sorted_ends(result) and still_open(result) == 0
   claim every question: Question {
     if question.role == :ending or event_times.has(question.time) {
       answer_by_ends(question, result) == with_role(question, spans, ids)
@@ -152,7 +152,7 @@ fn sorted_ends(spans: [Span], ids: [Size], event_times: [F64]) -> List<(F64, End
 
 // Makes spans that are like this one, between these ends.
 fn pair_up(ends: [(F64, End)], like: Span) -> List<Span> {
-  proved require are_in_order(ends), still_open(ends) == 0
+  proved require are_sorted_ends(ends), still_open(ends) == 0
 
   claim every span in result { identical(span.factors, like.factors) }
   claim every question: Question {

@@ -29,8 +29,8 @@ pub fn Likelihood.add_scaled(edit self, other: Likelihood, scale: F64) {
   @information.add_scaled(other.information, scale)
 }
 
-// What one event time of one cohort contributes.
-pub data Comparison { time: F64, likelihood: Likelihood, hazard: Hazard }
+// What one event time of one cohort adds to the likelihood, and to the baseline hazard.
+pub data Term { time: F64, likelihood: Likelihood, hazard: Hazard }
 
 // The hazard at one time, for a case whose factors are all 0.
 pub data Hazard {
@@ -43,23 +43,23 @@ pub data Hazard {
 pub fn evaluate(cohorts: [Cohort], coefficients: [F64], ties: Ties) -> Likelihood {
   var total = Likelihood.zero(coefficients.size)
   for cohort in cohorts {
-    each_comparison(cohort, coefficients, ties, each => total.add_scaled(each.likelihood, 1.0))
+    each_term(cohort, coefficients, ties, term => total.add_scaled(term.likelihood, 1.0))
   }
 
   total
 }
 
 // Visits the cohort's event times in order.
-pub fn each_comparison(cohort: Cohort, coefficients: [F64], ties: Ties, visit: fn(Comparison)) {
-  each_comparison_within(risk_sets.all_times, cohort, coefficients, ties, visit)
+pub fn each_term(cohort: Cohort, coefficients: [F64], ties: Ties, visit: fn(Term)) {
+  each_term_within(risk_sets.all_times, cohort, coefficients, ties, visit)
 }
 
-pub fn each_comparison_within(
+pub fn each_term_within(
   window: Window,
   cohort: Cohort,
   coefficients: [F64],
   ties: Ties,
-  visit: fn(Comparison),
+  visit: fn(Term),
 ) {
   rivals = cohort.spans.map(span => Rival {
     factors: span.factors,
@@ -70,7 +70,7 @@ pub fn each_comparison_within(
     window,
     Moments.empty(coefficients.size),
     (edit survivors, id) => survivors.add(rivals[id].factors, rivals[id].log_risk),
-    (events, survivors) => visit(compare(rivals, events, survivors, ties)),
+    (events, survivors) => visit(term_at(rivals, events, survivors, ties)),
   )
 }
 
@@ -79,7 +79,7 @@ data Rival { factors: [F64], log_risk: F64 }
 
 // Each tied event is compared with a mixture of the survivors and the tied cases. Only the shares
 // in that mixture differ between events, so the loop over them needs no vectors.
-fn compare(rivals: [Rival], events: Events, survivors: Moments, ties: Ties) -> Comparison {
+fn term_at(rivals: [Rival], events: Events, survivors: Moments, ties: Ties) -> Term {
   factor_count = survivors.mean.size
   var ended = Moments.empty(factor_count)
   for id in events.ended { ended.add(rivals[id].factors, rivals[id].log_risk) }
@@ -112,7 +112,7 @@ fn compare(rivals: [Rival], events: Events, survivors: Moments, ties: Ties) -> C
   likelihood.information.add_squared_gap(ended.mean, survivors.mean, between)
 
   survivors_share = survivor_unit * survivors.weight * hazard_squares / hazard
-  Comparison {
+  Term {
     time: events.time,
     likelihood,
     hazard: Hazard {

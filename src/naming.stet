@@ -7,12 +7,12 @@ import ./spans { Span, is_well_formed }
 pub fn check(spans: [Span]) {
   proved require every span in spans { is_well_formed(span) }
 
-  claim succeeds == (are_named_alike(spans) and are_apart(spans))
+  claim succeeds == (are_named_alike(spans) and have_no_overlap(spans))
   claim if not are_named_alike(spans) {
     fails FitProblem.mixed_naming(id) and is_first_unlike(spans, id)
   }
 
-  claim if are_named_alike(spans) and not are_apart(spans) {
+  claim if are_named_alike(spans) and not have_no_overlap(spans) {
     fails FitProblem.overlap(name, id, earlier) and is_first_overlap(spans, name, id, earlier)
   }
 
@@ -31,9 +31,11 @@ pub fn check(spans: [Span]) {
 fn find_overlap(spans: [Span]) -> Size? {
   proved require every span in spans { is_well_formed(span) and span.case != "" }
 
-  claim if result is none { are_apart(spans) }
+  claim if result is none { have_no_overlap(spans) }
   claim if result is some(id) {
-    id < spans.size and are_apart(spans[..id]) and any j in 0..id { clash(spans[j], spans[id]) }
+    id < spans.size
+      and have_no_overlap(spans[..id])
+      and any j in 0..id { clash(spans[j], spans[id]) }
   }
 
   by_start = List<Size>.filled_by(spans.size, id => id).sorted_by(id => spans[id].start)
@@ -93,7 +95,7 @@ spec fn clash(a: Span, b: Span) -> Bool {
     and b.start < b.stop
 }
 
-pub spec fn are_apart(spans: [Span]) -> Bool {
+pub spec fn have_no_overlap(spans: [Span]) -> Bool {
   every i in 0..spans.size {
     every j in 0..i { not clash(spans[j], spans[i]) }
   }
@@ -103,6 +105,6 @@ pub spec fn is_first_overlap(spans: [Span], name: Text, id: Int, earlier: Int) -
   0 <= earlier < id < spans.size
     and name == spans[id].case
     and clash(spans[earlier], spans[id])
-    and are_apart(spans[..id])
+    and have_no_overlap(spans[..id])
     and every j in 0..earlier { not clash(spans[j], spans[id]) }
 }

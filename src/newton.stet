@@ -24,7 +24,7 @@ const least_gain = last_step_length * last_step_length
 const settled_share = 1e-3
 
 // A fall in the log likelihood of less than this share is put down to rounding.
-const rounding_share = 1e-13
+const harmless_fall_share = 1e-13
 
 // A step that has been halved once for each bit of a float no longer moves anything.
 const max_halvings = 53
@@ -49,7 +49,7 @@ pub fn climb(
     if has_settled(point, next) { return next }
 
     gain = next.likelihood.log_value - point.likelihood.log_value
-    has_stalled = next.is_level() or gain < least_gain
+    has_stalled = next.has_short_step() or gain < least_gain
     point = next
   }
 
@@ -91,18 +91,18 @@ fn step_from(point: Point, cohorts: [Cohort], ties: Ties) -> Point? {
 
 // The log likelihood is concave, so if it's still rising at the end of a step, it rose all the way.
 fn is_uphill(from: Likelihood, to: Likelihood, step: [F64]) -> Bool {
-  to.log_value >= from.log_value - rounding_share * from.log_value.abs()
+  to.log_value >= from.log_value - harmless_fall_share * from.log_value.abs()
     or math.dot(to.score, step) >= 0.0
 }
 
-fn Point.is_level(self) -> Bool {
+fn Point.has_short_step(self) -> Bool {
   vectors.length(@information.whiten(@likelihood.score)) <= last_step_length
 }
 
 // A short step isn't enough. While an outlier dominates the information, steps are short although
 // the peak is far off, and each one changes the information severalfold.
 fn has_settled(point: Point, next: Point) -> Bool {
-  point.is_level() and point.information.columns.all(column => {
+  point.has_short_step() and point.information.columns.all(column => {
     before = point.likelihood.information.at(column, column)
     next.likelihood.information.at(column, column).is_near(before, settled_share * before)
   })

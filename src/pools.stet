@@ -3,7 +3,7 @@
 
 import ./cohorts { Cohort }
 import ./inputs { Options }
-import ./levels
+import ./pool_coefficients
 import ./newton { Point }
 import ./spans { Span }
 import ./timelines { TimeScale, Timeline }
@@ -79,7 +79,7 @@ pub fn of(
     })
   }
 
-  own = levels.of(pools.map(pool => pool.cohorts), cohorts, peak, options.ties)
+  own = pool_coefficients.of(pools.map(pool => pool.cohorts), cohorts, peak, options.ties)
   List.filled_by(pools.size, i => Pool { ..pools[i], coefficients: own[i] })
 }
 

@@ -27,7 +27,7 @@ pub fn prepare(spans: [Span], factor_count: Size) -> (Units, List<Cohort>) {
 // Whether each stratum in which the spans have an event has one cohort, and each cohort has just
 // the events and risk sets that the spans give its stratum.
 pub spec fn are_tables_of(strata: [Cohort], spans: [Span]) -> Bool {
-  cohorts.are_apart(strata)
+  cohorts.share_no_stratum(strata)
     and (every span in spans {
       span.outcome == :censored or any cohort in strata { cohort.stratum() == span.stratum }
     })

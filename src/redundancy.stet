@@ -22,7 +22,7 @@ pub data Variation {
 pub data BlindSpot { factor: Size, direction: List<F64> }
 
 // A gap along a blind spot that's less than this share of the factors' size is only rounding.
-const rounding_share = 1e-9
+const comparable_share = 1e-9
 
 // An upset is faint if the rival led by less than this many of the factors' typical spreads.
 const faint_lead = 1e-7
@@ -34,7 +34,7 @@ pub fn are_comparable(a: [F64], b: [F64], blind_spots: [BlindSpot]) -> Bool {
 
 // Whether the data leaves open how the risks of these two sets of factors compare.
 fn BlindSpot.separates(self, a: [F64], b: [F64]) -> Bool {
-  margin = rounding_share * (1.0 + vectors.length(a) + vectors.length(b))
+  margin = comparable_share * (1.0 + vectors.length(a) + vectors.length(b))
   not math.dot(a, @direction).is_near(math.dot(b, @direction), margin)
 }
 

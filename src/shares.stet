@@ -64,7 +64,7 @@ fn Pass.walk(self, node: RiskSets, above: Average, credit: fn(Size, [F64])) -> E
   var survivors = copy above
   log_risks = @add_to(edit survivors, node.survivors)
   exposure = match node.below {
-    :leaf(events) => @compare(events, survivors, credit)
+    :leaf(events) => @settle(events, survivors, credit)
     :halves(early, late) =>
       try merged(@walk(early, survivors, credit), @walk(late, survivors, credit))
   }
@@ -93,7 +93,7 @@ fn Pass.add_to(self, edit average: Average, ids: [Size]) -> List<F64> {
 }
 
 // Settles with the spans that end at one time, and returns the exposure of those that survive it.
-fn Pass.compare(self, events: Events, survivors: Average, credit: fn(Size, [F64])) -> Exposure {
+fn Pass.settle(self, events: Events, survivors: Average, credit: fn(Size, [F64])) -> Exposure {
   var ended = Average.empty(@coefficients.size)
   log_risks = @add_to(edit ended, events.ended)
   tied = Draws.of(survivors.log_weight(), ended.log_weight(), events.ended.size, @ties)

@@ -23,18 +23,18 @@ const clear_p_value = 0.01
 // `parts` has the factor's evidence in each stage, where its coefficient is held steady. Returns
 // none if the data can't show a slope.
 pub fn clearest(steady: [Stage], factor: Size, parts: [Evidence]) -> Side? {
-  var levels = Map<Size, Level>()
+  var means = Map<Size, WeightedMean>()
   for i, stage in steady {
-    edit level = levels.get_or_insert(stage.track, Level {})
+    edit mean = means.get_or_insert(stage.track, WeightedMean {})
     weight = parts[i].information.at(0, 0)
-    level.sum += weight * stage.pieces.sum(piece => piece.coefficients[factor])
+    mean.sum += weight * stage.pieces.sum(piece => piece.coefficients[factor])
       / F64(stage.pieces.size)
-    level.weight += weight
+    mean.weight += weight
   }
 
-  clear = levels.values().filter(level => level.p_value() < clear_p_value)
-  are_opposed = clear.any(level => level.sum > 0.0) and clear.any(level => level.sum < 0.0)
-  sides = levels.entry_list().group_by(each => are_opposed and each.value.sum > 0.0).values()
+  clear = means.values().filter(mean => mean.p_value() < clear_p_value)
+  are_opposed = clear.any(mean => mean.sum > 0.0) and clear.any(mean => mean.sum < 0.0)
+  sides = means.entry_list().group_by(each => are_opposed and each.value.sum > 0.0).values()
   found = sides.filter_map(side => {
     tracks = side.map(each => each.key)
     evidence = Evidence.total(List.filled_by(steady.size, i => {
@@ -54,7 +54,8 @@ pub fn clearest(steady: [Stage], factor: Size, parts: [Evidence]) -> Side? {
   found.max_by(side => side.slope.score.abs())
 }
 
-// The sum of a coefficient over some stages, each weighted by its information there.
-data Level { sum: F64 = 0.0, weight: F64 = 0.0 }
+// The mean of a coefficient over some stages, each weighted by its information there, is
+// `sum` over `weight`.
+data WeightedMean { sum: F64 = 0.0, weight: F64 = 0.0 }
 
-fn Level.p_value(self) -> F64 { statistics.wald_p_value(@sum, @weight.sqrt()) }
+fn WeightedMean.p_value(self) -> F64 { statistics.wald_p_value(@sum, @weight.sqrt()) }

@@ -4,14 +4,14 @@
 import math
 import ./cases { Cases }
 import ./cohorts { Cohort }
-import ./likelihood { Comparison, Likelihood, Ties }
+import ./likelihood { Term, Likelihood, Ties }
 import ./lines { Contrast, Tally }
 import ./matrices { Cholesky, Rows }
 import ./newton { Point }
 import ./pools { Pool }
 import ./risk_sets { Window, all_times }
 import ./shares
-import ./timelines { are_in_order }
+import ./timelines { are_successive }
 import ./vectors
 
 // Some of one pool's event times, and the coefficients that it's given for those.
@@ -98,8 +98,8 @@ fn History.stages_of(self, track: Size, factor_count: Size) -> List<Stage> {
 
     prove every time in timeline.times { windows.count(each => each.holds(time)) == 1 }
 
-    @each_time(Piece { pool, window: all_times, coefficients }, (comparison, position) => {
-      tallies[runs[find_window(windows, comparison.time)]].add(comparison.likelihood, position)
+    @each_time(Piece { pool, window: all_times, coefficients }, (term, position) => {
+      tallies[runs[find_window(windows, term.time)]].add(term.likelihood, position)
     })
   }
 
@@ -120,7 +120,7 @@ fn History.stages_of(self, track: Size, factor_count: Size) -> List<Stage> {
 
 // A refit picks a stage's events by its window, so the first tally has to pick the same ones.
 fn find_window(windows: [Window], time: F64) -> Size {
-  claim if are_in_order(windows) {
+  claim if are_successive(windows) {
     every i, window in windows {
       if window.holds(time) { result == i }
     }
@@ -196,7 +196,7 @@ pub fn History.stage_of(self, track: Size, take pieces: List<Piece>) -> Stage {
 
   var tally = Tally.empty(pieces[0].coefficients.size)
   for piece in pieces {
-    @each_time(piece, (comparison, position) => tally.add(comparison.likelihood, position))
+    @each_time(piece, (term, position) => tally.add(term.likelihood, position))
   }
 
   Stage { track, pieces, sloped: tally.with_slopes() }
@@ -232,16 +232,12 @@ pub spec fn has_windows_of(after: [Stage], before: [Stage]) -> Bool {
 }
 
 // Visits each of a piece's event times in each cohort, with its position on the pool's timeline.
-fn History.each_time(self, piece: Piece, visit: fn(Comparison, F64)) {
+fn History.each_time(self, piece: Piece, visit: fn(Term, F64)) {
   pool = @pools[piece.pool]
   for at in pool.cohorts {
-    likelihood.each_comparison_within(
-      piece.window,
-      @cohorts[at],
-      piece.coefficients,
-      @ties,
-      comparison => { visit(comparison, pool.timeline.position(comparison.time)) },
-    )
+    likelihood.each_term_within(piece.window, @cohorts[at], piece.coefficients, @ties, term => {
+      visit(term, pool.timeline.position(term.time))
+    })
   }
 }
 

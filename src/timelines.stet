@@ -57,7 +57,7 @@ pub fn Timeline.position(self, event_time: F64) -> F64 {
 }
 
 // The part of a window up to a position, and the part after it. Either may have no times.
-pub fn Timeline.sides(self, window: Window, position: F64) -> [Window; 2] {
+pub fn Timeline.before_and_after(self, window: Window, position: F64) -> [Window; 2] {
   passed = @positions.partition_point(each => each <= position)
   last_early = @times[..passed].last() else -F64.infinity()
   first_late = @times.get(passed) else F64.infinity()
@@ -88,13 +88,13 @@ pub fn Timeline.divide(self, count: Size) -> List<Window> {
 
 // Whether each of the times is in exactly one window, and no window is empty.
 pub spec fn divides(windows: [Window], times: [F64]) -> Bool {
-  are_in_order(windows)
+  are_successive(windows)
     and windows.all(window => times.has(window.first) and times.has(window.last))
     and times.all(time => windows.any(window => window.holds(time)))
 }
 
 // Whether each window ends before any later one begins.
-pub spec fn are_in_order(windows: [Window]) -> Bool {
+pub spec fn are_successive(windows: [Window]) -> Bool {
   every i, window in windows {
     window.first <= window.last
       and every j in i + 1..windows.size { window.last < windows[j].first }
@@ -141,9 +141,8 @@ fn survivals_before(spans: [Span], events: [F64], times: [F64]) -> List<F64> {
 fn runs_out(survivals: [F64], events: [F64], times: [F64]) -> Bool {
   // Rounding can take this share off a survival of exactly 1%. That's an epsilon for each term of
   // the product, and up to 50 more for the digits that small terms lose in their subtraction.
-  rounding_share = F64(times.size + 50) * F64.epsilon()
-  spent =
-    survivals.find_where(survival => survival < 0.01 * (1.0 - rounding_share)) else return false
+  lost_share = F64(times.size + 50) * F64.epsilon()
+  spent = survivals.find_where(survival => survival < 0.01 * (1.0 - lost_share)) else return false
   10 * (events.size - count_before(events, times[spent])) > events.size
 }
 

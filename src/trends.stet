@@ -168,8 +168,8 @@ fn Slopes.direction(self, factor: Size, tracks: [Size], line: Line, significance
   if line.change * line.average < 0.0 { :fades } else { :grows }
 }
 
-// A fitted line also crosses 0 for an effect that just dies out. So each side of the crossing has
-// to show an effect of its own, by a score test against none.
+// A fitted line also crosses 0 for an effect that just dies out. So the events before the crossing
+// and those after it each have to show an effect of their own, by a score test against none.
 fn Slopes.is_reversed_at(
   self,
   factor: Size,
@@ -179,15 +179,15 @@ fn Slopes.is_reversed_at(
 ) -> Bool {
   counted = @stages.filter(stage => tracks.has(stage.track))
   clear_effects = [0, 1].filter_map(half => {
-    side = counted.map(stage => @history.stage_of(stage.track, stage.pieces.map(piece => {
+    halved = counted.map(stage => @history.stage_of(stage.track, stage.pieces.map(piece => {
       var coefficients = copy piece.coefficients
       coefficients[factor] = 0.0
-      window = @history.pools[piece.pool].timeline.sides(piece.window, crossing)[half]
+      window = @history.pools[piece.pool].timeline.before_and_after(piece.window, crossing)[half]
       Piece { pool: piece.pool, window, coefficients }
     })))
 
-    parts = side.map(stage => Evidence.of(stage.sloped, factor, @peak.information.columns))
-    effect = @history.cautious_scores(side, [try Evidence.total(parts).contrast([0])])[0]
+    parts = halved.map(stage => Evidence.of(stage.sloped, factor, @peak.information.columns))
+    effect = @history.cautious_scores(halved, [try Evidence.total(parts).contrast([0])])[0]
     if statistics.wald_p_value(effect, 1.0) < significance { some(effect) } else { none }
   })
 

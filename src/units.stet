@@ -18,7 +18,7 @@ type Origin = F64 where it.is_finite()
 pub type Scale = F64 where it.is_finite() and it > 0.0
 
 // A value this near to its origin, as a share of it, is the same number rounded another way.
-const rounding_share = 1e-15
+const same_value_share = 1e-15
 
 // A factor's scale is its median distance from the origin, which one outlier can't move. But a
 // factor that decays toward 0 can have a tiny median, so it's at least this share of the largest
@@ -101,7 +101,7 @@ fn median(edit values: [F64]) -> F64 {
 }
 
 fn offset(value: F64, origin: F64) -> F64 {
-  if value.is_near(origin, rounding_share * origin.abs()) { 0.0 } else { value - origin }
+  if value.is_near(origin, same_value_share * origin.abs()) { 0.0 } else { value - origin }
 }
 
 pub spec fn Units.converted_spans(self, spans: [Span]) -> [Span] {

@@ -39,7 +39,7 @@ test "the confidence sets the interval's width" {
   expect placebo.interval.low.ln().is_near(1.5721 - 1.6449 * 0.4124, 1e-3)
 }
 
-test "the textbook likelihood is level at the fitted coefficients" (seed: Int) {
+test "the textbook likelihood peaks at the fitted coefficients" (seed: Int) {
   ties = each(Ties.all)
   spans = samples.mixed(seed, 80)
   model = fit(["a", "b"], spans, Options { ties })

@@ -30,17 +30,17 @@ data Stage { events: List<Event>, coefficients: List<List<F64>>, halved: Size = 
 pub fn findings(spans: [Span], peak: [F64], options: Options, critical: F64) -> Findings {
   study = Study { spans, options }
   pools = plain_pools.pools_of(spans, peak.size)
-  levels =
+  by_pool =
     plain_pools.own_coefficients(pools.map(ids => ids.map(id => spans[id])), peak, options.ties)
   events = List
     .filled_by(pools.size, pool => pool_events(spans, pools[pool], pool, options.time_scale))
     .flat_map(each => each)
   tracks = events.group_by(event => event.track).values().map(track => divided(track, peak.size))
-  at_peak = tracks.flat_map(each => each).map(part => Stage { events: part, coefficients: levels })
+  at_peak = tracks.flat_map(each => each).map(part => Stage { events: part, coefficients: by_pool })
   suspects = study.suspects(at_peak)
   stages = at_peak.flat_map(stage => study.climb([stage], suspects, 1.0))
 
-  var whole = study.sums(events, levels), overall = 0.0, by_cases = F64.infinity()
+  var whole = study.sums(events, by_pool), overall = 0.0, by_cases = F64.infinity()
   for column in 0..2 * peak.size {
     if column == peak.size and study.is_named() {
       by_cases = plain.robust_statistic(whole.shares[peak.size..])
@@ -54,7 +54,7 @@ pub fn findings(spans: [Span], peak: [F64], options: Options, critical: F64) -> 
   verdicts = List.filled_by(peak.size, factor => {
     var held = copy stages
     for edit stage in held {
-      for pool, level in levels { stage.coefficients[pool][factor] = level[factor] }
+      for pool, own in by_pool { stage.coefficients[pool][factor] = own[factor] }
     }
 
     if suspects.has(factor) { held = study.climb(held, [factor], 4.0) }
@@ -68,7 +68,7 @@ pub fn findings(spans: [Span], peak: [F64], options: Options, critical: F64) -> 
     own = own_part(study.sums_of_each(side), factor)
     slope = own.without(0)
     change = slope.score[1] / slope.information[1][1]
-    average = study.level(side, factor).0
+    average = study.mean_coefficient(side, factor).0
     first = average + (own.score[0] - change * own.information[0][1]) / own.information[0][0]
     drift: Drift = if slope.cautious_chi_square(1) <= [critical, critical_of_two][sides.size - 1] {
       :steady
@@ -100,7 +100,7 @@ const critical_of_two = 5.023886187314888
 fn Study.sides(self, held: [Stage], factor: Size) -> List<List<Stage>> {
   tracks = held.group_by(stage => stage.events[0].track).values()
   scores = tracks.map(track => {
-    (mean, information) = @level(track, factor)
+    (mean, information) = @mean_coefficient(track, factor)
     mean * information.sqrt()
   })
 
@@ -115,7 +115,7 @@ fn Study.sides(self, held: [Stage], factor: Size) -> List<List<Stage>> {
 }
 
 // A factor's mean coefficient in some stages, by its information in each, and their total.
-fn Study.level(self, stages: [Stage], factor: Size) -> (F64, F64) {
+fn Study.mean_coefficient(self, stages: [Stage], factor: Size) -> (F64, F64) {
   weights = @sums_of_each(stages).map(sums => own_part([sums], factor).information[0][0])
   means = stages.map(stage => {
     pools = Set.of(stage.events.map(event => event.pool)).keys()
@@ -252,11 +252,12 @@ fn Study.climb(self, take stages: List<Stage>, factors: [Size], small: F64) -> L
   stages
 }
 
-// Whether the factor has a significant effect on each side of the crossing, and they're opposed.
+// Whether the factor has a significant effect before the crossing and after it, and they're
+// opposed.
 fn Study.is_reversed(self, stages: [Stage], factor: Size, crossing: F64, critical: F64) -> Bool {
   if not (0.0 < crossing < 1.0) { return false }
 
-  sides = [false, true].map(
+  halves = [false, true].map(
     is_late => own_part(
       stages.map(stage => {
         var coefficients = copy stage.coefficients
@@ -267,8 +268,8 @@ fn Study.is_reversed(self, stages: [Stage], factor: Size, crossing: F64, critica
     )
   )
 
-  sides.all(side => side.cautious_chi_square(0) > critical)
-    and sides[0].score[0] * sides[1].score[0] < 0.0
+  halves.all(half => half.cautious_chi_square(0) > critical)
+    and halves[0].score[0] * halves[1].score[0] < 0.0
 }
 
 // The log likelihood of some events, and its derivatives by each coefficient and then each slope.

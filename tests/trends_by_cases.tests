@@ -38,7 +38,7 @@ test "three named machines can't show a drift, however clear it is" {
   expect fit(["worn"], spans).warnings().is_empty()
 }
 
-test "an effect doesn't reverse if one machine is all the evidence on a side" {
+test "an effect doesn't reverse if one machine is all the evidence after the crossing" {
   var spans = List<Span>()
   for id in 0..80 {
     (worn, offset) = (id % 2, F64(id + 1) / 100.0)

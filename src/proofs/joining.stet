@@ -16,7 +16,7 @@ spec fn comes_first(a: (F64, End), b: (F64, End)) -> Bool {
   a.0 < b.0 or (a.0 == b.0 and Int(a.1) <= Int(b.1))
 }
 
-spec fn are_in_order(ends: [(F64, End)]) -> Bool {
+spec fn are_sorted_ends(ends: [(F64, End)]) -> Bool {
   every i in 0..ends.size {
     every j in i..ends.size { comes_first(ends[i], ends[j]) }
   }

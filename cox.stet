@@ -155,9 +155,9 @@ pub fn fit(names: [Text], spans: [Span], options: Options = Options {}) -> Model
   inputs.check_events(spans)
 
   timeline = Timeline.of(spans, options.time_scale)
-  (units, strata) = preparing.prepare(spans, names.size)
-  without_factors = likelihood.evaluate(strata, vectors.zeros(names.size), options.ties)
-  limit = Limit.of(strata, names.size, without_factors.information)
+  (units, whole) = preparing.prepare(spans, names.size)
+  without_factors = likelihood.evaluate(whole, vectors.zeros(names.size), options.ties)
+  limit = Limit.of(whole, names.size, without_factors.information)
   peak =
     newton.climb(limit.cohorts, names.size, limit.variation.free, options.ties, options.max_steps)
   named = Cases.of(spans, units, limit, peak, timeline, options.ties)

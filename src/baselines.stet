@@ -74,12 +74,12 @@ pub fn Baselines.of(
   for _, edit baseline in by_stratum { baseline.hazards.sort_by(((at, _)) => at.time) }
 
   blind_spots = limit.variation.blind_spots
-  for tiers in limit.cohorts.chunks_by(cohort => cohort.spans[0].stratum[..]) {
+  for own in limit.cohorts.chunks_by(cohort => cohort.spans[0].stratum[..]) {
     invariant is_follow_up(by_stratum, spans)
 
-    if tiers.size == 1 { continue }
-    edit baseline = by_stratum.get(tiers[0].spans[0].stratum) else panic("a cohort has an event")
-    baseline.majority = Majority.of(tiers, blind_spots)
+    if own.size == 1 { continue }
+    edit baseline = by_stratum.get(own[0].spans[0].stratum) else panic("a cohort has an event")
+    baseline.majority = Majority.of(own, blind_spots)
   }
 
   reach = statistics.normal_reach(options.confidence)

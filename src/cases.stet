@@ -54,7 +54,7 @@ pub fn Cases.of(
   })
 
   if limit.fates.any(fate => fate is :infinite(_)) {
-    rosters = register.by_tier(limit.cohorts, units)
+    rosters = register.by_cohort(limit.cohorts, units)
   }
 
   var at_peak = Rows.zero(register.numbers.size, 2 * factor_count)

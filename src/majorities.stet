@@ -12,22 +12,24 @@ pub type Majority {
   spared_at: List<F64>,
 }
 
-// `tiers` are the cohorts that the infinite effects have split one stratum into.
-pub fn Majority.of(tiers: [Cohort], blind_spots: [BlindSpot]) -> Majority? {
-  claim if result is some(majority) { majority.is_true_of(tiers, blind_spots) }
+// The cohorts are those that the infinite effects have split one stratum into.
+pub fn Majority.of(cohorts: [Cohort], blind_spots: [BlindSpot]) -> Majority? {
+  claim if result is some(majority) { majority.is_true_of(cohorts, blind_spots) }
 
-  // Comparable cases share a tier. But a redundant effect can divide those in one tier further.
-  largest = try tiers.find_max_by(tier => event_count(tier.spans))
-  factors = front_runner(tiers[largest].spans, blind_spots)
-  members = tiers[largest].spans.filter(span => are_comparable(span.factors, factors, blind_spots))
-  if 2 * event_count(members) <= tiers.sum(tier => event_count(tier.spans)) { return none }
+  // Comparable cases share a cohort. But a redundant effect can divide those in one cohort further.
+  largest = try cohorts.find_max_by(cohort => event_count(cohort.spans))
+  factors = front_runner(cohorts[largest].spans, blind_spots)
+  members =
+    cohorts[largest].spans.filter(span => are_comparable(span.factors, factors, blind_spots))
+  if 2 * event_count(members) <= cohorts.sum(cohort => event_count(cohort.spans)) { return none }
 
-  prove event_count(members) == events_like(tiers[largest].spans, factors, blind_spots)
-  prove event_count(members) <= tiers.sum(tier => events_like(tier.spans, factors, blind_spots))
+  prove event_count(members) == events_like(cohorts[largest].spans, factors, blind_spots)
+  prove event_count(members)
+    <= cohorts.sum(cohort => events_like(cohort.spans, factors, blind_spots))
 
   var others = List<F64>()
-  for i, tier in tiers {
-    if i != largest { others.append(risk_sets.event_times(tier.spans)) }
+  for i, cohort in cohorts {
+    if i != largest { others.append(risk_sets.event_times(cohort.spans)) }
   }
 
   Majority { factors, spared_at: times_at_risk(members, others.sorted()) }
@@ -74,11 +76,11 @@ fn times_at_risk(take spans: List<Span>, times: [F64]) -> List<F64> {
 }
 
 // Whether comparable cases have most of the events, and one was at risk at each time that's spared.
-pub spec fn Majority.is_true_of(self, tiers: [Cohort], blind_spots: [BlindSpot]) -> Bool {
-  own_events = tiers.sum(tier => events_like(tier.spans, @factors, blind_spots))
-  2 * own_events > tiers.sum(tier => tier.spans.count(span => span.outcome == :event))
+pub spec fn Majority.is_true_of(self, cohorts: [Cohort], blind_spots: [BlindSpot]) -> Bool {
+  own_events = cohorts.sum(cohort => events_like(cohort.spans, @factors, blind_spots))
+  2 * own_events > cohorts.sum(cohort => cohort.spans.count(span => span.outcome == :event))
     and every time in @spared_at {
-      tiers.any(tier => tier.spans.any(span => {
+      cohorts.any(cohort => cohort.spans.any(span => {
         span.is_at_risk(time) and are_comparable(span.factors, @factors, blind_spots)
       }))
     }

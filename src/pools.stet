@@ -86,9 +86,9 @@ pub fn of(
 // Numbers the strata that have at least this many events.
 fn large_strata(cohorts: [Cohort], least: F64) -> Map<Text, Size> {
   var numbers = Map<Text, Size>()
-  for tiers in cohorts.chunks_by(cohort => cohort.spans[0].stratum[..]) {
-    if F64(tiers.sum(tier => tier.spans.count(span => span.outcome == :event))) >= least {
-      numbers[tiers[0].spans[0].stratum] = numbers.size
+  for own in cohorts.chunks_by(cohort => cohort.spans[0].stratum[..]) {
+    if F64(own.sum(cohort => cohort.spans.count(span => span.outcome == :event))) >= least {
+      numbers[own[0].spans[0].stratum] = numbers.size
     }
   }
 

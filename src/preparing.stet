@@ -18,20 +18,20 @@ pub fn prepare(spans: [Span], factor_count: Size) -> (Units, List<Cohort>) {
   proof converting_keeps_risk_sets(units, joined, spans)
   converted = units.convert_spans(joined)
   spec in_units = converted
-  strata = cohorts.by_stratum(converted)
+  whole = cohorts.by_stratum(converted)
 
-  proof grouping_keeps_risk_sets(strata, in_units, units.converted_spans(spans))
-  (units, strata)
+  proof grouping_keeps_risk_sets(whole, in_units, units.converted_spans(spans))
+  (units, whole)
 }
 
 // Whether each stratum in which the spans have an event has one cohort, and each cohort has just
 // the events and risk sets that the spans give its stratum.
-pub spec fn are_tables_of(strata: [Cohort], spans: [Span]) -> Bool {
-  cohorts.share_no_stratum(strata)
+pub spec fn are_tables_of(whole: [Cohort], spans: [Span]) -> Bool {
+  cohorts.share_no_stratum(whole)
     and (every span in spans {
-      span.outcome == :censored or any cohort in strata { cohort.stratum() == span.stratum }
+      span.outcome == :censored or any cohort in whole { cohort.stratum() == span.stratum }
     })
-    and every cohort in strata {
+    and every cohort in whole {
       every question: Question {
         if question.stratum == cohort.stratum() and question.matters_to(spans) {
           question.answer(cohort.spans) == question.answer(spans)

@@ -53,18 +53,18 @@ pub fn Register.by_stratum(self, cohorts: [Cohort], units: Units) -> List<Roster
   members.map((_, ids) => @roster(ids, units))
 }
 
-// A roster for each of the tiers that infinite effects have split the strata into. Spans with the
-// same stratum and factors share a tier, and those that have none are in no risk set.
-pub fn Register.by_tier(self, tiers: [Cohort], units: Units) -> List<Roster> {
-  var tier_of = Map<(Text, List<u64>), Size>()
-  for i, tier in tiers {
-    for span in tier.spans { tier_of[kind_of(span.stratum, span.factors)] = i }
+// A roster for each of the cohorts that infinite effects have split the strata into. Spans with the
+// same stratum and factors share a cohort, and those that have none are in no risk set.
+pub fn Register.by_cohort(self, cohorts: [Cohort], units: Units) -> List<Roster> {
+  var cohort_of = Map<(Text, List<u64>), Size>()
+  for i, cohort in cohorts {
+    for span in cohort.spans { cohort_of[kind_of(span.stratum, span.factors)] = i }
   }
 
-  var members = List.filled(tiers.size, List<Size>())
+  var members = List.filled(cohorts.size, List<Size>())
   for id, span in @spans {
     kind = kind_of(span.stratum, units.convert(span.factors, span.stratum))
-    if tier_of.get(kind) is some(tier) { members[tier].push(id) }
+    if cohort_of.get(kind) is some(cohort) { members[cohort].push(id) }
   }
 
   members.map(ids => @roster(ids, units))

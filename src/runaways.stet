@@ -2,7 +2,8 @@
 //
 // This goes by the order of the spans, and not by how large a coefficient gets. Along a direction
 // with no upset, the likelihood rises forever. In the limit, a span only competes with those that
-// rank level with it, which is an ordinary model with more strata.
+// rank equal to it, which is an ordinary model with more cohorts. They're `whole` before an
+// infinite effect has split them, when there's one for each stratum.
 
 import ./cohorts { Cohort }
 import ./cones
@@ -37,65 +38,67 @@ pub type Fate = finite | infinite(Runaway) | redundant
 // A direction of length 1 that moves a coefficient by less than this only does so by rounding.
 const least_movement = 1e-10
 
-// `information` is the strata's where every coefficient is 0.
-pub fn Limit.of(take strata: List<Cohort>, factor_count: Size, information: Symmetric) -> Limit {
-  claim if succeeds { is_split_from(result.cohorts, old strata) }
+// `information` is the whole cohorts' where every coefficient is 0.
+pub fn Limit.of(take whole: List<Cohort>, factor_count: Size, information: Symmetric) -> Limit {
+  claim if succeeds { is_split_from(result.cohorts, old whole) }
 
-  whole = Variation.of(strata, factor_count)
+  at_first = Variation.of(whole, factor_count)
 
   // Its rounding could order the events in one search, and pass for a tie in the next.
-  if whole.find_near_copy(information) is some(factor) { fail FitProblem.nearly_redundant(factor) }
+  if at_first.find_near_copy(information) is some(factor) {
+    fail FitProblem.nearly_redundant(factor)
+  }
 
-  first = endless_direction(strata, whole) else {
-    fates = List<Fate>.filled_by(factor_count, factor => if whole.free.has(factor) {
+  direction = endless_direction(whole, at_first) else {
+    fates = List<Fate>.filled_by(factor_count, factor => if at_first.free.has(factor) {
       :finite
     } else {
       :redundant
     })
 
-    return Limit { cohorts: strata, variation: whole, fates }
+    return Limit { cohorts: whole, variation: at_first, fates }
   }
 
-  (tiers, variation) = follow(first, strata, whole)
+  (split, variation) = follow(direction, whole, at_first)
   var open = List<List<F64>>()
   fates =
-    List.filled_by(factor_count, factor => fate_of(factor, strata, whole, variation, edit open))
-  Limit { cohorts: tiers, variation, fates }
+    List.filled_by(factor_count, factor => fate_of(factor, whole, at_first, variation, edit open))
+  Limit { cohorts: split, variation, fates }
 }
 
 // A direction in which the likelihood rises forever. None of the upsets points against such a
 // direction, and they can't all be square to it, so it leans toward their sum.
-fn endless_direction(groups: [Cohort], variation: Variation) -> List<F64>? {
+fn endless_direction(cohorts: [Cohort], variation: Variation) -> List<F64>? {
   var target = vectors.zeros(variation.factor_count())
   for upset in variation.upsets { vectors.add_scaled(edit target, upset, 1.0) }
-  var search = Search { cohorts: groups }
+  var search = Search { cohorts }
   cones.nearest_open(target, direction => vectors.normalized(try search.next(direction)))
 }
 
 // Goes to the limit along this direction, and then along any that's still endless there.
-fn follow(direction: [F64], groups: [Cohort], before: Variation) -> (List<Cohort>, Variation) {
+fn follow(direction: [F64], cohorts: [Cohort], before: Variation) -> (List<Cohort>, Variation) {
   decreases before.free.size
   claim terminates
-  claim if succeeds { is_split_from(result.0, groups) }
+  claim if succeeds { is_split_from(result.0, cohorts) }
 
-  var tiers = List<Cohort>()
-  for cohort in groups { tiers.append(tiers_of(cohort, direction)) }
+  var split = List<Cohort>()
+  for cohort in cohorts { split.append(split_by_rank(cohort, direction)) }
 
-  after = Variation.of(tiers, direction.size)
+  after = Variation.of(split, direction.size)
   if after.free.size >= before.free.size {
     // A factor that was redundant among more spans can only have been so to within its rounding.
     freed = after.free.first_where(factor => not before.free.has(factor))
     fail FitProblem.nearly_redundant(freed else fail FitProblem.ill_conditioned)
   }
 
-  next = endless_direction(tiers, after) else return (tiers, after)
+  next = endless_direction(split, after) else return (split, after)
 
   // allow(deep-input): each level uses up at least one factor.
-  follow(next, tiers, after)
+  follow(next, split, after)
 }
 
-// Splits a cohort into the groups that rank level along a direction.
-fn tiers_of(cohort: Cohort, direction: [F64]) -> List<Cohort> {
+// Splits a cohort into those whose spans rank equal along a direction.
+fn split_by_rank(cohort: Cohort, direction: [F64]) -> List<Cohort> {
   claim is_split_from(result, [cohort])
 
   var ranked =
@@ -108,28 +111,33 @@ fn tiers_of(cohort: Cohort, direction: [F64]) -> List<Cohort> {
 
   ranked.sort_by(((rank, _)) => rank.low)
 
-  var tiers = List<List<Span>>(), reach = -F64.infinity()
+  var by_rank = List<List<Span>>(), reach = -F64.infinity()
   for done, (rank, id) in ranked {
-    invariant every tier in tiers {
-      every span in tier { span.stratum == cohort.stratum() }
+    invariant every equals in by_rank {
+      every span in equals { span.stratum == cohort.stratum() }
     }
 
     invariant every question: Question {
-      tiers.sum(tier => question.answer(tier)) == answer_among(question, cohort, ranked[..done])
+      by_rank.sum(equals => question.answer(equals))
+        == answer_among(question, cohort, ranked[..done])
     }
 
-    if rank.low > reach { tiers.push([]) }
-    tiers[tiers.size - 1].push(cohort.spans[id])
+    if rank.low > reach { by_rank.push([]) }
+    by_rank[by_rank.size - 1].push(cohort.spans[id])
     reach = max(reach, rank.high)
   }
 
   var kept = List<Cohort>()
-  for done, tier in tiers {
+  for done, equals in by_rank {
     invariant every question: Question {
-      is_kept(question, answer_in(question, kept), tiers[..done].sum(tier => question.answer(tier)))
+      is_kept(
+        question,
+        answer_in(question, kept),
+        by_rank[..done].sum(equals => question.answer(equals)),
+      )
     }
 
-    if take Cohort.of(tier) is some(found) { kept.push(found) }
+    if take Cohort.of(equals) is some(found) { kept.push(found) }
   }
 
   kept
@@ -139,21 +147,21 @@ fn tiers_of(cohort: Cohort, direction: [F64]) -> List<Cohort> {
 // with no upset that have been found so far.
 fn fate_of(
   factor: Size,
-  strata: [Cohort],
-  whole: Variation,
+  whole: [Cohort],
+  at_first: Variation,
   in_limit: Variation,
   edit open: List<List<F64>>,
 ) -> Fate {
-  if not whole.free.has(factor) { return :redundant }
+  if not at_first.free.has(factor) { return :redundant }
 
   is_lost = in_limit.blind_spots.any(
-    spot => whole.free.has(spot.factor)
+    spot => at_first.free.has(spot.factor)
       and (spot.factor == factor or spot.direction[factor].abs() > least_movement)
   )
   if not is_lost { return :finite }
 
-  can_rise = can_run(factor, 1.0, strata, whole, edit open)
-  can_fall = can_run(factor, -1.0, strata, whole, edit open)
+  can_rise = can_run(factor, 1.0, whole, at_first, edit open)
+  can_fall = can_run(factor, -1.0, whole, at_first, edit open)
   match (can_rise, can_fall) {
     (true, false) => :infinite(:sooner)
     (false, true) => :infinite(:later)
@@ -168,17 +176,17 @@ fn fate_of(
 fn can_run(
   factor: Size,
   sign: F64,
-  strata: [Cohort],
-  whole: Variation,
+  whole: [Cohort],
+  at_first: Variation,
   edit open: List<List<F64>>,
 ) -> Bool {
   if open.any(direction => sign * direction[factor] > least_movement) { return true }
 
-  target = vectors.scaled(vectors.axis(whole.factor_count(), factor), sign)
-  var search = Search { cohorts: strata }
+  target = vectors.scaled(vectors.axis(at_first.factor_count(), factor), sign)
+  var search = Search { cohorts: whole }
   found = cones.nearest_open(target, direction => {
     var upset = try search.next(direction)
-    for spot in whole.blind_spots { upset[spot.factor] = 0.0 }
+    for spot in at_first.blind_spots { upset[spot.factor] = 0.0 }
     vectors.normalized(upset)
   })
 
@@ -186,10 +194,10 @@ fn can_run(
   true
 }
 
-// Whether the tiers have all the cohorts' events, and put no case at risk more often than those do.
-pub spec fn is_split_from(tiers: [Cohort], groups: [Cohort]) -> Bool {
+// Whether the split cohorts have all the others' events, and put no case at risk more often.
+pub spec fn is_split_from(split: [Cohort], cohorts: [Cohort]) -> Bool {
   every question: Question {
-    is_kept(question, answer_in(question, tiers), answer_in(question, groups))
+    is_kept(question, answer_in(question, split), answer_in(question, cohorts))
   }
 }
 
@@ -197,8 +205,8 @@ spec fn is_kept(question: Question, after: Int, before: Int) -> Bool {
   if question.role == :ending { after == before } else { after <= before }
 }
 
-spec fn answer_in(question: Question, groups: [Cohort]) -> Int {
-  groups.sum(cohort => question.answer(cohort.spans))
+spec fn answer_in(question: Question, cohorts: [Cohort]) -> Int {
+  cohorts.sum(cohort => question.answer(cohort.spans))
 }
 
 spec fn answer_among(question: Question, cohort: Cohort, ranked: [(Rank, Int)]) -> Int {

@@ -74,10 +74,10 @@ proof fn one_kind_apart(units: Units, question: Question, spans: [Span], like: S
   }
 }
 
-proof fn grouping_keeps_risk_sets(strata: [Cohort], converted: [Span], spans: [Span]) {
-  require cohorts.are_strata_of(strata, converted), has_risk_sets_of(converted, spans)
+proof fn grouping_keeps_risk_sets(whole: [Cohort], converted: [Span], spans: [Span]) {
+  require cohorts.are_strata_of(whole, converted), has_risk_sets_of(converted, spans)
   require every span in spans { span.stop.is_finite() and span.factors == span.factors }
-  claim are_tables_of(strata, spans)
+  claim are_tables_of(whole, spans)
 
   head_counts.events_are_kept(converted, spans)
 }

@@ -6,6 +6,7 @@ import ./src/baselines { Baselines }
 import ./src/cases { Cases }
 import ./src/comparisons
 import ./src/curves
+import ./src/draws
 import ./src/effects
 import ./src/inputs
 import ./src/likelihood
@@ -27,7 +28,7 @@ import ./src/vectors
 pub type Span = spans.Span
 pub type Outcome = spans.Outcome
 pub type Options = inputs.Options
-pub type Ties = likelihood.Ties
+pub type Ties = draws.Ties
 pub type TimeScale = timelines.TimeScale
 
 pub type Effect = effects.Effect

@@ -1,6 +1,7 @@
 // The named cases of a fit, and how each one sways it.
 
-import ./likelihood { Likelihood, Ties }
+import ./draws { Ties }
+import ./likelihood { Likelihood }
 import ./matrices { Cholesky, Rows }
 import ./newton { Point }
 import ./risk_sets { all_times }

@@ -2,8 +2,8 @@
 
 import math
 import ./cases { Cases }
+import ./draws { Ties }
 import ./ledgers { Ledger, PullSums, Stretch }
-import ./likelihood { Ties }
 import ./matrices { Rows, Symmetric }
 import ./newton { Point }
 import ./risk_sets { Window }

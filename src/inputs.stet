@@ -1,6 +1,6 @@
 // A fit's options, and the checks on all that it's given.
 
-import ./likelihood { Ties }
+import ./draws { Ties }
 import ./problems { FitProblem }
 import ./spans { Span, find_flaw, is_sound }
 import ./timelines { TimeScale }

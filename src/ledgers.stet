@@ -5,11 +5,11 @@
 // to a node that lists it, and settled on the way back. That relies on its spans not overlapping.
 
 import math
-import ./draws { Draws }
-import ./likelihood { Ties }
+import ./draws { Draws, Ties }
 import ./matrices { Rows }
 import ./risk_sets { Events, RiskSets, Window }
 import ./rosters { Roster }
+import ./scaled_sums { ScaledSum }
 import ./statistics { log_sum }
 import ./vectors
 
@@ -54,31 +54,25 @@ pub fn Ledger.follow(edit self, stretch: Stretch) -> List<PullSums> {
   found
 }
 
-// Sums over some spans of their risks, which are in units of exp(log_unit): alone, squared, times
-// their cases' pulls, and times their cases' pulls on the coefficients.
+// Sums over some spans of their risks, which are all in the unit of the first: alone, squared,
+// times their cases' pulls, and times their cases' pulls on the coefficients.
 data Survivors {
-  log_unit: F64 = -F64.infinity(),
-  risk: F64 = 0.0,
+  risk: ScaledSum = ScaledSum {},
   squares: F64 = 0.0,
   by_pull: F64 = 0.0,
   products: List<F64>,
 }
 
 fn Survivors.add(edit self, log_risk: F64, pull: F64, on_coefficients: [F64]) {
-  if log_risk > @log_unit {
-    shrink = (@log_unit - log_risk).exp()
-    @risk *= shrink
+  added = @risk.add(log_risk, shrink => {
     @squares *= shrink * shrink
     @by_pull *= shrink
     for edit product in @products { product *= shrink }
-    @log_unit = log_risk
-  }
+  })
 
-  added = (log_risk - @log_unit).exp()
-  @risk += added
-  @squares += added * added
-  @by_pull += added * pull
-  vectors.add_scaled(edit @products, on_coefficients, added)
+  @squares += added.size * added.size
+  @by_pull += added.size * pull
+  vectors.add_scaled(edit @products, on_coefficients, added.size)
 }
 
 // Returns the log of how far the node's times lower a survivor's pull, for each unit of its risk.
@@ -109,7 +103,7 @@ fn Ledger.walk(
       log_early = @walk(stretch, early, survivors, edit found)
       between = @log_hazard
       survivors.by_pull = survivors.by_pull * (before - between).exp()
-        - survivors.squares * (survivors.log_unit + log_early).exp()
+        - survivors.squares * (survivors.risk.log_unit + log_early).exp()
       log_late = @walk(stretch, late, survivors, edit found)
       log_sum(log_early + (between - @log_hazard), log_late)
     }
@@ -138,11 +132,12 @@ fn Ledger.step(
   log_risks = stretch.log_risks(events.ended)
   var log_ended = -F64.infinity()
   for log_risk in log_risks { log_ended = log_sum(log_ended, log_risk) }
-  tied = Draws.of(survivors.log_unit + survivors.risk.ln(), log_ended, log_risks.size, stretch.ties)
-  hazard = tied.on_survivor.hazard
+  tied = Draws.of_logs(survivors.risk.log(), log_ended, log_risks.size, stretch.ties)
+  (on_survivor, on_ended) = tied.burdens()
+  hazard = on_survivor.hazard
 
-  log_fall = log_new_share + (tied.on_survivor.squares / hazard).ln() - tied.log_unit
-  fall = (survivors.log_unit + log_fall).exp()
+  log_fall = log_new_share + (on_survivor.squares / hazard).ln() - tied.log_unit
+  fall = (survivors.risk.log_unit + log_fall).exp()
   @sums.squares = old_share * (old_share * @sums.squares - 2.0 * fall * survivors.by_pull)
     + fall * fall * survivors.squares
   for i, edit product in @sums.products {
@@ -151,7 +146,7 @@ fn Ledger.step(
 
   for at, id in events.ended {
     case = stretch.roster.cases[id]
-    by_risk = (log_risks[at] - tied.log_unit).exp() * tied.on_ended.squares / hazard
+    by_risk = (log_risks[at] - tied.log_unit).exp() * on_ended.squares / hazard
     change = log_new_share.exp() * (1.0 / F64(log_risks.size) - by_risk)
     @sums.squares += change * (2.0 * @pull(case) + change)
     vectors.add_scaled(edit @sums.products, stretch.on_coefficients.row(case), change)

@@ -3,14 +3,11 @@
 
 import math
 import ./cohorts { Cohort }
+import ./draws { Burden, Draw, Draws, Ties }
 import ./matrices { Symmetric }
 import ./moments { Moments }
 import ./risk_sets { Events, Window }
 import ./vectors
-
-// How events at the same time are handled. Efron's way takes the tied cases out of the risk set a
-// share at a time. Breslow's keeps them all in, which understates effects when ties are common.
-pub type Ties = efron | breslow
 
 // A log likelihood, with its gradient and its negated second derivatives.
 pub data Likelihood { log_value: F64, score: List<F64>, information: Symmetric }
@@ -84,49 +81,36 @@ fn term_at(rivals: [Rival], events: Events, survivors: Moments, ties: Ties) -> T
   var ended = Moments.empty(factor_count)
   for id in events.ended { ended.add(rivals[id].factors, rivals[id].log_risk) }
 
-  log_unit = max(survivors.log_unit, ended.log_unit)
-  survivor_unit = (survivors.log_unit - log_unit).exp()
-  ended_unit = (ended.log_unit - log_unit).exp()
-
+  tied = Draws.of(survivors.risk, ended.risk, events.ended.size, ties)
   var likelihood = Likelihood.zero(factor_count)
-  var per_ended = 0.0, between = 0.0
-  var hazard = 0.0, hazard_squares = 0.0
-  for earlier, id in events.ended {
-    remaining_unit = ended_unit * share_remaining(ties, earlier, events.ended.size)
-    total = survivor_unit * survivors.weight + remaining_unit * ended.weight
-    likelihood.log_value += rivals[id].log_risk - log_unit - total.ln()
-    hazard += 1.0 / total
-    hazard_squares += 1.0 / (total * total)
+  var on_survivor = Burden {}, per_ended = 0.0, between = 0.0
+  tied.each(draw => {
+    Draw { earlier, remaining, total } = draw
+    remaining_unit = tied.ended_unit * remaining
+    likelihood.log_value += rivals[events.ended[earlier]].log_risk - tied.log_unit - total.ln()
+    on_survivor.add(1.0, draw)
     per_ended += remaining_unit / total
-    between += survivor_unit * survivors.weight * remaining_unit * ended.weight / (total * total)
-  }
+    between += tied.survivors_risk * remaining_unit * ended.risk.size / (total * total)
+  })
 
-  per_survivor = survivor_unit * hazard
+  Burden { hazard, squares } = on_survivor
+  per_survivor = tied.survivor_unit * hazard
   for i, mean in ended.mean {
     likelihood.score[i] = math.sum_of(events.ended, id => rivals[id].factors[i] - mean)
-      + per_survivor * survivors.weight * (mean - survivors.mean[i])
+      + per_survivor * survivors.risk.size * (mean - survivors.mean[i])
   }
 
   likelihood.information.add_scaled(survivors.scatter, per_survivor)
   likelihood.information.add_scaled(ended.scatter, per_ended)
   likelihood.information.add_squared_gap(ended.mean, survivors.mean, between)
 
-  survivors_share = survivor_unit * survivors.weight * hazard_squares / hazard
   Term {
     time: events.time,
     likelihood,
     hazard: Hazard {
-      log_size: hazard.ln() - log_unit,
-      variance: hazard_squares / (hazard * hazard),
-      mean: vectors.blend(ended.mean, survivors.mean, survivors_share),
+      log_size: hazard.ln() - tied.log_unit,
+      variance: squares / (hazard * hazard),
+      mean: vectors.blend(ended.mean, survivors.mean, tied.survivors_risk * squares / hazard),
     },
-  }
-}
-
-// The share of the tied cases' risk that still counts, after `earlier` of their events.
-pub fn share_remaining(ties: Ties, earlier: Size, tied: Size) -> F64 {
-  match ties {
-    :efron => F64(tied - earlier) / F64(tied)
-    :breslow => 1.0
   }
 }

@@ -2,7 +2,8 @@
 
 import math
 import ./cohorts { Cohort }
-import ./likelihood { Likelihood, Ties }
+import ./draws { Ties }
+import ./likelihood { Likelihood }
 import ./matrices { Cholesky }
 import ./problems { FitProblem }
 import ./vectors

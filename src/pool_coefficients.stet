@@ -6,7 +6,8 @@
 
 import math
 import ./cohorts { Cohort }
-import ./likelihood { Likelihood, Ties }
+import ./draws { Ties }
+import ./likelihood { Likelihood }
 import ./matrices { Cholesky, Symmetric }
 import ./newton { Point }
 import ./vectors

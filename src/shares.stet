@@ -5,8 +5,7 @@
 
 import math
 import ./averages { Average }
-import ./draws { Burden, Draws }
-import ./likelihood { Ties }
+import ./draws { Burden, Draws, Ties }
 import ./pools { Pool }
 import ./risk_sets { Events, RiskSets, Window }
 import ./rosters { Roster }
@@ -96,19 +95,20 @@ fn Pass.add_to(self, edit average: Average, ids: [Size]) -> List<F64> {
 fn Pass.settle(self, events: Events, survivors: Average, credit: fn(Size, [F64])) -> Exposure {
   var ended = Average.empty(@coefficients.size)
   log_risks = @add_to(edit ended, events.ended)
-  tied = Draws.of(survivors.log_weight(), ended.log_weight(), events.ended.size, @ties)
+  tied = Draws.of_logs(survivors.log_weight(), ended.log_weight(), events.ended.size, @ties)
+  (on_survivor, on_ended) = tied.burdens()
   position = @timeline.position(events.time)
 
-  survivors_share = tied.survivors_risk * tied.on_survivor.hazard / F64(events.ended.size)
+  survivors_share = tied.survivors_risk * on_survivor.hazard / F64(events.ended.size)
   expected = vectors.blend(ended.mean, survivors.mean, survivors_share)
   for id in events.ended {
     gap = vectors.difference(@roster.factors.row(id), expected)
     credit(@roster.cases[id], gap + vectors.scaled(gap, position))
   }
 
-  of_ended = Exposure.of(tied, tied.on_ended, ended, survivors, position)
+  of_ended = Exposure.of(tied, on_ended, ended, survivors, position)
   @charge(events.ended, log_risks, of_ended, credit)
-  Exposure.of(tied, tied.on_survivor, ended, survivors, position)
+  Exposure.of(tied, on_survivor, ended, survivors, position)
 }
 
 fn Exposure.of(

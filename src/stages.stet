@@ -4,7 +4,8 @@
 import math
 import ./cases { Cases }
 import ./cohorts { Cohort }
-import ./likelihood { Term, Likelihood, Ties }
+import ./draws { Ties }
+import ./likelihood { Term, Likelihood }
 import ./lines { Contrast, Tally }
 import ./matrices { Cholesky, Rows }
 import ./newton { Point }

@@ -62,7 +62,7 @@ pub fn Baselines.of(
   for i, cohort in limit.cohorts {
     invariant is_follow_up(by_stratum, spans)
 
-    edit baseline = by_stratum.get(cohort.spans[0].stratum) else panic("a cohort has an event")
+    edit baseline = by_stratum.get(cohort.stratum()) else panic("a cohort has an event")
     first = baseline.hazards.size
     likelihood.each_term(cohort, peak.coefficients, options.ties, term => {
       at = EventTime { time: term.time, cohort: i, earlier: baseline.hazards.size - first }
@@ -74,11 +74,11 @@ pub fn Baselines.of(
   for _, edit baseline in by_stratum { baseline.hazards.sort_by(((at, _)) => at.time) }
 
   blind_spots = limit.variation.blind_spots
-  for own in limit.cohorts.chunks_by(cohort => cohort.spans[0].stratum[..]) {
+  for own in limit.cohorts.chunks_by(cohort => cohort.stratum()) {
     invariant is_follow_up(by_stratum, spans)
 
     if own.size == 1 { continue }
-    edit baseline = by_stratum.get(own[0].spans[0].stratum) else panic("a cohort has an event")
+    edit baseline = by_stratum.get(own[0].stratum()) else panic("a cohort has an event")
     baseline.majority = Majority.of(own, blind_spots)
   }
 

@@ -21,6 +21,12 @@ pub fn Cohort.of(take spans: List<Span>) -> Cohort? {
   Cohort { spans, risk_sets: tree }
 }
 
+pub fn Cohort.stratum(self) -> Str { @spans[0].stratum }
+
+pub fn Cohort.event_count(self) -> Int { @spans.count(span => span.outcome == :event) }
+
+// This doesn't use `strata.members`, since it moves the spans. Copying them by their positions
+// would take time, and double their memory.
 pub fn by_stratum(take spans: List<Span>) -> List<Cohort> {
   claim are_strata_of(result, old spans)
 
@@ -59,8 +65,6 @@ pub spec fn is_one_stratum(spans: [Span]) -> Bool {
   every span in spans { span.stratum == spans[0].stratum }
 }
 
-pub spec fn Cohort.stratum(self) -> Text { @spans[0].stratum }
-
 // Whether each stratum that has an event has one cohort, which holds all its spans and no others.
 pub spec fn are_strata_of(cohorts: [Cohort], spans: [Span]) -> Bool {
   share_no_stratum(cohorts)
@@ -76,7 +80,7 @@ pub spec fn share_no_stratum(cohorts: [Cohort]) -> Bool {
   }
 }
 
-pub spec fn members_of(spans: [Span], stratum: Text) -> [Span] {
+pub spec fn members_of(spans: [Span], stratum: Str) -> [Span] {
   spans.filter(span => span.stratum == stratum)
 }
 

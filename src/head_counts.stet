@@ -26,6 +26,11 @@ pub spec fn has_role(span: Span, role: Role, time: F64) -> Bool {
 
 pub spec fn Question.answer(self, spans: [Span]) -> Int { spans.count(span => @counts(span)) }
 
+// The same, of the spans at these positions.
+pub spec fn answer_among(question: Question, spans: [Span], ids: [Size]) -> Int {
+  ids.count(id => id < spans.size and question.counts(spans[id]))
+}
+
 // A stratum only has a risk set at the times of its own events. Events count at any time.
 pub spec fn Question.matters_to(self, spans: [Span]) -> Bool {
   @role == :ending

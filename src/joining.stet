@@ -5,8 +5,9 @@
 
 part proofs/joining
 
-import ./head_counts { Question, has_risk_sets_of, has_role }
+import ./head_counts { Question, answer_among, has_risk_sets_of, has_role }
 import ./spans { Outcome, Span, has_finite_factors, is_well_formed }
+import ./strata
 
 // Returns the fewest spans that have the same risk sets, and always the same list for the same risk
 // sets. So adjoining pieces become one span, and a span that's in no risk set is left out. Each
@@ -18,26 +19,8 @@ pub fn join(spans: [Span]) -> List<Span> {
   claim has_risk_sets_of(result, spans)
   claim every span in result { has_finite_factors(span) }
 
-  var strata = Map<Text, List<Size>>()
-  for id, span in spans {
-    invariant every stratum, ids in strata {
-      every member in ids { member < id and spans[member].stratum == stratum }
-    }
-
-    invariant every earlier in 0..id {
-      strata.get(spans[earlier].stratum) is some(ids) and ids.has(earlier)
-    }
-
-    invariant every question: Question {
-      strata.entry_list().sum(entry => answer_among(question, spans, entry.value))
-        == question.answer(spans[..id])
-    }
-
-    strata.get_or_insert(span.stratum, []).push(id)
-  }
-
   var joined = List<Span>()
-  in_order = strata.entry_list().sorted_by(entry => entry.key[..])
+  in_order = strata.members(spans).entry_list().sorted_by(entry => entry.key[..])
   for done, stratum in in_order {
     invariant every question: Question {
       if question.matters_to(spans) {

@@ -46,9 +46,8 @@ pub fn of(
   }
 
   numbers = large_strata(cohorts, least_events(whole.event_count(), peak.information.columns.size))
-  members = List<Size>
-    .filled_by(cohorts.size, at => at)
-    .group_by(at => numbers.get(cohorts[at].spans[0].stratum))
+  members =
+    List<Size>.filled_by(cohorts.size, at => at).group_by(at => numbers.get(cohorts[at].stratum()))
   if members.values() is [all] {
     return [Pool { timeline: whole, cohorts: all, coefficients: peak.coefficients, track: 0 }]
   }
@@ -86,9 +85,9 @@ pub fn of(
 // Numbers the strata that have at least this many events.
 fn large_strata(cohorts: [Cohort], least: F64) -> Map<Text, Size> {
   var numbers = Map<Text, Size>()
-  for own in cohorts.chunks_by(cohort => cohort.spans[0].stratum[..]) {
-    if F64(own.sum(cohort => cohort.spans.count(span => span.outcome == :event))) >= least {
-      numbers[own[0].spans[0].stratum] = numbers.size
+  for own in cohorts.chunks_by(cohort => cohort.stratum()) {
+    if F64(own.sum(cohort => cohort.event_count())) >= least {
+      numbers[own[0].stratum()] = numbers.size
     }
   }
 

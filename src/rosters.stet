@@ -7,6 +7,7 @@ import ./cohorts { Cohort }
 import ./matrices { Rows }
 import ./risk_sets { RiskSets }
 import ./spans { Span }
+import ./strata
 import ./units { Units }
 
 // One cohort's risk sets, and each of its spans' case number and factors, in the fit's units.
@@ -44,13 +45,10 @@ pub fn Register.of(spans: [Span]) -> Register {
 
 // A roster for each stratum that the cohorts come from, in their order, with its whole risk sets.
 pub fn Register.by_stratum(self, cohorts: [Cohort], units: Units) -> List<Roster> {
-  var members = Map<Text, List<Size>>()
-  for cohort in cohorts { members[cohort.spans[0].stratum] = [] }
-  for id, span in @spans {
-    if edit members.get(span.stratum) is some(ids) { ids.push(id) }
-  }
-
-  members.map((_, ids) => @roster(ids, units))
+  members = strata.members(@spans)
+  cohorts.chunks_by(cohort => cohort.stratum()).map(own => {
+    @roster(members.get(own[0].stratum()) else panic("a cohort has spans"), units)
+  })
 }
 
 // A roster for each of the cohorts that infinite effects have split the strata into. Spans with the

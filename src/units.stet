@@ -3,6 +3,7 @@
 import sorted
 import ./problems { FitProblem }
 import ./spans { Span }
+import ./strata
 
 // Spans are only compared within a stratum, so each stratum can have its own origin.
 pub type Units {
@@ -26,9 +27,7 @@ const same_value_share = 1e-15
 const least_scale_share = 1e-4
 
 pub fn Units.of(spans: [Span], factor_count: Size) -> Units {
-  var members = Map<Text, List<Size>>()
-  for id, span in spans { members.get_or_insert(span.stratum, []).push(id) }
-
+  members = strata.members(spans)
   var units = Units { origins: Map(), scales: [], constants: Set() }
   for stratum, _ in members { units.origins[stratum] = [] }
   for factor in 0..factor_count {

@@ -2,10 +2,6 @@
 
 part of joining
 
-spec fn answer_among(question: Question, spans: [Span], ids: [Size]) -> Int {
-  ids.count(id => id < spans.size and question.counts(spans[id]))
-}
-
 spec fn are_sorted(times: [F64]) -> Bool {
   every i in 0..times.size {
     every j in i..times.size { times[i] <= times[j] }

@@ -5,6 +5,7 @@
 // only moves from the peak as far as the differences between all the pools bear out.
 
 import math
+import ./climbs { Climb }
 import ./cohorts { Cohort }
 import ./draws { Ties }
 import ./likelihood { Likelihood }
@@ -19,15 +20,12 @@ const rounds = 20
 // A climb stops within this many standard errors of its best.
 const slack = 0.1
 
-// A climb usually takes a try or two. One that's cut short still fits no worse than it began.
-const max_tries = 20
-
 // Each pool is given as the positions of its cohorts.
 pub fn of(pools: [List<Size>], cohorts: [Cohort], peak: Point, ties: Ties) -> List<List<F64>> {
   at_peak = pools.map(pool => evaluate(pool, cohorts, peak.coefficients, ties))
   precision = precision_of(at_peak, peak)
   List.filled_by(pools.size, i => {
-    climb(
+    best_for(
       at_peak[i],
       peak,
       precision,
@@ -75,26 +73,19 @@ fn penalized(take own: Likelihood, moved: [F64], precision: Symmetric) -> Likeli
   own
 }
 
-fn climb(
+fn best_for(
   at_peak: Likelihood,
   peak: Point,
   precision: Symmetric,
   likelihood_at: fn([F64]) -> Likelihood,
 ) -> List<F64> {
-  var coefficients = peak.coefficients, share = 1.0
-  var here = penalized(at_peak, vectors.zeros(coefficients.size), precision)
-  for _ in 0..max_tries {
-    step = Cholesky.of(here.information, peak.information.columns).solve(here.score)
-    if math.dot(step, here.score) < slack * slack { break }
-
-    var next = copy coefficients
-    vectors.add_scaled(edit next, step, share)
-    there = penalized(likelihood_at(next), vectors.difference(next, peak.coefficients), precision)
-    if there.log_value > here.log_value {
-      (coefficients, here, share) = (next, there, 1.0)
-    } else {
-      share /= 2.0
-    }
+  var coefficients = peak.coefficients
+  start = penalized(at_peak, vectors.zeros(coefficients.size), precision)
+  var climb = Climb.from(start, peak.information.columns, slack)
+  while climb.next_step() is some(step) {
+    next = vectors.sum(coefficients, step)
+    moved = vectors.difference(next, peak.coefficients)
+    if climb.accepts(penalized(likelihood_at(next), moved, precision)) { coefficients = next }
   }
 
   coefficients

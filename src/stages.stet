@@ -3,12 +3,12 @@
 
 import math
 import ./cases { Cases }
+import ./climbs { Climb }
 import ./cohorts { Cohort }
 import ./draws { Ties }
 import ./likelihood { Term, Likelihood }
 import ./lines { Contrast, Tally }
-import ./matrices { Cholesky, Rows }
-import ./newton { Point }
+import ./matrices { Rows }
 import ./pools { Pool }
 import ./risk_sets { Window, all_times }
 import ./shares
@@ -39,9 +39,6 @@ const refit_slack = 1.0
 
 // The same for a coefficient that's held steady. At 1, a rare factor is doubted too often.
 const hold_slack = 2.0
-
-// A climb usually takes a try or two. One that's cut short still fits no worse than it began.
-const max_tries = 20
 
 pub fn History.stages(self, factor_count: Size) -> List<Stage> {
   claim divide_pools(result, @pools)
@@ -157,29 +154,18 @@ pub fn History.hold(self, stages: [Stage], factor: Size) -> List<Stage> {
   @climb(at_peak, [factor], hold_slack)
 }
 
-// Takes the same steps uphill in all of the stages. Nothing here may go by the size of a
-// coefficient, since a factor's scale says little about how it varies within risk sets.
+// Takes the same steps uphill in all of the stages.
 fn History.climb(self, take start: List<Stage>, factors: [Size], slack: F64) -> List<Stage> {
   claim has_windows_of(result, old start)
 
-  var stages = start, share = 1.0
-  for _ in 0..max_tries {
-    here = total(stages)
-    step = Cholesky.of(here.information, factors).solve(here.score)
-    if math.dot(step, here.score) < slack * slack { break }
-
+  var stages = start
+  var climb = Climb.from(total(stages), factors, slack)
+  while climb.next_step() is some(step) {
     next = stages.map(stage => @moved(stage, piece => {
-      var coefficients = copy piece.coefficients
-      vectors.add_scaled(edit coefficients, step[..piece.coefficients.size], share)
-      coefficients
+      vectors.sum(piece.coefficients, step[..piece.coefficients.size])
     }))
 
-    if total(next).log_value > here.log_value {
-      stages = next
-      share = 1.0
-    } else {
-      share /= 2.0
-    }
+    if climb.accepts(total(next)) { stages = next }
   }
 
   stages

@@ -14,6 +14,12 @@ pub fn scaled(vector: [F64], scale: F64) -> List<F64> { vector.map(value => valu
 
 pub fn normalized(vector: [F64]) -> List<F64> { scaled(vector, 1.0 / length(vector)) }
 
+pub fn sum(a: [F64], b: [F64]) -> List<F64> {
+  require a.size == b.size
+
+  List.filled_by(a.size, i => a[i] + b[i])
+}
+
 pub fn difference(a: [F64], b: [F64]) -> List<F64> {
   require a.size == b.size
 

@@ -8,17 +8,16 @@ import ./src/comparisons
 import ./src/curves
 import ./src/draws
 import ./src/effects
+import ./src/histories { History }
 import ./src/inputs
 import ./src/likelihood
 import ./src/naming
 import ./src/newton { Point }
-import ./src/pools
 import ./src/preparing
 import ./src/problems
 import ./src/reports
 import ./src/runaways { Fate, Limit }
 import ./src/spans { are_sound_factors, is_factor_flaw, is_sound }
-import ./src/stages { History }
 import ./src/statistics
 import ./src/timelines { Timeline }
 import ./src/trends { Slopes }
@@ -162,13 +161,7 @@ pub fn fit(names: [Text], spans: [Span], options: Options = Options {}) -> Model
   peak =
     newton.climb(limit.cohorts, names.size, limit.variation.free, options.ties, options.max_steps)
   named = Cases.of(spans, units, limit, peak, timeline, options.ties)
-  pooled = pools.of(spans, timeline, limit.cohorts, peak, options)
-  slopes = Slopes.at(peak, History {
-    cohorts: limit.cohorts,
-    pools: pooled,
-    ties: options.ties,
-    cases: named,
-  })
+  slopes = Slopes.at(peak, History.of(spans, timeline, limit.cohorts, peak, named, options))
 
   Model {
     effects: effects_of(names, limit.fates, units, peak, named, slopes, options),

@@ -11,6 +11,7 @@ import ./draws { Ties }
 import ./likelihood { Likelihood }
 import ./matrices { Cholesky, Symmetric }
 import ./newton { Point }
+import ./pools { Pool }
 import ./vectors
 
 // If the pools differ, their spread is found in a few rounds. If they don't, it's about 1/n of one
@@ -20,8 +21,9 @@ const rounds = 20
 // A climb stops within this many standard errors of its best.
 const slack = 0.1
 
-// Each pool is given as the positions of its cohorts.
-pub fn of(pools: [List<Size>], cohorts: [Cohort], peak: Point, ties: Ties) -> List<List<F64>> {
+pub fn of(pools: [Pool], cohorts: [Cohort], peak: Point, ties: Ties) -> List<List<F64>> {
+  if pools.size == 1 { return [peak.coefficients] }
+
   at_peak = pools.map(pool => evaluate(pool, cohorts, peak.coefficients, ties))
   precision = precision_of(at_peak, peak)
   List.filled_by(pools.size, i => {
@@ -34,9 +36,9 @@ pub fn of(pools: [List<Size>], cohorts: [Cohort], peak: Point, ties: Ties) -> Li
   })
 }
 
-fn evaluate(pool: [Size], cohorts: [Cohort], coefficients: [F64], ties: Ties) -> Likelihood {
+fn evaluate(pool: Pool, cohorts: [Cohort], coefficients: [F64], ties: Ties) -> Likelihood {
   var total = Likelihood.zero(coefficients.size)
-  for at in pool {
+  for at in pool.cohorts {
     total.add_scaled(likelihood.evaluate(cohorts[at..][..1], coefficients, ties), 1.0)
   }
 

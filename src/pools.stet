@@ -1,21 +1,20 @@
-// Sorts the strata into pools for the test of steadiness. Each pool has its own timeline and
-// coefficients, so that a difference between pools isn't taken for a change over time.
+// Sorts the strata into pools for the test of steadiness. Each pool has its own timeline, so that a
+// difference between pools isn't taken for a change over time. histories.stet shows how they nest.
 
 import ./cohorts { Cohort }
-import ./inputs { Options }
-import ./pool_coefficients
-import ./newton { Point }
 import ./spans { Span }
 import ./timelines { TimeScale, Timeline }
 
 // One large stratum, or all of the small ones.
 pub data Pool {
-  timeline: Timeline,
   cohorts: List<Size>,  // Their positions among the fit's.
-  coefficients: List<F64>,
-  // Pools on the same track go through the same stages. The minor pools are all on track 0.
-  track: Size,
+  timeline: Timeline,
+  track: Track,
 }
+
+// Pools on the same track go through the same stages. A major pool has one to itself, which is
+// named by the pool's position, and the minor ones all share one.
+pub type Track = major(Size) | minor
 
 // A pool is minor if it has less than one in this many of the events. There may be hundreds of
 // those, and the slight bias of each one's own stages would add up. So would that of a time scale
@@ -24,20 +23,20 @@ const major_share = 16
 
 // The events that make a stratum large. Fewer can't show a change by themselves. A timeline that
 // ends at the stratum's own last event also has a slight bias, and the root keeps their sum small.
-fn least_events(event_count: Size, factor_count: Size) -> F64 {
-  max(F64(max(30, 10 * factor_count)), F64(event_count).sqrt() / 3.0)
+fn least_events(event_count: Size, free_count: Size) -> F64 {
+  max(F64(max(30, 10 * free_count)), F64(event_count).sqrt() / 3.0)
 }
 
-// `whole` is the timeline of all the spans, and `cohorts` has those of each stratum together.
+// `overall` is the timeline of all the spans, and `cohorts` has those of each stratum together.
 pub fn of(
   spans: [Span],
-  take whole: Timeline,
+  take overall: Timeline,
   cohorts: [Cohort],
-  peak: Point,
-  options: Options,
+  free_count: Size,
+  scale: TimeScale,
 ) -> List<Pool> {
   proved require every span in spans { span.stop.is_finite() }
-  proved require every span in spans { span.outcome == :censored or whole.times.has(span.stop) }
+  proved require every span in spans { span.outcome == :censored or overall.times.has(span.stop) }
 
   claim if succeeds {
     every span in spans {
@@ -45,11 +44,12 @@ pub fn of(
     }
   }
 
-  numbers = large_strata(cohorts, least_events(whole.event_count(), peak.information.columns.size))
+  // A large stratum is grouped by its number, and the small ones by having none.
+  numbers = large_strata(cohorts, least_events(overall.event_count(), free_count))
   members =
     List<Size>.filled_by(cohorts.size, at => at).group_by(at => numbers.get(cohorts[at].stratum()))
   if members.values() is [all] {
-    return [Pool { timeline: whole, cohorts: all, coefficients: peak.coefficients, track: 0 }]
+    return [Pool { cohorts: all, timeline: overall, track: :major(0) }]
   }
 
   by_pool =
@@ -62,24 +62,18 @@ pub fn of(
       }
     }
 
-    times = ids.map(id => {
-      Span { start: spans[id].start, stop: spans[id].stop, outcome: spans[id].outcome, factors: [] }
-    })
-
-    event_count = times.count(span => span.outcome == :event)
+    event_count = ids.count(id => spans[id].outcome == :event)
     if event_count == 0 { continue }
 
-    is_major = major_share * event_count >= whole.event_count()
+    is_major = major_share * event_count >= overall.event_count()
     pools.push(Pool {
-      timeline: own_timeline(times, if is_major { options.time_scale } else { :rank }),
       cohorts: members.get(number) else panic("an event has a cohort"),
-      coefficients: peak.coefficients,
-      track: if is_major { 1 + pools.size } else { 0 },
+      timeline: own_timeline(spans, ids, if is_major { scale } else { :rank }),
+      track: if is_major { :major(pools.size) } else { :minor },
     })
   }
 
-  own = pool_coefficients.of(pools.map(pool => pool.cohorts), cohorts, peak, options.ties)
-  List.filled_by(pools.size, i => Pool { ..pools[i], coefficients: own[i] })
+  pools
 }
 
 // Numbers the strata that have at least this many events.
@@ -94,11 +88,21 @@ fn large_strata(cohorts: [Cohort], least: F64) -> Map<Text, Size> {
   numbers
 }
 
-// A pool's Kaplan-Meier scale may run out though that of all the spans doesn't.
-fn own_timeline(spans: [Span], scale: TimeScale) -> Timeline {
+// Of the spans at these positions. Their Kaplan-Meier scale may run out though the overall one
+// doesn't.
+fn own_timeline(spans: [Span], ids: [Size], scale: TimeScale) -> Timeline {
+  proved require every span in spans { span.stop.is_finite() }
+  proved require every id in ids { id < spans.size }
+
   claim if succeeds {
-    every span in spans { span.outcome == :censored or result.times.has(span.stop) }
+    every id in ids {
+      spans[id].outcome == :censored or result.times.has(spans[id].stop)
+    }
   }
 
-  Timeline.of(spans, scale) catch :scale_runs_out { Timeline.of(spans, :rank) }
+  own = ids.map(id => {
+    Span { start: spans[id].start, stop: spans[id].stop, outcome: spans[id].outcome, factors: [] }
+  })
+
+  Timeline.of(own, scale) catch :scale_runs_out { Timeline.of(own, :rank) }
 }

@@ -6,7 +6,6 @@
 import math
 import ./averages { Average }
 import ./draws { Burden, Draws, Ties }
-import ./pools { Pool }
 import ./risk_sets { Events, RiskSets, Window }
 import ./rosters { Roster }
 import ./timelines { Timeline }
@@ -26,20 +25,6 @@ pub fn divide(
   for roster in rosters {
     pass = Pass { roster, window, coefficients, timeline, ties }
     _ = pass.walk(roster.risk_sets, Average.empty(coefficients.size), credit)
-  }
-}
-
-// The same for one pool, on its own timeline. There's a roster for each of the fit's cohorts.
-pub fn divide_pool(
-  rosters: [Roster],
-  pool: Pool,
-  window: Window,
-  coefficients: [F64],
-  ties: Ties,
-  credit: fn(Size, [F64]),
-) {
-  for at in pool.cohorts {
-    divide(rosters[at..][..1], window, coefficients, pool.timeline, ties, credit)
   }
 }
 

@@ -4,13 +4,14 @@
 // fade on both has slopes that cancel. Then the tracks on each side of 0 are tested apart.
 
 import ./lines { Contrast, Evidence }
+import ./pools { Track }
 import ./stages { Stage }
 import ./statistics
 
 // The evidence for a slope on some tracks, on which the factor's mean coefficient is
 // `coefficient`. It's the clearest of `tried` sides.
 pub data Side {
-  tracks: List<Size>,
+  tracks: List<Track>,
   coefficient: F64,
   evidence: Evidence,
   slope: Contrast,
@@ -23,7 +24,7 @@ const clear_p_value = 0.01
 // `parts` has the factor's evidence in each stage, where its coefficient is held steady. Returns
 // none if the data can't show a slope.
 pub fn clearest(steady: [Stage], factor: Size, parts: [Evidence]) -> Side? {
-  var means = Map<Size, WeightedMean>()
+  var means = Map<Track, WeightedMean>()
   for i, stage in steady {
     edit mean = means.get_or_insert(stage.track, WeightedMean {})
     weight = parts[i].information.at(0, 0)

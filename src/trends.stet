@@ -4,13 +4,17 @@
 // follow a straight line over time. But where theirs holds the other effects steady, here they may
 // change too. Otherwise a factor would be blamed for the drift of any that it's related to.
 
+import ./histories { History, Piece }
 import ./likelihood { Likelihood }
 import ./lines { Evidence }
 import ./matrices { Cholesky, Rows }
 import ./newton { Point }
+import ./pools { Track }
+import ./refits
 import ./sides { Side }
-import ./stages { History, Piece, Stage }
+import ./stages { Stage }
 import ./statistics { ChiSquareTest }
+import ./trend_shares
 
 pub data Trend {
   drift: Drift,
@@ -52,18 +56,18 @@ data Held { side: Side, score: F64 }
 // below this. Refitting a steady one does no harm, but takes time.
 const suspicious_p_value = 0.01
 
-pub fn Slopes.at(peak: Point, history: History) -> Slopes {
+pub fn Slopes.at(peak: Point, take history: History) -> Slopes {
   free = peak.information.columns
-  at_peak = history.stages(free.size)
+  at_peak = stages.divide(history, free.size)
   whole = stages.total(at_peak)
   suspects = free.filter(factor => may_change(factor, peak, at_peak, whole))
-  refitted = at_peak.map(stage => history.refit(stage, suspects))
+  refitted = at_peak.map(stage => refits.refit(history, stage, suspects))
   by_stage = refitted.map(stage => Evidence.of_each(stage.sloped, free))
 
   var held = Map<Size, Held>(), others = List<(Size, List<Evidence>)>()
   for i, factor in free {
     if suspects.has(factor) {
-      steady = history.hold(refitted, factor)
+      steady = refits.hold(history, refitted, factor)
       parts = steady.map(stage => Evidence.of(stage.sloped, factor, free))
       add_held(edit held, history, steady, [(factor, parts)])
     } else {
@@ -84,7 +88,7 @@ fn add_held(
 ) {
   shown =
     found.filter_map(((factor, parts)) => some((factor, try sides.clearest(steady, factor, parts))))
-  scores = history.cautious_scores(steady, shown.map(((_, side)) => side.slope))
+  scores = trend_shares.cautious_scores(history, steady, shown.map(((_, side)) => side.slope))
   for i, (factor, side) in shown { held[factor] = Held { side, score: scores[i] } }
 }
 
@@ -131,7 +135,7 @@ pub fn Slopes.joint_test(self) -> ChiSquareTest? {
 
   // A lone pool has the peak's coefficients and timeline, so its shares are known already.
   if @history.pools.size == 1 { return test_slopes(@peak, @whole, free, named.at_peak) }
-  test_slopes(@peak, @whole, free, @history.shares_in_pools(named))
+  test_slopes(@peak, @whole, free, trend_shares.in_pools(@history, named))
 }
 
 fn test_slopes(
@@ -157,7 +161,7 @@ fn test_slopes(
 // A coefficient's course along the timeline.
 data Line { first: F64, change: F64, average: F64 }
 
-fn Slopes.direction(self, factor: Size, tracks: [Size], line: Line, significance: F64) -> Drift {
+fn Slopes.direction(self, factor: Size, tracks: [Track], line: Line, significance: F64) -> Drift {
   claim result != :steady
 
   crossing = -line.first / line.change
@@ -173,13 +177,13 @@ fn Slopes.direction(self, factor: Size, tracks: [Size], line: Line, significance
 fn Slopes.is_reversed_at(
   self,
   factor: Size,
-  tracks: [Size],
+  tracks: [Track],
   crossing: F64,
   significance: F64,
 ) -> Bool {
   counted = @stages.filter(stage => tracks.has(stage.track))
   clear_effects = [0, 1].filter_map(half => {
-    halved = counted.map(stage => @history.stage_of(stage.track, stage.pieces.map(piece => {
+    halved = counted.map(stage => Stage.of(@history, stage.track, stage.pieces.map(piece => {
       var coefficients = copy piece.coefficients
       coefficients[factor] = 0.0
       window = @history.pools[piece.pool].timeline.before_and_after(piece.window, crossing)[half]
@@ -187,7 +191,8 @@ fn Slopes.is_reversed_at(
     })))
 
     parts = halved.map(stage => Evidence.of(stage.sloped, factor, @peak.information.columns))
-    effect = @history.cautious_scores(halved, [try Evidence.total(parts).contrast([0])])[0]
+    effect =
+      trend_shares.cautious_scores(@history, halved, [try Evidence.total(parts).contrast([0])])[0]
     if statistics.wald_p_value(effect, 1.0) < significance { some(effect) } else { none }
   })
 

@@ -173,7 +173,7 @@ A risk set is the cases at risk at one event time, and a fit keeps each stratum'
 - Each named case is listed once, and no others are. It has a pull on each finite effect, and on no other. The list's order and the pulls' values are only tested.
 - `warnings()` has a sentence for each effect that's infinite, redundant, drifting or without a trend. It starts with the effect's name, and says which way it runs or drifts. Whenever `overall_trend` is significant, there's a sentence about change over time, which is that some effect changes if no single trend is significant. There are no others. That the summary repeats them is only tested.
 - A trend is `:steady` exactly when its p-value isn't below the significance.
-- In the test of steadiness, each event's time is on a timeline, and each time on each timeline is in exactly one stage, and stays there when the stages are refitted. That a stratum is tested on the right timeline is only tested.
+- In the test of steadiness, each table is in exactly one pool, whose timeline has its event times. Each time on each timeline is in exactly one stage, and stays there when the stages are refitted. Which strata share a pool is only tested.
 
 **Bad data and predictions**
 - `fit` never succeeds with a bad span, a repeated name, or a confidence or significance that's out of range. If the names and options are good, the first bad span is refused by its position. The checks on the names and options refuse only bad ones, and give a repeated name's position. The checks on the spans pass exactly when each is well formed, all or none are named, no named case overlaps itself, and at least one has an event.

@@ -127,7 +127,8 @@ pub fn fit(names: [Text], spans: [Span], options: Options = Options {}) -> Model
     last Limit.of returned found and identical(history.cohorts, found.cohorts)
   }
 
-  // The times that the stages divide include that of every event.
+  // A History has each of those cohorts in one pool. Nor is any span's event left off the
+  // timelines.
   claim before Slopes.at(_, history) {
     every span in spans {
       span.outcome == :censored or any pool in history.pools { pool.timeline.times.has(span.stop) }

@@ -74,6 +74,19 @@ pub spec fn are_strata_of(cohorts: [Cohort], spans: [Span]) -> Bool {
     }
 }
 
+// Whether each of the cohorts' events is at a time at which the spans have one in its stratum.
+pub spec fn have_events_from(cohorts: [Cohort], spans: [Span]) -> Bool {
+  every cohort in cohorts {
+    every ended in cohort.spans { ended.outcome == :censored or has_event_like(spans, ended) }
+  }
+}
+
+pub spec fn has_event_like(spans: [Span], ended: Span) -> Bool {
+  any span in spans {
+    span.outcome == :event and span.stratum == ended.stratum and span.stop == ended.stop
+  }
+}
+
 pub spec fn share_no_stratum(cohorts: [Cohort]) -> Bool {
   every i in 0..cohorts.size {
     every j in 0..i { cohorts[i].stratum() != cohorts[j].stratum() }

@@ -20,7 +20,7 @@
 //                    pool 2   piece     piece
 
 import ./cases { Cases }
-import ./cohorts { Cohort }
+import ./cohorts { Cohort, have_events_from }
 import ./draws { Ties }
 import ./inputs { Options }
 import ./likelihood { Term }
@@ -39,6 +39,8 @@ pub type History {
   pub readonly cases: read Cases?,
   ties: Ties,
 }
+  // Each cohort is in exactly one pool, whose timeline has its event times.
+  claim pools.are_pools_of(@pools, @cohorts)
 
 // Some of one pool's event times, and the coefficients that it's given for those.
 pub data Piece { pool: Size, window: Window, coefficients: List<F64> }
@@ -54,6 +56,7 @@ pub fn History.of(
 ) -> History {
   proved require every span in spans { span.stop.is_finite() }
   proved require every span in spans { span.outcome == :censored or overall.times.has(span.stop) }
+  proved require have_events_from(cohorts, spans)
 
   claim if succeeds { identical(result.cohorts, cohorts) }
   claim if succeeds {

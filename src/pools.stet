@@ -1,7 +1,8 @@
 // Sorts the strata into pools for the test of steadiness. Each pool has its own timeline, so that a
 // difference between pools isn't taken for a change over time. histories.stet shows how they nest.
 
-import ./cohorts { Cohort }
+import ./cohorts { Cohort, have_events_from }
+import ./risk_sets { copies }
 import ./spans { Span }
 import ./timelines { TimeScale, Timeline }
 
@@ -37,43 +38,79 @@ pub fn of(
 ) -> List<Pool> {
   proved require every span in spans { span.stop.is_finite() }
   proved require every span in spans { span.outcome == :censored or overall.times.has(span.stop) }
+  proved require have_events_from(cohorts, spans)
 
+  claim if succeeds { are_pools_of(result, cohorts) }
   claim if succeeds {
     every span in spans {
       span.outcome == :censored or any pool in result { pool.timeline.times.has(span.stop) }
     }
   }
 
-  // A large stratum is grouped by its number, and the small ones by having none.
+  // A large stratum's key is its number, and the small ones share the key none.
   numbers = large_strata(cohorts, least_events(overall.event_count(), free_count))
-  members =
-    List<Size>.filled_by(cohorts.size, at => at).group_by(at => numbers.get(cohorts[at].stratum()))
+  cohort_keys = cohorts.map(cohort => numbers.get(cohort.stratum()))
+  members = positions_by(cohort_keys)
   if members.values() is [all] {
     return [Pool { cohorts: all, timeline: overall, track: :major(0) }]
   }
 
-  by_pool =
-    List<Size>.filled_by(spans.size, id => id).group_by(id => numbers.get(spans[id].stratum))
+  span_keys = spans.map(span => numbers.get(span.stratum))
+  by_pool = positions_by(span_keys)
+  prove every at, cohort in cohorts {
+    every ended in cohort.spans {
+      ended.outcome == :censored or any id in 0..spans.size {
+        span_keys[id] == cohort_keys[at] and spans[id].has_event_at(ended.stop)
+      }
+    }
+  }
+
   var pools = List<Pool>()
-  for number, ids in by_pool {
-    invariant every span in spans {
-      if span.outcome == :event and not _rest.has(numbers.get(span.stratum)) {
+  for key, ids in by_pool {
+    invariant every id, span in spans {
+      if span.outcome == :event and not _rest.has(span_keys[id]) {
         any pool in pools { pool.timeline.times.has(span.stop) }
       }
     }
 
+    invariant every at in 0..cohorts.size {
+      pools.sum(pool => copies(pool.cohorts, at)) == Int(not _rest.has(cohort_keys[at]))
+    }
+
+    invariant every pool in pools { has_times_of_its_cohorts(pool, cohorts) }
+
     event_count = ids.count(id => spans[id].outcome == :event)
+    prove every at, cohort in cohorts {
+      if cohort_keys[at] == key { event_count > 0 }
+    } by {
+      prove any ended in cohort.spans { ended.outcome == :event }
+    }
+
     if event_count == 0 { continue }
 
     is_major = major_share * event_count >= overall.event_count()
     pools.push(Pool {
-      cohorts: members.get(number) else panic("an event has a cohort"),
+      cohorts: members.get(key) else panic("an event has a cohort"),
       timeline: own_timeline(spans, ids, if is_major { scale } else { :rank }),
       track: if is_major { :major(pools.size) } else { :minor },
     })
   }
 
   pools
+}
+
+// The positions that have each key, with the keys in order of first appearance.
+fn positions_by(keys: [Size?]) -> Map<Size?, List<Size>> {
+  claim is_grouping(result, keys)
+
+  var groups = Map<Size?, List<Size>>()
+  for at, key in keys {
+    invariant is_grouping(groups, keys[..at])
+
+    groups.get_or_insert(key, []).push(at)
+  }
+
+  groups
 }
 
 // Numbers the strata that have at least this many events.
@@ -105,4 +142,26 @@ fn own_timeline(spans: [Span], ids: [Size], scale: TimeScale) -> Timeline {
   })
 
   Timeline.of(own, scale) catch :scale_runs_out { Timeline.of(own, :rank) }
+}
+
+// Whether each cohort is in exactly one pool, whose timeline has its event times.
+pub spec fn are_pools_of(pools: [Pool], cohorts: [Cohort]) -> Bool {
+  (every at in 0..cohorts.size { pools.sum(pool => copies(pool.cohorts, at)) == 1 })
+    and every pool in pools { has_times_of_its_cohorts(pool, cohorts) }
+}
+
+spec fn has_times_of_its_cohorts(pool: Pool, cohorts: [Cohort]) -> Bool {
+  every at in pool.cohorts {
+    at < cohorts.size and every span in cohorts[at].spans {
+      span.outcome == :censored or pool.timeline.times.has(span.stop)
+    }
+  }
+}
+
+spec fn is_grouping(groups: Map<Size?, List<Size>>, keys: [Size?]) -> Bool {
+  (every at, key in keys { groups.get(key) is some(group) and group.has(at) })
+    and every key, group in groups {
+      (every at in group { at < keys.size and keys[at] == key })
+        and every at in 0..keys.size { copies(group, at) == Int(keys[at] == key) }
+    }
 }

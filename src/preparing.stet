@@ -2,8 +2,8 @@
 
 part proofs/preparing
 
-import ./cohorts { Cohort, members_of }
-import ./head_counts { Question, has_risk_sets_of, has_role }
+import ./cohorts { Cohort }
+import ./head_counts { Question, has_risk_sets_of }
 import ./joining
 import ./spans { Span, has_finite_factors, is_well_formed }
 import ./units { Units }
@@ -12,6 +12,7 @@ pub fn prepare(spans: [Span], factor_count: Size) -> (Units, List<Cohort>) {
   proved require every span in spans { is_well_formed(span) }
 
   claim if succeeds { are_tables_of(result.1, result.0.converted_spans(spans)) }
+  claim if succeeds { cohorts.have_events_from(result.1, spans) }
 
   joined = joining.join(spans)
   units = Units.of(joined, factor_count)
@@ -21,6 +22,7 @@ pub fn prepare(spans: [Span], factor_count: Size) -> (Units, List<Cohort>) {
   whole = cohorts.by_stratum(converted)
 
   proof grouping_keeps_risk_sets(whole, in_units, units.converted_spans(spans))
+  proof no_event_is_invented(whole, units.converted_spans(spans))
   (units, whole)
 }
 

@@ -41,6 +41,7 @@ const least_movement = 1e-10
 // `information` is the whole cohorts' where every coefficient is 0.
 pub fn Limit.of(take whole: List<Cohort>, factor_count: Size, information: Symmetric) -> Limit {
   claim if succeeds { is_split_from(result.cohorts, old whole) }
+  claim if succeeds { has_spans_from(result.cohorts, old whole) }
 
   at_first = Variation.of(whole, factor_count)
 
@@ -80,6 +81,7 @@ fn follow(direction: [F64], cohorts: [Cohort], before: Variation) -> (List<Cohor
   decreases before.free.size
   claim terminates
   claim if succeeds { is_split_from(result.0, cohorts) }
+  claim if succeeds { has_spans_from(result.0, cohorts) }
 
   var split = List<Cohort>()
   for cohort in cohorts { split.append(split_by_rank(cohort, direction)) }
@@ -100,6 +102,7 @@ fn follow(direction: [F64], cohorts: [Cohort], before: Variation) -> (List<Cohor
 // Splits a cohort into those whose spans rank equal along a direction.
 fn split_by_rank(cohort: Cohort, direction: [F64]) -> List<Cohort> {
   claim is_split_from(result, [cohort])
+  claim has_spans_from(result, [cohort])
 
   var ranked =
     List.filled_by(cohort.spans.size, id => (Rank.of(cohort.spans[id].factors, direction), id))
@@ -114,7 +117,7 @@ fn split_by_rank(cohort: Cohort, direction: [F64]) -> List<Cohort> {
   var by_rank = List<List<Span>>(), reach = -F64.infinity()
   for done, (rank, id) in ranked {
     invariant every equals in by_rank {
-      every span in equals { span.stratum == cohort.stratum() }
+      every span in equals { is_among(span, cohort.spans) }
     }
 
     invariant every question: Question {
@@ -199,6 +202,19 @@ pub spec fn is_split_from(split: [Cohort], cohorts: [Cohort]) -> Bool {
   every question: Question {
     is_kept(question, answer_in(question, split), answer_in(question, cohorts))
   }
+}
+
+// Whether each span of the split cohorts is one of the others'.
+pub spec fn has_spans_from(split: [Cohort], cohorts: [Cohort]) -> Bool {
+  every part in split {
+    every span in part.spans {
+      any cohort in cohorts { is_among(span, cohort.spans) }
+    }
+  }
+}
+
+spec fn is_among(span: Span, spans: [Span]) -> Bool {
+  any other in spans { identical(other, span) }
 }
 
 spec fn is_kept(question: Question, after: Int, before: Int) -> Bool {

@@ -81,3 +81,26 @@ proof fn grouping_keeps_risk_sets(whole: [Cohort], converted: [Span], spans: [Sp
 
   head_counts.events_are_kept(converted, spans)
 }
+
+proof fn no_event_is_invented(whole: [Cohort], spans: [Span]) {
+  require are_tables_of(whole, spans)
+  require every cohort in whole {
+    every span in cohort.spans { span.factors == span.factors }
+  }
+
+  claim every cohort in whole {
+    every ended in cohort.spans {
+      ended.outcome == :censored or cohorts.has_event_like(spans, ended)
+    }
+  } by {
+    question = Question {
+      stratum: ended.stratum,
+      factors: ended.factors,
+      time: ended.stop,
+      role: :ending,
+    }
+
+    prove ended.outcome == :censored or question.answer(cohort.spans) > 0
+    prove ended.outcome == :censored or question.answer(spans) > 0
+  }
+}

@@ -8,6 +8,8 @@ import ./src/comparisons
 import ./src/curves
 import ./src/draws
 import ./src/effects
+import ./src/estimability
+import ./src/fitted { Fitted }
 import ./src/histories { History }
 import ./src/inputs
 import ./src/likelihood
@@ -63,10 +65,16 @@ pub type Model {
   // none if the data can't show any change.
   pub readonly overall_trend: ChiSquareTest?,
   pub readonly options: Options,
+  fitted: Fitted,
   baselines: Baselines,
 }
   // An effect that's infinite or redundant has no trend.
   claim every effect in @effects { effect.estimate is :finite(_) or effect.trend is none }
+
+  // Comparisons go by the same flags that the effects show.
+  claim @fitted.estimability.fates.size == @effects.size and every factor, effect in @effects {
+    effects.reports_fate(effect, @fitted.estimability.fates[factor])
+  }
 
   // A finite effect's coefficient and standard error are finite numbers.
   claim every effect in @effects { effects.has_finite_figures(effect.estimate) }
@@ -171,7 +179,8 @@ pub fn fit(names: [Text], spans: [Span], options: Options = Options {}) -> Model
     overall: cases.overall_test(peak, named, without_factors, limit.fates),
     overall_trend: slopes.joint_test(),
     options,
-    baselines: Baselines.of(spans, units, limit, peak, named, options),
+    baselines: Baselines.of(spans, limit, peak, named, options),
+    fitted: Fitted.of(units, limit, peak, named),
   }
 }
 
@@ -226,7 +235,7 @@ pub fn Model.compare(self, first: [F64], second: [F64]) -> Multiplier fails Comp
   // just its factor.
   claim if succeeds {
     every factor, effect in @effects {
-      if comparisons.differ_only_in(first, second, factor) { effect.estimate is :finite(_) }
+      if estimability.differ_only_in(first, second, factor) { effect.estimate is :finite(_) }
     }
   }
 
@@ -234,7 +243,7 @@ pub fn Model.compare(self, first: [F64], second: [F64]) -> Multiplier fails Comp
     result.coefficient.is_finite() and result.standard_error.is_finite()
   }
 
-  comparisons.compare(first, second, @effects, @baselines, @options.confidence)
+  comparisons.compare(first, second, @fitted, @options.confidence)
 }
 
 // Predicts survival for a new case whose factors never change, from its stratum's first entry to
@@ -242,7 +251,7 @@ pub fn Model.compare(self, first: [F64], second: [F64]) -> Multiplier fails Comp
 pub fn Model.survival(self, factors: [F64], stratum: Str = "") -> Curve fails PredictionProblem {
   claim if succeeds { @has_watched(stratum, result.start, result.stop) }
 
-  @baselines.curve([@baselines.whole_period(factors, stratum)])
+  @baselines.curve([@baselines.whole_period(factors, stratum)], @fitted)
 }
 
 // Predicts survival through adjoining periods, for a case that's still going when the first starts.
@@ -252,7 +261,7 @@ pub fn Model.survival_along(self, periods: [Period]) -> Curve fails PredictionPr
     every period in periods { @has_watched(period.stratum, period.start, period.stop) }
   }
 
-  @baselines.curve(periods)
+  @baselines.curve(periods, @fitted)
 }
 
 // A sentence for each effect that's infinite, redundant, or not known to hold steady, and one

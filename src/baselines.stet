@@ -4,43 +4,32 @@ import math
 import ./cases { Cases }
 import ./curve_pulls { CurvePulls, EventTime, Rise }
 import ./curves { Curve, Step, Survival }
+import ./fitted { Fitted }
 import ./inputs { Options }
 import ./likelihood { Hazard }
-import ./majorities { Majority }
 import ./newton { Point }
 import ./problems { PredictionProblem }
-import ./redundancy { BlindSpot, are_comparable }
 import ./runaways { Limit }
 import ./spans { Span, find_flaw }
 import ./statistics { Interval }
-import ./units { Units }
 import ./vectors
 
 // A stretch of a new case's future, over which its factors stay the same.
 pub data Period { start: F64 = 0.0, stop: F64, factors: List<F64>, stratum: Text = "" }
 
 // One stratum, from its first entry to its last exit, with the hazard at each event time in order.
-data Baseline {
-  start: F64,
-  stop: F64,
-  hazards: List<(EventTime, Hazard)> = [],
-  majority: Majority? = none,  // It's only looked for if an infinite effect splits the events.
-}
+data Baseline { start: F64, stop: F64, hazards: List<(EventTime, Hazard)> = [] }
 
 pub type Baselines {
   by_stratum: Map<Text, Baseline>,
-  pub readonly units: Units,
-  pub readonly peak: Point,
-  pub readonly blind_spots: List<BlindSpot>,
-  reach: F64,                          // Of an interval, in standard errors.
-  pub readonly by_cases: CurvePulls?,  // It's none if the cases aren't named.
+  reach: F64,             // Of an interval, in standard errors.
+  by_cases: CurvePulls?,  // It's none if the cases aren't named.
 }
 
 pub fn Baselines.of(
   spans: [Span],
-  take units: Units,
   limit: Limit,
-  take peak: Point,
+  peak: Point,
   named: Cases?,
   options: Options,
 ) -> Baselines {
@@ -73,21 +62,17 @@ pub fn Baselines.of(
   // An infinite effect splits a stratum into several cohorts, whose times interleave.
   for _, edit baseline in by_stratum { baseline.hazards.sort_by(((at, _)) => at.time) }
 
-  blind_spots = limit.variation.blind_spots
-  for own in limit.cohorts.chunks_by(cohort => cohort.stratum()) {
-    invariant is_follow_up(by_stratum, spans)
-
-    if own.size == 1 { continue }
-    edit baseline = by_stratum.get(own[0].stratum()) else panic("a cohort has an event")
-    baseline.majority = Majority.of(own, blind_spots)
-  }
-
   reach = statistics.normal_reach(options.confidence)
   by_cases = named.map(each => {
-    CurvePulls.of(each, peak, options.ties, log_hazards(by_stratum, limit.cohorts.size))
+    CurvePulls.of(
+      each,
+      peak.coefficients,
+      options.ties,
+      log_hazards(by_stratum, limit.cohorts.size),
+    )
   })
 
-  Baselines { by_stratum, units, peak, blind_spots, reach, by_cases }
+  Baselines { by_stratum, reach, by_cases }
 }
 
 // Each cohort's, in order of time.
@@ -108,7 +93,7 @@ pub fn Baselines.whole_period(self, factors: [F64], stratum: Str) -> Period {
   Period { start: baseline.start, stop: baseline.stop, factors, stratum }
 }
 
-pub fn Baselines.curve(self, periods: [Period]) -> Curve {
+pub fn Baselines.curve(self, periods: [Period], fitted: Fitted) -> Curve {
   claim if succeeds {
     is_along(result, periods)
       and periods.all(period => @has_watched(period.stratum, period.start, period.stop))
@@ -116,13 +101,13 @@ pub fn Baselines.curve(self, periods: [Period]) -> Curve {
 
   first = periods.first() else fail PredictionProblem.no_periods
   var curve = Curve { start: first.start, stop: first.start, steps: [] }
-  var total = CumulativeHazard { gradient: vectors.zeros(@peak.coefficients.size) }
+  var total = CumulativeHazard { gradient: vectors.zeros(fitted.peak.coefficients.size) }
   var rises = List<Rise>()
   for position, period in periods {
-    @check(period, position)
+    check(period, position, fitted.peak.coefficients.size)
     if period.start != curve.stop { fail PredictionProblem.not_adjoining(position) }
 
-    curve.steps.append(@steps(period, edit total, edit rises))
+    curve.steps.append(@steps(period, fitted, edit total, edit rises))
     curve.stop = period.stop
   }
 
@@ -137,7 +122,7 @@ pub fn Baselines.curve(self, periods: [Period]) -> Curve {
   curve
 }
 
-fn Baselines.check(self, period: Period, position: Size) {
+fn check(period: Period, position: Size, factor_count: Size) {
   span = Span {
     start: period.start,
     stop: period.stop,
@@ -145,7 +130,7 @@ fn Baselines.check(self, period: Period, position: Size) {
     factors: period.factors,
   }
 
-  if find_flaw(span, @peak.coefficients.size) is some(flaw) {
+  if find_flaw(span, factor_count) is some(flaw) {
     fail PredictionProblem.bad_period(position, flaw)
   }
 }
@@ -154,6 +139,7 @@ fn Baselines.check(self, period: Period, position: Size) {
 fn Baselines.steps(
   self,
   period: Period,
+  fitted: Fitted,
   edit total: CumulativeHazard,
   edit rises: List<Rise>,
 ) -> List<Step> {
@@ -167,26 +153,17 @@ fn Baselines.steps(
     fail PredictionProblem.outside_follow_up(Interval { low: baseline.start, high: baseline.stop })
   }
 
-  factors = @units.convert(period.factors, period.stratum)
-  if not vectors.length(factors).is_finite() { fail PredictionProblem.too_extreme }
-
-  departs = @units.departs(period.factors, period.stratum)
+  case = fitted.estimability.new_case(period.factors, period.stratum)
+  factors = case.factors
   first = baseline.hazards.partition_point(((at, _)) => at.time <= period.start)
   end = baseline.hazards.partition_point(((at, _)) => at.time <= period.stop)
   baseline.hazards[first..end].filter_map(((at, hazard)) => {
     time = at.time
-    if departs { fail PredictionProblem.not_estimable(time) }
-    if not are_comparable(factors, hazard.mean, @blind_spots) {
-      if baseline.majority is some(majority) and majority.spares(factors, time, @blind_spots) {
-        return none
-      }
+    if not case.bears(hazard, time) { return none }
 
-      fail PredictionProblem.not_estimable(time)
-    }
-
-    log_added = hazard.log_size + math.dot(factors, @peak.coefficients)
+    log_added = hazard.log_size + math.dot(factors, fitted.peak.coefficients)
     total.add(log_added, hazard, factors)
-    gradient = @peak.information.whiten(total.gradient)
+    gradient = fitted.peak.information.whiten(total.gradient)
     variance = total.variance + math.dot(gradient, gradient)
     if @by_cases is not none {
       rises.push(Rise { at, log_added, log_total: total.log_size, variance, gradient })

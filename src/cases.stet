@@ -2,7 +2,7 @@
 
 import ./draws { Ties }
 import ./likelihood { Likelihood }
-import ./matrices { Cholesky, Rows }
+import ./matrices { Cholesky, Rows, Symmetric }
 import ./newton { Point }
 import ./risk_sets { all_times }
 import ./rosters { Register, Roster, are_names_of }
@@ -28,6 +28,22 @@ pub type Cases {
   at_zero: Rows,                       // The shares of the score without factors.
   pub readonly at_peak: Rows,          // The shares of the fitted model's score, with slopes added.
   pulls: Rows,
+  pub readonly whitened: Frozen<WhitenedShares>,  // The model keeps these.
+}
+
+// Each case's share of the fitted model's score, whitened by the information. Its dot product with
+// a figure's gradient, whitened too, is the case's pull on that figure through the coefficients.
+pub type WhitenedShares { pub readonly rows: Rows, squares: Symmetric }
+
+fn WhitenedShares.of(at_peak: Rows, information: Cholesky) -> WhitenedShares {
+  rows = at_peak.map(information.columns.size, share => information.whiten(share))
+  squares = rows.squares()
+  WhitenedShares { rows, squares }
+}
+
+// The sum of the cases' squared pulls on a figure with this whitened gradient.
+pub fn WhitenedShares.variance_along(self, gradient: [F64]) -> F64 {
+  @squares.quadratic_form(gradient)
 }
 
 // Returns none if the spans aren't named.
@@ -64,7 +80,8 @@ pub fn Cases.of(
   })
 
   pulls = at_peak.map(factor_count, share => peak.information.solve(share[..factor_count]))
-  Cases { numbers: register.numbers, rosters, at_zero, at_peak, pulls }
+  whitened = Frozen.of(WhitenedShares.of(at_peak, peak.information))
+  Cases { numbers: register.numbers, rosters, at_zero, at_peak, pulls, whitened }
 }
 
 // The more cautious of the peak's standard error, and the one that goes by cases.

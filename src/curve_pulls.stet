@@ -1,11 +1,9 @@
 // The variance by cases of a curve's log cumulative hazard, at each of its steps.
 
 import math
-import ./cases { Cases }
+import ./cases { Cases, WhitenedShares }
 import ./draws { Ties }
 import ./ledgers { Ledger, PullSums, Stretch }
-import ./matrices { Rows, Symmetric }
-import ./newton { Point }
 import ./risk_sets { Window }
 import ./rosters { Roster }
 
@@ -25,10 +23,7 @@ pub type CurvePulls {
   rosters: List<Roster>,
   coefficients: List<F64>,
   ties: Ties,
-  // Each case's share of the score, whitened too. Its dot product with a gradient is the case's
-  // pull through the coefficients.
-  on_coefficients: Rows,
-  squares: Symmetric,  // Of those rows.
+  whitened: Frozen<WhitenedShares>,
   // The sums at each event time of each cohort, for a curve that has taken all of its steps so far
   // with the same factors. Those multiply each step alike, so they don't change the sums.
   whole_curves: List<List<PullSums>> = [],
@@ -37,21 +32,11 @@ pub type CurvePulls {
 // `log_hazards` has the baseline's at each event time of each cohort.
 pub fn CurvePulls.of(
   named: Cases,
-  peak: Point,
+  coefficients: [F64],
   ties: Ties,
   log_hazards: [List<F64>],
 ) -> CurvePulls {
-  on_coefficients =
-    named.at_peak.map(peak.information.columns.size, share => peak.information.whiten(share))
-  squares = on_coefficients.squares()
-  var pulls = CurvePulls {
-    rosters: named.rosters,
-    coefficients: peak.coefficients,
-    ties,
-    on_coefficients,
-    squares,
-  }
-
+  var pulls = CurvePulls { rosters: named.rosters, coefficients, ties, whitened: named.whitened }
   var ledger = pulls.new_ledger()
   for cohort, own in log_hazards {
     sums = ledger.follow(pulls.stretch(cohort, risk_sets.all_times, own))
@@ -71,14 +56,12 @@ pub fn CurvePulls.variances(self, rises: [Rise], is_one_period: Bool) -> List<F6
   @combine(rises, @follow(rises))
 }
 
-// The sum of the cases' squared pulls on a figure that only moves with the coefficients. Its
-// gradient has to be whitened by their information.
-pub fn CurvePulls.variance_along(self, gradient: [F64]) -> F64 { @squares.quadratic_form(gradient) }
-
 fn CurvePulls.combine(self, rises: [Rise], sums: [PullSums]) -> List<F64> {
   List.filled_by(rises.size, i => {
     gradient = rises[i].gradient
-    sums[i].squares + 2.0 * math.dot(sums[i].products, gradient) + @squares.quadratic_form(gradient)
+    sums[i].squares
+      + 2.0 * math.dot(sums[i].products, gradient)
+      + @whitened.variance_along(gradient)
   })
 }
 
@@ -96,9 +79,7 @@ fn CurvePulls.follow(self, rises: [Rise]) -> List<PullSums> {
   sums
 }
 
-fn CurvePulls.new_ledger(self) -> Ledger {
-  Ledger.new(@on_coefficients.count, @on_coefficients.width)
-}
+fn CurvePulls.new_ledger(self) -> Ledger { Ledger.new(@whitened.rows.count, @whitened.rows.width) }
 
 fn CurvePulls.stretch(self, cohort: Size, window: Window, log_hazards: [F64]) -> Stretch {
   Stretch {
@@ -106,7 +87,7 @@ fn CurvePulls.stretch(self, cohort: Size, window: Window, log_hazards: [F64]) ->
     window,
     log_hazards,
     coefficients: @coefficients,
-    on_coefficients: @on_coefficients,
+    on_coefficients: @whitened.rows,
     ties: @ties,
   }
 }

@@ -1,19 +1,16 @@
 // Finds a stratum's ordinary cases, and the events at which an infinite effect leaves them no risk.
 
-import ./cohorts { Cohort }
-import ./redundancy { BlindSpot, are_comparable }
-import ./spans { Span }
-import ./risk_sets
+part of estimability
 
 // Cases that are comparable with each other, and have more than half of their stratum's events.
-pub type Majority {
+type Majority {
   factors: List<F64>,  // Of one of them.
   // The times, in order, at which one of them was at risk and a case of infinitely more risk ended.
   spared_at: List<F64>,
 }
 
 // The cohorts are those that the infinite effects have split one stratum into.
-pub fn Majority.of(cohorts: [Cohort], blind_spots: [BlindSpot]) -> Majority? {
+fn Majority.of(cohorts: [Cohort], blind_spots: [BlindSpot]) -> Majority? {
   claim if result is some(majority) { majority.is_true_of(cohorts, blind_spots) }
 
   // Comparable cases share a cohort. But a redundant effect can divide those in one cohort further.
@@ -36,7 +33,7 @@ pub fn Majority.of(cohorts: [Cohort], blind_spots: [BlindSpot]) -> Majority? {
 }
 
 // Whether a case with these factors is ordinary, and has no hazard at this event time.
-pub fn Majority.spares(self, factors: [F64], time: F64, blind_spots: [BlindSpot]) -> Bool {
+fn Majority.spares(self, factors: [F64], time: F64, blind_spots: [BlindSpot]) -> Bool {
   claim if result {
     are_comparable(factors, @factors, blind_spots) and @spared_at.has(time)
   }
@@ -76,7 +73,7 @@ fn times_at_risk(take spans: List<Span>, times: [F64]) -> List<F64> {
 }
 
 // Whether comparable cases have most of the events, and one was at risk at each time that's spared.
-pub spec fn Majority.is_true_of(self, cohorts: [Cohort], blind_spots: [BlindSpot]) -> Bool {
+spec fn Majority.is_true_of(self, cohorts: [Cohort], blind_spots: [BlindSpot]) -> Bool {
   own_events = cohorts.sum(cohort => events_like(cohort.spans, @factors, blind_spots))
   2 * own_events > cohorts.sum(cohort => cohort.spans.count(span => span.outcome == :event))
     and every time in @spared_at {

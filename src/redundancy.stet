@@ -21,22 +21,8 @@ pub data Variation {
 // coefficient, and makes up for that with those of earlier free factors.
 pub data BlindSpot { factor: Size, direction: List<F64> }
 
-// A gap along a blind spot that's less than this share of the factors' size is only rounding.
-const comparable_share = 1e-9
-
 // An upset is faint if the rival led by less than this many of the factors' typical spreads.
 const faint_lead = 1e-7
-
-// Whether the ratio of two cases' risks depends on no infinite or redundant effect.
-pub fn are_comparable(a: [F64], b: [F64], blind_spots: [BlindSpot]) -> Bool {
-  not blind_spots.any(spot => spot.separates(a, b))
-}
-
-// Whether the data leaves open how the risks of these two sets of factors compare.
-fn BlindSpot.separates(self, a: [F64], b: [F64]) -> Bool {
-  margin = comparable_share * (1.0 + vectors.length(a) + vectors.length(b))
-  not math.dot(a, @direction).is_near(math.dot(b, @direction), margin)
-}
 
 pub fn Variation.factor_count(self) -> Size { @free.size + @blind_spots.size }
 

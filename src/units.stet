@@ -7,15 +7,19 @@ import ./strata
 
 // Spans are only compared within a stratum, so each stratum can have its own origin.
 pub type Units {
-  origins: Map<Text, List<Origin>>,
+  pub readonly origins: Map<Text, List<Origin>>,
   pub readonly scales: List<Scale>,
   // The factors that never varied within a stratum. They have no spread to measure a difference by,
-  // so they're converted to 0, and `departs` and `differ_in_a_constant` go by their own values.
+  // so they're converted to 0, in a case and in a gap alike.
   pub readonly constants: Set<Size>,
 }
 
+// One case's factors less another's, in the fit's units, as `shape` times 2 to the `power`. The
+// shape's largest part is about 1, so that it can be squared however near or far the cases are.
+pub data Gap { shape: List<F64>, power: Int }
+
 // With these, converting a finite factor never gives NaN.
-type Origin = F64 where it.is_finite()
+pub type Origin = F64 where it.is_finite()
 pub type Scale = F64 where it.is_finite() and it > 0.0
 
 // A value this near to its origin, as a share of it, is the same number rounded another way.
@@ -57,14 +61,22 @@ pub fn Units.convert(self, factors: [F64], stratum: Str) -> List<F64> {
   })
 }
 
-// Whether a case has another value than its stratum's in a factor that never varied.
-pub fn Units.departs(self, factors: [F64], stratum: Str) -> Bool {
-  @origins.get(stratum) is some(origins) and @differ_in_a_constant(factors, origins)
-}
+// Returns none if the difference overflows. This doesn't go by the strata's origins, since they
+// cancel and would only add rounding.
+pub fn Units.convert_gap(self, first: [F64], second: [F64]) -> Gap? {
+  var parts = List.filled(first.size, (0.0, 0))
+  for factor, edit part in parts {
+    if @constants.has(factor) { continue }
 
-// Whether two cases differ by more than rounding in a factor that never varied.
-pub fn Units.differ_in_a_constant(self, a: [F64], b: [F64]) -> Bool {
-  @constants.any(i => offset(a[i], b[i]) != 0.0 and offset(b[i], a[i]) != 0.0)
+    (difference, above) = (first[factor] - second[factor]).frexp()
+    if not difference.is_finite() { return none }
+
+    (scale, below) = @scales[factor].frexp()
+    part = (difference / scale, above - below)
+  }
+
+  power = parts.filter(((fraction, _)) => fraction != 0.0).map(((_, own)) => own).max() else 0
+  Gap { shape: parts.map(((fraction, own)) => fraction.ldexp(own - power)), power }
 }
 
 // The spans come back in order of time, and so do their factors in memory, which makes each pass
@@ -98,6 +110,9 @@ fn median(edit values: [F64]) -> F64 {
   sorted.select_nth(edit values, middle, (a, b) => a < b)
   values[middle]
 }
+
+// Whether two values are the same number, apart from rounding.
+pub fn is_same_value(a: F64, b: F64) -> Bool { offset(a, b) == 0.0 or offset(b, a) == 0.0 }
 
 fn offset(value: F64, origin: F64) -> F64 {
   if value.is_near(origin, same_value_share * origin.abs()) { 0.0 } else { value - origin }

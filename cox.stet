@@ -15,6 +15,7 @@ import ./src/inputs
 import ./src/likelihood
 import ./src/naming
 import ./src/newton { Point }
+import ./src/predictions { Predictor }
 import ./src/preparing
 import ./src/problems
 import ./src/reports
@@ -42,7 +43,7 @@ pub type Case = cases.Case
 pub type Interval = statistics.Interval
 pub type ChiSquareTest = statistics.ChiSquareTest
 
-pub type Period = baselines.Period
+pub type Period = curves.Period
 pub type Curve = curves.Curve
 pub type Step = curves.Step
 pub type Survival = curves.Survival
@@ -66,7 +67,7 @@ pub type Model {
   pub readonly overall_trend: ChiSquareTest?,
   pub readonly options: Options,
   fitted: Fitted,
-  baselines: Baselines,
+  predictor: Predictor,
 }
   // An effect that's infinite or redundant has no trend.
   claim every effect in @effects { effect.estimate is :finite(_) or effect.trend is none }
@@ -171,6 +172,7 @@ pub fn fit(names: [Text], spans: [Span], options: Options = Options {}) -> Model
     newton.climb(limit.cohorts, names.size, limit.variation.free, options.ties, options.max_steps)
   named = Cases.of(spans, units, limit, peak, timeline, options.ties)
   slopes = Slopes.at(peak, History.of(spans, timeline, limit.cohorts, peak, named, options))
+  baselines = Baselines.of(spans, limit.cohorts, peak.coefficients, options.ties)
 
   Model {
     effects: effects_of(names, limit.fates, units, peak, named, slopes, options),
@@ -179,7 +181,7 @@ pub fn fit(names: [Text], spans: [Span], options: Options = Options {}) -> Model
     overall: cases.overall_test(peak, named, without_factors, limit.fates),
     overall_trend: slopes.joint_test(),
     options,
-    baselines: Baselines.of(spans, limit, peak, named, options),
+    predictor: Predictor.of(baselines, peak, named, options),
     fitted: Fitted.of(units, limit, peak, named),
   }
 }
@@ -251,17 +253,17 @@ pub fn Model.compare(self, first: [F64], second: [F64]) -> Multiplier fails Comp
 pub fn Model.survival(self, factors: [F64], stratum: Str = "") -> Curve fails PredictionProblem {
   claim if succeeds { @has_watched(stratum, result.start, result.stop) }
 
-  @baselines.curve([@baselines.whole_period(factors, stratum)], @fitted)
+  @predictor.curve([@predictor.baselines.whole_period(factors, stratum)], @fitted)
 }
 
 // Predicts survival through adjoining periods, for a case that's still going when the first starts.
 pub fn Model.survival_along(self, periods: [Period]) -> Curve fails PredictionProblem {
-  claim if succeeds { baselines.is_along(result, periods) }
+  claim if succeeds { predictions.is_along(result, periods) }
   claim if succeeds {
     every period in periods { @has_watched(period.stratum, period.start, period.stop) }
   }
 
-  @baselines.curve(periods, @fitted)
+  @predictor.curve(periods, @fitted)
 }
 
 // A sentence for each effect that's infinite, redundant, or not known to hold steady, and one
@@ -289,8 +291,8 @@ pub fn Model.summary(self) -> Text {
   reports.summary(@effects, @cases.size, @warnings(), @options.confidence)
 }
 
-spec fn Model.follows(self, spans: [Span]) -> Bool { @baselines.follows(spans) }
+spec fn Model.follows(self, spans: [Span]) -> Bool { @predictor.baselines.follows(spans) }
 
 spec fn Model.has_watched(self, stratum: Str, start: F64, stop: F64) -> Bool {
-  @baselines.has_watched(stratum, start, stop)
+  @predictor.baselines.has_watched(stratum, start, stop)
 }

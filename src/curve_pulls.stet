@@ -1,14 +1,12 @@
 // The variance by cases of a curve's log cumulative hazard, at each of its steps.
 
 import math
+import ./baselines { EventTime }
 import ./cases { Cases, WhitenedShares }
 import ./draws { Ties }
 import ./ledgers { Ledger, PullSums, Stretch }
 import ./risk_sets { Window }
 import ./rosters { Roster }
-
-// An event time of one of the limit's cohorts, which has `earlier` times before it.
-pub data EventTime { time: F64, cohort: Size, earlier: Size }
 
 // One step of a curve's cumulative hazard.
 pub data Rise {

@@ -1,6 +1,9 @@
-// A predicted survival curve.
+// A predicted survival curve, and the periods that it's asked for.
 
 import ./statistics { Interval }
+
+// A stretch of a new case's future, over which its factors stay the same.
+pub data Period { start: F64 = 0.0, stop: F64, factors: List<F64>, stratum: Text = "" }
 
 // The chance that a case hasn't had its event yet. There's no interval until the first event time.
 pub data Survival { probability: F64, interval: Interval? }

@@ -122,7 +122,7 @@ pub fn fit(names: [Text], spans: [Span], options: Options = Options {}) -> Model
   }
 
   // The effects are fitted to tables that have the risk sets of these spans.
-  claim before Limit.of(tables, _, _) {
+  claim before Limit.of(tables, _) {
     last preparing.prepare returned prepared
       and preparing.are_tables_of(tables, prepared.0.converted_spans(spans))
   }
@@ -167,7 +167,7 @@ pub fn fit(names: [Text], spans: [Span], options: Options = Options {}) -> Model
   timeline = Timeline.of(spans, options.time_scale)
   (units, whole) = preparing.prepare(spans, names.size)
   without_factors = likelihood.evaluate(whole, vectors.zeros(names.size), options.ties)
-  limit = Limit.of(whole, names.size, without_factors.information)
+  limit = Limit.of(whole, without_factors.information)
   peak =
     newton.climb(limit.cohorts, names.size, limit.variation.free, options.ties, options.max_steps)
   named = Cases.of(spans, units, limit, peak, timeline, options.ties)

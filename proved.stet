@@ -1,44 +1,26 @@
 // Laws that span several calls. The package's users can't import this file.
 
 import ./src/cohorts { Cohort }
-import ./src/head_counts { Question, has_risk_sets_of, has_role }
+import ./src/head_counts { Question, has_risk_sets_of }
 import ./src/joining
 import ./src/preparing { are_tables_of, prepare }
-import ./src/risk_sets { Window, in_window, is_met_correctly, sets_of }
+import ./src/risk_sets { in_window, is_met_correctly, sets_of }
 import ./src/spans { Span, is_well_formed }
-
-// How many cases of one kind come through a time, and how many have their event at it.
-spec fn head_count(spans: [Span], stratum: Text, factors: List<F64>, time: F64) -> (Int, Int) {
-  (
-    spans.count(span => is_of_kind(span, stratum, factors) and span.survives(time)),
-    spans.count(span => is_of_kind(span, stratum, factors) and span.has_event_at(time)),
-  )
-}
-
-spec fn is_of_kind(span: Span, stratum: Text, factors: List<F64>) -> Bool {
-  span.stratum == stratum and identical(span.factors, factors)
-}
-
-pub proof fn splitting_changes_no_risk_set(
-  before: [Span],
-  whole: Span,
-  after: [Span],
-  cut: F64,
-  stratum: Text,
-  factors: List<F64>,
-  time: F64,
-) {
-  claim if whole.split_at(cut) is some((early, late)) {
-    head_count(before + [early, late] + after, stratum, factors, time)
-      == head_count(before + [whole] + after, stratum, factors, time)
-  }
-}
 
 // The next three laws say which changes to the rows keep the risk sets, and the one after them that
 // any number of those changes do.
 pub proof fn splitting_keeps_the_risk_sets(before: [Span], whole: Span, after: [Span], cut: F64) {
   claim if whole.split_at(cut) is some((early, late)) {
     has_risk_sets_of(before + [early, late] + after, before + [whole] + after)
+  }
+
+  // It even keeps the head counts between events, and every bit of the factors.
+  claim if whole.split_at(cut) is some((early, late)) {
+    identical(early.factors, whole.factors)
+      and identical(late.factors, whole.factors)
+      and every question: Question {
+        question.answer(before + [early, late] + after) == question.answer(before + [whole] + after)
+      }
   }
 }
 

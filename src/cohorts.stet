@@ -1,7 +1,7 @@
 // A cohort is a set of spans that are only compared with each other, with its table of risk sets.
 // Each stratum that has an event starts as one cohort, and an infinite effect may split it further.
 
-import ./risk_sets { RiskSets, is_rising, times_of }
+import ./risk_sets { RiskSets, times_of }
 import ./spans { Span }
 
 // Spans of one stratum, at least one of which has an event.

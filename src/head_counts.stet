@@ -1,6 +1,8 @@
 // What it means for two lists of spans to have the same risk sets. Only claims use this, and it
 // calls none of the package's code.
 
+part proofs/head_counts
+
 import ./spans { Span }
 
 pub type Role = at_risk | ending
@@ -40,28 +42,5 @@ pub spec fn Question.matters_to(self, spans: [Span]) -> Bool {
 pub spec fn has_risk_sets_of(spans: [Span], given: [Span]) -> Bool {
   every question: Question {
     if question.matters_to(given) { question.answer(spans) == question.answer(given) }
-  }
-}
-
-pub proof fn events_are_kept(spans: [Span], given: [Span]) {
-  require has_risk_sets_of(spans, given)
-  require every span in given { span.stop.is_finite() and span.factors == span.factors }
-
-  claim every ended in given {
-    if ended.outcome == :event {
-      any span in spans {
-        span.stratum == ended.stratum and has_role(span, :ending, ended.stop)
-      }
-    }
-  } by {
-    question = Question {
-      stratum: ended.stratum,
-      factors: ended.factors,
-      time: ended.stop,
-      role: :ending,
-    }
-
-    prove question.answer(given) > 0
-    prove question.answer(spans) > 0
   }
 }

@@ -38,6 +38,8 @@ pub data Hazard {
 }
 
 pub fn evaluate(cohorts: [Cohort], coefficients: [F64], ties: Ties) -> Likelihood {
+  claim result.information.size == coefficients.size
+
   var total = Likelihood.zero(coefficients.size)
   for cohort in cohorts {
     each_term(cohort, coefficients, ties, term => total.add_scaled(term.likelihood, 1.0))

@@ -5,6 +5,8 @@
 // event times are the leaves of a balanced tree, and each span is listed at the few nodes that
 // together cover the times that it survives. A risk set is the sum along one path from the root.
 
+part proofs/risk_sets
+
 import ./spans { Span }
 import ./summaries { Summed, Visits }
 
@@ -306,15 +308,4 @@ pub spec fn is_met_correctly(events: Events, survivors: [Size], id: Size, span: 
   has_event = span.outcome == :event and span.stop == events.time
   copies(survivors, id) == Int(is_at_risk and not has_event)
     and copies(events.ended, id) == Int(is_at_risk and has_event)
-}
-
-pub proof fn paths_are_risk_sets(tree: RiskSets, above: [Size], id: Size, span: Span) {
-  require is_listed_correctly(tree, id, span, copies(above, id))
-
-  claim every set in sets_of(tree, above) { is_met_correctly(set.0, set.1, id, span) }
-
-  if tree.below is :halves(early, late) {
-    paths_are_risk_sets(early, above + tree.survivors, id, span)
-    paths_are_risk_sets(late, above + tree.survivors, id, span)
-  }
 }

@@ -5,6 +5,8 @@
 // rank equal to it, which is an ordinary model with more cohorts. They're `whole` before an
 // infinite effect has split them, when there's one for each stratum.
 
+part proofs/runaways
+
 import ./cohorts { Cohort }
 import ./cones
 import ./head_counts { Question }
@@ -39,10 +41,12 @@ pub type Fate = finite | infinite(Runaway) | redundant
 const least_movement = 1e-10
 
 // `information` is the whole cohorts' where every coefficient is 0.
-pub fn Limit.of(take whole: List<Cohort>, factor_count: Size, information: Symmetric) -> Limit {
+pub fn Limit.of(take whole: List<Cohort>, information: Symmetric) -> Limit {
   claim if succeeds { is_split_from(result.cohorts, old whole) }
   claim if succeeds { has_spans_from(result.cohorts, old whole) }
+  claim if succeeds { result.fates.size == information.size }
 
+  factor_count = information.size
   at_first = Variation.of(whole, factor_count)
 
   // Its rounding could order the events in one search, and pass for a tie in the next.
@@ -223,16 +227,4 @@ spec fn is_kept(question: Question, after: Int, before: Int) -> Bool {
 
 spec fn answer_in(question: Question, cohorts: [Cohort]) -> Int {
   cohorts.sum(cohort => question.answer(cohort.spans))
-}
-
-spec fn answer_among(question: Question, cohort: Cohort, ranked: [(Rank, Int)]) -> Int {
-  ranked.count(each => cohort.spans.get(each.1) is some(span) and question.counts(span))
-}
-
-proof fn count_is_by_ids(question: Question, cohort: Cohort, ranked: [(Rank, Int)]) {
-  require ranked.size <= cohort.spans.size, every id, each in ranked { each.1 == id }
-  decreases ranked.size
-  claim answer_among(question, cohort, ranked) == question.answer(cohort.spans[..ranked.size])
-
-  if ranked.size > 0 { count_is_by_ids(question, cohort, ranked[..ranked.size - 1]) }
 }

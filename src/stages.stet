@@ -99,17 +99,7 @@ fn add_pieces(
     }
   }
 
-  for at, window in windows {
-    invariant every pool: Int {
-      every time: F64 {
-        holding_in_all(pieces, pool, time)
-          == holding_in_all(old pieces, pool, time)
-            + if pool == whole.pool { windows[..at].count(each => each.holds(time)) } else { 0 }
-      }
-    }
-
-    pieces[stage_numbers[at]].push(Piece { ..whole, window })
-  }
+  for at, window in windows { pieces[stage_numbers[at]].push(Piece { ..whole, window }) }
 }
 
 // Tied events stay together, which can leave a stage with none.

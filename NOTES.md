@@ -1,16 +1,14 @@
 # Notes
 
 ## Rules that must always hold
-The only exceptions are the limits in README.md, and any that a rule names.
-
 1. A case counts as at risk only after it enters and until it leaves, only in its own stratum, and only once at each event. So no fit has a named case at risk twice at once in one stratum.
-2. Splitting a span into adjoining pieces with the same factors and name, reordering the spans or renaming the cases changes no risk set. So it changes no warning or refusal, and no figure or prediction by more than rounding, even when effects drift strongly. Spans that are in no risk set change no estimate or trend either, except through the Kaplan-Meier scale.
-3. An effect that runs toward infinity is flagged and gets no ordinary interval. One that's merely large isn't flagged.
+2. Splitting a span into adjoining pieces with the same factors and name changes no risk set, and so changes no warning or refusal, and no figure or prediction by more than rounding, even when effects drift strongly. Reordering named spans or renaming cases changes no figure beyond rounding either. Spans that are in no risk set change no estimate or trend, except through the Kaplan-Meier scale, as README.md says.
+3. An effect that runs toward infinity is flagged and gets no ordinary interval. One that's merely large isn't flagged. This holds within README.md's limits on extreme data.
 4. The multipliers that I'm given are the ones that fit my data best. If they can't be found, I'm told so.
 5. Predicted survival stays between 0 and 1, never rises, and isn't given before its stratum's first entry or after its last exit.
-6. An effect that clearly fades or grows gets a warning that says which, and a steady one is warned about only about as often as the significance level allows, even beside a related factor that drifts. Only change within a stratum counts, however long each stratum's cases last. Repeated events of cases that aren't named are an exception. When the test of all effects together is significant, I always get a warning about change over time, with no exception.
+6. An effect that clearly fades or grows gets a warning that says which, and a steady one is warned about only about as often as the significance level allows, even beside a related factor that drifts. Only change within a stratum counts, however long each stratum's cases last. The exceptions are README.md's limits on drifts and steady effects, repeated events of cases that aren't named, and named cases that are few, or of which few have the factor. When the test of all effects together is significant, I always get a warning about change over time, with no exception.
 7. Bad data is refused, with its position. It's never skipped.
-8. A case that isn't ordinary, as README.md defines it, gets no prediction that depends on an infinite effect.
+8. A case that isn't ordinary, as README.md defines it, gets no prediction that depends on an infinite effect, within README.md's limit on gaps of a billion spreads.
 9. No multiplier, interval or p-value that I'm given is NaN.
 10. Beyond rounding, naming cases changes no multiplier, survival, or infinite or redundant flag, and never narrows an interval or lowers a p-value.
 11. A case with one more unit of one factor than another, and otherwise the same, compares with it as that factor's own effect says. So there's no multiplier if the effect is infinite or redundant. The exception is one more unit of a finite factor that breaks a redundant factor's relation, which is refused.
